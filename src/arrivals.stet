@@ -1,0 +1,44 @@
+// What's recorded about a file when it's picked up. All of it is about that file alone, so it stays
+// true when another file is withdrawn.
+import system { FileTime }
+import ./orders
+
+pub type Percent = Int where 0 <= it <= 100
+
+// A rename keeps both of these, and a copy or a new upload doesn't.
+pub data Stamp { modified: FileTime, inode: Int }
+
+// A file as it was seen in the drop folder. `digest` is the SHA-256 of its contents, in hex.
+pub data Sighting { name: Text, digest: Text, stamp: Stamp }
+
+pub type Quality = counted(Counts) | bad_header(Text)
+pub data Counts { good: Size, bad: Size }
+
+pub data Arrival { seen: Sighting, received: Moment, quality: Quality, max_bad_percent: Percent }
+
+pub fn assess(contents: [u8]) -> Quality {
+  sheet = orders.parse(contents) catch e { return :bad_header(e.reason) }
+  :counted(Counts { good: sheet.orders.size, bad: sheet.rejected.size })
+}
+
+pub fn Arrival.is_acceptable(self) -> Bool {
+  // The limit is exact: one bad row in ten passes at 10%, and one in nine doesn't.
+  claim match @quality {
+    :counted(rows) if rows.good > 0 =>
+      result == (rows.bad * (100 - @max_bad_percent) <= rows.good * @max_bad_percent)
+    :counted(rows) => result == (rows.bad == 0)
+    :bad_header(_) => not result
+  }
+
+  // Whatever the limit, a file of garbage can't wipe out its predecessor.
+  claim if @quality is :counted(rows) and rows.bad > 0 and rows.good == 0 { not result }
+
+  :counted(rows) = @quality else return false
+  if rows.good == 0 { return rows.bad == 0 }
+  i128(rows.bad) * 100 <= i128(rows.good + rows.bad) * @max_bad_percent
+}
+
+// Whether the file has a header and nothing else.
+pub fn Arrival.has_no_rows(self) -> Bool {
+  @quality is :counted(rows) and rows.good == 0 and rows.bad == 0
+}
