@@ -1,0 +1,67 @@
+// The record of every arrival. What's in force is never stored. It's worked out from this record.
+import ./arrivals { Arrival, Sighting, Stamp }
+import ./standing { Entry, Outcome, Standing }
+
+// Entry n, counting from 1, has receipt n. A file's number is that of its first receipt.
+pub type Ledger { pub readonly entries: List<Entry> = [] }
+
+// What has become of an entry. `replaced_by` is the correction that later displaced its rows.
+pub data Fate { outcome: Outcome, replaced_by: Int? = none }
+
+pub fn Ledger.new() -> Ledger { Ledger {} }
+
+// Returns the sightings that differ from what last arrived under their names.
+pub fn Ledger.unrecorded(self, sightings: [Sighting]) -> List<Sighting> {
+  var latest = Map<Text, Int>()
+  for at, entry in @entries { latest[entry.arrival.seen.name] = at }
+  sightings.filter(
+    seen => not (latest.get(seen.name) is some(at) and @entries[at].arrival.seen == seen)
+  )
+}
+
+pub fn Ledger.record(edit self, new_arrivals: [Arrival]) {
+  var known = KnownFiles {}
+  for entry in @entries { known.add(entry.arrival.seen, entry.file) }
+  for arrival in new_arrivals {
+    file = known.find(arrival.seen) else (@entries.size + 1)
+    known.add(arrival.seen, file)
+    @entries.push(Entry { file, arrival })
+  }
+}
+
+// Two arrivals are the same file if they have the same contents, and also the same stamp (it was
+// renamed) or the same name (it was sent again). Any other with those contents is a copy.
+type KnownFiles {
+  by_stamp: Map<(Text, Stamp), Int> = Map(),
+  by_name: Map<(Text, Text), Int> = Map(),
+}
+
+fn KnownFiles.add(edit self, seen: Sighting, file: Int) {
+  @by_stamp[(seen.digest, seen.stamp)] = file
+  @by_name[(seen.digest, seen.name)] = file
+}
+
+fn KnownFiles.find(self, seen: Sighting) -> Int? {
+  @by_stamp.get((seen.digest, seen.stamp)) else @by_name.get((seen.digest, seen.name))
+}
+
+pub fn Ledger.standing(self) -> Standing { replay(@entries) }
+
+fn replay(entries: [Entry]) -> Standing {
+  var replayed = Standing()
+  for entry in entries { _ = replayed.receive(entry) }
+  replayed
+}
+
+// Returns the fate of each entry, in order.
+pub fn Ledger.fates(self) -> List<Fate> {
+  var replayed = Standing(), fates = List<Fate>()
+  for entry in @entries { fates.push(Fate { outcome: replayed.receive(entry) }) }
+  for at, entry in @entries {
+    if fates[at].outcome is :imported(_) {
+      fates[at].replaced_by = replayed.imports.get(entry.arrival.seen.digest)?.replaced_by
+    }
+  }
+
+  fates
+}
