@@ -1,0 +1,84 @@
+// Looks at the folder that partners fill. It changes nothing there, and follows no link.
+import codec
+import io
+import sha256
+import system { FsError }
+import ./arrivals { Sighting, Stamp }
+
+// Why a file wasn't picked up in this run. The next run looks at it again.
+pub type Reason = changing | not_csv | unreadable(FsError)
+pub data Skipped { name: Text, reason: Reason }
+
+// `files` are oldest first, which is the order that they arrive in.
+pub data Survey { files: List<Sighting> = [], skipped: List<Skipped> = [] }
+
+pub fn digest_of(contents: [u8]) -> Text { codec.hex(sha256.sha256(contents)) }
+
+// Hashes every order file, since a correction can have its predecessor's size and time. It doesn't
+// use `walk`, where one name that can't be looked up would hide the rest of its folder.
+pub fn survey(folder: io.Folder) -> Survey {
+  var found = Survey {}, unvisited = visible_names(folder, "")
+  while unvisited.pop() is some(name) {
+    {
+      if folder.stat(name)?.kind == :folder {
+        unvisited.append(visible_names(folder, name))
+      } else if name.lower_ascii().ends_with(".csv") {
+        found.files.push(sight(folder, name))
+      } else {
+        found.skipped.push(Skipped { name, reason: :not_csv })
+      }
+    } catch error {
+      found.skipped.push(skip(name, error))
+    }
+  }
+
+  found.files.sort_by(seen => (seen.stamp.modified, seen.name[..]))
+  found.skipped.sort_by(skipped => skipped.name[..])
+  found
+}
+
+// Returns a file's contents if it's still just as it was seen, and nobody is known to be writing
+// it. Otherwise it fails with Skipped.
+pub fn read_settled(folder: io.Folder, seen: Sighting) -> List<u8> {
+  {
+    file = folder.open(seen.name)
+    contents = file.read_all()
+    is_unchanged = stamp_of(file.stat()) == seen.stamp and digest_of(contents) == seen.digest
+    if not is_unchanged or folder.is_open_for_writing(seen.name) == true {
+      fail file.error(:changed)
+    }
+
+    contents
+  } catch error {
+    fail skip(seen.name, error)
+  }
+}
+
+fn sight(folder: io.Folder, name: Str) -> Sighting {
+  file = folder.open(name)
+  stamp = stamp_of(file.stat())
+  var hash = sha256.Sha256.new()
+  file.read_with(chunk => hash.add(chunk))
+  Sighting { name, digest: codec.hex(hash.digest()), stamp }
+}
+
+fn stamp_of(stat: io.Stat) -> Stamp { Stamp { modified: stat.modified, inode: stat.inode } }
+
+// Upload tools hide a file until it's complete, and Excel leaves ~$name beside one that's open.
+fn visible_names(folder: io.Folder, below: Str) -> List<Text> {
+  folder.list_names(below)
+    .filter(name => not name.starts_with(".") and not name.starts_with("~$"))
+    .map(name => if below.is_empty() { name } else { "{below}/{name}" })
+}
+
+// What one partner can cause mustn't hold up the others. Any other error, such as a failing disk,
+// is passed on to end the run, so that it can't change the order in which files arrive.
+fn skip(name: Str, error: io.Error) -> Skipped {
+  reason: Reason = match error.reason {
+    :changed | :missing | :is_folder | :not_folder => :changing
+    :denied | :link | :not_file | :invalid | :too_large | :busy => :unreadable(error.reason)
+    else => fail error
+  }
+
+  Skipped { name, reason }
+}

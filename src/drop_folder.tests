@@ -1,0 +1,61 @@
+import file_details
+import system { FakeDisk }
+import unix { FileControl, FileInfo }
+
+with Fs, Disk, FileInfo, FileControl = FakeDisk.new()
+
+fn put(name: Str, contents: Str) -> io.Folder {
+  io.make_folders("drop")
+  Fs.write_file("drop/{name}", contents)
+  io.Folder.open_to_read("drop")
+}
+
+test "order files are listed oldest first, and others are passed over" {
+  for name in ["z.csv", ".hidden.csv", "~$z.csv", ".tmp/x.csv", "b.csv.part", "acme/a.CSV"] {
+    Fs.time += 1_000_000_000
+    _ = put(name, "text")
+  }
+
+  file_details.make_symlink("z.csv", "drop/link.csv")
+  found = survey(io.Folder.open_to_read("drop"))
+  expect found.files.map(seen => seen.name) == ["z.csv", "acme/a.CSV"]
+  expect found.files[0].digest == digest_of("text")
+  expect found.skipped == [
+    Skipped { name: "b.csv.part", reason: :not_csv },
+    Skipped { name: "link.csv", reason: :unreadable(:link) },
+  ]
+}
+
+test "a file or a folder that can't be read doesn't hide the rest" {
+  _ = put("a.csv", "text")
+  _ = put("b/orders.csv", "text")
+  folder = put("c.csv", "text")
+  Fs.denied = ["drop/a.csv", "drop/b"]
+  found = survey(folder)
+  expect found.files.map(seen => seen.name) == ["c.csv"]
+  expect found.skipped.map(skipped => skipped.name).sorted() == ["a.csv", "b"]
+}
+
+test "a file is read only if it's as it was seen" {
+  folder = put("a.csv", "text")
+  seen = survey(folder).files[0]
+  expect read_settled(folder, seen) == "text".bytes
+
+  match each("grown", "same size and time", "touched", "removed") {
+    "grown" => _ = put("a.csv", "text, and more")
+    "same size and time" => Fs.files["drop/a.csv"] = copy "next".bytes
+    "touched" => io.save("drop/a.csv", "text")
+    else => io.remove("drop/a.csv")
+  }
+
+  expect read_settled(folder, seen) fails Skipped { reason: :changing, .. }
+}
+
+test "a stalled upload isn't read while its file is open" {
+  folder = put("a.csv", "text")
+  upload = io.open_to_write("drop/a.csv")
+  seen = survey(folder).files[0]
+  expect read_settled(folder, seen) fails Skipped { reason: :changing, .. }
+  upload.close()
+  expect read_settled(folder, seen) == "text".bytes
+}
