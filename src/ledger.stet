@@ -1,9 +1,12 @@
 // The record of every arrival. What's in force is never stored. It's worked out from this record.
+import json { Json }
 import ./arrivals { Arrival, Sighting, Stamp }
 import ./standing { Entry, Outcome, Standing }
 
 // Entry n, counting from 1, has receipt n. A file's number is that of its first receipt.
 pub type Ledger { pub readonly entries: List<Entry> = [] }
+
+pub Ledger is Json
 
 // What has become of an entry. `replaced_by` is the correction that later displaced its rows.
 pub data Fate { outcome: Outcome, replaced_by: Int? = none }

@@ -1,0 +1,52 @@
+// One run: look at the drop folder, wait, and import what hasn't changed meanwhile.
+import error
+import io
+import tasks
+import ./arrivals { Arrival, Percent, assess }
+import ./drop_folder { Skipped }
+import ./store { Store, Update }
+
+pub data Policy { settle: Duration, max_bad_percent: Percent }
+
+pub data Run { update: Update, skipped: List<Skipped> }
+
+pub fn run(drop_path: Path, store_path: Path, policy: Policy) -> Run {
+  if io.is_within(store_path, drop_path) or io.is_within(drop_path, store_path) {
+    fail error.other("the drop folder and the store can't be inside one another")
+  }
+
+  folder = io.Folder.open_to_read(drop_path)
+  target = Store.create(store_path)
+  survey = drop_folder.survey(folder)
+  candidates = target.read_ledger().unrecorded(survey.files)
+
+  // Files are watched, and not judged by their age, since their times come from others' clocks.
+  if not candidates.is_empty() and tasks.sleep(policy.settle) is not :woke {
+    fail error.other("the wait for uploads to settle was interrupted")
+  }
+
+  var skipped = survey.skipped
+  update = target.update((edit ledger) => {
+    var settled = List<Arrival>()
+
+    // Another run may have recorded some of them during the wait.
+    for seen in ledger.unrecorded(candidates) {
+      contents = drop_folder.read_settled(folder, seen) catch Skipped(file) {
+        skipped.push(file)
+        continue
+      }
+
+      target.keep_contents(contents)
+      settled.push(Arrival {
+        seen,
+        received: Clock.now(),
+        quality: assess(contents),
+        max_bad_percent: policy.max_bad_percent,
+      })
+    }
+
+    ledger.record(settled)
+  })
+
+  Run { update, skipped }
+}

@@ -1,0 +1,91 @@
+// The importer's own folder. Saving ledger.json is the one step that makes a change happen. The
+// contents that it names are saved before it, and all that's derived from it is published after.
+import error
+import io
+import json { Json }
+import ./drop_folder { digest_of }
+import ./ledger { Fate, Ledger }
+import ./master { Row }
+import ./orders { Sheet }
+
+pub type Store { top: Path }
+
+data Saved {
+  ledger: Ledger,
+  announced: Size = 0,  // how many entries have been published
+  is_published: Bool = false,
+} where announced <= ledger.entries.size
+
+Saved is Json { is_saved = true }
+
+// The ledger after a change. Entries from `first_new` on are published for the first time, and may
+// include some from a command that was interrupted.
+pub data Update { ledger: Ledger, fates: List<Fate>, first_new: Size }
+
+pub fn Store.create(top: Path) -> Store {
+  io.make_folders("{top}/contents")
+  Store { top }
+}
+
+pub fn Store.read_ledger(self) -> Ledger { @load().ledger }
+
+// Keeps a file's contents, since the partner may overwrite them and a withdrawal may need them.
+pub fn Store.keep_contents(self, contents: [u8]) {
+  io.save(@contents_path(digest_of(contents)), contents)
+}
+
+// Every change goes through here. It also finishes the publishing of one that was interrupted.
+pub fn Store.update<E>(self, change: fn(edit Ledger) fails E) -> Update {
+  _lock = io.lock("{@top}/")
+  before = @load()
+  var after = copy before.ledger
+  change(edit after)
+  update = Update { ledger: after, fates: after.fates(), first_new: before.announced }
+  if after == before.ledger and before.is_published and io.exists(@table_path()) { return update }
+
+  @save(Saved { ledger: after, announced: before.announced })
+  @publish_table(after)
+  @save(Saved { ledger: after, announced: after.entries.size, is_published: true })
+  update
+}
+
+fn Store.ledger_path(self) -> Path { "{@top}/ledger.json" }
+fn Store.table_path(self) -> Path { "{@top}/master.csv" }
+fn Store.contents_path(self, digest: Str) -> Path { "{@top}/contents/{digest}.csv" }
+
+fn Store.load(self) -> Saved {
+  // This is asked first because a first run may be saving both right now, the ledger first.
+  has_table = io.exists(@table_path())
+  text = io.read(@ledger_path()) catch io.Error { reason: :missing, .. } {
+    if has_table {
+      fail error.other("{@top.display()} has a master.csv, but no ledger.json")
+    }
+
+    return Saved { ledger: Ledger() }
+  }
+
+  json.decode_saved<Saved>(text) catch e {
+    fail error.other("{@ledger_path().display()} is damaged: {e}")
+  }
+}
+
+fn Store.save(self, saved: Saved) { io.save(@ledger_path(), json.encode(saved)) }
+
+fn Store.read_sheet(self, digest: Str) -> Sheet {
+  path = @contents_path(digest)
+  contents = io.read(path)
+  if digest_of(contents) != digest { fail error.other("{path.display()} is damaged") }
+  orders.parse(contents) catch e {
+    fail error.other("{path.display()} can't be used: {e.reason}")
+  }
+}
+
+fn Store.publish_table(self, current: Ledger) {
+  var rows = List<Row>()
+  for file in current.standing().in_force() {
+    origin = Frozen.of(file)
+    for order in take @read_sheet(file.digest).orders { rows.push(Row { order, origin }) }
+  }
+
+  io.save(@table_path(), master.to_csv(rows))
+}

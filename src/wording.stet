@@ -1,0 +1,51 @@
+// What the command says about a file.
+import printf
+import ./arrivals { Arrival }
+import ./drop_folder { Skipped }
+import ./ledger { Fate }
+
+// Partners choose the names, so one could otherwise forge a line or control the terminal.
+fn safe(name: Str) -> Text { printf.replace_control_chars(name) }
+
+pub fn entry_line(number: Int, arrival: Arrival, fate: Fate) -> Text {
+  "#{number} {safe(arrival.seen.name)}: {describe(arrival, fate)}"
+}
+
+pub fn skipped_line(skipped: Skipped) -> Text {
+  reason = match skipped.reason {
+    :changing => "still changing, so left for the next run"
+    :not_csv => "ignored, since its name doesn't end in .csv"
+    :unreadable(error) => "can't be read: {error}"
+  }
+
+  "{safe(skipped.name)}: {reason}"
+}
+
+fn describe(arrival: Arrival, fate: Fate) -> Text {
+  var text = ""
+  match fate.outcome {
+    :imported(replaced) => {
+      :counted(rows) = arrival.quality else panic("an imported file has a header")
+      text.add("imported {rows.good.with_noun("row", "rows")}")
+      if rows.bad > 0 { text.add(", set aside {rows.bad}") }
+      if replaced is some(file) { text.add(", replacing #{file}") }
+    }
+    :duplicate(original, kept) => {
+      text.add("duplicate of #{original}")
+      if kept is some(file) { text.add(", so it doesn't replace #{file}") }
+    }
+    :rejected => text.add("rejected, since {why_rejected(arrival)}")
+  }
+
+  if fate.replaced_by is some(file) { text.add("; later replaced by #{file}") }
+  text
+}
+
+fn why_rejected(arrival: Arrival) -> Text {
+  match arrival.quality {
+    :bad_header(reason) => reason
+    :counted(rows) if rows.good == 0 => "it has no valid row"
+    :counted(rows) =>
+      "over {arrival.max_bad_percent}% of its rows are bad ({rows.bad} of {rows.good + rows.bad})"
+  }
+}
