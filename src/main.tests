@@ -141,3 +141,58 @@ test "a damaged store is reported, and its table is left alone" with scenarios {
     expect table_words() == "A1@a.csv:2"
   })
 }
+
+// Returns a receipt's lines, without the one that has the time.
+fn receipt(number: Int) -> List<Text> {
+  text = read_file("store/receipts/{number.zero_pad(6)}.txt") else return []
+  text.lines().filter_map(line => if line.starts_with("Received:") { none } else { "{line}" })
+}
+
+test "a receipt names the bad rows and the dropped ones" with scenarios {
+  with_tool(() => {
+    upload("a.csv", "A1 B1 C1")
+    _ = run_command(run)
+    upload("a.csv", "A2 B0")
+    _ = run_command("{run} --max-bad 50")
+    expect receipt(2) == [
+      "Receipt:   #2",
+      "File:      a.csv",
+      "SHA-256:   {drop_folder.digest_of(sheet("A2 B0"))}",
+      "Result:    imported 1 row, set aside 1, replacing #1",
+      "Bad rows:  listed in rejected/000002.csv",
+      "Dropped:   B, C",
+    ]
+    expect read_file("store/rejected/000002.csv")
+      == "line,reason,row\n"
+        + "3,quantity must be a whole number of at least 1,\"B,Ann,pen,0,1.50,2027-01-05\"\n"
+
+    // An earlier receipt still says what happened at the time.
+    expect receipt(1)[3..] == ["Result:    imported 3 rows"]
+    expect read_file("store/rejected/000001.csv") is none
+  })
+}
+
+test "rejected files and duplicates get receipts too" with scenarios {
+  with_tool(() => {
+    write_file("drop/a.csv", header + "=cmd()\n")
+    write_file("drop/b.csv", "id,name\n")
+    upload("c.csv", "A1")
+    upload("d.csv", "A1")
+    expect run_command(run).exit_code == 1
+    expect receipt(1)[3] == "Result:    rejected, since it has no valid row"
+    expect read_file("store/rejected/000001.csv")?.contains("'=cmd()") == true
+    expect receipt(2)[3..] == ["Result:    rejected, since the header has no order_id column"]
+    expect receipt(4)[3..] == ["Result:    duplicate of #3"]
+  })
+}
+
+test "a removed table is written again, but a receipt that was taken away isn't" with scenarios {
+  with_tool(() => {
+    upload("a.csv", "A1")
+    _ = run_command(run)
+    scenarios.remove_file("store/master.csv")
+    scenarios.remove_file("store/receipts/000001.txt")
+    expect run_command(run) == CommandResult {}
+    expect table_words() == "A1@a.csv:2" and receipt(1) == []
+  })
+}

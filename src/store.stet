@@ -3,18 +3,20 @@
 import error
 import io
 import json { Json }
+import ./arrivals { Arrival }
 import ./drop_folder { digest_of }
 import ./ledger { Fate, Ledger }
 import ./master { Row }
 import ./orders { Sheet }
+import ./receipts { Details }
 
 pub type Store { top: Path }
 
 data Saved {
   ledger: Ledger,
-  announced: Size = 0,  // how many entries have been published
+  receipt_count: Size = 0,  // how many entries have their receipts
   is_published: Bool = false,
-} where announced <= ledger.entries.size
+} where receipt_count <= ledger.entries.size
 
 Saved is Json { is_saved = true }
 
@@ -23,7 +25,7 @@ Saved is Json { is_saved = true }
 pub data Update { ledger: Ledger, fates: List<Fate>, first_new: Size }
 
 pub fn Store.create(top: Path) -> Store {
-  io.make_folders("{top}/contents")
+  io.make_folders(top)
   Store { top }
 }
 
@@ -31,6 +33,7 @@ pub fn Store.read_ledger(self) -> Ledger { @load().ledger }
 
 // Keeps a file's contents, since the partner may overwrite them and a withdrawal may need them.
 pub fn Store.keep_contents(self, contents: [u8]) {
+  io.make_folders("{@top}/contents")
   io.save(@contents_path(digest_of(contents)), contents)
 }
 
@@ -40,12 +43,13 @@ pub fn Store.update<E>(self, change: fn(edit Ledger) fails E) -> Update {
   before = @load()
   var after = copy before.ledger
   change(edit after)
-  update = Update { ledger: after, fates: after.fates(), first_new: before.announced }
+  update = Update { ledger: after, fates: after.fates(), first_new: before.receipt_count }
   if after == before.ledger and before.is_published and io.exists(@table_path()) { return update }
 
-  @save(Saved { ledger: after, announced: before.announced })
+  @save(Saved { ledger: after, receipt_count: before.receipt_count })
   @publish_table(after)
-  @save(Saved { ledger: after, announced: after.entries.size, is_published: true })
+  for at in update.first_new..after.entries.size { @publish_receipt(after, at, update.fates[at]) }
+  @save(Saved { ledger: after, receipt_count: after.entries.size, is_published: true })
   update
 }
 
@@ -88,4 +92,35 @@ fn Store.publish_table(self, current: Ledger) {
   }
 
   io.save(@table_path(), master.to_csv(rows))
+}
+
+// The folders are made each time, since whoever sends the papers on may have moved them away.
+fn Store.publish_receipt(self, current: Ledger, at: Int, fate: Fate) {
+  (number, arrival) = (at + 1, current.entries[at].arrival)
+  details = @read_details(current, arrival, fate)
+  if not details.rejected.is_empty() {
+    io.make_folders("{@top}/rejected")
+    io.save(
+      "{@top}/rejected/{receipts.rejected_name(number)}",
+      receipts.rejected_csv(details.rejected),
+    )
+  }
+
+  io.make_folders("{@top}/receipts")
+  io.save(
+    "{@top}/receipts/{receipts.receipt_name(number)}",
+    receipts.receipt(number, arrival, fate, details),
+  )
+}
+
+fn Store.read_details(self, current: Ledger, arrival: Arrival, fate: Fate) -> Details {
+  if fate.outcome is :duplicate(_, _) or arrival.quality is :bad_header(_) { return Details {} }
+
+  sheet = @read_sheet(arrival.seen.digest)
+  :imported(some(replaced)) = fate.outcome else return Details { rejected: sheet.rejected }
+  predecessor = @read_sheet(current.entries[replaced - 1].arrival.seen.digest)
+  Details {
+    rejected: sheet.rejected,
+    dropped: receipts.dropped_keys(predecessor.orders, sheet.orders),
+  }
 }

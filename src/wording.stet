@@ -5,7 +5,7 @@ import ./drop_folder { Skipped }
 import ./ledger { Fate }
 
 // Partners choose the names, so one could otherwise forge a line or control the terminal.
-fn safe(name: Str) -> Text { printf.replace_control_chars(name) }
+pub fn safe(name: Str) -> Text { printf.replace_control_chars(name) }
 
 pub fn entry_line(number: Int, arrival: Arrival, fate: Fate) -> Text {
   "#{number} {safe(arrival.seen.name)}: {describe(arrival, fate)}"
@@ -21,7 +21,7 @@ pub fn skipped_line(skipped: Skipped) -> Text {
   "{safe(skipped.name)}: {reason}"
 }
 
-fn describe(arrival: Arrival, fate: Fate) -> Text {
+pub fn describe(arrival: Arrival, fate: Fate) -> Text {
   var text = ""
   match fate.outcome {
     :imported(replaced) => {
