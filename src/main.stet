@@ -1,11 +1,12 @@
 // dropimport run --drop FOLDER --store FOLDER
+// dropimport list --store FOLDER
 //
 // Reads the command line, and prints what the command did.
 import cli
 import io
 import ./arrivals { Percent }
 import ./importer { Policy }
-import ./store { Update }
+import ./store { Store, Update }
 import ./wording
 
 // Imports partners' order files from a drop folder into a master table.
@@ -16,6 +17,7 @@ data Options {
 
 type Command =
   | run(RunOptions)  // import the files that have stopped changing
+  | list             // show every receipt, and what has become of its file
 
 data RunOptions {
   drop: cli.File,         // where partners leave their files
@@ -57,10 +59,21 @@ fn import_files(store_path: Path, options: RunOptions) -> Report {
   report
 }
 
+fn list_entries(store_path: Path) -> Report {
+  ledger = Store.open(store_path).read_ledger()
+  var report = Report {}
+  for at, fate in ledger.fates() {
+    report.lines.push(wording.entry_line(at + 1, ledger.entries[at].arrival, fate))
+  }
+
+  report
+}
+
 fn perform(options: Options) -> u8 {
   store_path = options.store.path()
   report = match options.command {
     :run(run_options) => import_files(store_path, run_options)
+    :list => list_entries(store_path)
   }
 
   io.with_stdout(add => for line in report.lines { add("{line}\n") })

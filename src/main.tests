@@ -6,6 +6,7 @@ import ./drop_folder
 
 const header = "order_id,customer,sku,quantity,unit_price,order_date\n"
 const run = "run --drop drop --store store"
+const list = "list --store store"
 
 fn with_tool(scene: fn()) {
   scenarios.run(main, autostart: false, files: [("drop/.keep", "")], scene)
@@ -194,5 +195,22 @@ test "a removed table is written again, but a receipt that was taken away isn't"
     scenarios.remove_file("store/receipts/000001.txt")
     expect run_command(run) == CommandResult {}
     expect table_words() == "A1@a.csv:2" and receipt(1) == []
+  })
+}
+
+test "list shows what has become of each file" with scenarios {
+  with_tool(() => {
+    expect run_command(list)
+      == CommandResult { exit_code: 2, stderr: "dropimport: \"store\" has no ledger.json\n" }
+    for words in ["A1", "A2", "A0"] {
+      upload("a.csv", words)
+      _ = run_command(run)
+    }
+
+    expect run_command(list) == printed(
+      "#1 a.csv: imported 1 row; later replaced by #2\n"
+        + "#2 a.csv: imported 1 row, replacing #1\n"
+        + "#3 a.csv: rejected, since it has no valid row"
+    )
   })
 }

@@ -29,6 +29,13 @@ pub fn Store.create(top: Path) -> Store {
   Store { top }
 }
 
+// Opens a store that a run has made, so that a mistyped name isn't taken for an empty one.
+pub fn Store.open(top: Path) -> Store {
+  store = Store { top }
+  if not io.exists(store.ledger_path()) { fail error.other("{top.display()} has no ledger.json") }
+  store
+}
+
 pub fn Store.read_ledger(self) -> Ledger { @load().ledger }
 
 // Keeps a file's contents, since the partner may overwrite them and a withdrawal may need them.
