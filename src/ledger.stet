@@ -4,7 +4,8 @@ import ./arrivals { Arrival, Sighting, Stamp }
 import ./standing { Entry, Outcome, Standing }
 
 // Entry n, counting from 1, has receipt n. A file's number is that of its first receipt.
-pub type Ledger { pub readonly entries: List<Entry> = [] }
+// A withdrawn file's entries stay, so that it isn't picked up again from the drop folder.
+pub type Ledger { pub readonly entries: List<Entry> = [], pub readonly withdrawn: Set<Int> = Set() }
 
 pub Ledger is Json
 
@@ -48,7 +49,44 @@ fn KnownFiles.find(self, seen: Sighting) -> Int? {
   @by_stamp.get((seen.digest, seen.stamp)) else @by_name.get((seen.digest, seen.name))
 }
 
-pub fn Ledger.standing(self) -> Standing { replay(@entries) }
+// Returns the numbers of the files that `reference`, a receipt's number or a name, could mean.
+pub fn Ledger.find_files(self, reference: Str) -> List<Int> {
+  number = reference.trim_prefix("#").to_int()
+  var files = Set<Int>()
+  for at, entry in @entries {
+    if number == at + 1 or entry.arrival.seen.name == reference { _ = files.add(entry.file) }
+  }
+
+  files.keys()
+}
+
+pub fn Ledger.withdraw(edit self, file: Int) {
+  // What's in force is what would be if the ledger had never had this file's entries.
+  claim identical(
+    @standing(),
+    Ledger { ..old self, entries: (old @entries).filter(entry => entry.file != file) }.standing(),
+  )
+
+  spec earlier = @withdrawn
+  _ = @withdrawn.add(file)
+  proof filter_in_two_steps(@entries, file, earlier, @withdrawn)
+}
+
+proof fn filter_in_two_steps(entries: [Entry], file: Int, earlier: Set<Int>, now: Set<Int>) {
+  require every other: Int { now.has(other) == (other == file or earlier.has(other)) }
+  claim identical(
+    entries.filter(entry => not now.has(entry.file)),
+    entries.filter(entry => entry.file != file).filter(entry => not earlier.has(entry.file)),
+  )
+
+  if entries.size > 0 {
+    filter_in_two_steps(entries[..entries.size - 1], file, earlier, now)
+  }
+}
+
+pub fn Ledger.standing(self) -> Standing {
+  replay(@entries.filter(entry => not @withdrawn.has(entry.file)))
+}
 
 fn replay(entries: [Entry]) -> Standing {
   var replayed = Standing()
@@ -59,7 +97,11 @@ fn replay(entries: [Entry]) -> Standing {
 // Returns the fate of each entry, in order.
 pub fn Ledger.fates(self) -> List<Fate> {
   var replayed = Standing(), fates = List<Fate>()
-  for entry in @entries { fates.push(Fate { outcome: replayed.receive(entry) }) }
+  for entry in @entries {
+    outcome: Outcome = if @withdrawn.has(entry.file) { :withdrawn } else { replayed.receive(entry) }
+    fates.push(Fate { outcome })
+  }
+
   for at, entry in @entries {
     if fates[at].outcome is :imported(_) {
       fates[at].replaced_by = replayed.imports.get(entry.arrival.seen.digest)?.replaced_by

@@ -1,11 +1,14 @@
 // dropimport run --drop FOLDER --store FOLDER
 // dropimport list --store FOLDER
+// dropimport withdraw FILE --store FOLDER
 //
 // Reads the command line, and prints what the command did.
 import cli
+import error
 import io
 import ./arrivals { Percent }
 import ./importer { Policy }
+import ./ledger { Fate, Ledger }
 import ./store { Store, Update }
 import ./wording
 
@@ -16,8 +19,9 @@ data Options {
 }
 
 type Command =
-  | run(RunOptions)  // import the files that have stopped changing
-  | list             // show every receipt, and what has become of its file
+  | run(RunOptions)       // import the files that have stopped changing
+  | list                  // show every receipt, and what has become of its file
+  | withdraw(file: Text)  // take a file out of the table, by its name or a receipt's number
 
 data RunOptions {
   drop: cli.File,         // where partners leave their files
@@ -60,12 +64,40 @@ fn import_files(store_path: Path, options: RunOptions) -> Report {
 }
 
 fn list_entries(store_path: Path) -> Report {
-  ledger = Store.open(store_path).read_ledger()
+  current = Store.open(store_path).read_ledger()
   var report = Report {}
-  for at, fate in ledger.fates() {
-    report.lines.push(wording.entry_line(at + 1, ledger.entries[at].arrival, fate))
+  for at, fate in current.fates() {
+    report.lines.push(wording.entry_line(at + 1, current.entries[at].arrival, fate))
   }
 
+  report
+}
+
+fn find_file(current: Ledger, reference: Str) -> Int {
+  match current.find_files(reference) {
+    [] => fail error.other("no file or receipt is called {reference}")
+    [file] => file
+    files => fail error.other("{reference} could be any of the files {files}, so give a number")
+  }
+}
+
+// Reports the file's entries, and every other whose fate has changed because of it.
+fn withdraw(store_path: Path, reference: Str) -> Report {
+  var file = 0, earlier_fates = List<Fate>()
+  update = Store.open(store_path).update((edit current) => {
+    file = find_file(current, reference)
+    earlier_fates = current.fates()
+    current.withdraw(file)
+  })
+
+  var report = Report {}
+  for at, entry in update.ledger.entries[..update.first_new] {
+    if entry.file == file or update.fates[at] != earlier_fates[at] {
+      report.lines.push(wording.entry_line(at + 1, entry.arrival, update.fates[at]))
+    }
+  }
+
+  report.add_new_entries(update)
   report
 }
 
@@ -74,6 +106,7 @@ fn perform(options: Options) -> u8 {
   report = match options.command {
     :run(run_options) => import_files(store_path, run_options)
     :list => list_entries(store_path)
+    :withdraw(reference) => withdraw(store_path, reference)
   }
 
   io.with_stdout(add => for line in report.lines { add("{line}\n") })

@@ -13,6 +13,7 @@ pub type Outcome =
   // `kept` is another file that this name stood for, and that stays in force.
   | duplicate(original: Int, kept: Int?)
   | rejected
+  | withdrawn  // A Standing never receives such an entry.
 
 pub type Standing {
   pub readonly imports: Map<Text, Import> = Map(),  // by digest, oldest first

@@ -121,7 +121,9 @@ fn Store.publish_receipt(self, current: Ledger, at: Int, fate: Fate) {
 }
 
 fn Store.read_details(self, current: Ledger, arrival: Arrival, fate: Fate) -> Details {
-  if fate.outcome is :duplicate(_, _) or arrival.quality is :bad_header(_) { return Details {} }
+  if fate.outcome is :duplicate(_, _) | :withdrawn or arrival.quality is :bad_header(_) {
+    return Details {}
+  }
 
   sheet = @read_sheet(arrival.seen.digest)
   :imported(some(replaced)) = fate.outcome else return Details { rejected: sheet.rejected }

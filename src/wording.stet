@@ -35,6 +35,7 @@ pub fn describe(arrival: Arrival, fate: Fate) -> Text {
       if kept is some(file) { text.add(", so it doesn't replace #{file}") }
     }
     :rejected => text.add("rejected, since {why_rejected(arrival)}")
+    :withdrawn => text.add("withdrawn")
   }
 
   if fate.replaced_by is some(file) { text.add("; later replaced by #{file}") }
