@@ -84,6 +84,8 @@ proof fn filter_in_two_steps(entries: [Entry], file: Int, earlier: Set<Int>, now
   }
 }
 
+pub fn Ledger.restore(edit self, file: Int) { _ = @withdrawn.swap_remove(file) }
+
 pub fn Ledger.standing(self) -> Standing {
   replay(@entries.filter(entry => not @withdrawn.has(entry.file)))
 }

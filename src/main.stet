@@ -1,6 +1,7 @@
 // dropimport run --drop FOLDER --store FOLDER
 // dropimport list --store FOLDER
 // dropimport withdraw FILE --store FOLDER
+// dropimport restore FILE --store FOLDER
 //
 // Reads the command line, and prints what the command did.
 import cli
@@ -22,6 +23,7 @@ type Command =
   | run(RunOptions)       // import the files that have stopped changing
   | list                  // show every receipt, and what has become of its file
   | withdraw(file: Text)  // take a file out of the table, by its name or a receipt's number
+  | restore(file: Text)   // undo a withdrawal
 
 data RunOptions {
   drop: cli.File,         // where partners leave their files
@@ -81,13 +83,14 @@ fn find_file(current: Ledger, reference: Str) -> Int {
   }
 }
 
-// Reports the file's entries, and every other whose fate has changed because of it.
-fn withdraw(store_path: Path, reference: Str) -> Report {
+// Applies `change` to one file. Reports the file's entries, and every other whose fate has changed
+// because of it.
+fn change_file(store_path: Path, reference: Str, change: fn(edit Ledger, Int)) -> Report {
   var file = 0, earlier_fates = List<Fate>()
   update = Store.open(store_path).update((edit current) => {
     file = find_file(current, reference)
     earlier_fates = current.fates()
-    current.withdraw(file)
+    change(edit current, file)
   })
 
   var report = Report {}
@@ -106,7 +109,8 @@ fn perform(options: Options) -> u8 {
   report = match options.command {
     :run(run_options) => import_files(store_path, run_options)
     :list => list_entries(store_path)
-    :withdraw(reference) => withdraw(store_path, reference)
+    :withdraw(reference) => change_file(store_path, reference, Ledger.withdraw)
+    :restore(reference) => change_file(store_path, reference, Ledger.restore)
   }
 
   io.with_stdout(add => for line in report.lines { add("{line}\n") })

@@ -272,3 +272,13 @@ test "a withdrawal has to name exactly one file" with scenarios {
     expect table_words() == "A2@a.csv:2"
   })
 }
+
+test "restore undoes a withdrawal, and the file keeps its place" with scenarios {
+  with_tool(() => {
+    upload_and_run("a.csv", "A1 B1")
+    upload_and_run("b.csv", "B2")
+    _ = withdrawal("a.csv")
+    expect run_command("restore a.csv --store store") == printed("#1 a.csv: imported 2 rows")
+    expect table_words() == "A1@a.csv:2 B2@b.csv:2"
+  })
+}
