@@ -1,4 +1,5 @@
 // These tests run the real main on a simulated machine.
+import sim
 import server/scenarios {
   CommandResult, main_host, read_file, run_command, start_command, write_file,
 }
@@ -280,5 +281,65 @@ test "restore undoes a withdrawal, and the file keeps its place" with scenarios 
     _ = withdrawal("a.csv")
     expect run_command("restore a.csv --store store") == printed("#1 a.csv: imported 2 rows")
     expect table_words() == "A1@a.csv:2 B2@b.csv:2"
+  })
+}
+
+// Leaves a store with one file in it, and a drop folder with a correction and a copy to pick up.
+fn prepare_work() {
+  upload_and_run("a.csv", "A1 B1")
+  upload("a.csv", "A2 B0")
+  upload("b.csv", "A1 B1")
+}
+
+table Change   | arguments: Str {
+  import_files | "run --drop drop --store store --max-bad 50"
+  withdraw     | "withdraw 1 --store store"
+}
+
+// These have the time of arrival in them, which differs from one try to the next.
+const timed_files: List<Text> = [
+  "store/ledger.json", "store/receipts/000002.txt", "store/receipts/000003.txt",
+]
+
+test "whatever fails, a change is made whole or not at all, and a rerun finishes it"
+    with scenarios {
+  with_tool(() => {
+    prepare_work()
+    scenarios.check_all_or_nothing(
+      each(Change.all).arguments,
+      reads: [list],
+      ignored_files: timed_files,
+    )
+  })
+}
+
+test "after a kill or a power loss, the next run writes every missing paper" with scenarios {
+  with_tool(() => {
+    prepare_work()
+    operation = each(1..=200)
+    cuts_power = each(false, true)
+    (_, stopped) = sim.pause_at_file_operation(
+      operation,
+      1m,
+      () => run_command(Change.import_files.arguments),
+      _ => if cuts_power { scenarios.power_loss() } else { scenarios.kill() },
+    )
+
+    if operation == 200 { expect stopped is none }  // So no operation was left out.
+    expect run_command(Change.import_files.arguments).exit_code == 0
+    expect table_words() == "A2@a.csv:2"
+    expect receipt(2)[3] == "Result:    imported 1 row, set aside 1, replacing #1"
+    expect receipt(3)[3] == "Result:    duplicate of #1" and receipt(4) == []
+    expect read_file("store/rejected/000002.csv")?.contains("B,Ann") == true
+  })
+}
+
+test "two commands at once act as if one ran after the other" with scenarios {
+  set_time_limit(120s)
+  with_tool(() => {
+    prepare_work()
+    scenarios.check_concurrent(each(Change.all).arguments, each(Change.all).arguments, reads: [
+      list,
+    ])
   })
 }
