@@ -11,13 +11,13 @@ pub data Stamp { modified: FileTime, inode: Int }
 // A file as it was seen in the drop folder. `digest` is the SHA-256 of its contents, in hex.
 pub data Sighting { name: Text, digest: Text, stamp: Stamp }
 
-pub type Quality = counted(Counts) | bad_header(Text)
+pub type Quality = counted(Counts) | unusable(Text)
 pub data Counts { good: Size, bad: Size }
 
 pub data Arrival { seen: Sighting, received: Moment, quality: Quality, max_bad_percent: Percent }
 
 pub fn assess(contents: [u8]) -> Quality {
-  sheet = orders.parse(contents) catch e { return :bad_header(e.reason) }
+  sheet = orders.parse(contents) catch e { return :unusable(e.reason) }
   :counted(Counts { good: sheet.orders.size, bad: sheet.rejected.size })
 }
 
@@ -27,7 +27,7 @@ pub fn Arrival.is_acceptable(self) -> Bool {
     :counted(rows) if rows.good > 0 =>
       result == (rows.bad * (100 - @max_bad_percent) <= rows.good * @max_bad_percent)
     :counted(rows) => result == (rows.bad == 0)
-    :bad_header(_) => not result
+    :unusable(_) => not result
   }
 
   // Whatever the limit, a file of garbage can't wipe out its predecessor.

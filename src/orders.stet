@@ -20,8 +20,8 @@ pub data RejectedRow { line: Int, reason: Text, original: Text }
 
 pub data Sheet { orders: List<Order> = [], rejected: List<RejectedRow> = [] }
 
-// The file as a whole can't be used, since nothing says what its cells mean.
-pub data BadHeader { reason: Text }
+// The file as a whole can't be used, however few of its rows are bad.
+pub data UnusableFile { reason: Text }
 
 table Column | requirement: Str {
   order_id   | "must have only letters, digits and - _ . /, and start with a letter or a digit"
@@ -39,14 +39,30 @@ data BadRow { reason: Text }
 
 pub fn parse(contents: [u8]) -> Sheet {
   var sheet = Sheet {}, header: Header? = none, first_lines = Map<Text, Int>()
+
+  // This line has no ending. If the file's last line does, there's no such line.
+  open_line = contents.count(byte => byte == '\n') + 1
+
   each_record(contents, (reader, error) => {
     known = header else {
       if error is some(kind) {
-        fail BadHeader { reason: "the header is invalid: {kind.message()}" }
+        fail UnusableFile { reason: "the header is invalid: {kind.message()}" }
       }
 
       header = parse_header(reader.row)
       return
+    }
+
+    // An abandoned upload stops changing too. It has only one bad row, and as a correction it would
+    // drop every row after the cut.
+    is_short = if error is some(kind) {
+      kind == :unclosed_quote
+    } else {
+      reader.row.size < known.width
+    }
+
+    if is_short and reader.line == open_line {
+      fail UnusableFile { reason: "it ends in the middle of a row, so it looks half uploaded" }
     }
 
     {
@@ -64,7 +80,7 @@ pub fn parse(contents: [u8]) -> Sheet {
     }
   })
 
-  if header is none { fail BadHeader { reason: "the file is empty" } }
+  if header is none { fail UnusableFile { reason: "the file is empty" } }
   sheet
 }
 
@@ -101,9 +117,9 @@ fn parse_header(cells: [Text]) -> Header {
   var positions = List<Int>()
   for column in Column.all {
     position = names.find_where(name => name == column.name)
-      else fail BadHeader { reason: "the header has no {column.name} column" }
+      else fail UnusableFile { reason: "the header has no {column.name} column" }
     if names.count(name => name == column.name) > 1 {
-      fail BadHeader { reason: "the header has more than one {column.name} column" }
+      fail UnusableFile { reason: "the header has more than one {column.name} column" }
     }
 
     positions.push(position)

@@ -22,13 +22,13 @@ test "columns are found by name, and others are ignored" {
 }
 
 test "a file needs a usable header" {
-  expect parse(each("", "\n\n")) fails BadHeader { reason: "the file is empty" }
-  expect parse("order_id,customer\n") fails BadHeader { reason: "the header has no sku column" }
-  expect parse("sku," + header) fails BadHeader {
+  expect parse(each("", "\n\n")) fails UnusableFile { reason: "the file is empty" }
+  expect parse("order_id,customer\n") fails UnusableFile { reason: "the header has no sku column" }
+  expect parse("sku," + header) fails UnusableFile {
     reason: "the header has more than one sku column",
   }
 
-  expect parse("\"" + header) fails BadHeader { .. }
+  expect parse("\"" + header) fails UnusableFile { .. }
   expect parse(header) == Sheet {}
 }
 
@@ -70,8 +70,14 @@ test "the first valid row with a key is kept" {
   expect reasons(rows)[1] == "4: order_id repeats line 3"
 }
 
-test "a row that's cut short is rejected" {
-  expect reasons("A,Ann,pen") == ["2: has 3 cells, but the header has 6"]
+test "a row with too few cells is rejected" {
+  expect reasons("A,Ann,pen\n") == ["2: has 3 cells, but the header has 6"]
+}
+
+test "a file that ends in the middle of a row is unusable" {
+  expect parse(
+    header + "A,Ann,pen,1,1,2027-01-05\n" + each("B", "B,Bo,pen,1,1", "B,\"Bo")
+  ) fails UnusableFile { reason: "it ends in the middle of a row, so it looks half uploaded" }
 }
 
 test "a stray quote costs only its own line" {

@@ -121,7 +121,7 @@ fn Store.publish_receipt(self, current: Ledger, at: Int, fate: Fate) {
 }
 
 fn Store.read_details(self, current: Ledger, arrival: Arrival, fate: Fate) -> Details {
-  if fate.outcome is :duplicate(_, _) | :withdrawn or arrival.quality is :bad_header(_) {
+  if fate.outcome is :duplicate(_, _) | :withdrawn or arrival.quality is :unusable(_) {
     return Details {}
   }
 

@@ -44,7 +44,7 @@ pub fn describe(arrival: Arrival, fate: Fate) -> Text {
 
 fn why_rejected(arrival: Arrival) -> Text {
   match arrival.quality {
-    :bad_header(reason) => reason
+    :unusable(reason) => reason
     :counted(rows) if rows.good == 0 => "it has no valid row"
     :counted(rows) =>
       "over {arrival.max_bad_percent}% of its rows are bad ({rows.bad} of {rows.good + rows.bad})"
