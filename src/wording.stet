@@ -27,7 +27,7 @@ pub fn describe(arrival: Arrival, fate: Fate) -> Text {
     :imported(replaced) => {
       :counted(rows) = arrival.quality else panic("an imported file has a header")
       text.add("imported {rows.good.with_noun("row", "rows")}")
-      if rows.bad > 0 { text.add(", set aside {rows.bad}") }
+      if rows.bad > 0 { text.add(", set aside {rows.bad.with_commas()}") }
       if replaced is some(file) { text.add(", replacing #{file}") }
     }
     :duplicate(original, kept) => {
@@ -46,7 +46,6 @@ fn why_rejected(arrival: Arrival) -> Text {
   match arrival.quality {
     :unusable(reason) => reason
     :counted(rows) if rows.good == 0 => "it has no valid row"
-    :counted(rows) =>
-      "over {arrival.max_bad_percent}% of its rows are bad ({rows.bad} of {rows.good + rows.bad})"
+    :counted(rows) => "over {arrival.max_bad_percent}% of its rows are bad ({rows.bad.with_commas()} of {(rows.good + rows.bad).with_commas()})"
   }
 }

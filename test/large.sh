@@ -1,0 +1,36 @@
+#!/bin/sh
+# Imports a file of a million rows and 2,000 small ones, and withdraws a correction of the large one.
+set -eu
+
+header=order_id,customer,sku,quantity,unit_price,order_date
+
+# Prints $1 orders. Every 50th has a quantity of 0, and so is bad.
+orders() {
+  awk -v header=$header -v count="$1" 'BEGIN {
+    print header
+    for (i = 0; i < count; i++) printf "O-%d,Customer %d,pen,%d,12.50,2027-01-05\n", i, i, i % 50
+  }'
+}
+
+import() { "$PROGRAM" run --drop drop --store store --settle 0s > out; }
+
+mkdir drop
+orders 1000000 > drop/large.csv
+import
+[ "$(cat out)" = '#1 large.csv: imported 980,000 rows, set aside 20,000' ]
+[ "$(wc -l < store/rejected/000001.csv)" -eq 20001 ]
+
+for i in $(seq 2000); do
+  printf '%s\nS-%s,Ann,ink,1,2.00,2027-01-06\n' $header "$i" > "drop/$i.csv"
+done
+import
+[ "$(ls store/receipts | wc -l)" -eq 2001 ]
+[ "$(wc -l < store/master.csv)" -eq 982001 ]
+cp store/master.csv before.csv
+
+orders 100 > drop/large.csv
+import
+[ "$(wc -l < store/master.csv)" -eq 2099 ]
+
+"$PROGRAM" withdraw 2002 --store store > out
+cmp before.csv store/master.csv
