@@ -46,6 +46,9 @@ fn why_rejected(arrival: Arrival) -> Text {
   match arrival.quality {
     :unusable(reason) => reason
     :counted(rows) if rows.good == 0 => "it has no valid row"
-    :counted(rows) => "over {arrival.max_bad_percent}% of its rows are bad ({rows.bad.with_commas()} of {(rows.good + rows.bad).with_commas()})"
+    :counted(rows) => {
+      share = "{rows.bad.with_commas()} of {(rows.good + rows.bad).with_commas()}"
+      "over {arrival.max_bad_percent}% of its rows are bad ({share})"
+    }
   }
 }
