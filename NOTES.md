@@ -24,3 +24,24 @@
 6. Withdrawing a file leaves exactly the table that would exist had it never arrived.
 7. Nothing goes missing unnoticed. Each file that's picked up gets a receipt, and each rejected row
    is set aside with a reason, even if a run is killed or two run at once.
+
+## Other rules that a user would notice
+- Files that settle in the same run arrive in order of modification time, and then of name.
+- A correction counts as the newest file, so it also wins keys from files that came in between.
+- A correction's bad row doesn't fall back on its predecessor's row. The receipt lists it as dropped.
+- A file with a header and no rows is never a duplicate, so it can always cancel its predecessor.
+- A file with only bad rows is rejected, even at `--max-bad 100`.
+- A file whose last line has too few cells or an open quote, and no line break, is rejected as half
+  uploaded. An upload that was abandoned elsewhere, as between two rows, looks complete.
+- A rejected file is judged again only when it's sent again, renamed or touched.
+- A rename is known by the file's contents, inode and modification time. A file that's both renamed
+  and edited between two runs is a new file, and one that's uploaded again under a new name is a copy.
+- A withdrawn file stays withdrawn if it's renamed, or sent again under its own name.
+- Receipts aren't rewritten later, and aren't written again if they're moved away.
+- Within a file, the first valid row with a key is kept, and later ones are bad rows.
+- Keys are compared exactly, so `a-1` isn't `A-1`. The table is sorted by the key's bytes.
+- Cells are trimmed. Blank rows, and rows with nothing but commas, aren't counted.
+- master.csv has customers' and files' names exactly as sent, even if one starts with `=`. The files
+  in rejected/ are escaped for a spreadsheet.
+- Names that start with `.` or `~$` are passed over in silence. Links are reported and not followed.
+- The drop folder and the store can't be inside one another.
