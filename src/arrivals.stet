@@ -40,5 +40,7 @@ pub fn Arrival.is_acceptable(self) -> Bool {
 
 // Whether the file has a header and nothing else.
 pub fn Arrival.has_no_rows(self) -> Bool {
+  claim result == (@quality is :counted(rows) and rows.good + rows.bad == 0)
+
   @quality is :counted(rows) and rows.good == 0 and rows.bad == 0
 }
