@@ -12,6 +12,10 @@
   file renamed, or sent again under its own name, is withdrawn with it.
 - **What is an order, and what is its key?** The spec gives no format. We take CSV with the six
   columns in README.md, and `order_id` as a key that all partners share.
+- **When is a quoted cell with line breaks really two stray quotes?** CSV can't tell. We say so if
+  more than one of the row's lines has as many cells as the header, with quotes ignored. If the row
+  is a valid order, only lines that also have a date for a cell count, so that a note can have many
+  commas. The lines are then read one by one, and those with the quotes are bad rows.
 - **How many bad rows are too many?** We take more than 10% of a file's rows, unless told otherwise.
 
 ## Rules that must always hold
@@ -40,7 +44,10 @@
 - Receipts aren't rewritten later, and aren't written again if they're moved away.
 - Within a file, the first valid row with a key is kept, and later ones are bad rows.
 - Keys are compared exactly, so `a-1` isn't `A-1`. The table is sorted by the key's bytes.
-- Cells are trimmed. Blank rows, and rows with nothing but commas, aren't counted.
+- Cells are trimmed. Blank rows, and rows with nothing but commas and paired quotes, aren't counted.
+- Stored contents are read by today's rules when the table is rebuilt, but aren't judged again. So
+  orders that an earlier version lost between stray quotes appear at the next change, with no new
+  receipt, and the two lines with the quotes stay out.
 - master.csv has customers' and files' names exactly as sent, even if one starts with `=`. The files
   in rejected/ are escaped for a spreadsheet.
 - Names that start with `.` or `~$` are passed over in silence. Links are reported and not followed.

@@ -1,7 +1,7 @@
 // Reads a partner's CSV file, and sorts its rows into valid orders and rejected rows.
-import csv
 import time
 import unicode
+import ./layout { CellReader, Lines, Span }
 
 pub type Price = Decimal(2)
 
@@ -33,86 +33,73 @@ table Column | requirement: Str {
 }
 
 // `positions` says where each Column is in a row, in the order of `Column.all`.
-type Header { positions: List<Int>, width: Int }
+type Header { positions: List<Int>, width: Size }
 
 data BadRow { reason: Text }
 
-pub fn parse(contents: [u8]) -> Sheet {
-  var sheet = Sheet {}, header: Header? = none, first_lines = Map<Text, Int>()
+// `is_stored` is for contents that the ledger has counted already. They aren't judged as a whole
+// again, since a check that was added later would stop the table from ever being rebuilt.
+pub fn parse(contents: [u8], is_stored: Bool = false) -> Sheet {
+  lines = (contents.strip_prefix("\u{feff}") else contents).split('\n').list()
+  top = layout.next_row(lines, 0) else fail UnusableFile { reason: "the file is empty" }
+  header = read_header(lines[top.first..top.end])
+  rows = layout.find_rows(lines, top.end, header.width, cells => header.is_order(cells))
+  if not is_stored { header.check_file(lines, rows) }
+  header.sort_rows(lines, rows)
+}
 
-  // This line has no ending. If the file's last line does, there's no such line.
-  open_line = contents.count(byte => byte == '\n') + 1
+// Fails if the file may have more rows than can be counted.
+fn Header.check_file(self, lines: Lines, rows: [Span]) {
+  if rows.last() is some(last) and last.end == lines.size and @is_short(lines[last.first..]) {
+    fail UnusableFile { reason: "it ends in the middle of a row, so it looks half uploaded" }
+  }
+}
 
-  each_record(contents, (reader, error) => {
-    known = header else {
-      if error is some(kind) {
-        fail UnusableFile { reason: "the header is invalid: {kind.message()}" }
-      }
-
-      header = parse_header(reader.row)
-      return
-    }
-
-    // An abandoned upload stops changing too. It has only one bad row, and as a correction it would
-    // drop every row after the cut.
-    is_short = if error is some(kind) {
-      kind == :unclosed_quote
-    } else {
-      reader.row.size < known.width
-    }
-
-    if is_short and reader.line == open_line {
-      fail UnusableFile { reason: "it ends in the middle of a row, so it looks half uploaded" }
-    }
-
+fn Header.sort_rows(self, lines: Lines, rows: [Span]) -> Sheet {
+  var sheet = Sheet {}, reader = CellReader(), first_lines = Map<Text, Int>()
+  for row in rows {
+    (line, own) = (row.first + 1, lines[row.first..row.end])
     {
-      if error is some(kind) { fail BadRow { reason: "{kind.message()}" } }
-      order = known.parse_order(reader.row, reader.line)
+      if reader.read(own) is some(kind) { fail BadRow { reason: "{kind.message()}" } }
+      order = @parse_order(reader.cells(), line)
       if first_lines.get(order.order_id) is some(first) {
         fail BadRow { reason: "order_id repeats line {first}" }
       }
 
-      first_lines[order.order_id] = order.line
+      first_lines[order.order_id] = line
       sheet.orders.push(order)
     } catch BadRow { reason } {
-      original = reader.raw_lines().utf8_lossy().trim_suffix("\n").trim_suffix("\r")
-      sheet.rejected.push(RejectedRow { line: reader.line, reason, original })
+      original = own.map(bytes => bytes.utf8_lossy()).join("\n").trim_suffix("\r")
+      sheet.rejected.push(RejectedRow { line, reason, original })
     }
-  })
+  }
 
-  if header is none { fail UnusableFile { reason: "the file is empty" } }
   sheet
 }
 
-// Calls `handle` for each record that isn't blank, with the reason if it isn't valid CSV. A stray
-// quote costs only its own line.
-fn each_record<E>(contents: [u8], handle: fn(csv.LineReader, csv.ErrorKind?) fails E) {
-  var reader = csv.line_reader(','), rest = contents
-  reader.reread_after_error = true
-  reader.max_row_bytes = contents.size + 1  // The reader may add a last line ending.
-  loop {
-    step = if reader.reread_next() is some(again) {
-      again
-    } else if not rest.is_empty() {
-      line = rest.first_items(rest.find_or_end('\n') + 1)
-      rest = rest[line.size..]
-      reader.add_line(line)
-    } else if reader.is_mid_row() {
-      reader.end()
-    } else {
-      break
-    }
-
-    match step {
-      // A spreadsheet saves an unused row as nothing but commas.
-      :row => if not reader.row.all(cell => cell.is_blank()) { handle(reader, none) }
-      :invalid(kind) => handle(reader, kind)
-      :need_input => {}
-    }
+// An abandoned upload stops changing too. It has only one bad row, and as a correction it would
+// drop every row after the cut.
+fn Header.is_short(self, row: Lines) -> Bool {
+  var reader = CellReader()
+  if reader.read(row) is some(kind) {
+    kind == :unclosed_quote
+  } else {
+    reader.cells().size < @width
   }
 }
 
-fn parse_header(cells: [Text]) -> Header {
+fn Header.is_order(self, cells: [Text]) -> Bool {
+  _ = @parse_order(cells, 0) catch BadRow { .. } { return false }
+  true
+}
+
+fn read_header(lines: Lines) -> Header {
+  var reader = CellReader()
+  if reader.read(lines) is some(kind) {
+    fail UnusableFile { reason: "the header is invalid: {kind.message()}" }
+  }
+
+  cells = reader.cells()
   names = cells.map(cell => unicode.trim(cell).lower_ascii())
   var positions = List<Int>()
   for column in Column.all {

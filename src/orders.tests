@@ -86,6 +86,45 @@ test "a stray quote costs only its own line" {
   expect parse(header + rows).rejected.map(row => row.line) == [2]
 }
 
+// Returns 40 orders with a seventh column. A stray quote opens the cell `opened` of the 5th, and
+// another closes the cell `closed` of the `last`.
+fn with_stray_quotes(opened: Int, closed: Int, last: Int, date: Str = "2027-01-05") -> Text {
+  var text = header.replace("\n", ",note\n")
+  for number in 1..=40 {
+    var cells: List<Text> = ["A{number}", "Ann", "pen", "1", "1.50", date, "fragile"]
+    if number == 5 { cells[opened].insert(0, "\"") }
+    if number == last { cells[closed].add("\"") }
+    text.add("{cells.join(",")}\n")
+  }
+
+  text
+}
+
+test "two stray quotes cost only their own lines, in any columns" {
+  last = each(6, 30, 40)
+  sheet = parse(with_stray_quotes(each(0..7), each(0..7), last))
+  expect sheet.orders.size == 38
+  expect sheet.rejected.map(row => row.line) == [6, last + 1]
+}
+
+test "two stray quotes don't make many bad rows count as one" {
+  expect parse(with_stray_quotes(each(0..7), each(0..7), 30, date: "soon")).rejected.size == 40
+}
+
+test "a note with line breaks stays in its row, whether that's valid or not" {
+  note = each("\"two\nlines\"", "\"\n\n\"\"a\"\",\n\"", "\"due\nby, say, 2027-02-01\"")
+  top = header.replace("\n", ",note\n")
+  sheet = parse("{top}A,Ann,pen,1,1,2027-01-05,{note}\nB,Bo,pen,0,1,2027-01-05,{note}\n")
+  expect sheet.orders.map(order => order.order_id) == ["A"]
+  expect sheet.rejected.map(row => row.original) == ["B,Bo,pen,0,1,2027-01-05,{note}"]
+}
+
+test "a valid order's note may have a line with many commas" {
+  top = header.replace("\n", ",note\n")
+  sheet = parse("{top}A,Ann,pen,1,1,2027-01-05,\"sizes\n6, 8, 10, 12, 14, 16, 18\"\n")
+  expect sheet.orders.size == 1 and sheet.rejected == []
+}
+
 test "a byte that isn't UTF-8 costs only its own line" {
   sheet = parse(concat([header, "A,", [0xe9], ",pen,1,1,2027-01-05\nB,Bo,pen,1,1,2027-01-05"]))
   expect sheet.orders.map(order => order.order_id) == ["B"]
@@ -99,4 +138,13 @@ test "damage to one row leaves the others, and never hides that row" (position: 
     parse(concat([header, "a1,Ann,pen,1,1,2027-01-05\n", row, "\nc1,Cy,pen,1,1,2027-01-05\n"]))
   expect sheet.orders.first()?.order_id == "a1" and sheet.orders.last()?.order_id == "c1"
   expect sheet.orders.size + sheet.rejected.size >= 3
+}
+
+// Up to two quotes land anywhere in the rows, which here have no quotes of their own.
+test "wherever stray quotes fall, each line is an order or is set aside" (places: [u8; 2]) {
+  var rows = ["A", "B", "C", "D"].map(key => "{key},Ann,pen,1,1.50,2027-01-05,note\n").join("")
+  for place in places { rows.insert(Int(place) % rows.size, "\"") }
+  sheet = parse(header.replace("\n", ",note\n") + rows)
+  lines = sheet.orders.map(order => order.line) + sheet.rejected.map(row => row.line)
+  expect lines.sorted() == [2, 3, 4, 5] and sheet.orders.size >= 2
 }

@@ -86,7 +86,7 @@ fn Store.read_sheet(self, digest: Str) -> Sheet {
   path = @contents_path(digest)
   contents = io.read(path)
   if digest_of(contents) != digest { fail error.other("{path.display()} is damaged") }
-  orders.parse(contents) catch e {
+  orders.parse(contents, is_stored: true) catch e {
     fail error.other("{path.display()} can't be used: {e.reason}")
   }
 }

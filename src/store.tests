@@ -1,0 +1,16 @@
+import system { FakeDisk }
+import unix { FileControl, FileInfo }
+import ./helpers { arrival }
+
+with Fs, Disk, FileInfo, FileControl = FakeDisk.new()
+
+test "a file that an earlier version imported stays readable, though it would be rejected today" {
+  contents = "order_id,customer,sku,quantity,unit_price,order_date\nA,Ann,pen,1,1,2027-01-05\n"
+    + "B,\"Bo\nJr\",pen"
+  expect arrivals.assess(contents) is :unusable(_)
+
+  store = Store.create("store")
+  store.keep_contents(contents)
+  _ = store.update((edit ledger) => ledger.record([arrival("a.csv", digest_of(contents))]))
+  expect io.read_text("store/master.csv").contains("\nA,Ann,")
+}
