@@ -37,6 +37,8 @@
 - A file with only bad rows is rejected, even at `--max-bad 100`.
 - A file whose last line has too few cells or an open quote, and no line break, is rejected as half
   uploaded. An upload that was abandoned elsewhere, as between two rows, looks complete.
+- A file is rejected if a quote in its header takes in orders, or if a line has several orders with
+  only a CR between them.
 - A rejected file is judged again only when it's sent again, renamed or touched.
 - A rename is known by the file's contents, inode and modification time. A file that's both renamed
   and edited between two runs is a new file, and one that's uploaded again under a new name is a copy.

@@ -67,10 +67,16 @@ fn is_blank(line: [u8]) -> Bool {
 fn has_odd_quotes(line: [u8]) -> Bool { line.count(byte => byte == '"') % 2 == 1 }
 
 // Whether a line has enough cells for a row, if its quotes are ignored.
-fn is_full(line: [u8], width: Size) -> Bool { line.count(byte => byte == ',') + 1 >= width }
+pub fn is_full(line: [u8], width: Size) -> Bool { line.count(byte => byte == ',') + 1 >= width }
 
-fn looks_like_order(line: [u8], width: Size) -> Bool {
+pub fn looks_like_order(line: [u8], width: Size) -> Bool {
   is_full(line, width) and line.split(',').any(is_date)
+}
+
+// Whether a line is really several, which end in a CR alone.
+pub fn has_several_rows(line: [u8], width: Size) -> Bool {
+  line.find_or_end('\r') < line.size - 1
+    and line.split('\r').list().count(part => looks_like_order(part, width)) > 1
 }
 
 fn is_date(cell: [u8]) -> Bool {

@@ -44,12 +44,21 @@ pub fn parse(contents: [u8], is_stored: Bool = false) -> Sheet {
   top = layout.next_row(lines, 0) else fail UnusableFile { reason: "the file is empty" }
   header = read_header(lines[top.first..top.end])
   rows = layout.find_rows(lines, top.end, header.width, cells => header.is_order(cells))
-  if not is_stored { header.check_file(lines, rows) }
+  if not is_stored { header.check_file(lines, top, rows) }
   header.sort_rows(lines, rows)
 }
 
 // Fails if the file may have more rows than can be counted.
-fn Header.check_file(self, lines: Lines, rows: [Span]) {
+fn Header.check_file(self, lines: Lines, top: Span, rows: [Span]) {
+  // A stray quote there can change the header's width too, so this goes by the required columns.
+  if lines[top.first + 1..top.end].any(line => layout.looks_like_order(line, Column.all.size)) {
+    fail UnusableFile { reason: "a quote in the header takes in the rows below it" }
+  }
+
+  if lines.find_where(line => layout.has_several_rows(line, @width)) is some(at) {
+    fail UnusableFile { reason: "line {at + 1} has several rows, with only a CR between them" }
+  }
+
   if rows.last() is some(last) and last.end == lines.size and @is_short(lines[last.first..]) {
     fail UnusableFile { reason: "it ends in the middle of a row, so it looks half uploaded" }
   }
@@ -81,10 +90,10 @@ fn Header.sort_rows(self, lines: Lines, rows: [Span]) -> Sheet {
 // drop every row after the cut.
 fn Header.is_short(self, row: Lines) -> Bool {
   var reader = CellReader()
-  if reader.read(row) is some(kind) {
-    kind == :unclosed_quote
-  } else {
-    reader.cells().size < @width
+  match reader.read(row.map(line => line.trim_partial_char())) {
+    none => reader.cells().size < @width
+    some(:unclosed_quote) => true
+    some(_) => not layout.is_full(row.join(""), @width)
   }
 }
 

@@ -80,6 +80,36 @@ test "a file that ends in the middle of a row is unusable" {
   ) fails UnusableFile { reason: "it ends in the middle of a row, so it looks half uploaded" }
 }
 
+test "a file that's cut anywhere before its last cell is unusable, even inside a character" {
+  row = "B,\"Zoë €\",pën,1,1,".bytes
+  expect parse(concat([
+    header,
+    "A,Ann,pen,1,1,2027-01-05\n",
+    row[..each(1..row.size)],
+  ])) fails UnusableFile { reason: "it ends in the middle of a row, so it looks half uploaded" }
+}
+
+test "another fault in the last line doesn't hide that it was cut" {
+  expect parse(header + "B,B\"o,pen") fails UnusableFile { .. }
+  expect parse(concat([header, "B,", [0xe9], ",pen"])) fails UnusableFile { .. }
+  expect reasons("B,B\"o,pen,1,1,2027-01-05").size == 1
+}
+
+test "a header may have a line break, but not orders" {
+  top = header.replace("\n", ",\"note\n")
+  expect parse("{top}(optional)\"\nA,Ann,pen,1,1,2027-01-05,\n").orders.size == 1
+  expect parse(
+    top + each("A,Ann,pen,1,1,2027-01-05,12\"\n", "A,Ann\",pen,1,1,2027-01-05,\n")
+  ) fails UnusableFile { reason: "a quote in the header takes in the rows below it" }
+}
+
+test "rows that are separated only by CRs don't count as one bad row" {
+  expect parse(
+    header + "A,Ann,pen,1,1,2027-01-05\rB,Bo,pen,1,1,2027-01-05" + each("", "\r", "\n")
+  ) fails UnusableFile { reason: "line 2 has several rows, with only a CR between them" }
+  expect reasons("A,An\rn,pen,1,1,2027-01-05\n").size == 1
+}
+
 test "a stray quote costs only its own line" {
   rows = "A,\"Ann,pen,1,1,2027-01-05\nB,Bo,pen,1,1,2027-01-05\nC,Cy,pen,1,1,2027-01-05\n"
   expect keys(rows) == ["B", "C"]
