@@ -17,6 +17,12 @@ pub data Counts { good: Size, bad: Size }
 pub data Arrival { seen: Sighting, received: Moment, quality: Quality, max_bad_percent: Percent }
 
 pub fn assess(contents: [u8]) -> Quality {
+  claim if orders.parse(contents) returns sheet {
+    result is :counted(rows) and rows.good == sheet.orders.size and rows.bad == sheet.rejected.size
+  }
+
+  claim if result is :counted(_) { orders.parse(contents) returns _ }
+
   sheet = orders.parse(contents) catch e { return :unusable(e.reason) }
   :counted(Counts { good: sheet.orders.size, bad: sheet.rejected.size })
 }

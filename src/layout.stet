@@ -12,6 +12,30 @@ pub data Span { first: Size, end: Size } where first < end
 // What a spreadsheet writes for an unused row.
 const filler = ascii_set(" \t\r,\"")
 
+pub spec fn has_text(line: [u8]) -> Bool {
+  any byte in line { byte is not ' ' | '\t' | '\r' | ',' | '"' }
+}
+
+// Each line from `from` on that has any text is in exactly one row, and no row has two lines that
+// look like orders.
+pub spec fn divides(rows: [Span], lines: Lines, from: Size, width: Size) -> Bool {
+  (every row in rows {
+    from <= row.first
+      and row.end <= lines.size
+      and lines[row.first..row.end].count(line => looks_like_order(line, width)) <= 1
+  })
+    and (every at, row in rows {
+      every earlier in rows[..at] { earlier.end <= row.first }
+    })
+    and every at in from..lines.size {
+      not has_text(lines[at]) or any row in rows { row.first <= at < row.end }
+    }
+}
+
+pub fn split_lines(contents: [u8]) -> List<[u8]> {
+  (contents.strip_prefix("\u{feff}") else contents).split('\n').list()
+}
+
 // Returns the rows from line `from` on, in a file whose header has `width` cells. `is_order` says
 // whether a row's cells are a valid order.
 pub fn find_rows(
@@ -20,8 +44,26 @@ pub fn find_rows(
   width: Size,
   is_order: fn([Text]) -> Bool,
 ) -> List<Span> {
+  claim divides(result, lines, from, width)
+
   var rows = List<Span>(), reader = CellReader(), first = from
   while next_row(lines, first) is some(quoted) {
+    invariant from <= first
+    invariant every row in rows {
+      from <= row.first
+        and row.end <= first
+        and row.end <= lines.size
+        and lines[row.first..row.end].count(line => looks_like_order(line, width)) <= 1
+    }
+
+    invariant every at, row in rows {
+      every earlier in rows[..at] { earlier.end <= row.first }
+    }
+
+    invariant every at in from..min(first, lines.size) {
+      not has_text(lines[at]) or any row in rows { row.first <= at < row.end }
+    }
+
     own = lines[quoted.first..quoted.end]
     is_whole = own.size == 1 or is_one_row(own, width, edit reader, is_order)
     first = if is_whole { quoted.end } else { quoted.first + 1 }
@@ -33,6 +75,9 @@ pub fn find_rows(
 
 // Returns the first row from line `from` on that isn't blank, going by its quotes alone.
 pub fn next_row(lines: Lines, from: Size) -> Span? {
+  claim if result is some(row) { from <= row.first and row.end <= lines.size }
+  claim every at in from..(result?.first else lines.size) { not has_text(lines[at]) }
+
   var first = from
   while first < lines.size and is_blank(lines[first]) { first += 1 }
   if first >= lines.size { return none }
@@ -52,6 +97,8 @@ fn is_one_row(
   edit reader: CellReader,
   is_order: fn([Text]) -> Bool,
 ) -> Bool {
+  claim if result { lines.count(line => looks_like_order(line, width)) <= 1 }
+
   error = reader.read(lines)
   if error is some(:bare_quote | :text_after_quote | :unclosed_quote) { return false }
   if lines.count(line => is_full(line, width)) <= 1 { return true }

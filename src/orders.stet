@@ -37,10 +37,28 @@ type Header { positions: List<Int>, width: Size }
 
 data BadRow { reason: Text }
 
+// Each row is in the sheet once, under the number of its first line, and nothing else is.
+spec fn accounts_for(sheet: Sheet, rows: [Span]) -> Bool {
+  sheet.orders.size + sheet.rejected.size == rows.size and every row in rows {
+    (any order in sheet.orders { order.line == row.first + 1 })
+      or any bad in sheet.rejected { bad.line == row.first + 1 }
+  }
+}
+
 // `is_stored` is for contents that the ledger has counted already. They aren't judged as a whole
 // again, since a check that was added later would stop the table from ever being rebuilt.
 pub fn parse(contents: [u8], is_stored: Bool = false) -> Sheet {
-  lines = (contents.strip_prefix("\u{feff}") else contents).split('\n').list()
+  // Every row below the header is a valid order or is set aside.
+  claim if succeeds {
+    layout.next_row(layout.split_lines(contents), 0) is some(top)
+      and read_header(layout.split_lines(contents)[top.first..top.end]) returns header
+      and any rows: List<Span> {
+        layout.divides(rows, layout.split_lines(contents), top.end, header.width)
+          and accounts_for(result, rows)
+      }
+  }
+
+  lines = layout.split_lines(contents)
   top = layout.next_row(lines, 0) else fail UnusableFile { reason: "the file is empty" }
   header = read_header(lines[top.first..top.end])
   rows = layout.find_rows(lines, top.end, header.width, cells => header.is_order(cells))
@@ -65,8 +83,21 @@ fn Header.check_file(self, lines: Lines, top: Span, rows: [Span]) {
 }
 
 fn Header.sort_rows(self, lines: Lines, rows: [Span]) -> Sheet {
+  claim accounts_for(result, rows)
+
+  // No order can hide another from the same file when they're merged.
+  claim every at, order in result.orders {
+    every earlier in result.orders[..at] { earlier.order_id != order.order_id }
+  }
+
   var sheet = Sheet {}, reader = CellReader(), first_lines = Map<Text, Int>()
-  for row in rows {
+  for done, row in rows {
+    invariant accounts_for(sheet, rows[..done])
+    invariant every order in sheet.orders { first_lines.has(order.order_id) }
+    invariant every at, order in sheet.orders {
+      every earlier in sheet.orders[..at] { earlier.order_id != order.order_id }
+    }
+
     (line, own) = (row.first + 1, lines[row.first..row.end])
     {
       if reader.read(own) is some(kind) { fail BadRow { reason: "{kind.message()}" } }
@@ -126,6 +157,8 @@ fn read_header(lines: Lines) -> Header {
 
 // Fails with every problem in the row, so that the partner can mend them all at once.
 fn Header.parse_order(self, cells: [Text], line: Int) -> Order {
+  claim if succeeds { result.line == line }
+
   if cells.size != @width {
     fail BadRow {
       reason: "has {cells.size.with_noun("cell", "cells")}, but the header has {@width}",
