@@ -35,6 +35,12 @@ pub fn Standing.in_force(self) -> List<Origin> {
     }
   }
 
+  // They're in the order that they were imported in, and each has the name that it came under.
+  claim result
+    == @imports.entry_list()
+      .filter(known => known.value.replaced_by is none)
+      .map(known => Origin { name: known.value.name, digest: known.key })
+
   @imports.filter_map((digest, known) => {
     if known.replaced_by is none { Origin { name: known.name, digest } } else { none }
   })
@@ -71,6 +77,37 @@ pub fn Standing.receive(edit self, entry: Entry) -> Outcome {
     other == name or @current.get(other) == (old @current).get(other)
   }
 
+  // Its own name changes hands only to new rows, or to a file in force that was renamed.
+  spec is_added = is_taken and not entry.arrival.has_no_rows()
+  spec is_renamed = (old self).is_in_force(digest) and (old @imports)[digest].file == entry.file
+  claim @current.get(name)
+    == if is_added or is_renamed { some(digest) } else { (old @current).get(name) }
+
+  // No import is ever forgotten or moved, even once it's replaced. A new one comes last.
+  claim @imports.keys()
+    == if is_added { (old @imports).keys() + [digest] } else { (old @imports).keys() }
+
+  // Each keeps its file and its name, and remembers the first correction that displaced it.
+  spec predecessor = if is_taken { (old @current).get(name) } else { none }
+  claim every other, was in old @imports {
+    @imports.get(other)
+      == if predecessor == other and was.replaced_by is none {
+        Import { ..was, replaced_by: entry.file }
+      } else {
+        was
+      }
+  }
+
+  // The outcome names the right files.
+  spec holder = (old self).file_called(name)
+  claim if is_taken { result == :imported(holder) }
+  claim if is_repeat {
+    result == :duplicate(
+      (old @imports)[digest].file,
+      if (old @current).get(name) == digest { none } else { holder },
+    )
+  }
+
   seen = entry.arrival.seen
   if @imports.get(seen.digest) is some(original) {
     kept = if @current.get(seen.name) == seen.digest { none } else { @file_called(seen.name) }
@@ -100,6 +137,13 @@ pub fn Standing.receive(edit self, entry: Entry) -> Outcome {
 
 // Returns the file that this name stands for, if it's in force.
 fn Standing.file_called(self, name: Str) -> Int? {
+  claim result
+    == if @current.get(name) is some(digest) and @is_in_force(digest) {
+      some(@imports[digest].file)
+    } else {
+      none
+    }
+
   known = try @imports.get(try @current.get(name))
   if known.replaced_by is none { known.file } else { none }
 }
