@@ -1,6 +1,7 @@
 // The record of every arrival. What's in force is never stored. It's worked out from this record.
 import json { Json }
 import ./arrivals { Arrival, Sighting, Stamp }
+import ./rules
 import ./standing { Entry, Outcome, Standing }
 
 // Entry n, counting from 1, has receipt n. A file's number is that of its first receipt.
@@ -86,13 +87,30 @@ proof fn filter_in_two_steps(entries: [Entry], file: Int, earlier: Set<Int>, now
 
 pub fn Ledger.restore(edit self, file: Int) { _ = @withdrawn.swap_remove(file) }
 
+// The entries before position `end` that aren't withdrawn.
+pub spec fn Ledger.history(self, end: Int) -> [Entry] {
+  @entries.first_items(end).filter(entry => not @withdrawn.has(entry.file))
+}
+
 pub fn Ledger.standing(self) -> Standing {
-  replay(@entries.filter(entry => not @withdrawn.has(entry.file)))
+  claim result.in_force() == rules.files_in_force(@history(@entries.size))
+
+  replayed = replay(@entries.filter(entry => not @withdrawn.has(entry.file)))
+  proof rules.same_files(replayed, @history(@entries.size))
+  replayed
 }
 
 fn replay(entries: [Entry]) -> Standing {
+  claim rules.follows(result, entries)
+
   var replayed = Standing()
-  for entry in entries { _ = replayed.receive(entry) }
+  for at, entry in entries {
+    invariant rules.follows(replayed, entries[..at])
+
+    proof rules.one_more(entries[..at], entry, entries[..at + 1])
+    _ = replayed.receive(entry)
+  }
+
   replayed
 }
 
