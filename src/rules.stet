@@ -1,5 +1,7 @@
 // What a history of arrivals means, oldest first and without the withdrawn ones. None of this runs.
 // It's what the ledger's claims hold the code to, so it mustn't call that code.
+part promises
+
 import ./master { Origin }
 import ./standing { Entry, Import, Standing }
 

@@ -1,0 +1,120 @@
+// What partners and the owner count on, for every history. The ledger is proved to follow the
+// rules, and these show that following them does no harm.
+part of rules
+
+pub proof fn contents_are_imported_once(history: [Entry]) {
+  claim every digest: Text {
+    imported(history).count(entry => digest_of(entry) == digest) <= 1
+  }
+
+  if history.size > 0 { contents_are_imported_once(without_last(history)) }
+}
+
+// A file with too many bad rows is never in force, and nor is one that didn't arrive.
+pub proof fn only_acceptable_files_are_in_force(history: [Entry]) {
+  claim every origin in files_in_force(history) {
+    any entry in history { origin_of(entry) == origin and entry.arrival.is_acceptable() }
+  }
+}
+
+// Good rows never go missing, unless other acceptable contents came later, under a name that
+// these had arrived under.
+pub proof fn only_a_correction_displaces(history: [Entry], sent: Entry) {
+  require history.has(sent), has_rows_to_import(sent)
+  claim (any origin in files_in_force(history) { origin.digest == digest_of(sent) })
+    or was_corrected(history, digest_of(sent))
+
+  is_imported(history, digest_of(sent))
+  replacement_is_later(history, digest_of(sent))
+}
+
+spec fn was_called(history: [Entry], digest: Text, name: Text) -> Bool {
+  any entry in history { digest_of(entry) == digest and name_of(entry) == name }
+}
+
+spec fn was_corrected(history: [Entry], digest: Text) -> Bool {
+  any at, later in history {
+    later.arrival.is_acceptable()
+      and digest_of(later) != digest
+      and was_called(history[..at], digest, name_of(later))
+  }
+}
+
+// A file that's too bad or a repeat changes nothing. Any other takes all of its predecessor out,
+// leaves the rest in their order, and comes last.
+pub proof fn an_arrival_changes_just_its_predecessor(before: [Entry], entry: Entry) {
+  claim files_in_force(before + [entry])
+    == if is_taken(before, entry) {
+      files_in_force(before).filter(origin => stands_for(before, name_of(entry)) != origin.digest)
+        + if has_rows_to_import(entry) { [origin_of(entry)] } else { [] }
+    } else {
+      files_in_force(before)
+    }
+
+  prove identical(without_last(before + [entry]), before)
+
+  survivors(imported(before), before, entry)
+  if is_added(before, entry) {
+    prove identical(imported(before + [entry]), imported(before) + [entry])
+    prove replacement(before + [entry], digest_of(entry)) is none
+    filter_join(
+      imported(before),
+      [entry],
+      each => replacement(before + [entry], digest_of(each)) is none,
+    )
+  } else {
+    prove identical(imported(before + [entry]), imported(before))
+    if not is_taken(before, entry) {
+      filter_all(
+        files_in_force(before),
+        origin => not is_taken(before, entry)
+          or stands_for(before, name_of(entry)) != origin.digest,
+      )
+    }
+  }
+
+  if is_taken(before, entry) {
+    filter_same(
+      files_in_force(before),
+      origin => not is_taken(before, entry) or stands_for(before, name_of(entry)) != origin.digest,
+      origin => stands_for(before, name_of(entry)) != origin.digest,
+    )
+  }
+}
+
+proof fn survivors(entries: [Entry], before: [Entry], entry: Entry) {
+  claim entries
+      .filter(each => replacement(before + [entry], digest_of(each)) is none)
+      .map(origin_of)
+    == entries
+      .filter(each => replacement(before, digest_of(each)) is none)
+      .map(origin_of)
+      .filter(
+        origin => not is_taken(before, entry) or stands_for(before, name_of(entry)) != origin.digest
+      )
+
+  prove identical(without_last(before + [entry]), before)
+
+  if entries.size > 0 { survivors(without_last(entries), before, entry) }
+}
+
+proof fn is_imported(history: [Entry], digest: Text) {
+  claim if original(history, digest) is some(entry) { imported(history).has(entry) }
+
+  if history.size > 0 { is_imported(without_last(history), digest) }
+}
+
+proof fn name_was_used(history: [Entry], name: Text) {
+  claim if stands_for(history, name) is some(digest) { was_called(history, digest, name) }
+
+  if history.size > 0 { name_was_used(without_last(history), name) }
+}
+
+proof fn replacement_is_later(history: [Entry], digest: Text) {
+  claim if replacement(history, digest) is not none { was_corrected(history, digest) }
+
+  if history.last() is some(last) {
+    replacement_is_later(without_last(history), digest)
+    name_was_used(without_last(history), name_of(last))
+  }
+}
