@@ -116,17 +116,112 @@ fn replay(entries: [Entry]) -> Standing {
 
 // Returns the fate of each entry, in order.
 pub fn Ledger.fates(self) -> List<Fate> {
+  claim result.size == @entries.size
+  claim every at, fate in result { fate.outcome == @outcome_at(at) }
+  claim every at, fate in result {
+    fate.replaced_by
+      == if fate.outcome is :imported(_) {
+        rules.replacement(@history(@entries.size), rules.digest_of(@entries[at]))?.file
+      } else {
+        none
+      }
+  }
+
+  // The files that are reported as imported with rows, and not replaced, are just those in the
+  // table.
+  claim @standing().in_force()
+    == range_list(0, @entries.size)
+      .filter(
+        at => result[at].outcome is :imported(_)
+          and result[at].replaced_by is none
+          and not @entries[at].arrival.has_no_rows()
+      )
+      .map(at => rules.origin_of(@entries[at]))
+
   var replayed = Standing(), fates = List<Fate>()
-  for entry in @entries {
+  for done, entry in @entries {
+    invariant rules.follows(replayed, @history(done))
+    invariant fates.size == done
+    invariant every at, fate in fates {
+      fate.outcome == @outcome_at(at) and fate.replaced_by is none
+    }
+
+    proof history_grows(self, done)
+    proof rules.one_more(@history(done), entry, @history(done) + [entry])
     outcome: Outcome = if @withdrawn.has(entry.file) { :withdrawn } else { replayed.receive(entry) }
     fates.push(Fate { outcome })
   }
 
   for at, entry in @entries {
+    invariant fates.size == @entries.size
+    invariant every other, fate in fates {
+      fate.outcome == @outcome_at(other)
+        and fate.replaced_by
+          == if other < at and fate.outcome is :imported(_) {
+            rules.replacement(@history(@entries.size), rules.digest_of(@entries[other]))?.file
+          } else {
+            none
+          }
+    }
+
     if fates[at].outcome is :imported(_) {
       fates[at].replaced_by = replayed.imports.get(entry.arrival.seen.digest)?.replaced_by
     }
   }
 
+  proof reported_in_force(self, fates, @entries.size)
   fates
+}
+
+spec fn Ledger.outcome_at(self, at: Int) -> Outcome {
+  entry = @entries.get(at) else return :withdrawn
+  if @withdrawn.has(entry.file) { :withdrawn } else { rules.outcome(@history(at), entry) }
+}
+
+proof fn history_grows(ledger: Ledger, at: Int) {
+  require 0 <= at < ledger.entries.size
+  claim identical(
+    ledger.history(at + 1),
+    if ledger.withdrawn.has(ledger.entries[at].file) {
+      ledger.history(at)
+    } else {
+      ledger.history(at) + [ledger.entries[at]]
+    },
+  )
+}
+
+proof fn reported_in_force(ledger: Ledger, fates: [Fate], end: Int) {
+  spec whole = ledger.history(ledger.entries.size)
+
+  require 0 <= end <= ledger.entries.size, fates.size == ledger.entries.size
+  require every at, fate in fates {
+    fate.outcome == ledger.outcome_at(at)
+      and (fate.outcome is not :imported(_)
+        or fate.replaced_by == rules.replacement(whole, rules.digest_of(ledger.entries[at]))?.file)
+  }
+
+  claim rules.imported(ledger.history(end))
+      .filter(entry => rules.replacement(whole, rules.digest_of(entry)) is none)
+      .map(rules.origin_of)
+    == range_list(0, end)
+      .filter(
+        at => fates[at].outcome is :imported(_)
+          and fates[at].replaced_by is none
+          and not ledger.entries[at].arrival.has_no_rows()
+      )
+      .map(at => rules.origin_of(ledger.entries[at]))
+
+  if end > 0 {
+    reported_in_force(ledger, fates, end - 1)
+    history_grows(ledger, end - 1)
+    spec before = ledger.history(end - 1)
+    spec entry = ledger.entries[end - 1]
+    prove identical(rules.without_last(before + [entry]), before)
+    prove identical(range_list(0, end), range_list(0, end - 1) + [end - 1])
+    if fates[end - 1].outcome is :imported(_) and not entry.arrival.has_no_rows() {
+      prove identical(rules.imported(ledger.history(end)), rules.imported(before) + [entry])
+    } else {
+      prove identical(rules.imported(ledger.history(end)), rules.imported(before))
+    }
+  }
 }

@@ -3,7 +3,7 @@
 part promises
 
 import ./master { Origin }
-import ./standing { Entry, Import, Standing }
+import ./standing { Entry, Import, Outcome, Standing }
 
 pub spec fn digest_of(entry: Entry) -> Text { entry.arrival.seen.digest }
 pub spec fn name_of(entry: Entry) -> Text { entry.arrival.seen.name }
@@ -76,6 +76,22 @@ pub spec fn replacement(history: [Entry], digest: Text) -> Entry? {
 
 pub spec fn files_in_force(history: [Entry]) -> [Origin] {
   imported(history).filter(entry => replacement(history, digest_of(entry)) is none).map(origin_of)
+}
+
+// What `entry` is reported to have done, after the history `before`.
+pub spec fn outcome(before: [Entry], entry: Entry) -> Outcome {
+  named = stands_for(before, name_of(entry))
+  holder = if named is some(digest) and replacement(before, digest) is none {
+    original(before, digest)?.file
+  } else {
+    none
+  }
+
+  if original(before, digest_of(entry)) is some(first) {
+    return :duplicate(first.file, if named == digest_of(entry) { none } else { holder })
+  }
+
+  if entry.arrival.is_acceptable() { :imported(holder) } else { :rejected }
 }
 
 pub spec fn import_of(history: [Entry], digest: Text) -> Import? {
