@@ -7,6 +7,8 @@ import ./standing { Entry, Outcome, Standing }
 // Entry n, counting from 1, has receipt n. A file's number is that of its first receipt.
 // A withdrawn file's entries stay, so that it isn't picked up again from the drop folder.
 pub type Ledger { pub readonly entries: List<Entry> = [], pub readonly withdrawn: Set<Int> = Set() }
+  // No entry is ever changed or removed, so a receipt's number always means the same arrival.
+  claim every method { (old @entries).is_prefix_of(@entries) }
 
 pub Ledger is Json
 
@@ -15,19 +17,90 @@ pub data Fate { outcome: Outcome, replaced_by: Int? = none }
 
 pub fn Ledger.new() -> Ledger { Ledger {} }
 
+spec fn last_called(entries: [Entry], name: Text) -> Int? {
+  entries.find_last_where(entry => rules.name_of(entry) == name)
+}
+
+spec fn Ledger.is_recorded(self, seen: Sighting) -> Bool {
+  last_called(@entries, seen.name) is some(at) and @entries[at].arrival.seen == seen
+}
+
 // Returns the sightings that differ from what last arrived under their names.
 pub fn Ledger.unrecorded(self, sightings: [Sighting]) -> List<Sighting> {
+  claim result == sightings.filter(seen => not @is_recorded(seen))
+
   var latest = Map<Text, Int>()
-  for at, entry in @entries { latest[entry.arrival.seen.name] = at }
+  for at, entry in @entries {
+    invariant every name: Text { latest.get(name) == last_called(@entries[..at], name) }
+
+    latest[entry.arrival.seen.name] = at
+  }
+
   sightings.filter(
     seen => not (latest.get(seen.name) is some(at) and @entries[at].arrival.seen == seen)
   )
 }
 
+spec fn last_with_stamp(entries: [Entry], digest: Text, stamp: Stamp) -> Entry? {
+  claim if result is some(entry) { entries.has(entry) and rules.digest_of(entry) == digest }
+
+  last = entries.last() else return none
+  if rules.digest_of(last) == digest and last.arrival.seen.stamp == stamp { return last }
+  last_with_stamp(rules.without_last(entries), digest, stamp)
+}
+
+spec fn last_with_name(entries: [Entry], digest: Text, name: Text) -> Entry? {
+  claim if result is some(entry) { entries.has(entry) and rules.digest_of(entry) == digest }
+
+  last = entries.last() else return none
+  if rules.digest_of(last) == digest and rules.name_of(last) == name { return last }
+  last_with_name(rules.without_last(entries), digest, name)
+}
+
+// An entry continues a file that was renamed, or else one that was sent again, or else is a new
+// one.
+spec fn is_numbered_well(before: [Entry], entry: Entry) -> Bool {
+  seen = entry.arrival.seen
+  same = last_with_stamp(before, seen.digest, seen.stamp)
+    else last_with_name(before, seen.digest, seen.name)
+  entry.file == (same?.file else (before.size + 1))
+}
+
+spec fn numbers_match_contents(entries: [Entry]) -> Bool {
+  every at, entry in entries {
+    1 <= entry.file <= at + 1 and rules.digest_of(entries[entry.file - 1]) == rules.digest_of(entry)
+  }
+}
+
 pub fn Ledger.record(edit self, new_arrivals: [Arrival]) {
+  claim @entries.map(entry => entry.arrival)
+    == (old @entries).map(entry => entry.arrival) + new_arrivals
+  claim identical(@withdrawn, old @withdrawn)
+  claim every at in (old @entries).size..@entries.size {
+    is_numbered_well(@entries[..at], @entries[at])
+  }
+
+  // So withdrawing one file can't take out other contents.
+  claim if numbers_match_contents(old @entries) { numbers_match_contents(@entries) }
+
+  spec earlier = @entries
   var known = KnownFiles {}
-  for entry in @entries { known.add(entry.arrival.seen, entry.file) }
-  for arrival in new_arrivals {
+  for at, entry in @entries {
+    invariant known.lists(@entries[..at])
+
+    known.add(entry.arrival.seen, entry.file)
+  }
+
+  for done, arrival in new_arrivals {
+    invariant known.lists(@entries)
+    invariant earlier.is_prefix_of(@entries)
+    invariant if numbers_match_contents(earlier) { numbers_match_contents(@entries) }
+    invariant @entries.map(entry => entry.arrival)
+      == earlier.map(entry => entry.arrival) + new_arrivals[..done]
+    invariant every at in earlier.size..@entries.size {
+      is_numbered_well(@entries[..at], @entries[at])
+    }
+
     file = known.find(arrival.seen) else (@entries.size + 1)
     known.add(arrival.seen, file)
     @entries.push(Entry { file, arrival })
@@ -39,6 +112,15 @@ pub fn Ledger.record(edit self, new_arrivals: [Arrival]) {
 type KnownFiles {
   by_stamp: Map<(Text, Stamp), Int> = Map(),
   by_name: Map<(Text, Text), Int> = Map(),
+}
+
+spec fn KnownFiles.lists(self, entries: [Entry]) -> Bool {
+  (every key: (Text, Stamp) {
+    @by_stamp.get(key) == last_with_stamp(entries, key.0, key.1)?.file
+  })
+    and every key: (Text, Text) {
+      @by_name.get(key) == last_with_name(entries, key.0, key.1)?.file
+    }
 }
 
 fn KnownFiles.add(edit self, seen: Sighting, file: Int) {
@@ -68,6 +150,11 @@ pub fn Ledger.withdraw(edit self, file: Int) {
     Ledger { ..old self, entries: (old @entries).filter(entry => entry.file != file) }.standing(),
   )
 
+  claim @entries == old @entries
+  claim every other: Int {
+    @withdrawn.has(other) == (other == file or (old @withdrawn).has(other))
+  }
+
   spec earlier = @withdrawn
   _ = @withdrawn.add(file)
   proof filter_in_two_steps(@entries, file, earlier, @withdrawn)
@@ -85,7 +172,25 @@ proof fn filter_in_two_steps(entries: [Entry], file: Int, earlier: Set<Int>, now
   }
 }
 
-pub fn Ledger.restore(edit self, file: Int) { _ = @withdrawn.swap_remove(file) }
+pub fn Ledger.restore(edit self, file: Int) {
+  // The file is back in its old place, and the other withdrawals stand.
+  claim @standing().in_force() == rules.files_in_force(
+    (old @entries).filter(entry => entry.file == file or not (old @withdrawn).has(entry.file))
+  )
+
+  claim @entries == old @entries
+  claim every other: Int {
+    @withdrawn.has(other) == (other != file and (old @withdrawn).has(other))
+  }
+
+  spec earlier = @withdrawn
+  _ = @withdrawn.swap_remove(file)
+  proof filter_same(
+    @entries,
+    entry => not @withdrawn.has(entry.file),
+    entry => entry.file == file or not earlier.has(entry.file),
+  )
+}
 
 // The entries before position `end` that aren't withdrawn.
 pub spec fn Ledger.history(self, end: Int) -> [Entry] {
