@@ -11,6 +11,11 @@ pub data Row { order: Order, origin: Frozen<Origin> }
 // How many hex digits of a file's SHA-256 tell its versions apart in the table.
 const digest_digits = 12
 
+const columns: List<Text> = [
+  "order_id", "customer", "sku", "quantity", "unit_price", "order_date",
+  "source_file", "source_sha256", "source_line",
+]
+
 spec fn is_last_with_its_key(rows: [Row], at: Int) -> Bool {
   every later in at + 1..rows.size { rows[later].order.order_id != rows[at].order.order_id }
 }
@@ -30,18 +35,61 @@ pub fn merge(rows: [Row]) -> Map<Text, Int> {
   winners
 }
 
-// Returns the table that `rows` merge into, as CSV that's sorted by key.
-pub fn to_csv(rows: [Row]) -> Text {
+// Returns where the table's rows are in `rows`, in the table's order.
+fn sorted_winners(rows: [Row]) -> List<Int> {
+  claim every at in result { 0 <= at < rows.size and is_last_with_its_key(rows, at) }
+  claim every row in rows {
+    any at in result { rows[at].order.order_id == row.order.order_id }
+  }
+
+  // The keys are in order, and none is there twice.
+  claim every place in 1..result.size {
+    rows[result[place - 1]].order.order_id < rows[result[place]].order.order_id
+  }
+
   var winners = merge(rows).values()
   winners.sort_by(at => rows[at].order.order_id[..])
+  winners
+}
 
+spec fn csv_line(cells: [Text]) -> [u8] { csv.format_row(cells, cells.size, ',') + ['\n'] }
+
+// README.md's columns, in order. This is only for the claim on `to_csv`.
+fn expected_cells(row: Row) -> List<Text> {
+  [
+    row.order.order_id,
+    row.order.customer,
+    row.order.sku,
+    "{row.order.quantity}",
+    "{row.order.unit_price}",
+    "{row.order.order_date}",
+    row.origin.name,
+    row.origin.digest.first_bytes(12),
+    "{row.order.line}",
+  ]
+}
+
+spec fn lines_of(rows: [Row], places: [Int]) -> [u8] {
+  last = places.last() else return []
+  row = rows.get(last) else return []
+  lines_of(rows, places[..places.size - 1]) + csv_line(expected_cells(row))
+}
+
+// Returns the table that `rows` merge into, as CSV that's sorted by key.
+pub fn to_csv(rows: [Row]) -> Text {
+  // Below the header there's just a line for each winner, with that row's own values and origin.
+  claim result.bytes == csv_line(columns) + lines_of(rows, sorted_winners(rows))
+
+  winners = sorted_winners(rows)
   var writer = csv.Writer.for_programs(',', line_ending: :lf)
-  writer.write_row([
-    "order_id", "customer", "sku", "quantity", "unit_price", "order_date",
-    "source_file", "source_sha256", "source_line",
-  ])
+  writer.write_row(columns)
+  for done, at in winners {
+    invariant not writer.escapes_formulas()
+      and writer.separator_byte() == ','
+      and writer.row_ending() == :lf
+      and writer.is_between_rows()
+    invariant writer.pending_text() == csv_line(columns) + lines_of(rows, winners[..done])
 
-  for at in winners {
     Row { order, origin } = rows[at]
     writer.write_row([
       order.order_id,

@@ -1,12 +1,12 @@
-const columns = "order_id,customer,sku,quantity,unit_price,order_date"
+const order_columns = "order_id,customer,sku,quantity,unit_price,order_date"
 
 fn rows_of(name: Str, lines: Str) -> List<Row> {
   origin = Frozen.of(Origin { name, digest: "0123456789abcdef" })
-  orders.parse("{columns}\n{lines}").orders.map(order => Row { order, origin })
+  orders.parse("{order_columns}\n{lines}").orders.map(order => Row { order, origin })
 }
 
 test "an empty table has just its header" {
-  expect to_csv([]) == "{columns},source_file,source_sha256,source_line\n"
+  expect to_csv([]) == "{order_columns},source_file,source_sha256,source_line\n"
 }
 
 test "the newest row wins, and the table is sorted by key" {
