@@ -6,7 +6,7 @@ import json { Json }
 import ./arrivals { Arrival }
 import ./drop_folder { digest_of }
 import ./ledger { Fate, Ledger }
-import ./master { Row }
+import ./master { Origin, Row }
 import ./orders { Sheet }
 import ./receipts { Details }
 
@@ -83,6 +83,12 @@ fn Store.load(self) -> Saved {
 fn Store.save(self, saved: Saved) { io.save(@ledger_path(), json.encode(saved)) }
 
 fn Store.read_sheet(self, digest: Str) -> Sheet {
+  claim if succeeds {
+    any io.read(_, _) returned contents {
+      digest_of(contents) == digest and orders.parse(contents, is_stored: true) == result
+    }
+  }
+
   path = @contents_path(digest)
   contents = io.read(path)
   if digest_of(contents) != digest { fail error.other("{path.display()} is damaged") }
@@ -91,11 +97,45 @@ fn Store.read_sheet(self, digest: Str) -> Sheet {
   }
 }
 
+fn add_rows(edit rows: List<Row>, file: Origin, take sheet: Sheet) {
+  claim rows == old rows + (old sheet.orders).map(order => Row { order, origin: Frozen.of(file) })
+
+  origin = Frozen.of(file)
+  for order in take sheet.orders { rows.push(Row { order, origin }) }
+}
+
+// Each file's orders in turn, with that file as their origin.
+spec fn rows_of(files: [Origin], sheets: [Sheet?]) -> [Row] {
+  some(some(sheet)) = sheets.last() else return []
+  file = files.get(sheets.size - 1) else return []
+  rows_of(files, sheets[..sheets.size - 1])
+    + sheet.orders.map(order => Row { order, origin: Frozen.of(file) })
+}
+
 fn Store.publish_table(self, current: Ledger) {
+  spec files = current.standing().in_force()
+
+  // It reads each file in force once, oldest first, and the table is made of all their orders.
+  claim before Store.read_sheet(_, digest) {
+    files.get(Store.read_sheet.calls.size)?.digest == digest
+  }
+
+  claim before master.to_csv(rows) {
+    Store.read_sheet.calls.size == files.size
+      and rows == rows_of(files, Store.read_sheet.calls.map(call => call.result))
+  }
+
+  claim before io.save(_, saved, _) { last master.to_csv returned text and saved == text.bytes }
+  claim if succeeds { io.save returned _ }
+
   var rows = List<Row>()
-  for file in current.standing().in_force() {
-    origin = Frozen.of(file)
-    for order in take @read_sheet(file.digest).orders { rows.push(Row { order, origin }) }
+  for at, file in current.standing().in_force() {
+    invariant Store.read_sheet.calls.size == at
+    invariant rows == rows_of(files, Store.read_sheet.calls.map(call => call.result))
+
+    spec earlier = Store.read_sheet.calls.map(call => call.result)
+    add_rows(edit rows, file, @read_sheet(file.digest))
+    prove identical(Store.read_sheet.calls.map(call => call.result)[..at], earlier)
   }
 
   io.save(@table_path(), master.to_csv(rows))
