@@ -334,6 +334,26 @@ test "after a kill or a power loss, the next run writes every missing paper" wit
   })
 }
 
+test "bad rows are set aside even if a killed run's file is withdrawn before its receipt"
+    with scenarios {
+  with_tool(() => {
+    prepare_work()
+    _ = sim.pause_at_file_operation(
+      each(1..=200),
+      1m,
+      () => run_command(Change.import_files.arguments),
+      _ => scenarios.kill(),
+    )
+
+    // These are refused if the run didn't get as far as recording the file.
+    _ = withdrawal("2")
+    _ = run_command("restore 2 --store store")
+    expect run_command(Change.import_files.arguments).exit_code == 0
+    expect table_words() == "A2@a.csv:2"
+    expect read_file("store/rejected/000002.csv")?.contains("B,Ann") == true
+  })
+}
+
 test "two commands at once act as if one ran after the other" with scenarios {
   set_time_limit(120s)
   with_tool(() => {

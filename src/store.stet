@@ -3,12 +3,12 @@
 import error
 import io
 import json { Json }
-import ./arrivals { Arrival }
 import ./drop_folder { digest_of }
 import ./ledger { Fate, Ledger }
 import ./master { Origin, Row }
 import ./orders { Sheet }
 import ./receipts { Details }
+import ./standing { Entry }
 
 pub type Store { top: Path }
 
@@ -144,7 +144,7 @@ fn Store.publish_table(self, current: Ledger) {
 // The folders are made each time, since whoever sends the papers on may have moved them away.
 fn Store.publish_receipt(self, current: Ledger, at: Int, fate: Fate) {
   (number, arrival) = (at + 1, current.entries[at].arrival)
-  details = @read_details(current, arrival, fate)
+  details = @read_details(current, at, fate)
   if not details.rejected.is_empty() {
     io.make_folders("{@top}/rejected")
     io.save(
@@ -160,10 +160,13 @@ fn Store.publish_receipt(self, current: Ledger, at: Int, fate: Fate) {
   )
 }
 
-fn Store.read_details(self, current: Ledger, arrival: Arrival, fate: Fate) -> Details {
-  if fate.outcome is :duplicate(_, _) | :withdrawn or arrival.quality is :unusable(_) {
-    return Details {}
-  }
+fn Store.read_details(self, current: Ledger, at: Int, fate: Fate) -> Details {
+  Entry { file, arrival } = current.entries[at]
+
+  // After an interrupted run, a file can be withdrawn before its first receipt is written. It may
+  // be restored, and there'll be no other chance to list its bad rows.
+  is_repeat = fate.outcome is :duplicate(_, _) or (fate.outcome is :withdrawn and file != at + 1)
+  if is_repeat or arrival.quality is :unusable(_) { return Details {} }
 
   sheet = @read_sheet(arrival.seen.digest)
   :imported(some(replaced)) = fate.outcome else return Details { rejected: sheet.rejected }

@@ -1,6 +1,7 @@
 import system { FakeDisk }
 import unix { FileControl, FileInfo }
 import ./helpers { arrival }
+import ./arrivals
 
 with Fs, Disk, FileInfo, FileControl = FakeDisk.new()
 
