@@ -40,6 +40,14 @@ pub fn survey(folder: io.Folder) -> Survey {
 // Returns a file's contents if it's still just as it was seen, and nobody is known to be writing
 // it. Otherwise it fails with Skipped.
 pub fn read_settled(folder: io.Folder, seen: Sighting) -> List<u8> {
+  claim if succeeds {
+    digest_of(result) == seen.digest
+      and (last io.File.stat returned stat
+        and stat.modified == seen.stamp.modified
+        and stat.inode == seen.stamp.inode)
+      and (last io.Folder.is_open_for_writing returned is_open and is_open != true)
+  }
+
   {
     file = folder.open(seen.name)
     contents = file.read_all()

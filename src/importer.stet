@@ -4,6 +4,7 @@ import io
 import tasks
 import ./arrivals { Arrival, Percent, assess }
 import ./drop_folder { Skipped }
+import ./ledger { Ledger }
 import ./store { Store, Update }
 
 pub data Policy { settle: Duration, max_bad_percent: Percent }
@@ -11,6 +12,26 @@ pub data Policy { settle: Duration, max_bad_percent: Percent }
 pub data Run { update: Update, skipped: List<Skipped> }
 
 pub fn run(drop_path: Path, store_path: Path, policy: Policy) -> Run {
+  // A file is read only if it was seen before a full wait.
+  claim before wait(_) { drop_folder.survey returned _ }
+  claim drop_folder.survey.calls.size <= 1
+  claim before drop_folder.read_settled(_, seen) {
+    wait(duration: policy.settle) returned _
+      and any drop_folder.survey returned found { found.files.has(seen) }
+  }
+
+  // It's recorded only if it was unchanged and its contents were kept, with their own counts.
+  claim before Ledger.record(_, recorded) {
+    every arrival in recorded {
+      arrival.max_bad_percent == policy.max_bad_percent
+        and any drop_folder.read_settled(_, seen) returned contents {
+          seen == arrival.seen
+            and arrival.quality == assess(contents)
+            and any Store.keep_contents(_, kept) returned _ { kept == contents }
+        }
+    }
+  }
+
   if io.is_within(store_path, drop_path) or io.is_within(drop_path, store_path) {
     fail error.other("the drop folder and the store can't be inside one another")
   }
@@ -21,16 +42,14 @@ pub fn run(drop_path: Path, store_path: Path, policy: Policy) -> Run {
   candidates = target.read_ledger().unrecorded(survey.files)
 
   // Files are watched, and not judged by their age, since their times come from others' clocks.
-  if not candidates.is_empty() and tasks.sleep(policy.settle) is not :woke {
-    fail error.other("the wait for uploads to settle was interrupted")
-  }
+  if not candidates.is_empty() { wait(policy.settle) }
 
   var skipped = survey.skipped
-  update = target.update((edit ledger) => {
+  update = target.update((edit current) => {
     var settled = List<Arrival>()
 
     // Another run may have recorded some of them during the wait.
-    for seen in ledger.unrecorded(candidates) {
+    for seen in current.unrecorded(candidates) {
       contents = drop_folder.read_settled(folder, seen) catch Skipped(file) {
         skipped.push(file)
         continue
@@ -45,8 +64,14 @@ pub fn run(drop_path: Path, store_path: Path, policy: Policy) -> Run {
       })
     }
 
-    ledger.record(settled)
+    current.record(settled)
   })
 
   Run { update, skipped }
+}
+
+fn wait(duration: Duration) {
+  if tasks.sleep(duration) is not :woke {
+    fail error.other("the wait for uploads to settle was interrupted")
+  }
 }

@@ -53,6 +53,10 @@ fn Site.withdraw(self, reference: Str) {
   })
 }
 
+test "a wait that's cut short doesn't count" {
+  _ = tasks.within(1s, () => { expect wait(1m) fails error.Error { .. } })
+}
+
 // The model follows each file by an identity that it gives it at the upload, and knows no digests.
 data Delivery { identity: Int, name: Name, contents: Contents }
 data InForce { delivery: Delivery, names: List<Name> }

@@ -46,6 +46,31 @@ pub fn Store.keep_contents(self, contents: [u8]) {
 
 // Every change goes through here. It also finishes the publishing of one that was interrupted.
 pub fn Store.update<E>(self, change: fn(edit Ledger) fails E) -> Update {
+  claim before Store.load(_) { io.lock returned _ }
+
+  // The table and the receipts come from the ledger that was saved, and it's marked as published
+  // only when they've all been written.
+  claim before Store.publish_table(_, current) {
+    last Store.save(_, saved) returned _ and identical(saved.ledger, current)
+  }
+
+  claim before Store.publish_receipt(_, current, at, fate) {
+    (last Store.save(_, saved) returned _
+        and identical(saved.ledger, current)
+        and at == saved.receipt_count + Store.publish_receipt.calls.size)
+      and current.fates().get(at) == fate
+  }
+
+  claim before Store.save(_, saved) {
+    last Store.load returned loaded
+      and saved.receipt_count == loaded.receipt_count + Store.publish_receipt.calls.size
+      and Store.publish_receipt never failed
+      and (not saved.is_published
+        or (saved.receipt_count == saved.ledger.entries.size
+          and last Store.publish_table(_, current) returned _
+          and identical(saved.ledger, current)))
+  }
+
   _lock = io.lock("{@top}/")
   before = @load()
   var after = copy before.ledger
