@@ -53,6 +53,12 @@ fn Site.withdraw(self, reference: Str) {
   })
 }
 
+fn Site.restore(self, reference: Str) {
+  _ = Store.open("{@top}/store").update((edit ledger) => {
+    for file in ledger.find_files(reference) { ledger.restore(file) }
+  })
+}
+
 test "a wait that's cut short doesn't count" {
   _ = tasks.within(1s, () => { expect wait(1m) fails error.Error { .. } })
 }
@@ -166,4 +172,105 @@ test "after a withdrawal, the table is byte for byte that of a site that never g
   }
 
   expect got_it.master() == never_did.master()
+}
+
+// Here any files may be withdrawn and restored along the way, whoever else has their contents.
+type Action =
+  | upload(Name, Contents)
+  | copy_file(Name, Name)
+  | rename(Name, Name)
+  | run
+  | withdraw(u8)
+  | restore(u8)
+
+type Actions = List<Action> where it.size <= 20
+
+// An upload is known by its position among the actions. `file_of` gives the first upload of the
+// file that it turned out to be, since one that's sent again under a name is the same file.
+data Story {
+  uploads: Map<Int, Contents> = Map(),
+  file_of: Map<Int, Int> = Map(),
+  withdrawn: Set<Int> = Set(),
+}
+
+fn Site.play(self, actions: [Action]) -> Story {
+  var story = Story {}, present = Map<Name, Int>(), known = Map<(Name, Contents), Int>()
+  var receipts = List<Int>()
+  for at, action in actions {
+    match action {
+      :upload(name, contents) => {
+        (story.uploads[at], present[name]) = (contents, at)
+        @upload(name, contents)
+      }
+      :copy_file(from, to) => if present.get(from) is some(source) {
+        contents = story.uploads[source]
+        (story.uploads[at], present[to]) = (contents, at)
+        @upload(to, contents)
+      }
+      :rename(from, to) => {
+        moved = present.swap_remove(from)
+        if moved is some(upload) { present[to] = upload } else { _ = present.swap_remove(to) }
+        @rename(from, to)
+      }
+      :run => for entry in @run().ledger.entries[receipts.size..] {
+        name = Name.from_name(entry.arrival.seen.name.trim_suffix(".csv")) else panic("no name")
+        upload = present[name]
+        file = story.file_of.get(upload) else known.get((name, story.uploads[upload])) else upload
+        (story.file_of[upload], known[(name, story.uploads[upload])]) = (file, file)
+        receipts.push(file)
+      }
+      :withdraw(pick) => if not receipts.is_empty() {
+        _ = story.withdrawn.add(receipts[Int(pick) % receipts.size])
+        @withdraw("{Int(pick) % receipts.size + 1}")
+      }
+      :restore(pick) => if not receipts.is_empty() {
+        _ = story.withdrawn.swap_remove(receipts[Int(pick) % receipts.size])
+        @restore("{Int(pick) % receipts.size + 1}")
+      }
+    }
+  }
+
+  story
+}
+
+fn Site.play_without_withdrawn(self, actions: [Action], story: Story) {
+  for at, action in actions {
+    match action {
+      :upload(name, _) | :copy_file(_, name) => if story.uploads.get(at) is some(contents) {
+        is_withdrawn = story.withdrawn.has(story.file_of.get(at) else at)
+        if is_withdrawn { io.remove(@path(name)) } else { @upload(name, contents) }
+      }
+      :rename(from, to) => @rename(from, to)
+      :run => _ = @run()
+      :withdraw(_) | :restore(_) => {}
+    }
+  }
+}
+
+fn expect_no_trace(actions: [Action]) {
+  (got_them, never_did) = (Site("got_them"), Site("never_did"))
+  never_did.play_without_withdrawn(actions, got_them.play(actions))
+  expect got_them.master() == never_did.master()
+}
+
+test "after any withdrawals, the table is that of a site that got all but those files" (
+  actions: Actions,
+  last_picks: [u8; 2],
+) {
+  expect_no_trace(actions + [Action.run, :withdraw(last_picks[0]), :withdraw(last_picks[1])])
+}
+
+test "a copy that takes over is corrected and withdrawn as if it had been the only one" {
+  expect_no_trace([
+    :upload(:a, :first),
+    :copy_file(:a, :b),
+    :upload(:c, :second),
+    :run,
+    each(Action.rename(:a, :c), :rename(:b, :c), :copy_file(:a, :c)),
+    :run,
+    :upload(each(Name.all), :third),
+    :run,
+    :withdraw(each(0, 1)),
+    :withdraw(u8(each(0..5))),
+  ])
 }
