@@ -26,6 +26,18 @@ test "order files are listed oldest first, and others are passed over" {
   ]
 }
 
+test "files with the same time are listed by name" {
+  noon = system.FileTime.from_seconds(43_200)
+  for name in ["b.csv", "c.csv", "a.csv"] {
+    _ = put(name, "text")
+    file_details.set_times("drop/{name}", noon, noon)
+  }
+
+  found = survey(io.Folder.open_to_read("drop"))
+  expect found.files.all(seen => seen.stamp.modified == found.files[0].stamp.modified)
+  expect found.files.map(seen => seen.name) == ["a.csv", "b.csv", "c.csv"]
+}
+
 test "a file or a folder that can't be read doesn't hide the rest" {
   _ = put("a.csv", "text")
   _ = put("b/orders.csv", "text")

@@ -39,3 +39,8 @@ test "a rejected file is judged again when it's sent again" {
   ]
   expect ledger.standing().in_force().map(origin => origin.digest) == ["v2"]
 }
+
+test "a file is found by any of its receipts or names" {
+  ledger = ledger_of([arrival("a", "v1"), arrival("b", "v1"), arrival("c", "v2")])
+  expect ledger.find_files(each("1", "2", "#2", "a", "b")) == [1]
+}

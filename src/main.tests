@@ -101,6 +101,17 @@ test "an upload that's still growing waits for the next run" with scenarios {
   })
 }
 
+test "by default, a file has to stay unchanged for ten seconds" with scenarios {
+  with_tool(() => {
+    upload("a.csv", "A1")
+    process = start_command(run)
+    scenarios.wait(9900ms)
+    upload("a.csv", "A1 B1")
+    expect process.wait_for_exit(1s) == 0
+    expect process.stdout() == "a.csv: still changing, so left for the next run\n"
+  })
+}
+
 test "files that aren't picked up are named, safely" with scenarios {
   with_tool(() => {
     upload("a\n#9.xlsx", "A1")
@@ -171,6 +182,26 @@ test "a receipt names the bad rows and the dropped ones" with scenarios {
     // An earlier receipt still says what happened at the time.
     expect receipt(1)[3..] == ["Result:    imported 3 rows"]
     expect read_file("store/rejected/000001.csv") is none
+  })
+}
+
+test "a receipt lists every bad row, and the keys of its own predecessor" with scenarios {
+  with_tool(() => {
+    upload_and_run("a.csv", "A1")
+    upload_and_run("b.csv", "B1 C1")
+    upload("b.csv", "D0 B2 E0 B3")
+    _ = run_command("{run} --max-bad 75")
+    expect receipt(3).last() == "Dropped:   C"
+    rejected = read_file("store/rejected/000003.csv") else panic("no rows were set aside")
+    expect rejected.lines().map(line => "{line.cut(',').0}") == ["line", "2", "4", "5"]
+  })
+}
+
+test "a file's name can't forge a line of the output or of its receipt" with scenarios {
+  with_tool(() => {
+    upload("a\n#9.csv", "A1")
+    expect run_command(run) == printed("#1 a\u{fffd}#9.csv: imported 1 row")
+    expect receipt(1)[1] == "File:      a\u{fffd}#9.csv"
   })
 }
 
@@ -258,6 +289,16 @@ test "a copy takes over from a withdrawn file" with scenarios {
     expect table_words() == "A1@b.csv:2"
     expect withdrawal("b.csv") == printed("#2 b.csv: withdrawn")
     expect table_words() == ""
+  })
+}
+
+test "a withdrawn file's bad rows aren't set aside again when it's sent again" with scenarios {
+  with_tool(() => {
+    upload("a.csv", "A0")
+    _ = run_command(run)
+    _ = withdrawal("1")
+    upload_and_run("a.csv", "A0")
+    expect receipt(2)[3..] == ["Result:    withdrawn"]
   })
 }
 
@@ -351,6 +392,18 @@ test "bad rows are set aside even if a killed run's file is withdrawn before its
     expect run_command(Change.import_files.arguments).exit_code == 0
     expect table_words() == "A2@a.csv:2"
     expect read_file("store/rejected/000002.csv")?.contains("B,Ann") == true
+  })
+}
+
+test "a withdrawal reports the receipts that it writes for an interrupted run" with scenarios {
+  with_tool(() => {
+    upload_and_run("a.csv", "A1")
+    upload("b.csv", "B1")
+    main_host().edit_disk(disk => disk.denied = ["store/receipts"])
+    expect run_command(run).exit_code == 2
+    main_host().edit_disk(disk => disk.denied = [])
+    expect withdrawal("1") == printed("#1 a.csv: withdrawn\n#2 b.csv: imported 1 row")
+    expect receipt(2)[3] == "Result:    imported 1 row"
   })
 }
 

@@ -178,3 +178,26 @@ test "wherever stray quotes fall, each line is an order or is set aside" (places
   lines = sheet.orders.map(order => order.line) + sheet.rejected.map(row => row.line)
   expect lines.sorted() == [2, 3, 4, 5] and sheet.orders.size >= 2
 }
+
+test "a row with too many cells is rejected" {
+  expect reasons("A,Ann,pen,1,1,2027-01-05,\n") == ["2: has 7 cells, but the header has 6"]
+}
+
+test "a quote by itself is a bad row, with a reason" {
+  expect reasons("\"\n") == ["2: a quote isn't closed"]
+}
+
+test "stray quotes on short lines don't take in the order between them" {
+  rows = "\"oops\nB,\"Bo, Jr\",pen,1,1,2027-01-05\n12\"\n"
+  expect keys(rows) == ["B"] and reasons(rows).size == 2
+}
+
+test "stray quotes are noticed among padded cells and CR LF endings" {
+  sheet = parse(with_stray_quotes(6, 6, 30, date: " 2027-01-05 ").replace("\n", "\r\n"))
+  expect sheet.orders.size == 38 and sheet.rejected.size == 2
+}
+
+test "a row may be longer than the CSV reader's default limit of 1 MiB" {
+  top = header.replace("\n", ",note\n")
+  expect parse("{top}A,Ann,pen,1,1,2027-01-05,{"x".repeat(1 << 20)}\n").orders.size == 1
+}

@@ -34,3 +34,12 @@ import
 
 "$PROGRAM" withdraw 2002 --store store > out
 cmp before.csv store/master.csv
+
+# Stray quotes half a million rows apart cost two rows, and one in every row doesn't slow it down.
+orders 500000 | sed -e '3s/,Customer/,"Customer/' -e '$s/,pen/",pen/' > drop/large.csv
+import
+[ "$(cat out)" = '#2003 large.csv: imported 489,998 rows, set aside 10,002, replacing #1' ]
+orders 200000 | sed '2,$s/,Customer/,"Customer/' > drop/large.csv
+import || [ $? -eq 1 ]
+[ "$(cat out)" = '#2004 large.csv: rejected, since it has no valid row' ]
+[ "$(wc -l < store/rejected/002004.csv)" -eq 200001 ]
