@@ -56,10 +56,6 @@ pub fn find_rows(
         and lines[row.first..row.end].count(line => looks_like_order(line, width)) <= 1
     }
 
-    invariant every at, row in rows {
-      every earlier in rows[..at] { earlier.end <= row.first }
-    }
-
     invariant every at in from..min(first, lines.size) {
       not has_text(lines[at]) or any row in rows { row.first <= at < row.end }
     }

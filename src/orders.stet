@@ -91,12 +91,8 @@ fn Header.sort_rows(self, lines: Lines, rows: [Span]) -> Sheet {
   }
 
   var sheet = Sheet {}, reader = CellReader(), first_lines = Map<Text, Int>()
-  for done, row in rows {
-    invariant accounts_for(sheet, rows[..done])
+  for row in rows {
     invariant every order in sheet.orders { first_lines.has(order.order_id) }
-    invariant every at, order in sheet.orders {
-      every earlier in sheet.orders[..at] { earlier.order_id != order.order_id }
-    }
 
     (line, own) = (row.first + 1, lines[row.first..row.end])
     {

@@ -81,40 +81,3 @@ pub proof fn an_arrival_changes_just_its_predecessor(before: [Entry], entry: Ent
     )
   }
 }
-
-proof fn survivors(entries: [Entry], before: [Entry], entry: Entry) {
-  claim entries
-      .filter(each => replacement(before + [entry], digest_of(each)) is none)
-      .map(origin_of)
-    == entries
-      .filter(each => replacement(before, digest_of(each)) is none)
-      .map(origin_of)
-      .filter(
-        origin => not is_taken(before, entry) or stands_for(before, name_of(entry)) != origin.digest
-      )
-
-  prove identical(without_last(before + [entry]), before)
-
-  if entries.size > 0 { survivors(without_last(entries), before, entry) }
-}
-
-proof fn is_imported(history: [Entry], digest: Text) {
-  claim if original(history, digest) is some(entry) { imported(history).has(entry) }
-
-  if history.size > 0 { is_imported(without_last(history), digest) }
-}
-
-proof fn name_was_used(history: [Entry], name: Text) {
-  claim if stands_for(history, name) is some(digest) { was_called(history, digest, name) }
-
-  if history.size > 0 { name_was_used(without_last(history), name) }
-}
-
-proof fn replacement_is_later(history: [Entry], digest: Text) {
-  claim if replacement(history, digest) is not none { was_corrected(history, digest) }
-
-  if history.last() is some(last) {
-    replacement_is_later(without_last(history), digest)
-    name_was_used(without_last(history), name_of(last))
-  }
-}

@@ -1,6 +1,6 @@
 // What a history of arrivals means, oldest first and without the withdrawn ones. None of this runs.
 // It's what the ledger's claims hold the code to, so it mustn't call that code.
-part promises
+part promises, proofs/rules
 
 import ./master { Origin }
 import ./standing { Entry, Import, Outcome, Standing }
@@ -104,59 +104,4 @@ pub spec fn follows(state: Standing, history: [Entry]) -> Bool {
   state.imports.keys() == imported(history).map(digest_of)
     and (every name: Text { state.current.get(name) == stands_for(history, name) })
     and every digest: Text { state.imports.get(digest) == import_of(history, digest) }
-}
-
-pub proof fn one_more(before: [Entry], entry: Entry, after: [Entry]) {
-  require identical(after, before + [entry])
-  claim every digest: Text {
-    import_of(after, digest)
-      == if import_of(before, digest) is some(was) {
-        if was.replaced_by is none
-            and is_taken(before, entry)
-            and stands_for(before, name_of(entry)) == digest {
-          some(Import { ..was, replaced_by: entry.file })
-        } else {
-          some(was)
-        }
-      } else if digest == digest_of(entry) and is_added(before, entry) {
-        some(Import { file: entry.file, name: name_of(entry) })
-      } else {
-        none
-      }
-  }
-
-  prove identical(without_last(after), before)
-}
-
-pub proof fn same_files(state: Standing, history: [Entry]) {
-  require follows(state, history)
-  claim state.in_force() == files_in_force(history)
-
-  spec known = state.imports.entry_list()
-  spec entries = imported(history)
-  prove known.size == entries.size
-  prove every at in 0..known.size { known[at].key == digest_of(entries[at]) }
-  prove every at in 0..known.size {
-    import_of(history, digest_of(entries[at])) == known[at].value
-  }
-
-  same_files_in(known, entries, history)
-}
-
-proof fn same_files_in(known: [MapEntry<Text, Import>], entries: [Entry], history: [Entry]) {
-  require known.size == entries.size
-  require every at in 0..known.size {
-    known[at].key == digest_of(entries[at])
-      and known[at].value.name == name_of(entries[at])
-      and known[at].value.replaced_by == replacement(history, digest_of(entries[at]))?.file
-  }
-
-  claim known
-      .filter(each => each.value.replaced_by is none)
-      .map(each => Origin { name: each.value.name, digest: each.key })
-    == entries.filter(entry => replacement(history, digest_of(entry)) is none).map(origin_of)
-
-  if known.size > 0 {
-    same_files_in(known[..known.size - 1], entries[..known.size - 1], history)
-  }
 }

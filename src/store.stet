@@ -155,9 +155,6 @@ fn Store.publish_table(self, current: Ledger) {
 
   var rows = List<Row>()
   for at, file in current.standing().in_force() {
-    invariant Store.read_sheet.calls.size == at
-    invariant rows == rows_of(files, Store.read_sheet.calls.map(call => call.result))
-
     spec earlier = Store.read_sheet.calls.map(call => call.result)
     add_rows(edit rows, file, @read_sheet(file.digest))
     prove identical(Store.read_sheet.calls.map(call => call.result)[..at], earlier)

@@ -1,0 +1,71 @@
+// Lemmas for the ledger's claims.
+part of ledger
+
+spec fn KnownFiles.lists(self, entries: [Entry]) -> Bool {
+  (every key: (Text, Stamp) {
+    @by_stamp.get(key) == last_with_stamp(entries, key.0, key.1)?.file
+  })
+    and every key: (Text, Text) {
+      @by_name.get(key) == last_with_name(entries, key.0, key.1)?.file
+    }
+}
+
+proof fn filter_in_two_steps(entries: [Entry], file: Int, earlier: Set<Int>, now: Set<Int>) {
+  require every other: Int { now.has(other) == (other == file or earlier.has(other)) }
+  claim identical(
+    entries.filter(entry => not now.has(entry.file)),
+    entries.filter(entry => entry.file != file).filter(entry => not earlier.has(entry.file)),
+  )
+
+  if entries.size > 0 {
+    filter_in_two_steps(entries[..entries.size - 1], file, earlier, now)
+  }
+}
+
+proof fn history_grows(ledger: Ledger, at: Int) {
+  require 0 <= at < ledger.entries.size
+  claim identical(
+    ledger.history(at + 1),
+    if ledger.withdrawn.has(ledger.entries[at].file) {
+      ledger.history(at)
+    } else {
+      ledger.history(at) + [ledger.entries[at]]
+    },
+  )
+}
+
+proof fn reported_in_force(ledger: Ledger, fates: [Fate], end: Int) {
+  spec whole = ledger.history(ledger.entries.size)
+
+  require 0 <= end <= ledger.entries.size, fates.size == ledger.entries.size
+  require every at, fate in fates {
+    fate.outcome == ledger.outcome_at(at)
+      and (fate.outcome is not :imported(_)
+        or fate.replaced_by == rules.replacement(whole, rules.digest_of(ledger.entries[at]))?.file)
+  }
+
+  claim rules.imported(ledger.history(end))
+      .filter(entry => rules.replacement(whole, rules.digest_of(entry)) is none)
+      .map(rules.origin_of)
+    == range_list(0, end)
+      .filter(
+        at => fates[at].outcome is :imported(_)
+          and fates[at].replaced_by is none
+          and not ledger.entries[at].arrival.has_no_rows()
+      )
+      .map(at => rules.origin_of(ledger.entries[at]))
+
+  if end > 0 {
+    reported_in_force(ledger, fates, end - 1)
+    history_grows(ledger, end - 1)
+    spec before = ledger.history(end - 1)
+    spec entry = ledger.entries[end - 1]
+    prove identical(rules.without_last(before + [entry]), before)
+    prove identical(range_list(0, end), range_list(0, end - 1) + [end - 1])
+    if fates[end - 1].outcome is :imported(_) and not entry.arrival.has_no_rows() {
+      prove identical(rules.imported(ledger.history(end)), rules.imported(before) + [entry])
+    } else {
+      prove identical(rules.imported(ledger.history(end)), rules.imported(before))
+    }
+  }
+}
