@@ -43,7 +43,8 @@
 - A rename is known by the file's contents, inode and modification time. A file that's both renamed
   and edited between two runs is a new file, and one that's uploaded again under a new name is a copy.
 - A withdrawn file stays withdrawn if it's renamed, or sent again under its own name.
-- Receipts aren't rewritten later, and aren't written again if they're moved away.
+- Receipts aren't rewritten later, and aren't written again if they're moved away. An interrupted
+  command's are written by the next one, and say what's true by then.
 - Within a file, the first valid row with a key is kept, and later ones are bad rows.
 - Keys are compared exactly, so `a-1` isn't `A-1`. The table is sorted by the key's bytes.
 - Cells are trimmed. Blank rows, and rows with nothing but commas and paired quotes, aren't counted.

@@ -68,22 +68,53 @@ Every run hashes the whole drop folder, and every change rebuilds the table in m
 rows took about 5 seconds and 600 MB.
 
 ## What's proved
-- Contents that were already imported never change which files are in force, whatever their name.
-  Nor does a file whose counts are over the limit of bad rows, or one with only bad rows.
-- Any other file comes into force if it has rows, and displaces the file that its name stood for. No
-  other file leaves, and none comes back.
-- After a withdrawal, the same files are in force, in the same order, as if the ledger had never
-  recorded that file.
-- Merging loses no key, and gives each key the last row that it was handed with that key.
+**Rows** (src/layout.stet, src/orders.stet, src/arrivals.stet)
+- Unless a file is unusable as a whole, each line below its header that has any text is in exactly
+  one row, and each row is either an order or set aside. No two of its orders have the same key.
+- No row has two lines that look like orders. What looks like one is only tested.
+- The limit of bad rows is applied exactly, to those counts. A file with only bad rows never passes.
+
+**Files in force,** for any history in the ledger (src/ledger.stet, src/rules.stet,
+src/promises.stet). Contents are known by their SHA-256.
+- Contents are imported at most once, even after they've been replaced. A repeat changes nothing
+  that's in force, and nor does a file that's over the limit.
+- Any other file displaces the one that its name stood for, and comes into force as the newest if it
+  has rows. The others keep their order and their names.
+- Imported contents stay in force until they're withdrawn, or until other acceptable contents come
+  under a name that they had arrived under.
+- After a withdrawal, the same files are in force, in the same order, as if the ledger didn't have
+  that file's entries. Restoring puts them back in their place, and leaves other withdrawals alone.
+- An arrival is an earlier file just if it has that file's contents, and also its name, or its inode
+  and time. Recording, withdrawing and restoring never change or remove an entry.
+- The files that are worked out for the receipts and `list` as imported with rows, and not replaced,
+  are exactly those in force. Putting that into words is only tested.
+
+**The table** (src/master.stet, src/store.stet)
+- It's made from all the orders of the files in force, and no others. Its text has one line for each
+  key, in order, with the values of the newest row that has the key, and that row's own origin.
+
+**The order of a command's steps** (src/importer.stet, src/drop_folder.stet, src/store.stet)
+- A file is recorded only if it was seen before the wait, had the same contents, inode and time after
+  it, wasn't known to be open for writing, and has had its contents kept.
+- The table and the receipts are made from the ledger that was just saved. That's marked as published
+  only after the table and each new entry's receipt have been written.
+
+The proofs are about calls that return. They trust the standard library and the CSV writer's claims.
 
 ## What's only tested
-- Settling, reading and counting rows, and telling a renamed or resent file from a copy, which
-  decides what a name stands for and which receipts belong to one file.
-- Handing the rows in force to the merge oldest first, and writing the table, the receipts and the
-  rejected rows. Generated histories are compared with a simple model, and the table after a
-  withdrawal is compared byte for byte with that of a store that never got the file.
+- That every settled file does get picked up, oldest first, and that the wait lasts for `--settle`.
+- Reading the header and the cells, which values are valid, and which files are unusable as a whole.
+  Stray quotes around rows that have no valid date can still pass for one order's long note.
+- That the ledger, without a withdrawn file's entries, is the one that there'd have been without the
+  file. Generated histories, with copies and several withdrawals and restores, are compared byte for
+  byte with a store that never got those files. Others are compared with a simple model.
+- Which file a name or a number on the command line means, which paths are written, and the text of
+  the receipts, the rejected rows and the output.
 - That two commands can run at once, and that after a kill, a power loss or a failing disk a change
   is recorded whole or not at all. master.csv and the receipts may lag until the next run.
 
-Stored contents are checked against their SHA-256 each time that they're read. NOTES.md has the open
-questions and the finer rules.
+## What's checked as it runs
+Stored contents are checked against their SHA-256 each time that they're read, and the limits in
+package.stet keep it from writing outside the store.
+
+NOTES.md has the open questions and the finer rules.
