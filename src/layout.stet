@@ -107,7 +107,7 @@ fn is_blank(line: [u8]) -> Bool {
   line.all(byte => filler.has(byte)) and not has_odd_quotes(line)
 }
 
-fn has_odd_quotes(line: [u8]) -> Bool { line.count(byte => byte == '"') % 2 == 1 }
+fn has_odd_quotes(line: [u8]) -> Bool { line.has('"') and line.count(byte => byte == '"') % 2 == 1 }
 
 // Whether a line has enough cells for a row, if its quotes are ignored.
 pub fn is_full(line: [u8], width: Size) -> Bool { line.count(byte => byte == ',') + 1 >= width }

@@ -98,11 +98,9 @@ fn Header.sort_rows(self, lines: Lines, rows: [Span]) -> Sheet {
     {
       if reader.read(own) is some(kind) { fail BadRow { reason: "{kind.message()}" } }
       order = @parse_order(reader.cells(), line)
-      if first_lines.get(order.order_id) is some(first) {
-        fail BadRow { reason: "order_id repeats line {first}" }
-      }
-
-      first_lines[order.order_id] = line
+      known_keys = first_lines.size
+      first = first_lines.get_or_insert(order.order_id, line)
+      if first_lines.size == known_keys { fail BadRow { reason: "order_id repeats line {first}" } }
       sheet.orders.push(order)
     } catch BadRow { reason } {
       original = own.map(bytes => bytes.utf8_lossy()).join("\n").trim_suffix("\r")
