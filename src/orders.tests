@@ -201,3 +201,23 @@ test "a row may be longer than the CSV reader's default limit of 1 MiB" {
   top = header.replace("\n", ",note\n")
   expect parse("{top}A,Ann,pen,1,1,2027-01-05,{"x".repeat(1 << 20)}\n").orders.size == 1
 }
+
+test "rows with no valid date can't hide in a note, in the header or behind CRs" {
+  (good, bad) = ("A,Ann,pen,1,1,2027-01-05", "B,Bo,pen,1,1,05/01/2027")
+  top = header.trim_end()
+  (text, reason) = each(
+    (
+      "{top},note\n{good},\"rush\n{bad},\n{bad},12\"\n",
+      "a quote on line 2 takes in the rows below it",
+    ),
+    ("{top},\"note\n{bad},\n{bad},12\"\n", "a quote in the header takes in the rows below it"),
+    ("{top}\n{good}\n{bad}\r{bad}\n", "line 3 has several rows, with only a CR between them"),
+  )
+
+  expect why_unusable(text) == reason
+}
+
+fn why_unusable(contents: [u8]) -> Text? {
+  _ = parse(contents) catch e { return e.reason }
+  none
+}
