@@ -221,3 +221,66 @@ fn why_unusable(contents: [u8]) -> Text? {
   _ = parse(contents) catch e { return e.reason }
   none
 }
+
+table SampleRow | line: Str {
+  valid         | "Ann,pen,1,1.50,2027-01-05,rush"
+  bad_date      | "Ann,pen,1,1.50,05/01/2027,rush"
+  padded_date   | "Ann,pen,1,1.50, soon ,rush"
+  all_bad       | ",?,x,x,x,"
+  no_note       | "Ann,pen,1,1.50,2027-01-05"
+  no_date       | "Ann,pen,1,1.50,rush"
+  extra_cell    | "Ng,Ann,pen,1,1.50,2027-01-05,rush"
+}
+
+// Each picks a line, and a quote also picks a cell.
+type Slip = opening_quote(u8, u8) | closing_quote(u8, u8) | lone_cr(u8)
+type SampleRows = List<SampleRow> where 1 <= it.size <= 5
+
+fn with_slips(rows: [SampleRow], slips: [Slip]) -> Text {
+  var lines: List<List<Text>> = [Column.all.map(column => "{column.name}") + ["note"]]
+  for at, row in rows {
+    lines.push("A{at},{row.line}".split(',').map(cell => "{cell}"))
+  }
+
+  var endings = List.filled(lines.size, u8('\n'))
+  for slip in slips {
+    match slip {
+      :lone_cr(line) => endings[Int(line) % lines.size] = '\r'
+      :opening_quote(line, column) | :closing_quote(line, column) => {
+        edit cells = lines[Int(line) % lines.size]
+        edit cell = cells[min(Int(column) % 12, cells.size - 1)]
+        cell.insert(if slip is :opening_quote(_, _) { 0 } else { cell.size }, "\"")
+      }
+    }
+  }
+
+  var text = ""
+  for at, cells in lines { text.add("{cells.join(",")}{Char(endings[at])}") }
+  text
+}
+
+test "a file that could pass the limit has had every one of its rows counted" (
+  rows: SampleRows,
+  picks: [u8; 5],
+) {
+  quotes = [Slip.opening_quote(picks[0], picks[1]), :closing_quote(picks[2], picks[3])]
+  slips = quotes[..] + [Slip.lone_cr(picks[4])]
+  for chosen in [slips[..2], slips[2..], slips[..]] {
+    sheet = parse(with_slips(rows, chosen)) catch UnusableFile { .. } { continue }
+    has_only_bad_rows = sheet.orders.is_empty() and not sheet.rejected.is_empty()
+    expect has_only_bad_rows or sheet.orders.size + sheet.rejected.size == rows.size
+  }
+}
+
+test "a well-formed file is read in full, wherever its notes and headings have line breaks" {
+  (before, after) = (each(0..10), each(0..10))
+  note = each("two\nlines", "1, High St,\nFlat 2, Leeds, LS1, UK", "pay 1,000\nor 2,500,000")
+  (left, right) = ("x,".repeat(before), ",1".repeat(after))
+  var text = "{header.trim_end()},{left}\"note\n(optional)\"{right}\n"
+  for key in ["A", "B"] {
+    text.add("{key},Ann,pen,1,1,2027-01-05,{left}\"{note}\"{right}\n")
+  }
+
+  sheet = parse(text)
+  expect sheet.orders.size == 2 and sheet.rejected == []
+}
