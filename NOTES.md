@@ -15,7 +15,11 @@
 - **When is a quoted cell with line breaks really two stray quotes?** CSV can't tell. We say so if
   more than one of the row's lines has as many cells as the header, with quotes ignored. If the row
   is a valid order, only lines that also have a date for a cell count, so that a note can have many
-  commas. The lines are then read one by one, and those with the quotes are bad rows.
+  commas. The lines are then read one by one, and those with the quotes are bad rows. The price is
+  that a whole order line, pasted into a real note, is imported as an order. If what's left as one
+  row has two lines with three quarters of a row's commas, not counting any before a space, the file
+  is rejected. So is one whose real note has a line such as `6,8,10,12,14,16`. If partners never need
+  line breaks in a cell, forbidding them would end all of this guessing.
 - **How many bad rows are too many?** We take more than 10% of a file's rows, unless told otherwise.
 
 ## Rules that must always hold
@@ -37,7 +41,7 @@
 - A file with only bad rows is rejected, even at `--max-bad 100`.
 - A file whose last line has too few cells or an open quote, and no line break, is rejected as half
   uploaded. An upload that was abandoned elsewhere, as between two rows, looks complete.
-- A file is rejected if a quote in its header takes in orders, or if a line has several orders with
+- A file is rejected if a quote in its header takes in rows, or if a line has several rows with
   only a CR between them.
 - A rejected file is judged again only when it's sent again, renamed or touched.
 - A rename is known by the file's contents, inode and modification time. A file that's both renamed

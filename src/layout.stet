@@ -116,10 +116,22 @@ pub fn looks_like_order(line: [u8], width: Size) -> Bool {
   is_full(line, width) and line.split(',').any(is_date)
 }
 
+// Whether a line has at least three quarters of a row's separators, whatever is between them. A
+// comma before a space doesn't count, since that's how people write in a note.
+fn has_shape_of_row(line: [u8], width: Size) -> Bool {
+  separators = line.split(',').list()[1..].count(cell => not cell.starts_with(" "))
+  separators * 4 >= (width - 1) * 3
+}
+
+// Whether lines that were read as one row may be several, good or bad.
+pub fn may_be_several_rows(lines: Lines, width: Size) -> Bool {
+  lines.size > 1
+    and lines.count(line => looks_like_order(line, width) or has_shape_of_row(line, width)) > 1
+}
+
 // Whether a line is really several, which end in a CR alone.
 pub fn has_several_rows(line: [u8], width: Size) -> Bool {
-  line.find_or_end('\r') < line.size - 1
-    and line.split('\r').list().count(part => looks_like_order(part, width)) > 1
+  line.find_or_end('\r') < line.size - 1 and may_be_several_rows(line.split('\r').list(), width)
 }
 
 fn is_date(cell: [u8]) -> Bool {

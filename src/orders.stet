@@ -68,9 +68,14 @@ pub fn parse(contents: [u8], is_stored: Bool = false) -> Sheet {
 
 // Fails if the file may have more rows than can be counted.
 fn Header.check_file(self, lines: Lines, top: Span, rows: [Span]) {
-  // A stray quote there can change the header's width too, so this goes by the required columns.
-  if lines[top.first + 1..top.end].any(line => layout.looks_like_order(line, Column.all.size)) {
+  if @takes_in_rows(lines[top.first..top.end], is_whole_file: rows.is_empty()) {
     fail UnusableFile { reason: "a quote in the header takes in the rows below it" }
+  }
+
+  for row in rows {
+    if layout.may_be_several_rows(lines[row.first..row.end], @width) {
+      fail UnusableFile { reason: "a quote on line {row.first + 1} takes in the rows below it" }
+    }
   }
 
   if lines.find_where(line => layout.has_several_rows(line, @width)) is some(at) {
@@ -80,6 +85,14 @@ fn Header.check_file(self, lines: Lines, top: Span, rows: [Span]) {
   if rows.last() is some(last) and last.end == lines.size and @is_short(lines[last.first..]) {
     fail UnusableFile { reason: "it ends in the middle of a row, so it looks half uploaded" }
   }
+}
+
+// A stray quote can change the header's width too, so this goes by the required columns where it
+// can. If there are rows below, a wrong width shows anyway, by making them all bad.
+fn Header.takes_in_rows(self, own: Lines, is_whole_file: Bool) -> Bool {
+  lines = own.flat_map(line => line.split('\r').list())
+  lines[1..].any(line => layout.looks_like_order(line, Column.all.size))
+    or layout.may_be_several_rows(lines, if is_whole_file { Column.all.size } else { @width })
 }
 
 fn Header.sort_rows(self, lines: Lines, rows: [Span]) -> Sheet {

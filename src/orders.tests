@@ -211,6 +211,7 @@ test "rows with no valid date can't hide in a note, in the header or behind CRs"
       "a quote on line 2 takes in the rows below it",
     ),
     ("{top},\"note\n{bad},\n{bad},12\"\n", "a quote in the header takes in the rows below it"),
+    ("{top},\"note\r12\",{bad}\n", "a quote in the header takes in the rows below it"),
     ("{top}\n{good}\n{bad}\r{bad}\n", "line 3 has several rows, with only a CR between them"),
   )
 

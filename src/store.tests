@@ -6,8 +6,10 @@ import ./arrivals
 with Fs, Disk, FileInfo, FileControl = FakeDisk.new()
 
 test "a file that an earlier version imported stays readable, though it would be rejected today" {
-  contents = "order_id,customer,sku,quantity,unit_price,order_date\nA,Ann,pen,1,1,2027-01-05\n"
-    + "B,\"Bo\nJr\",pen"
+  contents = "order_id,customer,sku,quantity,unit_price,order_date" + each(
+    "\nA,Ann,pen,1,1,2027-01-05\nB,\"Bo\nJr\",pen",
+    ",note\nA,Ann,pen,1,1,2027-01-05,\"rush\nB,Bo,pen,1,1,soon,12\"\n",
+  )
   expect arrivals.assess(contents) is :unusable(_)
 
   store = Store.create("store")
