@@ -416,3 +416,19 @@ test "two commands at once act as if one ran after the other" with scenarios {
     ])
   })
 }
+
+test "a second upload that stalls in a row's last cell costs no rows" with scenarios {
+  with_tool(() => {
+    words = "A1 B1 C1 D1 E1 F1 G1 H1 I1 J1"
+    upload_and_run("a.csv", "{words} K1")
+    before = table_words()
+    write_file("drop/a.csv", sheet(words).trim_suffix("05\n"))
+    expect run_command(run) == printed(
+      "#2 a.csv: rejected, since it ends in the middle of a row, so it looks half uploaded",
+      exit_code: 1,
+    )
+
+    upload_and_run("a.csv", "{words} K1")
+    expect table_words() == before
+  })
+}
