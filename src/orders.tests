@@ -285,3 +285,25 @@ test "a well-formed file is read in full, wherever its notes and headings have l
   sheet = parse(text)
   expect sheet.orders.size == 2 and sheet.rejected == []
 }
+
+test "a file that's cut inside a row is unusable, unless what's left is a whole order" {
+  names = "note,{header.trim_end()}".split(',').list()
+  cells = ["B-1", "Zoë", "pen", "12", "1.50", each("2027-01-05", "2028-02-29", "2027-11-30")]
+  values = [each("", "5 €")][..] + cells
+  (turn, quote) = (each(0..7), each("", "\""))
+  top = (names[turn..] + names[..turn]).join(",")
+  row = (values[turn..] + values[..turn]).map(value => "{quote}{value}{quote}").join(",")
+  for end in 1..=row.size {
+    contents = concat([top, "\n", row.bytes[..end]])
+    if why_unusable(contents) is some(reason) {
+      expect end < row.size and reason.ends_with("it looks half uploaded")
+    } else {
+      expect parse(contents).orders.size == 1
+    }
+  }
+}
+
+test "a last row that no cut explains is just a bad row, even with no line break" {
+  expect reasons("A,Ann,pen,1,1,{each("5/1/27", "2027-13", "2027-02-30", "é")}").size == 1
+  expect reasons("A,Ann,pen,1,1,2027-01-05\n{each(" ", "\r", ",,,,,")}") == []
+}
