@@ -1,6 +1,12 @@
 # Notes
 
 ## Open questions about the spec
+- **Can partners mark an upload as complete,** with a last line, or by sending it under a hidden name
+  and renaming it? We ask for neither. So an upload that stalls for longer than `--settle` looks
+  complete if it stops between two rows, in a header that has its six columns, in a note just after a
+  line break, or in a last cell that's valid so far, as the `1` of `12` is. If it was a second upload
+  of an imported file, the part replaces that file, and the finished upload is then a duplicate. The
+  other rows stay out until the part is withdrawn.
 - **What marks a file as a correction?** We take new contents under a name that was used before. A
   renamed file can be corrected under either name. A copy can't, so `tuesday.csv` sent by mistake
   with Monday's contents, and then put right, doesn't cost Monday's rows.
@@ -39,8 +45,8 @@
 - A correction's bad row doesn't fall back on its predecessor's row. The receipt lists it as dropped.
 - A file with a header and no rows is never a duplicate, so it can always cancel its predecessor.
 - A file with only bad rows is rejected, even at `--max-bad 100`.
-- A file whose last line has too few cells or an open quote, and no line break, is rejected as half
-  uploaded. An upload that was abandoned elsewhere, as between two rows, looks complete.
+- A file is rejected as half uploaded if its last line has no line break, and has too few cells, an
+  open quote, half a character, or a required last cell that's empty or only the start of a value.
 - A file is rejected if a quote in its header takes in rows, or if a line has several rows with
   only a CR between them.
 - A rejected file is judged again only when it's sent again, renamed or touched.

@@ -82,7 +82,7 @@ fn Header.check_file(self, lines: Lines, top: Span, rows: [Span]) {
     fail UnusableFile { reason: "line {at + 1} has several rows, with only a CR between them" }
   }
 
-  if rows.last() is some(last) and last.end == lines.size and @is_short(lines[last.first..]) {
+  if top.end < lines.size and @ends_mid_row(lines, rows) {
     fail UnusableFile { reason: "it ends in the middle of a row, so it looks half uploaded" }
   }
 }
@@ -126,12 +126,38 @@ fn Header.sort_rows(self, lines: Lines, rows: [Span]) -> Sheet {
 
 // An abandoned upload stops changing too. It has only one bad row, and as a correction it would
 // drop every row after the cut.
+fn Header.ends_mid_row(self, lines: Lines, rows: [Span]) -> Bool {
+  tail = lines[lines.size - 1]
+  if tail.trim_partial_char() != tail { return true }
+  if rows.last() is some(last) and last.end == lines.size { return @is_short(lines[last.first..]) }
+
+  // A row that starts with empty cells looks blank if it's cut there.
+  not tail.trim().is_empty() and not layout.is_full(tail, @width)
+}
+
 fn Header.is_short(self, row: Lines) -> Bool {
   var reader = CellReader()
-  match reader.read(row.map(line => line.trim_partial_char())) {
-    none => reader.cells().size < @width
-    some(:unclosed_quote) => true
-    some(_) => not layout.is_full(row.join(""), @width)
+  if reader.read(row) is some(kind) {
+    return kind == :unclosed_quote or not layout.is_full(row.join(""), @width)
+  }
+
+  cells = reader.cells()
+  if cells.size != @width { return cells.size < @width }
+  @positions.find(@width - 1) is some(column)
+    and is_unfinished(Column.all[column], unicode.trim(cells[@width - 1]))
+}
+
+// Whether `text` isn't a valid value, but is how one starts.
+fn is_unfinished(column: Column, text: Str) -> Bool {
+  if text.is_empty() { return true }
+  match column {
+    :unit_price => text.ends_with(".") and parse_price("{text}0") is not none
+
+    // Any start of a date can be finished as one of these two is.
+    :order_date => ["2001-01-01", "2001-01-10"].any(date => {
+      text.size < date.size and time.Date.read("{text}{date[text.size..]}") is not none
+    })
+    else => false
   }
 }
 
