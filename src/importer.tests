@@ -274,3 +274,22 @@ test "a copy that takes over is corrected and withdrawn as if it had been the on
     :withdraw(u8(each(0..5))),
   ])
 }
+
+type Uploads = List<Contents> where it.size <= 10
+
+test "no withdrawal takes out two uploads that were each reported as imported" (uploads: Uploads) {
+  site = Site("site")
+  for contents in uploads {
+    site.upload(:a, contents)
+    _ = site.run()
+  }
+
+  fates = site.run().fates
+  imported = List.filled_by(fates.size, at => at).filter(at => fates[at].outcome is :imported(_))
+  for at in imported {
+    site.withdraw("{at + 1}")
+    after = site.run().fates
+    expect imported.filter(other => after[other].outcome is :withdrawn) == [at]
+    site.restore("{at + 1}")
+  }
+}
