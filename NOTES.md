@@ -44,6 +44,7 @@
 - A correction counts as the newest file, so it also wins keys from files that came in between.
 - A correction's bad row doesn't fall back on its predecessor's row. The receipt lists it as dropped.
 - A file with a header and no rows is never a duplicate, so it can always cancel its predecessor.
+  With a new modification time it's a new file, even if the last one was withdrawn.
 - A file with only bad rows is rejected, even at `--max-bad 100`.
 - A file is rejected as half uploaded if its last line has no line break, and has too few cells, an
   open quote, half a character, or a required last cell that's empty or only the start of a value.
@@ -52,7 +53,7 @@
 - A rejected file is judged again only when it's sent again, renamed or touched.
 - A rename is known by the file's contents, inode and modification time. A file that's both renamed
   and edited between two runs is a new file, and one that's uploaded again under a new name is a copy.
-- A withdrawn file stays withdrawn if it's renamed, or sent again under its own name.
+- A withdrawn file stays withdrawn if it's renamed, or has rows and is sent again under its own name.
 - Receipts aren't rewritten later, and aren't written again if they're moved away. An interrupted
   command's are written by the next one, and say what's true by then.
 - Within a file, the first valid row with a key is kept, and later ones are bad rows.

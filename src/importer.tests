@@ -116,7 +116,9 @@ test "the table agrees with a simple model after every step" (steps: Steps) {
   for at, step in steps {
     match step {
       :upload(name, contents) => {
-        resent = history.last_where(past => past.name == name and past.contents == contents)
+        resent = history.last_where(
+          past => past.name == name and past.contents == contents and contents != :no_rows
+        )
         present[name] = Delivery { identity: resent?.identity else at, name, contents }
         history.push(present[name])
         site.upload(name, contents)
@@ -186,7 +188,7 @@ type Action =
 type Actions = List<Action> where it.size <= 20
 
 // An upload is known by its position among the actions. `file_of` gives the first upload of the
-// file that it turned out to be, since one that's sent again under a name is the same file.
+// file that it turned out to be, since rows that are sent again under a name are the same file.
 data Story {
   uploads: Map<Int, Contents> = Map(),
   file_of: Map<Int, Int> = Map(),
@@ -215,8 +217,10 @@ fn Site.play(self, actions: [Action]) -> Story {
       :run => for entry in @run().ledger.entries[receipts.size..] {
         name = Name.from_name(entry.arrival.seen.name.trim_suffix(".csv")) else panic("no name")
         upload = present[name]
-        file = story.file_of.get(upload) else known.get((name, story.uploads[upload])) else upload
-        (story.file_of[upload], known[(name, story.uploads[upload])]) = (file, file)
+        contents = story.uploads[upload]
+        file = story.file_of.get(upload) else known.get((name, contents)) else upload
+        story.file_of[upload] = file
+        if contents != :no_rows { known[(name, contents)] = file }
         receipts.push(file)
       }
       :withdraw(pick) => if not receipts.is_empty() {

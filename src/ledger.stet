@@ -2,6 +2,7 @@
 part proofs/ledger
 
 import json { Json }
+import system { FileTime }
 import ./arrivals { Arrival, Sighting, Stamp }
 import ./rules
 import ./standing { Entry, Outcome, Standing }
@@ -63,9 +64,17 @@ spec fn last_with_name(entries: [Entry], digest: Text, name: Text) -> Entry? {
 // one.
 spec fn is_numbered_well(before: [Entry], entry: Entry) -> Bool {
   seen = entry.arrival.seen
-  same = last_with_stamp(before, seen.digest, seen.stamp)
-    else last_with_name(before, seen.digest, seen.name)
-  entry.file == (same?.file else (before.size + 1))
+  if last_with_stamp(before, seen.digest, seen.stamp) is some(renamed) {
+    return entry.file == renamed.file
+  }
+
+  if last_with_name(before, seen.digest, seen.name) is some(sent)
+      and (not entry.arrival.has_no_rows()
+        or sent.arrival.seen.stamp.modified == seen.stamp.modified) {
+    return entry.file == sent.file
+  }
+
+  entry.file == before.size + 1
 }
 
 spec fn numbers_match_contents(entries: [Entry]) -> Bool {
@@ -103,7 +112,7 @@ pub fn Ledger.record(edit self, new_arrivals: [Arrival]) {
       is_numbered_well(@entries[..at], @entries[at])
     }
 
-    file = known.find(arrival.seen) else (@entries.size + 1)
+    file = known.find(arrival) else (@entries.size + 1)
     known.add(arrival.seen, file)
     @entries.push(Entry { file, arrival })
   }
@@ -113,16 +122,23 @@ pub fn Ledger.record(edit self, new_arrivals: [Arrival]) {
 // renamed) or the same name (it was sent again). Any other with those contents is a copy.
 type KnownFiles {
   by_stamp: Map<(Text, Stamp), Int> = Map(),
-  by_name: Map<(Text, Text), Int> = Map(),
+  by_name: Map<(Text, Text), Upload> = Map(),
 }
+
+data Upload { file: Int, modified: FileTime }
 
 fn KnownFiles.add(edit self, seen: Sighting, file: Int) {
   @by_stamp[(seen.digest, seen.stamp)] = file
-  @by_name[(seen.digest, seen.name)] = file
+  @by_name[(seen.digest, seen.name)] = Upload { file, modified: seen.stamp.modified }
 }
 
-fn KnownFiles.find(self, seen: Sighting) -> Int? {
-  @by_stamp.get((seen.digest, seen.stamp)) else @by_name.get((seen.digest, seen.name))
+fn KnownFiles.find(self, arrival: Arrival) -> Int? {
+  seen = arrival.seen
+  if @by_stamp.get((seen.digest, seen.stamp)) is some(file) { return file }
+  sent = try @by_name.get((seen.digest, seen.name))
+
+  // Files with no rows all look alike, so only its time tells one cancellation from the next.
+  if arrival.has_no_rows() and sent.modified != seen.stamp.modified { none } else { sent.file }
 }
 
 // Returns the numbers of the files that `reference`, a receipt's number or a name, could mean.

@@ -18,6 +18,18 @@ test "a file keeps its number when it's renamed or sent again, and a copy gets i
   expect ledger.entries.map(entry => entry.file) == [1, 1, 1, 4, 5]
 }
 
+test "a file with no rows keeps its number only while it keeps its time" {
+  var later = arrival("a", "header", inode: 2, good: 0)
+  later.seen.stamp.modified = FileTime.from_seconds(1)
+  ledger = ledger_of([
+    arrival("a", "header", inode: 1, good: 0),
+    arrival("a", "header", inode: 2, good: 0),  // The drop folder has moved to another disk.
+    later,
+  ])
+
+  expect ledger.entries.map(entry => entry.file) == [1, 1, 3]
+}
+
 test "only what last arrived under a name is already recorded" {
   (first, second) = (arrival("a", "v1"), arrival("a", "v2"))
   ledger = ledger_of([first, second])

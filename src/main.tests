@@ -436,8 +436,8 @@ test "a second upload that stalls in a row's last cell costs no rows" with scena
 test "withdrawing one file with no rows leaves a later one of the same name" with scenarios {
   with_tool(() => {
     for words in ["A1", "", "B1", ""] { upload_and_run("a.csv", words) }
+    expect run_command(list).stdout.contains("#3 a.csv: imported 1 row; later replaced by #4\n")
     _ = withdrawal("2")
     expect table_words() == ""
-    expect run_command(list).stdout.contains("#3 a.csv: imported 1 row; later replaced by #4\n")
   })
 }

@@ -6,7 +6,8 @@ spec fn KnownFiles.lists(self, entries: [Entry]) -> Bool {
     @by_stamp.get(key) == last_with_stamp(entries, key.0, key.1)?.file
   })
     and every key: (Text, Text) {
-      @by_name.get(key) == last_with_name(entries, key.0, key.1)?.file
+      @by_name.get(key) == last_with_name(entries, key.0, key.1)
+        .map(entry => Upload { file: entry.file, modified: entry.arrival.seen.stamp.modified })
     }
 }
 
