@@ -6,7 +6,7 @@ with Fs, Disk, FileInfo, FileControl = FakeDisk.new()
 
 type Name = a | b | c
 
-// Each letter is a row's key, and ! is a bad row. Runs here allow 40% of bad rows.
+// Each letter is a row's key, and ! is a bad row. By default, runs here allow 40% of bad rows.
 table Contents | keys: Str | quantity: Int | is_too_bad: Bool {
   first        | "AB"      | 1             | false
   second       | "CB"      | 2             | false
@@ -43,8 +43,8 @@ fn Site.rename(self, from: Name, to: Name) {
   if io.exists(@path(from)) { io.rename(@path(from), @path(to)) } else { io.remove(@path(to)) }
 }
 
-fn Site.run(self) -> Update {
-  run("{@top}/drop", "{@top}/store", Policy { settle: 1s, max_bad_percent: 40 }).update
+fn Site.run(self, max_bad_percent: Percent = 40) -> Update {
+  run("{@top}/drop", "{@top}/store", Policy { settle: 1s, max_bad_percent }).update
 }
 
 fn Site.withdraw(self, reference: Str) {
@@ -296,4 +296,34 @@ test "no withdrawal takes out two uploads that were each reported as imported" (
     expect imported.filter(other => after[other].outcome is :withdrawn) == [at]
     site.restore("{at + 1}")
   }
+}
+
+test "a withdrawn file can't have won a rejected one a second judgment" {
+  site = Site("site")
+  site.upload(:a, :flawed)
+  _ = site.run(10)
+  io.rename(site.path(:a), "aside")
+  if each(false, true) {
+    site.upload(:a, :third)
+    _ = site.run()
+    site.withdraw("2")
+  }
+
+  io.rename("aside", site.path(:a))
+  _ = site.run()
+  expect site.rows() == []
+}
+
+test "a rejected file that's renamed, imported and renamed back can be corrected" {
+  site = Site("site")
+  site.upload(:a, :flawed)
+  _ = site.run(10)
+  for (from, to) in [(Name.a, Name.b), (Name.b, Name.a)] {
+    site.rename(from, to)
+    _ = site.run()
+  }
+
+  site.upload(:a, :third)
+  _ = site.run()
+  expect site.rows() == ["A 3 a.csv 2"]
 }
