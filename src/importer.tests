@@ -182,10 +182,15 @@ type Action =
   | copy_file(Name, Name)
   | rename(Name, Name)
   | run
+  | run_strictly
   | withdraw(u8)
   | restore(u8)
 
 type Actions = List<Action> where it.size <= 20
+
+fn Action.limit(self) -> Percent {
+  if self is :run_strictly { 10 } else { 40 }
+}
 
 // An upload is known by its position among the actions. `file_of` gives the first upload of the
 // file that it turned out to be, since rows that are sent again under a name are the same file.
@@ -214,7 +219,7 @@ fn Site.play(self, actions: [Action]) -> Story {
         if moved is some(upload) { present[to] = upload } else { _ = present.swap_remove(to) }
         @rename(from, to)
       }
-      :run => for entry in @run().ledger.entries[receipts.size..] {
+      :run | :run_strictly => for entry in @run(action.limit()).ledger.entries[receipts.size..] {
         name = Name.from_name(entry.arrival.seen.name.trim_suffix(".csv")) else panic("no name")
         upload = present[name]
         contents = story.uploads[upload]
@@ -245,7 +250,7 @@ fn Site.play_without_withdrawn(self, actions: [Action], story: Story) {
         if is_withdrawn { io.remove(@path(name)) } else { @upload(name, contents) }
       }
       :rename(from, to) => @rename(from, to)
-      :run => _ = @run()
+      :run | :run_strictly => _ = @run(action.limit())
       :withdraw(_) | :restore(_) => {}
     }
   }
@@ -326,4 +331,28 @@ test "a rejected file that's renamed, imported and renamed back can be corrected
   site.upload(:a, :third)
   _ = site.run()
   expect site.rows() == ["A 3 a.csv 2"]
+}
+
+// The first file moves to `to`, another may be sent under the name that it left, and there's a run.
+data Hop { to: Name, newcomer: Contents?, is_strict: Bool }
+type Hops = List<Hop> where it.size <= 4
+
+test "a withdrawal leaves no trace on a file that moves about while the limit changes" (
+  hops: Hops,
+  corrected: Name?,
+) {
+  var actions: List<Action> = [:upload(:a, :flawed), :run_strictly], from = Name.a
+  for hop in hops {
+    actions.push(:rename(from, hop.to))
+    if hop.newcomer is some(contents) { actions.push(:upload(from, contents)) }
+    actions.push(if hop.is_strict { :run_strictly } else { :run })
+    from = hop.to
+  }
+
+  if corrected is some(name) { actions += [Action.upload(name, :third), :run] }
+  for pick in 1..=hops.size * 2 {
+    expect_no_trace(actions + [Action.withdraw(u8(pick))])
+    io.remove_tree("got_them")
+    io.remove_tree("never_did")
+  }
 }
