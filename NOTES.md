@@ -50,7 +50,8 @@
   open quote, half a character, or a required last cell that's empty or only the start of a value.
 - A file is rejected if a quote in its header takes in rows, or if a line has several rows with
   only a CR between them.
-- A rejected file is judged again only when it's sent again, renamed or touched.
+- A rejected file is judged again only when it's sent again, renamed or touched. One that's put
+  back under a name just as it was there, with the same inode and time, keeps the limit it had there.
 - A rename is known by the file's contents, inode and modification time. A file that's both renamed
   and edited between two runs is a new file, and one that's uploaded again under a new name is a copy.
 - A withdrawn file stays withdrawn if it's renamed, or has rows and is sent again under its own name.

@@ -21,9 +21,9 @@ pub fn run(drop_path: Path, store_path: Path, policy: Policy) -> Run {
   }
 
   // It's recorded only if it was unchanged and its contents were kept, with their own counts.
-  claim before Ledger.record(_, recorded) {
+  claim before Ledger.record(ledger, recorded) {
     every arrival in recorded {
-      arrival.max_bad_percent == policy.max_bad_percent
+      arrival.max_bad_percent == (ledger.limits().get(arrival.seen) else policy.max_bad_percent)
         and any drop_folder.read_settled(_, seen) returned contents {
           seen == arrival.seen
             and arrival.quality == assess(contents)
@@ -48,6 +48,10 @@ pub fn run(drop_path: Path, store_path: Path, policy: Policy) -> Run {
   update = target.update((edit current) => {
     var settled = List<Arrival>()
 
+    // A file that's put back just as it was may be noticed only because another had its name in
+    // between. It keeps its limit, or withdrawing that other file would leave a trace.
+    earlier_limits = current.limits()
+
     // Another run may have recorded some of them during the wait.
     for seen in current.unrecorded(candidates) {
       contents = drop_folder.read_settled(folder, seen) catch Skipped(file) {
@@ -60,7 +64,7 @@ pub fn run(drop_path: Path, store_path: Path, policy: Policy) -> Run {
         seen,
         received: Clock.now(),
         quality: assess(contents),
-        max_bad_percent: policy.max_bad_percent,
+        max_bad_percent: earlier_limits.get(seen) else policy.max_bad_percent,
       })
     }
 

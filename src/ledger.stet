@@ -3,7 +3,7 @@ part proofs/ledger
 
 import json { Json }
 import system { FileTime }
-import ./arrivals { Arrival, Sighting, Stamp }
+import ./arrivals { Arrival, Percent, Sighting, Stamp }
 import ./rules
 import ./standing { Entry, Outcome, Standing }
 
@@ -24,24 +24,50 @@ spec fn last_called(entries: [Entry], name: Text) -> Int? {
   entries.find_last_where(entry => rules.name_of(entry) == name)
 }
 
-spec fn Ledger.is_recorded(self, seen: Sighting) -> Bool {
-  last_called(@entries, seen.name) is some(at) and @entries[at].arrival.seen == seen
+spec fn last_passed(entries: [Entry], file: Int) -> Int? {
+  entries.find_last_where(entry => entry.file == file and entry.arrival.is_acceptable())
 }
 
-// Returns the sightings that differ from what last arrived under their names.
+spec fn Ledger.is_recorded(self, seen: Sighting) -> Bool {
+  at = last_called(@entries, seen.name) else return false
+  Entry { file, arrival } = @entries[at]
+  arrival.seen == seen and (arrival.is_acceptable() or (last_passed(@entries, file) else at) <= at)
+}
+
+// Returns the sightings that differ from what last arrived under their names. A file that was
+// rejected under its name, and has passed under another since, is news too: it's been renamed back.
 pub fn Ledger.unrecorded(self, sightings: [Sighting]) -> List<Sighting> {
   claim result == sightings.filter(seen => not @is_recorded(seen))
 
-  var latest = Map<Text, Int>()
+  var latest = Map<Text, Int>(), passed = Map<Int, Int>()
   for at, entry in @entries {
     invariant every name: Text { latest.get(name) == last_called(@entries[..at], name) }
+    invariant every file: Int { passed.get(file) == last_passed(@entries[..at], file) }
 
     latest[entry.arrival.seen.name] = at
+    if entry.arrival.is_acceptable() { passed[entry.file] = at }
   }
 
-  sightings.filter(
-    seen => not (latest.get(seen.name) is some(at) and @entries[at].arrival.seen == seen)
-  )
+  sightings.filter(seen => {
+    at = latest.get(seen.name) else return true
+    Entry { file, arrival } = @entries[at]
+    has_passed_since = passed.get(file) is some(later) and later > at
+    arrival.seen != seen or (has_passed_since and not arrival.is_acceptable())
+  })
+}
+
+// Returns the limit of bad rows that each sighting was judged by.
+pub fn Ledger.limits(self) -> Map<Sighting, Percent> {
+  claim every entry in @entries { result.has(entry.arrival.seen) }
+  claim every seen, limit in result {
+    any entry in @entries {
+      entry.arrival.seen == seen and entry.arrival.max_bad_percent == limit
+    }
+  }
+
+  var limits = Map<Sighting, Percent>()
+  for entry in @entries { limits[entry.arrival.seen] = entry.arrival.max_bad_percent }
+  limits
 }
 
 spec fn last_with_stamp(entries: [Entry], digest: Text, stamp: Stamp) -> Entry? {
