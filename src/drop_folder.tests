@@ -1,4 +1,5 @@
 import file_details
+import sim
 import system { FakeDisk }
 import unix { FileControl, FileInfo }
 
@@ -70,4 +71,43 @@ test "a stalled upload isn't read while its file is open" {
   expect read_settled(folder, seen) fails Skipped { reason: :changing, .. }
   upload.close()
   expect read_settled(folder, seen) == "text".bytes
+}
+
+shared port Partner = Upload { close }
+
+type Upload { file: io.File? }
+
+fn Upload.close(edit self) { @file = none }
+
+// Runs `look`, and has `meanwhile` happen just before its file operation number `operation`.
+fn interrupt(operation: Int, look: concurrent fn(), meanwhile: concurrent fn()) {
+  (_, happened) = sim.pause_at_file_operation(
+    operation,
+    1m,
+    () => sim.process(() => {
+      look()
+      0
+    }),
+    _ => meanwhile(),
+  )
+
+  // So trying 1 to 30 leaves no operation out.
+  if operation is 1 | 30 { expect (happened is none) == (operation == 30) }
+}
+
+test "a stalled upload that finishes while it's being checked isn't read in part" {
+  folder = put("a.csv", "text")
+  seen = survey(folder).files[0]
+  with Partner = Upload { file: io.open_to_write("drop/a.csv") } {
+    interrupt(
+      each(1..=30),
+      () => {
+        expect read_settled(folder, seen) fails Skipped { reason: :changing, .. }
+      },
+      () => {
+        Fs.files["drop/a.csv"] = copy "text, and the rest".bytes
+        Partner.close()
+      },
+    )
+  }
 }
