@@ -48,6 +48,13 @@ pub fn read_settled(folder: io.Folder, seen: Sighting) -> List<u8> {
       and (last io.Folder.is_open_for_writing returned is_open and is_open != true)
   }
 
+  // Nothing is read until the writer has gone, or it could still add to what was read.
+  claim before io.Folder.open(_, name) {
+    name == seen.name
+      and last io.Folder.is_open_for_writing(_, name) returned is_open
+      and is_open != true
+  }
+
   {
     file = folder.open(seen.name)
     contents = file.read_all()
