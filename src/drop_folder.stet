@@ -56,12 +56,12 @@ pub fn read_settled(folder: io.Folder, seen: Sighting) -> List<u8> {
   }
 
   {
+    if folder.is_open_for_writing(seen.name) == true { fail folder.error(seen.name, :changed) }
+
     file = folder.open(seen.name)
     contents = file.read_all()
     is_unchanged = stamp_of(file.stat()) == seen.stamp and digest_of(contents) == seen.digest
-    if not is_unchanged or folder.is_open_for_writing(seen.name) == true {
-      fail file.error(:changed)
-    }
+    if not is_unchanged { fail file.error(:changed) }
 
     contents
   } catch error {
