@@ -111,3 +111,14 @@ test "a stalled upload that finishes while it's being checked isn't read in part
     )
   }
 }
+
+test "a file that changes while it's being hashed isn't called unreadable" {
+  folder = put("a.csv", "text")
+  interrupt(
+    each(1..=30),
+    () => {
+      expect survey(folder).skipped.all(skipped => skipped.reason == :changing)
+    },
+    () => { Fs.files["drop/a.csv"] = [] },
+  )
+}
