@@ -112,13 +112,26 @@ test "a stalled upload that finishes while it's being checked isn't read in part
   }
 }
 
-test "a file that changes while it's being hashed isn't called unreadable" {
+test "a file that changes at any moment is read whole, or left for the next run" {
   folder = put("a.csv", "text")
+  change = each("emptied", "shrunk", "grown", "replaced", "renamed", "removed")
   interrupt(
     each(1..=30),
     () => {
-      expect survey(folder).skipped.all(skipped => skipped.reason == :changing)
+      found = survey(folder)
+      expect found.skipped.all(skipped => skipped.reason == :changing)
+      for seen in found.files {
+        contents = read_settled(folder, seen) catch Skipped { reason: :changing, .. } { continue }
+        expect digest_of(contents) == seen.digest
+      }
     },
-    () => { Fs.files["drop/a.csv"] = [] },
+    () => match change {
+      "emptied" => Fs.files["drop/a.csv"] = []
+      "shrunk" => Fs.files["drop/a.csv"] = copy "te".bytes
+      "grown" => Fs.files["drop/a.csv"] = copy "text, and more".bytes
+      "replaced" => io.save("drop/a.csv", "next")
+      "renamed" => io.rename("drop/a.csv", "drop/b.csv")
+      else => io.remove("drop/a.csv")
+    },
   )
 }
