@@ -71,10 +71,14 @@ pub fn read_settled(folder: io.Folder, seen: Sighting) -> List<u8> {
 
 fn sight(folder: io.Folder, name: Str) -> Sighting {
   file = folder.open(name)
-  stamp = stamp_of(file.stat())
+  stat = file.stat()
   var hash = sha256.Sha256.new()
-  file.read_with(chunk => hash.add(chunk))
-  Sighting { name, digest: codec.hex(hash.digest()), stamp }
+  file.read_with(chunk => hash.add(chunk)) catch io.Error { reason: :busy, .. } {
+    // That's also how a read reports a file that has become shorter.
+    fail file.error(if file.stat() == stat { :busy } else { :changed })
+  }
+
+  Sighting { name, digest: codec.hex(hash.digest()), stamp: stamp_of(stat) }
 }
 
 fn stamp_of(stat: io.Stat) -> Stamp { Stamp { modified: stat.modified, inode: stat.inode } }
