@@ -42,3 +42,10 @@ rm drop/link.csv drop/pipe.csv
 cp drop/b.csv "$(printf 'drop/caf\351.csv')"
 check_run 0 '#4 caf�.csv: duplicate of #3'
 check_run 0 ''
+
+# One partner's runaway nest of folders is reported, and doesn't hold up the others.
+mkdir -p "drop/$(printf 'd/%.0s' $(seq 2100))"
+printf '%s\nC,Ann,pen,1,1.50,2027-01-05\n' $header > drop/c.csv
+check_run 1 "#5 c.csv: imported 1 row
+$(printf 'd/%.0s' $(seq 2048))d: can't be read: the path or the operation is invalid"
+rm -r drop/d
