@@ -17,6 +17,11 @@ pub fn digest_of(contents: [u8]) -> Text { codec.hex(sha256.sha256(contents)) }
 // Hashes every order file, since a correction can have its predecessor's size and time. It doesn't
 // use `walk`, where one name that can't be looked up would hide the rest of its folder.
 pub fn survey(folder: io.Folder) -> Survey {
+  // However deep a partner nests folders, no name is looked up that's longer than a path can be.
+  claim before io.Folder.stat(_, name) { name.size <= 4096 }
+  claim before io.Folder.list_names(_, name) { name.size <= 4096 }
+  claim before io.Folder.open(_, name) { name.size <= 4096 }
+
   var found = Survey {}, unvisited = visible_names(folder, "")
   while unvisited.pop() is some(name) {
     {
