@@ -66,4 +66,5 @@
 - master.csv has customers' and files' names exactly as sent, even if one starts with `=`. The files
   in rejected/ are escaped for a spreadsheet.
 - Names that start with `.` or `~$` are passed over in silence. Links are reported and not followed.
+- A path of more than 4,096 bytes below the drop folder is reported as unreadable.
 - The drop folder and the store can't be inside one another.

@@ -5,6 +5,9 @@ import sha256
 import system { FsError }
 import ./arrivals { Sighting, Stamp }
 
+// This is Linux's PATH_MAX. A longer path can still be looked up, but very slowly if it's deep.
+const max_path_bytes = 4096
+
 // Why a file wasn't picked up in this run. The next run looks at it again.
 pub type Reason = changing | not_csv | unreadable(FsError)
 pub data Skipped { name: Text, reason: Reason }
@@ -25,6 +28,8 @@ pub fn survey(folder: io.Folder) -> Survey {
   var found = Survey {}, unvisited = visible_names(folder, "")
   while unvisited.pop() is some(name) {
     {
+      if name.size > max_path_bytes { fail folder.error(name, :invalid) }
+
       if folder.stat(name)?.kind == :folder {
         unvisited.append(visible_names(folder, name))
       } else if name.lower_ascii().ends_with(".csv") {
