@@ -33,6 +33,10 @@ pub spec fn divides(rows: [Span], lines: Lines, from: Size, width: Size) -> Bool
 }
 
 pub fn split_lines(contents: [u8]) -> List<[u8]> {
+  // Nothing is lost but the LFs and a byte-order mark.
+  claim every line in result { not line.has('\n') }
+  claim result.join("\n") == (contents.strip_prefix("\u{feff}") else contents)
+
   (contents.strip_prefix("\u{feff}") else contents).split('\n').list()
 }
 

@@ -40,6 +40,10 @@ pub fn Store.read_ledger(self) -> Ledger { @load().ledger }
 
 // Keeps a file's contents, since the partner may overwrite them and a withdrawal may need them.
 pub fn Store.keep_contents(self, contents: [u8]) {
+  claim if succeeds {
+    last io.save(_, written, _) returned _ and written == contents
+  }
+
   io.make_folders("{@top}/contents")
   io.save(@contents_path(digest_of(contents)), contents)
 }
@@ -105,7 +109,13 @@ fn Store.load(self) -> Saved {
   }
 }
 
-fn Store.save(self, saved: Saved) { io.save(@ledger_path(), json.encode(saved)) }
+fn Store.save(self, saved: Saved) {
+  claim if succeeds {
+    last io.save(_, written, _) returned _ and written == json.encode(saved).bytes
+  }
+
+  io.save(@ledger_path(), json.encode(saved))
+}
 
 fn Store.read_sheet(self, digest: Str) -> Sheet {
   claim if succeeds {
@@ -165,6 +175,16 @@ fn Store.publish_table(self, current: Ledger) {
 
 // The folders are made each time, since whoever sends the papers on may have moved them away.
 fn Store.publish_receipt(self, current: Ledger, at: Int, fate: Fate) {
+  // The receipt is saved, and so is the list of any bad rows that were found.
+  claim if succeeds {
+    last Store.read_details returned found
+      and (last io.save(_, written, _) returned _
+        and written == receipts.receipt(at + 1, current.entries[at].arrival, fate, found).bytes)
+      and (found.rejected.is_empty() or any io.save(_, listed, _) returned _ {
+        listed == receipts.rejected_csv(found.rejected).bytes
+      })
+  }
+
   (number, arrival) = (at + 1, current.entries[at].arrival)
   details = @read_details(current, at, fate)
   if not details.rejected.is_empty() {
