@@ -155,6 +155,21 @@ test "a damaged store is reported, and its table is left alone" with scenarios {
   })
 }
 
+test "a ledger with a wrong file number is reported, and left alone" with scenarios {
+  with_tool(() => {
+    upload_and_run("a.csv", "A1")
+    upload_and_run("b.csv", "B1")
+    intact = read_file("store/ledger.json") else panic("there's no ledger")
+    damaged = intact.replace(`"file":2`, "\"file\":{each(7, 0, 1)}")
+    write_file("store/ledger.json", damaged)
+
+    upload("b.csv", "B2")
+    result = run_command(run)
+    expect result.exit_code == 2 and result.stderr.contains("is damaged")
+    expect read_file("store/ledger.json") == damaged
+  })
+}
+
 // Returns a receipt's lines, without the one that has the time.
 fn receipt(number: Int) -> List<Text> {
   text = read_file("store/receipts/{number.zero_pad(6)}.txt") else return []
