@@ -103,7 +103,7 @@ spec fn is_numbered_well(before: [Entry], entry: Entry) -> Bool {
   entry.file == before.size + 1
 }
 
-spec fn numbers_match_contents(entries: [Entry]) -> Bool {
+pub spec fn numbers_match_contents(entries: [Entry]) -> Bool {
   every at, entry in entries {
     1 <= entry.file <= at + 1 and rules.digest_of(entries[entry.file - 1]) == rules.digest_of(entry)
   }

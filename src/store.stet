@@ -4,7 +4,7 @@ import error
 import io
 import json { Json }
 import ./drop_folder { digest_of }
-import ./ledger { Fate, Ledger }
+import ./ledger { Fate, Ledger, numbers_match_contents }
 import ./master { Origin, Row }
 import ./orders { Sheet }
 import ./receipts { Details }
@@ -94,6 +94,8 @@ fn Store.table_path(self) -> Path { "{@top}/master.csv" }
 fn Store.contents_path(self, digest: Str) -> Path { "{@top}/contents/{digest}.csv" }
 
 fn Store.load(self) -> Saved {
+  claim if succeeds { numbers_match_contents(result.ledger.entries) }
+
   // This is asked first because a first run may be saving both right now, the ledger first.
   has_table = io.exists(@table_path())
   text = io.read(@ledger_path()) catch io.Error { reason: :missing, .. } {
