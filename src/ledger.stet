@@ -109,6 +109,19 @@ pub spec fn numbers_match_contents(entries: [Entry]) -> Bool {
   }
 }
 
+// Returns the first entry that doesn't have the number of a file with its contents.
+pub fn Ledger.find_misnumbered(self) -> Int? {
+  claim (result is none) == numbers_match_contents(@entries)
+
+  for at, entry in @entries {
+    is_right = 1 <= entry.file <= at + 1
+      and @entries[entry.file - 1].arrival.seen.digest == entry.arrival.seen.digest
+    if not is_right { return at }
+  }
+
+  none
+}
+
 pub fn Ledger.record(edit self, new_arrivals: [Arrival]) {
   claim @entries.map(entry => entry.arrival)
     == (old @entries).map(entry => entry.arrival) + new_arrivals

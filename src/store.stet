@@ -106,9 +106,15 @@ fn Store.load(self) -> Saved {
     return Saved { ledger: Ledger() }
   }
 
-  json.decode_saved<Saved>(text) catch e {
+  saved = json.decode_saved<Saved>(text) catch e {
     fail error.other("{@ledger_path().display()} is damaged: {e}")
   }
+
+  if saved.ledger.find_misnumbered() is some(at) {
+    fail error.other("{@ledger_path().display()} is damaged: entry {at + 1} has a wrong number")
+  }
+
+  saved
 }
 
 fn Store.save(self, saved: Saved) {
