@@ -9,7 +9,9 @@
   other rows stay out until the part is withdrawn.
 - **What marks a file as a correction?** We take new contents under a name that was used before. A
   renamed file can be corrected under either name. A copy can't, so `tuesday.csv` sent by mistake
-  with Monday's contents, and then put right, doesn't cost Monday's rows.
+  with Monday's contents, and then put right, doesn't cost Monday's rows. The price is that if
+  `a (1).csv` is picked up before an identical `a.csv`, as it is when their times are equal, then
+  `a.csv` is the copy. Its correction displaces nothing, and the rows that it drops stay.
 - **Can contents that were already imported act as a correction?** We say no, so a late copy of an
   old version never undoes a correction. The price is that renaming an imported file over another
   doesn't displace the other. Its receipt says so, and names the file to withdraw.
@@ -27,6 +29,12 @@
   is rejected. So is one whose real note has a line such as `6,8,10,12,14,16`. If partners never need
   line breaks in a cell, forbidding them would end all of this guessing.
 - **How many bad rows are too many?** We take more than 10% of a file's rows, unless told otherwise.
+- **How large can a file be?** We set no limit. Each is read whole and kept, even if it's rejected.
+  10 MB of one-letter lines took 800 MB of memory, so one partner's large file can stop every run.
+- **Should stored files be judged again when the rules for reading change?** We say no, but read them
+  by today's rules. So in a store from the first version, orders that were lost between stray quotes
+  appear at the next change, and the order on the first quote's line leaves. No receipt says so, and
+  it isn't set aside, which breaks rule 7. The alternative is a new receipt for each such file.
 
 ## Rules that must always hold
 1. A file that is still changing isn't imported.
@@ -60,9 +68,9 @@
 - Within a file, the first valid row with a key is kept, and later ones are bad rows.
 - Keys are compared exactly, so `a-1` isn't `A-1`. The table is sorted by the key's bytes.
 - Cells are trimmed. Blank rows, and rows with nothing but commas and paired quotes, aren't counted.
-- Stored contents are read by today's rules when the table is rebuilt, but aren't judged again. So
-  orders that an earlier version lost between stray quotes appear at the next change, with no new
-  receipt, and the two lines with the quotes stay out.
+- A file goes by the number of its first receipt, even if that one rejected it.
+- A master.csv that's removed is written again by the next run, but one that's edited stays as it is
+  until the next change.
 - master.csv has customers' and files' names exactly as sent, even if one starts with `=`. The files
   in rejected/ are escaped for a spreadsheet.
 - Names that start with `.` or `~$` are passed over in silence. Links are reported and not followed.

@@ -71,7 +71,8 @@ rows took about 5 seconds and 600 MB.
 **Rows** (src/layout.stet, src/orders.stet, src/arrivals.stet)
 - Unless a file is unusable as a whole, each line below its header that has any text is in exactly
   one row, and each row is either an order or set aside. No two of its orders have the same key.
-- No row has two lines that look like orders. What looks like one is only tested.
+- No row has two lines that each have a row's worth of commas and a date. Recognizing such a line is
+  only tested, and so is noticing other rows between stray quotes.
 - The limit of bad rows is applied exactly, to those counts. A file with only bad rows never passes.
 
 **Files in force,** for any history in the ledger (src/ledger.stet, src/rules.stet,
@@ -85,7 +86,8 @@ src/promises.stet). Contents are known by their SHA-256.
 - After a withdrawal, the same files are in force, in the same order, as if the ledger didn't have
   that file's entries. Restoring puts them back in their place, and leaves other withdrawals alone.
 - An arrival is an earlier file just if it has that file's contents, and also its name, or its inode
-  and time. Recording, withdrawing and restoring never change or remove an entry.
+  and time. If it has no rows, the name counts only with the time. Recording, withdrawing and
+  restoring never change or remove an entry.
 - The files that are worked out for the receipts and `list` as imported with rows, and not replaced,
   are exactly those in force. Putting that into words is only tested.
 
@@ -95,7 +97,7 @@ src/promises.stet). Contents are known by their SHA-256.
 
 **The order of a command's steps** (src/importer.stet, src/drop_folder.stet, src/store.stet)
 - A file is recorded only if it was seen before the wait, had the same contents, inode and time after
-  it, wasn't known to be open for writing, and has had its contents kept.
+  it, wasn't known to be open for writing before that last read, and has had its contents saved.
 - The table and the receipts are made from the ledger that was just saved. That's marked as published
   only after the table and each new entry's receipt have been written.
 
@@ -104,7 +106,9 @@ The proofs are about calls that return. They trust the standard library and the 
 ## What's only tested
 - That every settled file does get picked up, oldest first, and that the wait lasts for `--settle`.
 - Reading the header and the cells, which values are valid, and which files are unusable as a whole.
-  Stray quotes around rows that have no valid date can still pass for one order's long note.
+  Rows between stray quotes can still pass for one long note if they lack over a quarter of their
+  commas, or have spaces after their commas and lack a date or a cell.
+- That an upload that was cut short is rejected. NOTES.md lists the cuts that can't be seen.
 - That the ledger, without a withdrawn file's entries, is the one that there'd have been without the
   file. Generated histories, with copies and several withdrawals and restores, are compared byte for
   byte with a store that never got those files. Others are compared with a simple model.
@@ -114,7 +118,7 @@ The proofs are about calls that return. They trust the standard library and the 
   is recorded whole or not at all. master.csv and the receipts may lag until the next run.
 
 ## What's checked as it runs
-Stored contents are checked against their SHA-256 each time that they're read, and the limits in
-package.stet keep it from writing outside the store.
+Stored contents are checked against their SHA-256 each time that they're read, and the ledger's file
+numbers each time that it's loaded. The limits in package.stet keep it from writing outside the store.
 
 NOTES.md has the open questions and the finer rules.
