@@ -77,7 +77,7 @@ rows took about 5 seconds and 600 MB.
 
 **Files in force,** for any history in the ledger (src/ledger.stet, src/rules.stet,
 src/promises.stet). Contents are known by their SHA-256.
-- Contents are imported at most once, even after they've been replaced. A repeat changes nothing
+- Contents with rows are imported at most once, even after they're replaced. A repeat changes nothing
   that's in force, and nor does a file that's over the limit.
 - Any other file displaces the one that its name stood for, and comes into force as the newest if it
   has rows. The others keep their order and their names.
