@@ -456,3 +456,23 @@ test "withdrawing one file with no rows leaves a later one of the same name" wit
     expect table_words() == ""
   })
 }
+
+test "a second upload that stalls between rows costs no rows once it finishes" with scenarios {
+  with_tool(() => {
+    upload_and_run("a.csv", "A2 B1 C5")
+    before = read_file("store/master.csv")
+    upload("a.csv", "A2")
+    expect run_command(run) == printed("#2 a.csv: imported 1 row, replacing #1")
+    upload("a.csv", "A2 B1 C5")
+    result = run_command(run)
+    expect read_file("store/master.csv") == before
+    expect result == printed("#3 a.csv: duplicate of #1, which is back in force")
+    expect receipt(3)[3..] == ["Result:    duplicate of #1, which is back in force"]
+
+    // A correction that isn't just its start displaces it for good.
+    upload("a.csv", "A2 C5")
+    expect run_command(run) == printed("#4 a.csv: imported 2 rows, replacing #1")
+    upload("a.csv", "A2 B1 C5")
+    expect run_command(run) == printed("#5 a.csv: duplicate of #1, so it doesn't replace #4")
+  })
+}
