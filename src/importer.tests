@@ -33,10 +33,12 @@ fn Site.new(top: Path) -> Site {
 fn Site.path(self, name: Name) -> Path { "{@top}/drop/{name.name}.csv" }
 fn Site.master(self) -> Text { io.read_text("{@top}/store/master.csv") }
 
-fn Site.upload(self, name: Name, contents: Contents) {
+fn Site.write(self, name: Name, text: Str) {
   Fs.time += 1_000_000_000
-  io.save(@path(name), contents.text())
+  io.save(@path(name), text)
 }
+
+fn Site.upload(self, name: Name, contents: Contents) { @write(name, contents.text()) }
 
 // As with a file that isn't there, moving an empty name leaves the target empty.
 fn Site.rename(self, from: Name, to: Name) {
@@ -354,5 +356,62 @@ test "a withdrawal leaves no trace on a file that moves about while the limit ch
     expect_no_trace(actions + [Action.withdraw(u8(pick))])
     io.remove_tree("got_them")
     io.remove_tree("never_did")
+  }
+}
+
+// It shares keys with the other contents, but no row.
+const whole_file = """
+  order_id,customer,sku,quantity,unit_price,order_date
+  A,Ann,pen,7,1.50,2027-01-05
+  B,Ann,pen,7,1.50,2027-01-05
+  C,Ann,pen,7,1.50,2027-01-05
+  D,Ann,pen,7,1.50,2027-01-05
+
+  """
+
+// An upload stalls `short_by` bytes before the end of a line.
+data Cut { line: Line, short_by: u8? }
+type Line = Int where 0 <= it <= 3
+
+fn Cut.text(self) -> Text {
+  lines = whole_file.lines()[..@line + 1].join("\n") + "\n"
+  lines[..lines.size - Int(@short_by else 0) % lines.size]
+}
+
+// A repeat may stall several times, and other files may arrive meanwhile.
+type Event = stall(Name, Cut) | finish(Name) | upload(Name, Contents)
+type Events = List<Event> where it.size <= 12
+
+test "once a repeated upload finishes, the table is as if it had never stalled" (
+  is_renamed: Bool,
+  events: Events,
+) {
+  (stalled, never_did) = (Site("stalled"), Site("never_did"))
+  var own_names: List<Name> = if is_renamed { [:a, :b] } else { [:a] }, unfinished = List<Name>()
+  for site in [stalled, never_did] {
+    site.write(:a, whole_file)
+    _ = site.run()
+    if is_renamed { site.rename(:a, :b) }
+    _ = site.run()
+  }
+
+  for event in events + [Event.finish(:a), :finish(:b)] {
+    match event {
+      :stall(name, cut) => if own_names.has(name) {
+        stalled.write(name, cut.text())
+        _ = unfinished.push_unique(name)
+      }
+      :finish(name) => if own_names.has(name) {
+        for site in [stalled, never_did] { site.write(name, whole_file) }
+        unfinished.retain(other => other != name)
+      }
+      :upload(name, contents) => if not unfinished.has(name) {
+        for site in [stalled, never_did] { site.upload(name, contents) }
+        own_names.retain(other => other != name)
+      }
+    }
+
+    for site in [stalled, never_did] { _ = site.run() }
+    if unfinished.is_empty() { expect stalled.master() == never_did.master() }
   }
 }
