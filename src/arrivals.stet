@@ -1,5 +1,5 @@
-// What's recorded about a file when it's picked up. All of it is about that file alone, so it stays
-// true when another file is withdrawn.
+// What's recorded about a file when it's picked up. None of it depends on which files are in force,
+// so it stays true when another file is withdrawn.
 import system { FileTime }
 import ./orders
 
@@ -14,7 +14,14 @@ pub data Sighting { name: Text, digest: Text, stamp: Stamp }
 pub type Quality = counted(Counts) | unusable(Text)
 pub data Counts { good: Size, bad: Size }
 
-pub data Arrival { seen: Sighting, received: Moment, quality: Quality, max_bad_percent: Percent }
+// `starts` has the digests of earlier files under this name that are this one cut short.
+pub data Arrival {
+  seen: Sighting,
+  received: Moment,
+  quality: Quality,
+  max_bad_percent: Percent,
+  starts: List<Text> = [],
+}
 
 pub fn assess(contents: [u8]) -> Quality {
   claim if orders.parse(contents) returns sheet {

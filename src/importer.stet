@@ -53,7 +53,9 @@ pub fn run(drop_path: Path, store_path: Path, policy: Policy) -> Run {
     earlier_limits = current.limits()
 
     // Another run may have recorded some of them during the wait.
-    for seen in current.unrecorded(candidates) {
+    news = current.unrecorded(candidates)
+    possible_parts = current.possible_parts(news)
+    for seen in news {
       contents = drop_folder.read_settled(folder, seen) catch Skipped(file) {
         skipped.push(file)
         continue
@@ -65,6 +67,7 @@ pub fn run(drop_path: Path, store_path: Path, policy: Policy) -> Run {
         received: Clock.now(),
         quality: assess(contents),
         max_bad_percent: earlier_limits.get(seen) else policy.max_bad_percent,
+        starts: target.find_starts(contents, possible_parts.get(seen.name)?.keys() else []),
       })
     }
 

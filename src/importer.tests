@@ -14,6 +14,8 @@ table Contents | keys: Str | quantity: Int | is_too_bad: Bool {
   flawed       | "B!D"     | 4             | false
   garbled      | "A!"      | 5             | true
   no_rows      | ""        | 6             | false
+  shorter      | "A"       | 1             | false  // the start of `first`
+  longer       | "ABC"     | 1             | false  // starts with `first`
 }
 
 fn Contents.text(self) -> Text {
@@ -63,6 +65,25 @@ fn Site.restore(self, reference: Str) {
 
 test "a wait that's cut short doesn't count" {
   _ = tasks.within(1s, () => { expect wait(1m) fails error.Error { .. } })
+}
+
+test "a repeat is recorded with its starts that have had its name since, even if withdrawn" {
+  site = Site("site")
+  for (name, contents) in [
+    (Name.a, Contents.shorter),
+    (Name.a, Contents.longer),
+    (Name.b, Contents.no_rows),
+    (Name.a, Contents.first),
+    (Name.a, Contents.second),
+  ] {
+    site.upload(name, contents)
+    _ = site.run()
+  }
+
+  site.withdraw("4")
+  site.upload(:a, :longer)
+  expect site.run().ledger.entries.map(entry => entry.arrival.starts)
+    == [[], [], [], [], [], [drop_folder.digest_of(Contents.first.text())]]
 }
 
 // The model follows each file by an identity that it gives it at the upload, and knows no digests.

@@ -70,6 +70,25 @@ pub fn Ledger.limits(self) -> Map<Sighting, Percent> {
   limits
 }
 
+// Returns, by name, the digests of the files that may be parts of these sightings: the acceptable
+// ones that have had the name since the same rows first arrived. Withdrawn files are included,
+// since they may be restored.
+pub fn Ledger.possible_parts(self, sightings: [Sighting]) -> Map<Text, Set<Text>> {
+  wholes = Map.of(sightings, seen => (seen.name, seen.digest))
+  var arrived = Set<Text>(), found = Map<Text, Set<Text>>()
+  for entry in @entries {
+    Sighting { name, digest, .. } = entry.arrival.seen
+    if not entry.arrival.is_acceptable() { continue }
+    if wholes.get(name) is some(whole) and arrived.has(whole) and digest != whole {
+      _ = found.get_or_insert(name, Set()).add(digest)
+    }
+
+    if not entry.arrival.has_no_rows() { _ = arrived.add(digest) }
+  }
+
+  found
+}
+
 spec fn last_with_stamp(entries: [Entry], digest: Text, stamp: Stamp) -> Entry? {
   claim if result is some(entry) { entries.has(entry) and rules.digest_of(entry) == digest }
 

@@ -48,6 +48,16 @@ pub fn Store.keep_contents(self, contents: [u8]) {
   io.save(@contents_path(digest_of(contents)), contents)
 }
 
+// Returns those of the stored files `digests` that `contents` start with.
+pub fn Store.find_starts(self, contents: [u8], digests: [Text]) -> List<Text> {
+  var starts = List<Text>()
+  for digest in digests {
+    if contents.starts_with(@read_contents(digest)) { starts.push(digest) }
+  }
+
+  starts
+}
+
 // Every change goes through here. It also finishes the publishing of one that was interrupted.
 pub fn Store.update<E>(self, change: fn(edit Ledger) fails E) -> Update {
   claim before Store.load(_) { io.lock returned _ }
@@ -125,6 +135,13 @@ fn Store.save(self, saved: Saved) {
   io.save(@ledger_path(), json.encode(saved))
 }
 
+fn Store.read_contents(self, digest: Str) -> List<u8> {
+  path = @contents_path(digest)
+  contents = io.read(path)
+  if digest_of(contents) != digest { fail error.other("{path.display()} is damaged") }
+  contents
+}
+
 fn Store.read_sheet(self, digest: Str) -> Sheet {
   claim if succeeds {
     any io.read(_, _) returned contents {
@@ -132,11 +149,9 @@ fn Store.read_sheet(self, digest: Str) -> Sheet {
     }
   }
 
-  path = @contents_path(digest)
-  contents = io.read(path)
-  if digest_of(contents) != digest { fail error.other("{path.display()} is damaged") }
+  contents = @read_contents(digest)
   orders.parse(contents, is_stored: true) catch e {
-    fail error.other("{path.display()} can't be used: {e.reason}")
+    fail error.other("{@contents_path(digest).display()} can't be used: {e.reason}")
   }
 }
 
