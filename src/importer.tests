@@ -1,6 +1,7 @@
 // Plays generated histories of uploads, renames and withdrawals through whole runs.
 import system { FakeDisk }
 import unix { FileControl, FileInfo }
+import ./wording
 
 with Fs, Disk, FileInfo, FileControl = FakeDisk.new()
 
@@ -88,33 +89,46 @@ test "a repeat is recorded with its starts that have had its name since, even if
 
 // The model follows each file by an identity that it gives it at the upload, and knows no digests.
 data Delivery { identity: Int, name: Name, contents: Contents }
-data InForce { delivery: Delivery, names: List<Name> }
+data Imported { delivery: Delivery, predecessor: Contents?, is_undone: Bool = false }
 
-fn model_in_force(history: [Delivery]) -> List<InForce> {
-  var files = List<InForce>(), imported = List<Contents>()
+fn is_in_force(files: [Imported], file: Imported) -> Bool {
+  not file.is_undone
+    and not files.any(other => not other.is_undone and other.predecessor == file.delivery.contents)
+}
+
+fn model_in_force(history: [Delivery]) -> List<Delivery> {
+  var files = List<Imported>(), stands_for = Map<Name, Contents>()
   for delivery in history {
-    if imported.has(delivery.contents) {
-      if not files.any(file => file.delivery.identity == delivery.identity) { continue }
-      for edit file in files {
-        file.names.retain(name => name != delivery.name)
-        if file.delivery.identity == delivery.identity { file.names.push(delivery.name) }
+    Delivery { identity, name, contents } = delivery
+    first = files.first_where(file => file.delivery.contents == contents and contents != :no_rows)
+    if first is some(original) {
+      own = List
+        .filled_by(files.size, at => at)
+        .filter(at => files[at].delivery.name == name and not files[at].is_undone)
+      since = own[(own.find_last_where(at => files[at].predecessor == contents) else own.size)..]
+      is_whole = not original.is_undone
+        and not since.is_empty()
+        and since.all(at => contents.text().starts_with(files[at].delivery.contents.text()))
+      is_renamed = original.delivery.identity == identity and is_in_force(files, original)
+      if is_whole or is_renamed { stands_for[name] = contents }
+      if is_whole {
+        for at in since { files[at].is_undone = true }
       }
-    } else if not delivery.contents.is_too_bad {
-      files.retain(file => not file.names.has(delivery.name))
-      files.push(InForce { delivery, names: [delivery.name] })
-      if delivery.contents != :no_rows { imported.push(delivery.contents) }
+    } else if not contents.is_too_bad {
+      files.push(Imported { delivery, predecessor: stands_for.swap_remove(name) })
+      if contents != :no_rows { stands_for[name] = contents }
     }
   }
 
-  files
+  files.filter(file => is_in_force(files, file)).map(file => file.delivery)
 }
 
 fn model_rows(history: [Delivery]) -> List<Text> {
   files = model_in_force(history)
   var rows = List<Text>()
   for key in "ABCD".bytes {
-    newest = files.last_where(file => file.delivery.contents.keys.has(key)) else continue
-    Delivery { name, contents, .. } = newest.delivery
+    Delivery { name, contents, .. } =
+      files.last_where(file => file.contents.keys.has(key)) else continue
     line = 2 + contents.keys.find_or_end(key)
     rows.push("{Char(key)} {contents.quantity} {name.name}.csv {line}")
   }
@@ -132,7 +146,7 @@ fn Site.rows(self) -> List<Text> {
 type Step = upload(Name, Contents) | rename(Name, Name) | withdraw(u8)
 type Steps = List<Step> where it.size <= 16
 
-test "the table agrees with a simple model after every step" (steps: Steps) {
+fn expect_like_model(steps: [Step]) {
   site = Site("site")
   var history = List<Delivery>(), present = Map<Name, Delivery>(), withdrawn = List<Int>()
   var receipts = List<Delivery>()
@@ -163,6 +177,25 @@ test "the table agrees with a simple model after every step" (steps: Steps) {
     if site.run().ledger.entries.size > receipts.size { receipts.push(history[history.size - 1]) }
     expect site.rows() == model_rows(history.filter(past => not withdrawn.has(past.identity)))
   }
+}
+
+test "the table agrees with a simple model after every step" (steps: Steps) {
+  expect_like_model(steps)
+}
+
+// Most steps send `longer` or one of its starts under one name, so that parts pile up and nest.
+type Resend = Contents where it is :longer | :first | :shorter | :no_rows
+data Round { resent: [Resend; 3], then: Step }
+type Rounds = List<Round> where it.size <= 4
+
+test "the table agrees with the model while one file keeps stalling" (rounds: Rounds) {
+  var steps: List<Step> = [:upload(:a, :longer)]
+  for round in rounds {
+    for contents in round.resent { steps.push(:upload(:a, contents)) }
+    steps.push(round.then)
+  }
+
+  expect_like_model(steps)
 }
 
 // `unwanted` is the file that will be withdrawn. Several moves may come between two runs.
@@ -290,6 +323,22 @@ test "after any withdrawals, the table is that of a site that got all but those 
   last_picks: [u8; 2],
 ) {
   expect_no_trace(actions + [Action.run, :withdraw(last_picks[0]), :withdraw(last_picks[1])])
+}
+
+// The last upload is the whole file again, and a correction may come between its parts.
+type Between = Contents where it is not :flawed | :third
+
+test "withdrawing a part, a whole file or what came between them leaves no trace" (
+  between: [Between; 3],
+  pick: u8,
+  is_withdrawn_early: Bool,
+) {
+  var actions: List<Action> = [:upload(:a, :longer), :run]
+  for contents in between { actions += [Action.upload(:a, contents), :run] }
+  if is_withdrawn_early { actions.push(:withdraw(pick)) }
+  actions += [Action.upload(:a, :longer), :run]
+  if is_withdrawn_early { actions.push(:restore(pick)) }
+  expect_no_trace(actions + [Action.withdraw(pick / 5)])
 }
 
 test "a copy that takes over is corrected and withdrawn as if it had been the only one" {
@@ -435,4 +484,39 @@ test "once a repeated upload finishes, the table is as if it had never stalled" 
     for site in [stalled, never_did] { _ = site.run() }
     if unfinished.is_empty() { expect stalled.master() == never_did.master() }
   }
+}
+
+// Plays each action with a run after it. Returns what `list` would then say of each file.
+fn Site.list_after(self, actions: [Action]) -> List<Text> {
+  _ = @play(actions.flat_map(action => [action, Action.run]))
+  Update { ledger, fates, .. } = @run()
+  List.filled_by(fates.size, at => wording.describe(ledger.entries[at].arrival, fates[at]))
+}
+
+test "a finished upload doesn't undo a correction under the file's other name" {
+  site = Site("site")
+  listed = site.list_after([
+    :upload(:a, :first),
+    :rename(:a, :b),
+    :upload(:a, :shorter),
+    :upload(:b, :second),
+    :upload(:a, :first),
+  ])
+
+  expect listed[4] == "duplicate of #1, which undoes its parts but stays replaced by #4"
+  expect site.rows() == ["B 2 b.csv 3", "C 2 b.csv 2"]
+}
+
+test "a file that was renamed over one part, and displaced by the next, comes back too" {
+  site = Site("site")
+  _ = site.list_after([
+    :upload(:b, :flawed),
+    :upload(:a, :longer),
+    :upload(:a, :shorter),
+    :rename(:b, :a),
+    :upload(:a, :first),
+    :upload(:a, :longer),
+  ])
+
+  expect site.rows() == ["A 1 a.csv 2", "B 1 a.csv 3", "C 1 a.csv 4", "D 4 b.csv 4"]
 }

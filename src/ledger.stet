@@ -267,7 +267,6 @@ fn replay(entries: [Entry]) -> Standing {
   for at, entry in entries {
     invariant rules.follows(replayed, entries[..at])
 
-    proof rules.one_more(entries[..at], entry, entries[..at + 1])
     _ = replayed.receive(entry)
   }
 
@@ -281,7 +280,7 @@ pub fn Ledger.fates(self) -> List<Fate> {
   claim every at, fate in result {
     fate.replaced_by
       == if fate.outcome is :imported(_) {
-        rules.replacement(@history(@entries.size), rules.digest_of(@entries[at]))?.file
+        rules.replaced_by(@history(@entries.size), rules.digest_of(@entries[at]))
       } else {
         none
       }
@@ -307,7 +306,6 @@ pub fn Ledger.fates(self) -> List<Fate> {
     }
 
     proof history_grows(self, done)
-    proof rules.one_more(@history(done), entry, @history(done) + [entry])
     outcome: Outcome = if @withdrawn.has(entry.file) { :withdrawn } else { replayed.receive(entry) }
     fates.push(Fate { outcome })
   }
@@ -318,14 +316,14 @@ pub fn Ledger.fates(self) -> List<Fate> {
       fate.outcome == @outcome_at(other)
         and fate.replaced_by
           == if other < at and fate.outcome is :imported(_) {
-            rules.replacement(@history(@entries.size), rules.digest_of(@entries[other]))?.file
+            rules.replaced_by(@history(@entries.size), rules.digest_of(@entries[other]))
           } else {
             none
           }
     }
 
     if fates[at].outcome is :imported(_) {
-      fates[at].replaced_by = replayed.imports.get(entry.arrival.seen.digest)?.replaced_by
+      fates[at].replaced_by = replayed.imports.get(entry.arrival.seen.digest)?.replaced_by()
     }
   }
 

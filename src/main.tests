@@ -476,3 +476,39 @@ test "a second upload that stalls between rows costs no rows once it finishes" w
     expect run_command(run) == printed("#5 a.csv: duplicate of #1, so it doesn't replace #4")
   })
 }
+
+test "a whole file returns to its old place, even at a limit that it wouldn't pass" with scenarios {
+  with_tool(() => {
+    upload("a.csv", "A1 B1 C0")
+    _ = run_command("{run} --max-bad 50")
+    upload_and_run("b.csv", "B2")
+    for words in ["A1", "A1 B1 C0"] { upload_and_run("a.csv", words) }
+    expect table_words() == "A1@a.csv:2 B2@b.csv:2"
+    expect read_file("store/rejected/000004.csv") is none
+  })
+}
+
+test "a whole file undoes nothing under another name, or after another correction" with scenarios {
+  with_tool(() => {
+    for words in ["A1 B1 C1", "A1"] { upload_and_run("a.csv", words) }
+    upload("b.csv", "A1 B1 C1")
+    expect run_command(run) == printed("#3 b.csv: duplicate of #1")
+    for words in ["A2", "A1 B1"] { upload_and_run("a.csv", words) }
+    upload("a.csv", "A1 B1 C1")
+    expect run_command(run) == printed("#6 a.csv: duplicate of #1, so it doesn't replace #5")
+
+    // That correction no longer counts once it's withdrawn.
+    expect withdrawal("4").stdout.ends_with("#6 a.csv: duplicate of #1, which is back in force\n")
+    expect table_words() == "A1@a.csv:2 B1@a.csv:3 C1@a.csv:4"
+  })
+}
+
+test "an undone part is a duplicate, even if only its own start had replaced it" with scenarios {
+  with_tool(() => {
+    for words in ["A1 B1 C1", "A1 B1", "A1", "A1 B1 C1"] { upload_and_run("a.csv", words) }
+    (words, file) = each(("A1 B1", 2), ("A1", 3))
+    upload("a.csv", words)
+    expect run_command(run) == printed("#5 a.csv: duplicate of #{file}, so it doesn't replace #1")
+    expect table_words() == "A1@a.csv:2 B1@a.csv:3 C1@a.csv:4"
+  })
+}

@@ -56,11 +56,11 @@ pub proof fn an_arrival_changes_just_its_predecessor(before: [Entry], entry: Ent
   survivors(imported(before), before, entry)
   if is_added(before, entry) {
     prove identical(imported(before + [entry]), imported(before) + [entry])
-    prove replacement(before + [entry], digest_of(entry)) is none
+    prove is_unchallenged(before + [entry], digest_of(entry))
     filter_join(
       imported(before),
       [entry],
-      each => replacement(before + [entry], digest_of(each)) is none,
+      each => is_unchallenged(before + [entry], digest_of(each)),
     )
   } else {
     prove identical(imported(before + [entry]), imported(before))

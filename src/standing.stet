@@ -1,29 +1,47 @@
 // Decides what each arrival does, and so which files are in force.
-import ./arrivals { Arrival }
+import ./arrivals { Arrival, Sighting }
 import ./master { Origin }
 
 // `file` numbers a file. It's the same after a rename, or a second upload under the same name.
 pub data Entry { file: Int, arrival: Arrival }
 
-// Contents that were imported. They're in force until a correction replaces them.
-pub data Import { file: Int, name: Text, replaced_by: Int? = none }
+// Contents that were imported. They're in force unless a correction has displaced them, or they
+// were part of an upload that has finished since. A renamed file can have a correction under each
+// of its names, and undoing one mustn't cancel another.
+pub data Import {
+  file: Int,
+  name: Text,
+  corrections: List<Correction> = [],  // oldest first
+  is_undone: Bool = false,
+}
+
+pub data Correction { file: Int, name: Text }
+
+// Contents that were imported under a name, and those that the name stood for until then.
+pub data Version { digest: Text, predecessor: Text? }
 
 pub type Outcome =
   | imported(replaced: Int?)
   // `kept` is another file that this name stood for, and that stays in force.
   | duplicate(original: Int, kept: Int?)
+  // A duplicate that undid its parts. It's back in force, unless it's replaced under another name.
+  | finished(original: Int, replaced_by: Int?)
   | rejected
   | withdrawn  // A Standing never receives such an entry.
 
 pub type Standing {
-  pub readonly imports: Map<Text, Import> = Map(),  // by digest, oldest first
-  pub readonly current: Map<Text, Text> = Map(),    // the digest that each name stands for
+  pub readonly imports: Map<Text, Import> = Map(),          // by digest, oldest first
+  pub readonly current: Map<Text, Text> = Map(),            // the digest that each name stands for
+  pub readonly versions: Map<Text, List<Version>> = Map(),  // by name, without the undone ones
 }
+
+pub fn Import.is_in_force(self) -> Bool { @corrections.is_empty() and not @is_undone }
+pub fn Import.replaced_by(self) -> Int? { @corrections.first()?.file }
 
 pub fn Standing.new() -> Standing { Standing {} }
 
 pub fn Standing.is_in_force(self, digest: Str) -> Bool {
-  @imports.get(digest) is some(known) and known.replaced_by is none
+  @imports.get(digest) is some(known) and known.is_in_force()
 }
 
 // The files whose rows make up the table, oldest first.
@@ -38,12 +56,28 @@ pub fn Standing.in_force(self) -> List<Origin> {
   // They're in the order that they were imported in, and each has the name that it came under.
   claim result
     == @imports.entry_list()
-      .filter(known => known.value.replaced_by is none)
+      .filter(known => known.value.is_in_force())
       .map(known => Origin { name: known.value.name, digest: known.key })
 
   @imports.filter_map((digest, known) => {
-    if known.replaced_by is none { Origin { name: known.name, digest } } else { none }
+    if known.is_in_force() { Origin { name: known.name, digest } } else { none }
   })
+}
+
+pub spec fn Standing.versions_of(self, name: Text) -> [Version] {
+  if @versions.get(name) is some(versions) { versions } else { [] }
+}
+
+// Returns the versions that this arrival shows to have been a stalled upload of it: the one that
+// displaced its contents under its name and all those after, if each is only its start.
+pub fn Standing.parts_of(self, arrival: Arrival) -> List<Version> {
+  Sighting { name, digest, .. } = arrival.seen
+  if arrival.starts.is_empty() { return [] }
+  known = @imports.get(digest) else return []
+  versions = @versions.get(name) else return []
+  first = versions.find_last_where(version => version.predecessor == digest) else return []
+  is_whole = versions[first..].all(version => arrival.starts.has(version.digest))
+  if is_whole and not known.is_undone { versions[first..] } else { [] }
 }
 
 pub fn Standing.receive(edit self, entry: Entry) -> Outcome {
@@ -51,9 +85,12 @@ pub fn Standing.receive(edit self, entry: Entry) -> Outcome {
   spec digest = entry.arrival.seen.digest
   spec is_repeat = (old @imports).has(digest)
   spec is_taken = entry.arrival.is_acceptable() and not is_repeat
+  spec is_added = is_taken and not entry.arrival.has_no_rows()
+  spec undone = (old self).parts_of(entry.arrival)
+  spec is_finished = undone.size > 0
 
   // Contents are imported once, and a file with too many bad rows changes nothing.
-  claim if is_repeat {
+  claim if is_repeat and not is_finished {
     result is :duplicate(_, _) and identical(@imports, old @imports)
   }
 
@@ -61,69 +98,105 @@ pub fn Standing.receive(edit self, entry: Entry) -> Outcome {
 
   // Any other file comes into force under its name, if it has rows.
   claim if is_taken { result is :imported(_) }
-  claim if is_taken and not entry.arrival.has_no_rows() {
+  claim if is_added {
     @imports.get(digest) == Import { file: entry.file, name } and @current.get(name) == digest
   }
 
-  // It displaces its predecessor. Nothing else leaves the table, and nothing comes back.
+  // It displaces its predecessor. Unless an upload finishes, nothing else leaves the table, and
+  // nothing comes back.
+  spec predecessor = if is_taken { (old @current).get(name) } else { none }
   claim every other: Text {
-    other == digest
-      or @is_in_force(other)
-        == ((old self).is_in_force(other) and not (is_taken and (old @current).get(name) == other))
+    is_finished
+      or other == digest
+      or @is_in_force(other) == ((old self).is_in_force(other) and predecessor != other)
   }
 
-  // It doesn't change what another name stands for.
+  // It doesn't change what another name stands for, or that name's versions.
   claim every other: Text {
-    other == name or @current.get(other) == (old @current).get(other)
+    other == name
+      or (@current.get(other) == (old @current).get(other)
+        and @versions_of(other) == (old self).versions_of(other))
   }
 
-  // Its own name changes hands only to new rows, or to a file in force that was renamed.
-  spec is_added = is_taken and not entry.arrival.has_no_rows()
+  // Its own name changes hands only to new rows, to a file in force that was renamed, or back to a
+  // whole file. After a file with no rows, it stands for nothing.
   spec is_renamed = (old self).is_in_force(digest) and (old @imports)[digest].file == entry.file
   claim @current.get(name)
-    == if is_added or is_renamed { some(digest) } else { (old @current).get(name) }
+    == if is_added or is_renamed or is_finished {
+      some(digest)
+    } else if is_taken {
+      none
+    } else {
+      (old @current).get(name)
+    }
+
+  spec earlier = (old self).versions_of(name)
+  claim @versions_of(name)
+    == if is_taken {
+      earlier + [Version { digest, predecessor }]
+    } else {
+      earlier[..earlier.size - undone.size]
+    }
 
   // No import is ever forgotten or moved, even once it's replaced. A new one comes last.
   claim @imports.keys()
     == if is_added { (old @imports).keys() + [digest] } else { (old @imports).keys() }
 
-  // Each keeps its file and its name, and remembers the first correction that displaced it.
-  spec predecessor = if is_taken { (old @current).get(name) } else { none }
+  // Each keeps its file and its name, and remembers the corrections that displace it.
   claim every other, was in old @imports {
-    @imports.get(other)
-      == if predecessor == other and was.replaced_by is none {
-        Import { ..was, replaced_by: entry.file }
-      } else {
-        was
-      }
+    @imports.get(other) is some(now)
+      and now.file == was.file
+      and now.name == was.name
+      and now.is_undone == (was.is_undone or undone.any(version => version.digest == other))
+      and now.corrections
+        == if now.is_undone {
+          was.corrections
+        } else if predecessor == other {
+          was.corrections + [Correction { file: entry.file, name }]
+        } else if undone.any(version => version.predecessor == other) {
+          was.corrections.filter(correction => correction.name != name)
+        } else {
+          was.corrections
+        }
   }
 
   // The outcome names the right files.
   spec holder = (old self).file_called(name)
   claim if is_taken { result == :imported(holder) }
   claim if is_repeat {
-    result == :duplicate(
-      (old @imports)[digest].file,
-      if (old @current).get(name) == digest { none } else { holder },
-    )
+    result
+      == if is_finished {
+        Outcome.finished((old @imports)[digest].file, @imports[digest].replaced_by())
+      } else {
+        Outcome.duplicate(
+          (old @imports)[digest].file,
+          if (old @current).get(name) == digest { none } else { holder },
+        )
+      }
   }
 
   seen = entry.arrival.seen
   if @imports.get(seen.digest) is some(original) {
+    parts = @parts_of(entry.arrival)
+    if not parts.is_empty() {
+      @undo(seen.name, parts)
+      @current[seen.name] = seen.digest
+      whole = @imports[seen.digest]
+      return :finished(whole.file, whole.replaced_by())
+    }
+
     kept = if @current.get(seen.name) == seen.digest { none } else { @file_called(seen.name) }
 
     // A renamed file can be corrected under its new name. A copy can't, and nor can a late repeat
     // of a replaced version, which would hide its replacement from the next correction.
-    if original.file == entry.file and original.replaced_by is none {
-      @current[seen.name] = seen.digest
-    }
-
+    if original.file == entry.file and original.is_in_force() { @current[seen.name] = seen.digest }
     return :duplicate(original.file, kept)
   }
 
   if not entry.arrival.is_acceptable() { return :rejected }
 
-  replaced = @displace(seen.name, entry.file)
+  replaced = @file_called(seen.name)
+  @displace(entry)
 
   // Files with no rows all look alike, and each has to be able to cancel its own predecessor. So
   // none of them is remembered as an import.
@@ -145,13 +218,33 @@ fn Standing.file_called(self, name: Str) -> Int? {
     }
 
   known = try @imports.get(try @current.get(name))
-  if known.replaced_by is none { known.file } else { none }
+  if known.is_in_force() { known.file } else { none }
 }
 
-// Takes the file that this name stands for out of force, and returns its number.
-fn Standing.displace(edit self, name: Str, correction: Int) -> Int? {
-  edit predecessor = try @imports.get(try @current.get(name))
-  if predecessor.replaced_by is not none { return none }
-  predecessor.replaced_by = correction
-  predecessor.file
+// Makes this entry its name's last version, and takes the file that the name stood for out of
+// force.
+fn Standing.displace(edit self, entry: Entry) {
+  Sighting { name, digest, .. } = entry.arrival.seen
+  predecessor = @current.swap_remove(name)
+  @versions.get_or_insert(name, []).push(Version { digest, predecessor })
+  edit known = @imports.get(predecessor else return) else return
+  if not known.is_undone {
+    known.corrections.push(Correction { file: entry.file, name })
+  }
+}
+
+// Takes out `parts`, which are this name's last versions, and cancels what they did to other files.
+fn Standing.undo(edit self, name: Str, parts: [Version]) {
+  edit versions = @versions[name]
+  versions.truncate(versions.size - parts.size)
+  for version in parts {
+    if edit @imports.get(version.digest) is some(known) { known.is_undone = true }
+  }
+
+  for version in parts {
+    edit known = @imports.get(version.predecessor else continue) else continue
+    if not known.is_undone {
+      known.corrections.retain(correction => correction.name != name)
+    }
+  }
 }

@@ -230,7 +230,8 @@ fn Store.read_details(self, current: Ledger, at: Int, fate: Fate) -> Details {
 
   // After an interrupted run, a file can be withdrawn before its first receipt is written. It may
   // be restored, and there'll be no other chance to list its bad rows.
-  is_repeat = fate.outcome is :duplicate(_, _) or (fate.outcome is :withdrawn and file != at + 1)
+  is_repeat = fate.outcome is :duplicate(_, _) | :finished(_, _)
+    or (fate.outcome is :withdrawn and file != at + 1)
   if is_repeat or arrival.quality is :unusable(_) { return Details {} }
 
   sheet = @read_sheet(arrival.seen.digest)

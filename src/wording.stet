@@ -34,6 +34,9 @@ pub fn describe(arrival: Arrival, fate: Fate) -> Text {
       text.add("duplicate of #{original}")
       if kept is some(file) { text.add(", so it doesn't replace #{file}") }
     }
+    :finished(original, none) => text.add("duplicate of #{original}, which is back in force")
+    :finished(original, some(file)) =>
+      text.add("duplicate of #{original}, which undoes its parts but stays replaced by #{file}")
     :rejected => text.add("rejected, since {why_rejected(arrival)}")
     :withdrawn => text.add("withdrawn")
   }

@@ -42,11 +42,11 @@ proof fn reported_in_force(ledger: Ledger, fates: [Fate], end: Int) {
   require every at, fate in fates {
     fate.outcome == ledger.outcome_at(at)
       and (fate.outcome is not :imported(_)
-        or fate.replaced_by == rules.replacement(whole, rules.digest_of(ledger.entries[at]))?.file)
+        or fate.replaced_by == rules.replaced_by(whole, rules.digest_of(ledger.entries[at])))
   }
 
   claim rules.imported(ledger.history(end))
-      .filter(entry => rules.replacement(whole, rules.digest_of(entry)) is none)
+      .filter(entry => rules.is_unchallenged(whole, rules.digest_of(entry)))
       .map(rules.origin_of)
     == range_list(0, end)
       .filter(

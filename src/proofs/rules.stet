@@ -1,26 +1,6 @@
 // Lemmas about the rules, for the promises and for the ledger's claims.
 part of rules
 
-pub proof fn one_more(before: [Entry], entry: Entry, after: [Entry]) {
-  require identical(after, before + [entry])
-  claim every digest: Text {
-    import_of(after, digest)
-      == if import_of(before, digest) is some(was) {
-        if was.replaced_by is none
-            and is_taken(before, entry)
-            and stands_for(before, name_of(entry)) == digest {
-          some(Import { ..was, replaced_by: entry.file })
-        } else {
-          some(was)
-        }
-      } else if digest == digest_of(entry) and is_added(before, entry) {
-        some(Import { file: entry.file, name: name_of(entry) })
-      } else {
-        none
-      }
-  }
-}
-
 pub proof fn same_files(state: Standing, history: [Entry]) {
   require follows(state, history)
   claim state.in_force() == files_in_force(history)
@@ -36,13 +16,13 @@ proof fn same_files_in(known: [MapEntry<Text, Import>], entries: [Entry], histor
   require every at in 0..known.size {
     known[at].key == digest_of(entries[at])
       and known[at].value.name == name_of(entries[at])
-      and known[at].value.replaced_by == replacement(history, digest_of(entries[at]))?.file
+      and known[at].value.is_in_force() == is_unchallenged(history, digest_of(entries[at]))
   }
 
   claim known
-      .filter(each => each.value.replaced_by is none)
+      .filter(each => each.value.is_in_force())
       .map(each => Origin { name: each.value.name, digest: each.key })
-    == entries.filter(entry => replacement(history, digest_of(entry)) is none).map(origin_of)
+    == entries.filter(entry => is_unchallenged(history, digest_of(entry))).map(origin_of)
 
   if known.size > 0 {
     same_files_in(known[..known.size - 1], entries[..known.size - 1], history)
@@ -50,11 +30,9 @@ proof fn same_files_in(known: [MapEntry<Text, Import>], entries: [Entry], histor
 }
 
 proof fn survivors(entries: [Entry], before: [Entry], entry: Entry) {
-  claim entries
-      .filter(each => replacement(before + [entry], digest_of(each)) is none)
-      .map(origin_of)
+  claim entries.filter(each => is_unchallenged(before + [entry], digest_of(each))).map(origin_of)
     == entries
-      .filter(each => replacement(before, digest_of(each)) is none)
+      .filter(each => is_unchallenged(before, digest_of(each)))
       .map(origin_of)
       .filter(
         origin => not is_taken(before, entry) or stands_for(before, name_of(entry)) != origin.digest
@@ -78,7 +56,7 @@ proof fn name_was_used(history: [Entry], name: Text) {
 }
 
 proof fn replacement_is_later(history: [Entry], digest: Text) {
-  claim if replacement(history, digest) is not none { was_corrected(history, digest) }
+  claim if corrections(history, digest).size > 0 { was_corrected(history, digest) }
 
   if history.last() is some(last) {
     replacement_is_later(without_last(history), digest)
