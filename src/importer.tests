@@ -509,7 +509,7 @@ test "a finished upload doesn't undo a correction under the file's other name" {
 
 test "a file that was renamed over one part, and displaced by the next, comes back too" {
   site = Site("site")
-  _ = site.list_after([
+  listed = site.list_after([
     :upload(:b, :flawed),
     :upload(:a, :longer),
     :upload(:a, :shorter),
@@ -518,5 +518,8 @@ test "a file that was renamed over one part, and displaced by the next, comes ba
     :upload(:a, :longer),
   ])
 
+  expect listed[0] == "imported 2 rows, set aside 1"
+  expect listed[2] == "imported 1 row, replacing #2; later undone by #6"
+  expect listed[4] == "imported 2 rows, replacing #1; later undone by #6"
   expect site.rows() == ["A 1 a.csv 2", "B 1 a.csv 3", "C 1 a.csv 4", "D 4 b.csv 4"]
 }

@@ -5,7 +5,7 @@ import json { Json }
 import system { FileTime }
 import ./arrivals { Arrival, Percent, Sighting, Stamp }
 import ./rules
-import ./standing { Entry, Outcome, Standing }
+import ./standing { Entry, Import, Outcome, Standing }
 
 // Entry n, counting from 1, has receipt n. A file's number is that of its first receipt.
 // A withdrawn file's entries stay, so that it isn't picked up again from the drop folder.
@@ -15,8 +15,9 @@ pub type Ledger { pub readonly entries: List<Entry> = [], pub readonly withdrawn
 
 pub Ledger is Json
 
-// What has become of an entry. `replaced_by` is the correction that later displaced its rows.
-pub data Fate { outcome: Outcome, replaced_by: Int? = none }
+// What has become of an entry. `replaced_by` is the correction that later displaced its rows, and
+// `undone_by` is the receipt that showed it to be only part of an upload.
+pub data Fate { outcome: Outcome, replaced_by: Int? = none, undone_by: Int? = none }
 
 pub fn Ledger.new() -> Ledger { Ledger {} }
 
@@ -286,49 +287,69 @@ pub fn Ledger.fates(self) -> List<Fate> {
       }
   }
 
-  // The files that are reported as imported with rows, and not replaced, are just those in the
-  // table.
+  // The files that are reported as imported with rows, and not replaced or undone, are just those
+  // in the table.
   claim @standing().in_force()
     == range_list(0, @entries.size)
       .filter(
         at => result[at].outcome is :imported(_)
           and result[at].replaced_by is none
+          and result[at].undone_by is none
           and not @entries[at].arrival.has_no_rows()
       )
       .map(at => rules.origin_of(@entries[at]))
 
-  var replayed = Standing(), fates = List<Fate>()
+  var replayed = Standing(), outcomes = List<Outcome>(), undoings = Undoings {}
   for done, entry in @entries {
     invariant rules.follows(replayed, @history(done))
-    invariant fates.size == done
-    invariant every at, fate in fates {
-      fate.outcome == @outcome_at(at) and fate.replaced_by is none
-    }
+    invariant outcomes.size == done
+    invariant every at, outcome in outcomes { outcome == @outcome_at(at) }
 
     proof history_grows(self, done)
-    outcome: Outcome = if @withdrawn.has(entry.file) { :withdrawn } else { replayed.receive(entry) }
-    fates.push(Fate { outcome })
-  }
-
-  for at, entry in @entries {
-    invariant fates.size == @entries.size
-    invariant every other, fate in fates {
-      fate.outcome == @outcome_at(other)
-        and fate.replaced_by
-          == if other < at and fate.outcome is :imported(_) {
-            rules.replaced_by(@history(@entries.size), rules.digest_of(@entries[other]))
-          } else {
-            none
-          }
+    if @withdrawn.has(entry.file) {
+      outcomes.push(:withdrawn)
+      continue
     }
 
-    if fates[at].outcome is :imported(_) {
-      fates[at].replaced_by = replayed.imports.get(entry.arrival.seen.digest)?.replaced_by()
-    }
+    parts = replayed.parts_of(entry.arrival)
+    outcome = replayed.receive(entry)
+    undoings.add(done, entry.arrival.seen.name, outcome, parts.size)
+    outcomes.push(outcome)
   }
+
+  fates = List.filled_by(@entries.size, at => {
+    outcome = outcomes[at]
+    if outcome is not :imported(_) { return Fate { outcome } }
+    known: read Import? = replayed.imports.get(@entries[at].arrival.seen.digest)
+    replaced_by = known?.replaced_by()
+
+    // Of several parts, the earlier ones are told as replaced by the next.
+    is_undone = if known is some(file) and replaced_by is none {
+      file.is_undone
+    } else {
+      undoings.last_parts.has(at)
+    }
+
+    Fate { outcome, replaced_by, undone_by: if is_undone { undoings.receipts[at] } else { none } }
+  })
 
   proof reported_in_force(self, fates, @entries.size)
   fates
+}
+
+// Follows a Standing's versions by their entries' positions, which it doesn't know.
+type Undoings {
+  versions: Map<Text, List<Int>> = Map(),  // by name
+  receipts: Map<Int, Int> = Map(),         // the receipt that undid each part
+  last_parts: Set<Int> = Set(),
+}
+
+fn Undoings.add(edit self, at: Int, name: Str, outcome: Outcome, part_count: Size) {
+  edit versions = @versions.get_or_insert(name, [])
+  if outcome is :imported(_) { versions.push(at) }
+  parts = versions.split_off(versions.size - part_count)
+  for position in parts { @receipts[position] = at + 1 }
+  if parts.last() is some(last) { _ = @last_parts.add(last) }
 }
 
 spec fn Ledger.outcome_at(self, at: Int) -> Outcome {

@@ -468,6 +468,11 @@ test "a second upload that stalls between rows costs no rows once it finishes" w
     expect read_file("store/master.csv") == before
     expect result == printed("#3 a.csv: duplicate of #1, which is back in force")
     expect receipt(3)[3..] == ["Result:    duplicate of #1, which is back in force"]
+    expect run_command(list) == printed(
+      "#1 a.csv: imported 3 rows\n"
+        + "#2 a.csv: imported 1 row, replacing #1; later undone by #3\n"
+        + "#3 a.csv: duplicate of #1, which is back in force"
+    )
 
     // A correction that isn't just its start displaces it for good.
     upload("a.csv", "A2 C5")
@@ -510,5 +515,38 @@ test "an undone part is a duplicate, even if only its own start had replaced it"
     upload("a.csv", words)
     expect run_command(run) == printed("#5 a.csv: duplicate of #{file}, so it doesn't replace #1")
     expect table_words() == "A1@a.csv:2 B1@a.csv:3 C1@a.csv:4"
+  })
+}
+
+test "list marks the last part of each upload as undone, with or without rows" with scenarios {
+  with_tool(() => {
+    whole = "A1 B1 C1"
+    for words in [whole, "", "A1", "A1 B1", "", "A1 B1", whole, "", whole] {
+      upload_and_run("a.csv", words)
+    }
+
+    expect run_command(list).stdout.lines() == [
+      "#1 a.csv: imported 3 rows",
+      "#2 a.csv: imported 0 rows, replacing #1",
+      "#3 a.csv: imported 1 row; later replaced by #4",
+      "#4 a.csv: imported 2 rows, replacing #3; later undone by #7",
+      "#5 a.csv: imported 0 rows, replacing #4; later undone by #6",
+      "#6 a.csv: duplicate of #4, which is back in force",
+      "#7 a.csv: duplicate of #1, which is back in force",
+      "#8 a.csv: imported 0 rows, replacing #1; later undone by #9",
+      "#9 a.csv: duplicate of #1, which is back in force",
+    ]
+  })
+}
+
+test "a withdrawal and a restore report the part whose fate they change" with scenarios {
+  with_tool(() => {
+    for words in ["A1 B1 C1", "A1", "A1 B1", "A1 B1 C1"] { upload_and_run("a.csv", words) }
+    expect withdrawal("3")
+      == printed("#2 a.csv: imported 1 row, replacing #1; later undone by #4\n#3 a.csv: withdrawn")
+    expect run_command("restore 3 --store store") == printed(
+      "#2 a.csv: imported 1 row, replacing #1; later replaced by #3\n"
+        + "#3 a.csv: imported 2 rows, replacing #2; later undone by #4"
+    )
   })
 }

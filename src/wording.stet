@@ -42,6 +42,7 @@ pub fn describe(arrival: Arrival, fate: Fate) -> Text {
   }
 
   if fate.replaced_by is some(file) { text.add("; later replaced by #{file}") }
+  if fate.undone_by is some(receipt) { text.add("; later undone by #{receipt}") }
   text
 }
 
