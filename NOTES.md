@@ -1,40 +1,39 @@
 # Notes
 
 ## Open questions about the spec
-- **Can partners mark an upload as complete,** with a last line, or by sending it under a hidden name
-  and renaming it? We ask for neither. So an upload that stalls for longer than `--settle` looks
+- **Should the rule for stalled uploads reach further?** We keep to the name where the file was
+  displaced. So a part stays in force, until it's withdrawn, if its upload is finished or first seen
+  whole under another name, if it was a copy being sent under a new name, or if it was an old version
+  being sent after a correction. In the last case the part has displaced that correction. And a file
+  that's renamed while a part displaces it can't be corrected under the new name.
+- **What if a renamed file is corrected under one name while its upload stalls under the other?**
+  Bringing it back would break rules 3 and 8. So the parts are undone, and the receipt says
+  `duplicate of #1, which undoes its parts but stays replaced by #4`.
+
+## Settled with the owner
+- Partners needn't mark an upload as complete. So one that stalls for longer than `--settle` looks
   complete if it stops between two rows, in a header that has its six columns, in a note just after a
-  line break, or in a last cell that's valid so far, as the `1` of `12` is. If it was a second upload
-  of an imported file, the part replaces that file, and the finished upload is then a duplicate. The
-  other rows stay out until the part is withdrawn.
-- **What marks a file as a correction?** We take new contents under a name that was used before. A
-  renamed file can be corrected under either name. A copy can't, so `tuesday.csv` sent by mistake
-  with Monday's contents, and then put right, doesn't cost Monday's rows. The price is that if
-  `a (1).csv` is picked up before an identical `a.csv`, as it is when their times are equal, then
-  `a.csv` is the copy. Its correction displaces nothing, and the rows that it drops stay.
-- **Can contents that were already imported act as a correction?** We say no, so a late copy of an
-  old version never undoes a correction. The price is that renaming an imported file over another
-  doesn't displace the other. Its receipt says so, and names the file to withdraw.
-- **Does withdrawing a file withdraw its copies?** We say no. Had it never arrived, a copy under
-  another name would have been imported, so the copy takes over, and the command says so. The same
-  file renamed, or sent again under its own name, is withdrawn with it.
-- **What is an order, and what is its key?** The spec gives no format. We take CSV with the six
-  columns in README.md, and `order_id` as a key that all partners share.
-- **When is a quoted cell with line breaks really two stray quotes?** CSV can't tell. We say so if
-  more than one of the row's lines has as many cells as the header, with quotes ignored. If the row
-  is a valid order, only lines that also have a date for a cell count, so that a note can have many
-  commas. The lines are then read one by one, and those with the quotes are bad rows. The price is
-  that a whole order line, pasted into a real note, is imported as an order. If what's left as one
-  row has two lines with three quarters of a row's commas, not counting any before a space, the file
-  is rejected. So is one whose real note has a line such as `6,8,10,12,14,16`. If partners never need
-  line breaks in a cell, forbidding them would end all of this guessing.
-- **How many bad rows are too many?** We take more than 10% of a file's rows, unless told otherwise.
-- **How large can a file be?** We set no limit. Each is read whole and kept, even if it's rejected.
-  10 MB of one-letter lines took 800 MB of memory, so one partner's large file can stop every run.
-- **Should stored files be judged again when the rules for reading change?** We say no, but read them
-  by today's rules. So in a store from the first version, orders that were lost between stray quotes
-  appear at the next change, and the order on the first quote's line leaves. No receipt says so, and
-  it isn't set aside, which breaks rule 7. The alternative is a new receipt for each such file.
+  line break, or in a last cell that's valid so far, as the `1` of `12` is.
+- A correction is new contents under a name that was used before. A renamed file can be corrected
+  under either name. A copy can't, so `tuesday.csv` sent by mistake with Monday's contents, and then
+  put right, doesn't cost Monday's rows.
+- Contents that were already imported aren't a correction, so a late copy of an old version undoes
+  nothing but its own parts. Renaming an imported file over another doesn't displace the other. Its
+  receipt says so, and names the file to withdraw.
+- Withdrawing a file doesn't withdraw its copies. A copy under another name takes over, and the
+  command says so. The same file renamed, or sent again under its own name, is withdrawn with it.
+- An order is a row of CSV with the six columns in README.md, and all partners share its key.
+- Cells may have line breaks. A quoted cell is taken for two stray quotes if more than one of the
+  row's lines has as many cells as the header, with quotes ignored. If the row is a valid order, only
+  lines that also have a date for a cell count, so that a note can have many commas. The lines are
+  then read one by one, and those with the quotes are bad rows. So a whole order line, pasted into a
+  real note, is imported as an order. If what's left as one row has two lines with three quarters of
+  a row's commas, not counting any before a space, the file is rejected. So is one whose real note
+  has a line such as `6,8,10,12,14,16`.
+- Too many bad rows is more than 10% of a file's rows, unless `--max-bad` says otherwise.
+- Stored files aren't judged again, but are read by today's rules. So in a store from the first
+  version, orders that were lost between stray quotes appear at the next change, and the order on the
+  first quote's line leaves, with no receipt.
 
 ## Rules that must always hold
 1. A file that is still changing isn't imported.
@@ -43,13 +42,19 @@
 3. A correction displaces all of its predecessor's rows, and no other file.
 4. Identical contents are imported once, whatever the file is called.
 5. A file with too many bad rows changes nothing in the master table.
-6. Withdrawing a file leaves exactly the table that would exist had it never arrived.
+6. Withdrawing any file, whole or part, leaves exactly the table that would exist had it never arrived.
 7. Nothing goes missing unnoticed. Each file that's picked up gets a receipt, and each rejected row
    is set aside with a reason, even if a run is killed or two run at once.
+8. Once a repeated upload finishes, the table is as if it had never stalled.
 
 ## Other rules that a user would notice
 - Files that settle in the same run arrive in order of modification time, and then of name.
 - A correction counts as the newest file, so it also wins keys from files that came in between.
+- A whole file comes back even if it has more bad rows than that run's `--max-bad`, as it isn't judged
+  again. Rejected files, duplicates and parts that are already undone don't stand in its way.
+- A file that was renamed over one part, and displaced by the next, comes back when they're undone.
+- A part that has been undone never comes back, unless a withdrawal changes the history.
+- A whole file that an earlier version called a plain duplicate comes back when it's next touched.
 - A correction's bad row doesn't fall back on its predecessor's row. The receipt lists it as dropped.
 - A file with a header and no rows is never a duplicate, so it can always cancel its predecessor.
   With a new modification time it's a new file, even if the last one was withdrawn.

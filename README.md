@@ -41,6 +41,15 @@ New contents under an earlier name are a correction, so give each partner a subf
 their own. Where two files have the same `order_id`, the newer one wins. The drop folder is never
 changed, and removing a file from it doesn't withdraw the file.
 
+An upload that stalls between rows looks like a correction that drops the last rows, so it's
+imported. If a replaced file arrives again under the name where it was displaced, and all that was
+imported there meanwhile was only its start, byte for byte, those parts are undone. The file returns
+to its old place, with its old origin. An undone part with rows is a duplicate if it's sent again.
+
+Rows are missing until the upload finishes, and resending a whole file also undoes a real correction
+that only cut its end. So have partners upload under a hidden name, such as `.acme.csv`, and then
+rename the file.
+
 The exit code is 1 if the command picked up a file and rejected it, or couldn't read one. It's 2 if
 the command couldn't finish, and then it's safe to run it again.
 
