@@ -550,3 +550,16 @@ test "a withdrawal and a restore report the part whose fate they change" with sc
     )
   })
 }
+
+test "a file that's too large is left alone, and the others are imported" with scenarios {
+  with_tool(() => {
+    write_file("drop/big.csv", header + "x".repeat(10_000_001 - header.size))
+    upload("good.csv", "A1")
+    result = run_command(run)
+    expect result == printed(
+      "#1 good.csv: imported 1 row\n"
+        + "big.csv: over 10000000 bytes, so left until --max-size is raised",
+      exit_code: 1,
+    )
+  })
+}
