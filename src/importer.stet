@@ -7,7 +7,7 @@ import ./drop_folder { Skipped }
 import ./ledger { Ledger }
 import ./store { Store, Update }
 
-pub data Policy { settle: Duration, max_bad_percent: Percent }
+pub data Policy { settle: Duration, max_bad_percent: Percent, max_bytes: Int = 10_000_000 }
 
 pub data Run { update: Update, skipped: List<Skipped> }
 
@@ -19,6 +19,10 @@ pub fn run(drop_path: Path, store_path: Path, policy: Policy) -> Run {
     wait(duration: policy.settle) returned _
       and any drop_folder.survey returned found { found.files.has(seen) }
   }
+
+  // Whatever partners leave, nothing over the size limit is read into memory or kept.
+  claim before io.File.read_all(_, max_bytes) { max_bytes <= policy.max_bytes }
+  claim before Store.keep_contents(_, kept) { kept.size <= policy.max_bytes }
 
   // It's recorded only if it was unchanged and its contents were kept, with their own counts.
   claim before Ledger.record(ledger, recorded) {
