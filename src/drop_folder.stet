@@ -9,7 +9,7 @@ import ./arrivals { Sighting, Stamp }
 const max_path_bytes = 4096
 
 // Why a file wasn't picked up in this run. The next run looks at it again.
-pub type Reason = changing | not_csv | unreadable(FsError)
+pub type Reason = changing | not_csv | oversized | unreadable(FsError)
 pub data Skipped { name: Text, reason: Reason }
 
 // `files` are oldest first, which is the order that they arrive in.
@@ -17,13 +17,17 @@ pub data Survey { files: List<Sighting> = [], skipped: List<Skipped> = [] }
 
 pub fn digest_of(contents: [u8]) -> Text { codec.hex(sha256.sha256(contents)) }
 
-// Hashes every order file, since a correction can have its predecessor's size and time. It doesn't
-// use `walk`, where one name that can't be looked up would hide the rest of its folder.
-pub fn survey(folder: io.Folder) -> Survey {
+// Hashes every order file of up to `max_bytes`, since a correction can have its predecessor's size
+// and time. It doesn't use `walk`, where one name that can't be looked up would hide the rest of
+// its folder.
+pub fn survey(folder: io.Folder, max_bytes: Int) -> Survey {
   // However deep a partner nests folders, no name is looked up that's longer than a path can be.
   claim before io.Folder.stat(_, name) { name.size <= 4096 }
   claim before io.Folder.list_names(_, name) { name.size <= 4096 }
   claim before io.Folder.open(_, name) { name.size <= 4096 }
+
+  // However large a file is, no more of it is hashed than the limit.
+  claim before io.File.read_with(_, _, most, _) { most <= max_bytes }
 
   var found = Survey {}, unvisited = visible_names(folder, "")
   while unvisited.pop() is some(name) {
@@ -33,7 +37,7 @@ pub fn survey(folder: io.Folder) -> Survey {
       if folder.stat(name)?.kind == :folder {
         unvisited.append(visible_names(folder, name))
       } else if name.lower_ascii().ends_with(".csv") {
-        found.files.push(sight(folder, name))
+        found.files.push(sight(folder, name, max_bytes))
       } else {
         found.skipped.push(Skipped { name, reason: :not_csv })
       }
@@ -49,9 +53,10 @@ pub fn survey(folder: io.Folder) -> Survey {
 
 // Returns a file's contents if it's still just as it was seen, and nobody is known to be writing
 // it. Otherwise it fails with Skipped.
-pub fn read_settled(folder: io.Folder, seen: Sighting) -> List<u8> {
+pub fn read_settled(folder: io.Folder, seen: Sighting, max_bytes: Int) -> List<u8> {
   claim if succeeds {
     digest_of(result) == seen.digest
+      and result.size <= max_bytes
       and (last io.File.stat returned stat
         and stat.modified == seen.stamp.modified
         and stat.inode == seen.stamp.inode)
@@ -69,7 +74,7 @@ pub fn read_settled(folder: io.Folder, seen: Sighting) -> List<u8> {
     if folder.is_open_for_writing(seen.name) == true { fail folder.error(seen.name, :changed) }
 
     file = folder.open(seen.name)
-    contents = file.read_all()
+    contents = file.read_all(max_bytes)
     is_unchanged = stamp_of(file.stat()) == seen.stamp and digest_of(contents) == seen.digest
     if not is_unchanged { fail file.error(:changed) }
 
@@ -79,11 +84,13 @@ pub fn read_settled(folder: io.Folder, seen: Sighting) -> List<u8> {
   }
 }
 
-fn sight(folder: io.Folder, name: Str) -> Sighting {
+fn sight(folder: io.Folder, name: Str, max_bytes: Int) -> Sighting {
   file = folder.open(name)
   stat = file.stat()
+  if stat.size > max_bytes { fail file.error(:too_large) }
+
   var hash = sha256.Sha256.new()
-  file.read_with(chunk => hash.add(chunk)) catch io.Error { reason: :busy, .. } {
+  file.read_with(0, stat.size, chunk => hash.add(chunk)) catch io.Error { reason: :busy, .. } {
     // That's also how a read reports a file that has become shorter.
     fail file.error(if file.stat() == stat { :busy } else { :changed })
   }
@@ -105,7 +112,8 @@ fn visible_names(folder: io.Folder, below: Str) -> List<Text> {
 fn skip(name: Str, error: io.Error) -> Skipped {
   reason: Reason = match error.reason {
     :changed | :missing | :is_folder | :not_folder => :changing
-    :denied | :link | :not_file | :invalid | :too_large | :busy => :unreadable(error.reason)
+    :too_large => :oversized
+    :denied | :link | :not_file | :invalid | :busy => :unreadable(error.reason)
     else => fail error
   }
 

@@ -1,6 +1,6 @@
 import file_details
 import sim
-import system { FakeDisk }
+import system { FakeDisk, no_limit }
 import unix { FileControl, FileInfo }
 
 with Fs, Disk, FileInfo, FileControl = FakeDisk.new()
@@ -18,7 +18,7 @@ test "order files are listed oldest first, and others are passed over" {
   }
 
   file_details.make_symlink("z.csv", "drop/link.csv")
-  found = survey(io.Folder.open_to_read("drop"))
+  found = survey(io.Folder.open_to_read("drop"), no_limit)
   expect found.files.map(seen => seen.name) == ["z.csv", "acme/a.CSV"]
   expect found.files[0].digest == digest_of("text")
   expect found.skipped == [
@@ -34,7 +34,7 @@ test "files with the same time are listed by name" {
     file_details.set_times("drop/{name}", noon, noon)
   }
 
-  found = survey(io.Folder.open_to_read("drop"))
+  found = survey(io.Folder.open_to_read("drop"), no_limit)
   expect found.files.all(seen => seen.stamp.modified == found.files[0].stamp.modified)
   expect found.files.map(seen => seen.name) == ["a.csv", "b.csv", "c.csv"]
 }
@@ -44,15 +44,15 @@ test "a file or a folder that can't be read doesn't hide the rest" {
   _ = put("b/orders.csv", "text")
   folder = put("c.csv", "text")
   Fs.denied = ["drop/a.csv", "drop/b"]
-  found = survey(folder)
+  found = survey(folder, no_limit)
   expect found.files.map(seen => seen.name) == ["c.csv"]
   expect found.skipped.map(skipped => skipped.name).sorted() == ["a.csv", "b"]
 }
 
 test "a file is read only if it's as it was seen" {
   folder = put("a.csv", "text")
-  seen = survey(folder).files[0]
-  expect read_settled(folder, seen) == "text".bytes
+  seen = survey(folder, no_limit).files[0]
+  expect read_settled(folder, seen, no_limit) == "text".bytes
 
   match each("grown", "same size and time", "touched", "removed") {
     "grown" => _ = put("a.csv", "text, and more")
@@ -61,16 +61,16 @@ test "a file is read only if it's as it was seen" {
     else => io.remove("drop/a.csv")
   }
 
-  expect read_settled(folder, seen) fails Skipped { reason: :changing, .. }
+  expect read_settled(folder, seen, no_limit) fails Skipped { reason: :changing, .. }
 }
 
 test "a stalled upload isn't read while its file is open" {
   folder = put("a.csv", "text")
   upload = io.open_to_write("drop/a.csv")
-  seen = survey(folder).files[0]
-  expect read_settled(folder, seen) fails Skipped { reason: :changing, .. }
+  seen = survey(folder, no_limit).files[0]
+  expect read_settled(folder, seen, no_limit) fails Skipped { reason: :changing, .. }
   upload.close()
-  expect read_settled(folder, seen) == "text".bytes
+  expect read_settled(folder, seen, no_limit) == "text".bytes
 }
 
 shared port Partner = Upload { close }
@@ -97,12 +97,12 @@ fn interrupt(operation: Int, look: concurrent fn(), meanwhile: concurrent fn()) 
 
 test "a stalled upload that finishes while it's being checked isn't read in part" {
   folder = put("a.csv", "text")
-  seen = survey(folder).files[0]
+  seen = survey(folder, no_limit).files[0]
   with Partner = Upload { file: io.open_to_write("drop/a.csv") } {
     interrupt(
       each(1..=30),
       () => {
-        expect read_settled(folder, seen) fails Skipped { reason: :changing, .. }
+        expect read_settled(folder, seen, no_limit) fails Skipped { reason: :changing, .. }
       },
       () => {
         Fs.files["drop/a.csv"] = copy "text, and the rest".bytes
@@ -118,10 +118,13 @@ test "a file that changes at any moment is read whole, or left for the next run"
   interrupt(
     each(1..=30),
     () => {
-      found = survey(folder)
+      found = survey(folder, no_limit)
       expect found.skipped.all(skipped => skipped.reason == :changing)
       for seen in found.files {
-        contents = read_settled(folder, seen) catch Skipped { reason: :changing, .. } { continue }
+        contents = read_settled(folder, seen, no_limit) catch Skipped { reason: :changing, .. } {
+          continue
+        }
+
         expect digest_of(contents) == seen.digest
       }
     },
@@ -134,4 +137,11 @@ test "a file that changes at any moment is read whole, or left for the next run"
       else => io.remove("drop/a.csv")
     },
   )
+}
+
+test "a file that grows past the limit after it's seen isn't read" {
+  folder = put("a.csv", "text")
+  seen = survey(folder, 4).files[0]
+  _ = put("a.csv", "text.")
+  expect read_settled(folder, seen, 4) fails Skipped { reason: :oversized, .. }
 }

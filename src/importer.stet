@@ -7,7 +7,7 @@ import ./drop_folder { Skipped }
 import ./ledger { Ledger }
 import ./store { Store, Update }
 
-pub data Policy { settle: Duration, max_bad_percent: Percent, max_bytes: Int = 10_000_000 }
+pub data Policy { settle: Duration, max_bad_percent: Percent, max_bytes: Int }
 
 pub data Run { update: Update, skipped: List<Skipped> }
 
@@ -15,7 +15,7 @@ pub fn run(drop_path: Path, store_path: Path, policy: Policy) -> Run {
   // A file is read only if it was seen before a full wait.
   claim before wait(_) { drop_folder.survey returned _ }
   claim drop_folder.survey.calls.size <= 1
-  claim before drop_folder.read_settled(_, seen) {
+  claim before drop_folder.read_settled(_, seen, _) {
     wait(duration: policy.settle) returned _
       and any drop_folder.survey returned found { found.files.has(seen) }
   }
@@ -28,7 +28,7 @@ pub fn run(drop_path: Path, store_path: Path, policy: Policy) -> Run {
   claim before Ledger.record(ledger, recorded) {
     every arrival in recorded {
       arrival.max_bad_percent == (ledger.limits().get(arrival.seen) else policy.max_bad_percent)
-        and any drop_folder.read_settled(_, seen) returned contents {
+        and any drop_folder.read_settled(_, seen, _) returned contents {
           seen == arrival.seen
             and arrival.quality == assess(contents)
             and any Store.keep_contents(_, kept) returned _ { kept == contents }
@@ -42,7 +42,7 @@ pub fn run(drop_path: Path, store_path: Path, policy: Policy) -> Run {
 
   folder = io.Folder.open_to_read(drop_path)
   target = Store.create(store_path)
-  survey = drop_folder.survey(folder)
+  survey = drop_folder.survey(folder, policy.max_bytes)
   candidates = target.read_ledger().unrecorded(survey.files)
 
   // Files are watched, and not judged by their age, since their times come from others' clocks.
@@ -60,7 +60,7 @@ pub fn run(drop_path: Path, store_path: Path, policy: Policy) -> Run {
     news = current.unrecorded(candidates)
     possible_parts = current.possible_parts(news)
     for seen in news {
-      contents = drop_folder.read_settled(folder, seen) catch Skipped(file) {
+      contents = drop_folder.read_settled(folder, seen, policy.max_bytes) catch Skipped(file) {
         skipped.push(file)
         continue
       }

@@ -48,8 +48,8 @@ fn Site.rename(self, from: Name, to: Name) {
   if io.exists(@path(from)) { io.rename(@path(from), @path(to)) } else { io.remove(@path(to)) }
 }
 
-fn Site.run(self, max_bad_percent: Percent = 40) -> Update {
-  run("{@top}/drop", "{@top}/store", Policy { settle: 1s, max_bad_percent }).update
+fn Site.run(self, max_bad_percent: Percent = 40, max_bytes: Int = 1000) -> Update {
+  run("{@top}/drop", "{@top}/store", Policy { settle: 1s, max_bad_percent, max_bytes }).update
 }
 
 fn Site.withdraw(self, reference: Str) {
@@ -522,4 +522,34 @@ test "a file that was renamed over one part, and displaced by the next, comes ba
   expect listed[2] == "imported 1 row, replacing #2; later undone by #6"
   expect listed[4] == "imported 2 rows, replacing #1; later undone by #6"
   expect site.rows() == ["A 1 a.csv 2", "B 1 a.csv 3", "C 1 a.csv 4", "D 4 b.csv 4"]
+}
+
+type Drop = upload(Name, Contents) | rename(Name, Name) | run
+type Drops = List<Drop> where it.size <= 16
+
+test "a site that gets files over the limit ends up like one that never does" (
+  drops: Drops,
+  largest: Contents,
+) {
+  (got_them, never_did) = (Site("got_them"), Site("never_did"))
+  limit = largest.text().size
+  for step in drops + [Drop.run] {
+    match step {
+      :upload(name, contents) => {
+        got_them.upload(name, contents)
+        never_did.upload(name, contents)
+        if contents.text().size > limit { io.remove(never_did.path(name)) }
+      }
+      :rename(from, to) => for site in [got_them, never_did] { site.rename(from, to) }
+      :run => {
+        expect got_them.run(max_bytes: limit).fates == never_did.run().fates
+      }
+    }
+  }
+
+  expect got_them.master() == never_did.master()
+  expect io.list_names("got_them/store") == io.list_names("never_did/store")
+  if io.exists("got_them/store/contents") {
+    expect io.list_names("got_them/store/contents") == io.list_names("never_did/store/contents")
+  }
 }

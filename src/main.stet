@@ -26,12 +26,14 @@ type Command =
   | restore(file: Text)   // undo a withdrawal
 
 data RunOptions {
-  drop: cli.File,         // where partners leave their files
-  settle: Settle = 10s,   // how long a file has to stay unchanged
-  max_bad: Percent = 10,  // reject a file if more than this percentage of its rows are bad
+  drop: cli.File,                  // where partners leave their files
+  settle: Settle = 10s,            // how long a file has to stay unchanged
+  max_bad: Percent = 10,           // reject a file if more than this percentage of its rows are bad
+  max_size: MaxSize = 10_000_000,  // leave a file that has more than this many bytes
 }
 
 type Settle = Duration where it >= 0s, "can't be negative"
+type MaxSize = Int where it >= 1, "must be at least 1"
 
 Options is cli.Cli { store as "--store FOLDER", command as "COMMAND" }
 
@@ -39,9 +41,10 @@ RunOptions is cli.Cli {
   drop as "--drop FOLDER"
   settle as "--settle DURATION"
   max_bad as "--max-bad PERCENT"
+  max_size as "--max-size BYTES"
 }
 
-// `needs_attention` means that a file was rejected or couldn't be read.
+// `needs_attention` means that a file was rejected, was too large or couldn't be read.
 data Report { lines: List<Text> = [], needs_attention: Bool = false }
 
 fn Report.add_new_entries(edit self, update: Update) {
@@ -52,14 +55,19 @@ fn Report.add_new_entries(edit self, update: Update) {
 }
 
 fn import_files(store_path: Path, options: RunOptions) -> Report {
-  policy = Policy { settle: options.settle, max_bad_percent: options.max_bad }
+  policy = Policy {
+    settle: options.settle,
+    max_bad_percent: options.max_bad,
+    max_bytes: options.max_size,
+  }
+
   run = importer.run(options.drop.path(), store_path, policy)
 
   var report = Report {}
   report.add_new_entries(run.update)
   for skipped in run.skipped {
-    report.lines.push(wording.skipped_line(skipped))
-    if skipped.reason is :unreadable(_) { report.needs_attention = true }
+    report.lines.push(wording.skipped_line(skipped, options.max_size))
+    if skipped.reason is :oversized | :unreadable(_) { report.needs_attention = true }
   }
 
   report

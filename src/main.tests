@@ -133,6 +133,8 @@ test "a command that can't be carried out exits with 2" with scenarios {
       "run --drop drop --store .",
       "{run} --max-bad 101",
       "{run} --settle=-1s",
+      "{run} --max-size 0",
+      "{run} --max-size 1.5",
     )
 
     expect run_command(command).exit_code == 2
@@ -561,5 +563,24 @@ test "a file that's too large is left alone, and the others are imported" with s
         + "big.csv: over 10000000 bytes, so left until --max-size is raised",
       exit_code: 1,
     )
+  })
+}
+
+fn oversized(name: Str, limit: Int) -> CommandResult {
+  printed("{name}: over {limit} bytes, so left until --max-size is raised", exit_code: 1)
+}
+
+test "a file is reported by each run until the limit is at least its size" with scenarios {
+  with_tool(() => {
+    upload_and_run("a.csv", "A1")
+    upload("a.csv", "A2 B2")
+    size = sheet("A2 B2").size
+    for _ in 0..2 {
+      expect run_command("{run} --max-size {size - 1}") == oversized("a.csv", size - 1)
+    }
+
+    expect table_words() == "A1@a.csv:2" and receipt(2) == []
+    expect run_command("{run} --max-size {each(size, Int.max_value())}")
+      == printed("#2 a.csv: imported 2 rows, replacing #1")
   })
 }

@@ -11,10 +11,11 @@ pub fn entry_line(number: Int, arrival: Arrival, fate: Fate) -> Text {
   "#{number} {safe(arrival.seen.name)}: {describe(arrival, fate)}"
 }
 
-pub fn skipped_line(skipped: Skipped) -> Text {
+pub fn skipped_line(skipped: Skipped, max_bytes: Int) -> Text {
   reason = match skipped.reason {
     :changing => "still changing, so left for the next run"
     :not_csv => "ignored, since its name doesn't end in .csv"
+    :oversized => "over {max_bytes} bytes, so left until --max-size is raised"
     :unreadable(error) => "can't be read: {error}"
   }
 

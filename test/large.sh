@@ -12,7 +12,7 @@ orders() {
   }'
 }
 
-import() { "$PROGRAM" run --drop drop --store store --settle 0s > out; }
+import() { "$PROGRAM" run --drop drop --store store --settle 0s --max-size 100000000 > out; }
 
 mkdir drop
 orders 1000000 > drop/large.csv

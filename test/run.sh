@@ -49,3 +49,10 @@ printf '%s\nC,Ann,pen,1,1.50,2027-01-05\n' $header > drop/c.csv
 check_run 1 "#5 c.csv: imported 1 row
 $(printf 'd/%.0s' $(seq 2048))d: can't be read: the path or the operation is invalid"
 rm -r drop/d
+
+# Nor does a file of a terabyte, which is all a hole. Just hashing it would take many minutes.
+dd if=/dev/null of=drop/big.csv bs=1048576 seek=1048576 2> /dev/null
+printf '%s\nD,Ann,pen,1,1.50,2027-01-05\n' $header > drop/d.csv
+check_run 1 '#6 d.csv: imported 1 row
+big.csv: over 10000000 bytes, so left until --max-size is raised'
+rm drop/big.csv
