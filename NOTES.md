@@ -46,6 +46,7 @@
 7. Nothing goes missing unnoticed. Each file that's picked up gets a receipt, and each rejected row
    is set aside with a reason, even if a run is killed or two run at once.
 8. Once a repeated upload finishes, the table is as if it had never stalled.
+9. A file over the size limit changes nothing, and stops no other file.
 
 ## Other rules that a user would notice
 - Files that settle in the same run arrive in order of modification time, and then of name.
@@ -67,6 +68,9 @@
   back under a name just as it was there, with the same inode and time, keeps the limit it had there.
 - A rename is known by the file's contents, inode and modification time. A file that's both renamed
   and edited between two runs is a new file, and one that's uploaded again under a new name is a copy.
+- A file over the size limit that was picked up before counts as changed if it's renamed or touched.
+- An upload that stalls while it's still within the size limit is picked up like any other part. It
+  stays in force until the limit is raised for the whole file, or the part is withdrawn.
 - A withdrawn file stays withdrawn if it's renamed, or has rows and is sent again under its own name.
 - Receipts aren't rewritten later, and aren't written again if they're moved away. An interrupted
   command's are written by the next one, and say what's true by then.

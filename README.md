@@ -37,6 +37,10 @@ If `run` sees anything new, it waits for `--settle` (10s), and picks up the file
 changed meanwhile. Where the system can tell, it also leaves one that's still open for writing. It
 rejects a file in which more than `--max-bad` percent (10) of the rows are bad.
 
+A file of more than `--max-size` bytes (10000000) isn't picked up, kept or given a receipt. Each run
+reports it, unless it was picked up under a higher limit and hasn't changed. `withdraw` and `restore`
+ignore the limit.
+
 New contents under an earlier name are a correction, so give each partner a subfolder or names of
 their own. Where two files have the same `order_id`, the newer one wins. The drop folder is never
 changed, and removing a file from it doesn't withdraw the file.
@@ -50,8 +54,8 @@ Rows are missing until the upload finishes, and resending a whole file also undo
 that only cut its end. So have partners upload under a hidden name, such as `.acme.csv`, and then
 rename the file.
 
-The exit code is 1 if the command picked up a file and rejected it, or couldn't read one. It's 2 if
-the command couldn't finish, and then it's safe to run it again.
+The exit code is 1 if the command picked up a file and rejected it, left one for its size, or couldn't
+read one. It's 2 if the command couldn't finish, and then it's safe to run it again.
 
 ## Order files
 An order file is UTF-8 CSV with a header. These columns are required, in any order and any case, and
@@ -73,8 +77,9 @@ others are ignored.
 | rejected/000001.csv | That file's bad rows, each with its line and reasons |
 | ledger.json, contents/ | Every arrival and its contents. The table is rebuilt from these, so keep them |
 
-Every run hashes the whole drop folder, and every change rebuilds the table in memory. Two million
-rows took about 5 seconds and 600 MB.
+Every run hashes the order files in the drop folder, and every change rebuilds the table in memory.
+Two million rows took about 5 seconds and 600 MB. A file of junk can take 80 times its size in
+memory, so raise `--max-size` with care.
 
 ## What's proved
 **Rows** (src/layout.stet, src/orders.stet, src/arrivals.stet)

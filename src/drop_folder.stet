@@ -75,12 +75,24 @@ pub fn read_settled(folder: io.Folder, seen: Sighting, max_bytes: Int) -> List<u
 
     file = folder.open(seen.name)
     contents = file.read_all(max_bytes)
-    is_unchanged = stamp_of(file.stat()) == seen.stamp and digest_of(contents) == seen.digest
-    if not is_unchanged { fail file.error(:changed) }
+    is_same = stamp_of(file.stat()) == seen.stamp and digest_of(contents) == seen.digest
+    if not is_same { fail file.error(:changed) }
 
     contents
   } catch error {
     fail skip(seen.name, error)
+  }
+}
+
+// Whether a file is just as it was when it was seen with `size` bytes. A file of another size isn't
+// hashed, so one that has become huge takes no time.
+pub fn is_unchanged(folder: io.Folder, seen: Sighting, size: Int) -> Bool {
+  {
+    stat = folder.stat(seen.name) else return false
+    stat.size == size and stamp_of(stat) == seen.stamp and sight(folder, seen.name, size) == seen
+  } catch error {
+    _ = skip(seen.name, error)  // This passes on an error that should end the run.
+    false
   }
 }
 

@@ -43,12 +43,13 @@ pub fn run(drop_path: Path, store_path: Path, policy: Policy) -> Run {
   folder = io.Folder.open_to_read(drop_path)
   target = Store.create(store_path)
   survey = drop_folder.survey(folder, policy.max_bytes)
-  candidates = target.read_ledger().unrecorded(survey.files)
+  earlier = target.read_ledger()
+  candidates = earlier.unrecorded(survey.files)
+  var skipped = without_picked_up(survey.skipped, folder, target, earlier)
 
   // Files are watched, and not judged by their age, since their times come from others' clocks.
   if not candidates.is_empty() { wait(policy.settle) }
 
-  var skipped = survey.skipped
   update = target.update((edit current) => {
     var settled = List<Arrival>()
 
@@ -79,6 +80,23 @@ pub fn run(drop_path: Path, store_path: Path, policy: Policy) -> Run {
   })
 
   Run { update, skipped }
+}
+
+// Leaves out the files that were picked up under a higher size limit, and haven't changed since.
+fn without_picked_up(
+  skipped: [Skipped],
+  folder: io.Folder,
+  target: Store,
+  ledger: Ledger,
+) -> List<Skipped> {
+  oversized = skipped.filter(file => file.reason is :oversized).map(file => file.name)
+  var picked_up = Set<Text>()
+  for seen in ledger.recorded_under(Set.of(oversized)) {
+    size = target.contents_size(seen.digest) else continue
+    if drop_folder.is_unchanged(folder, seen, size) { _ = picked_up.add(seen.name) }
+  }
+
+  skipped.filter(file => not picked_up.has(file.name))
 }
 
 fn wait(duration: Duration) {

@@ -57,6 +57,18 @@ pub fn Ledger.unrecorded(self, sightings: [Sighting]) -> List<Sighting> {
   })
 }
 
+// Returns what these names would have to hold for a run to find nothing new under them.
+pub fn Ledger.recorded_under(self, names: Set<Text>) -> List<Sighting> {
+  var latest = Map<Text, Sighting>()
+  for entry in @entries {
+    seen = entry.arrival.seen
+    if names.has(seen.name) { latest[seen.name] = seen }
+  }
+
+  for seen in @unrecorded(latest.values()) { _ = latest.swap_remove(seen.name) }
+  latest.values()
+}
+
 // Returns the limit of bad rows that each sighting was judged by.
 pub fn Ledger.limits(self) -> Map<Sighting, Percent> {
   claim every entry in @entries { result.has(entry.arrival.seen) }

@@ -56,3 +56,13 @@ test "a file is found by any of its receipts or names" {
   ledger = ledger_of([arrival("a", "v1"), arrival("b", "v1"), arrival("c", "v2")])
   expect ledger.find_files(each("1", "2", "#2", "a", "b")) == [1]
 }
+
+test "a name holds nothing that's recorded once its rejected file has passed under another" {
+  ledger = ledger_of([
+    arrival("a", "v1", bad: 1),
+    arrival("b", "v1", bad: 1, max_bad_percent: 50),
+    arrival("c", "v2"),
+  ])
+
+  expect ledger.recorded_under(Set.of(["a", "b", "d"])).map(seen => seen.name) == ["b"]
+}

@@ -584,3 +584,31 @@ test "a file is reported by each run until the limit is at least its size" with 
       == printed("#2 a.csv: imported 2 rows, replacing #1")
   })
 }
+
+test "a file that was picked up under a higher limit isn't reported until it changes"
+    with scenarios {
+  with_tool(() => {
+    upload_and_run("a.csv", "A1")
+    upload("b.csv", "B0")
+    expect run_command(run).exit_code == 1
+    expect run_command("{run} --max-size 1") == CommandResult {}
+
+    _ = withdrawal("a.csv")
+    expect run_command("{run} --max-size 1") == CommandResult {}
+    expect run_command("restore a.csv --store store") == printed("#1 a.csv: imported 1 row")
+
+    match each("sent again", "same size and time", "same time") {
+      "sent again" => upload("a.csv", "A1")
+      "same size and time" => overwrite("a.csv", "A2")
+      else => overwrite("a.csv", "A1 C1")
+    }
+
+    expect run_command("{run} --max-size 1") == oversized("a.csv", 1)
+    expect table_words() == "A1@a.csv:2"
+  })
+}
+
+// This keeps the file's inode and time.
+fn overwrite(name: Str, words: Str) {
+  main_host().edit_disk(disk => disk.files["drop/{name}"] = sheet(words).into_bytes())
+}

@@ -48,6 +48,8 @@ pub fn Store.keep_contents(self, contents: [u8]) {
   io.save(@contents_path(digest_of(contents)), contents)
 }
 
+pub fn Store.contents_size(self, digest: Str) -> Int? { io.stat(@contents_path(digest))?.size }
+
 // Returns those of the stored files `digests` that `contents` start with.
 pub fn Store.find_starts(self, contents: [u8], digests: [Text]) -> List<Text> {
   var starts = List<Text>()

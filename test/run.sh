@@ -56,3 +56,10 @@ printf '%s\nD,Ann,pen,1,1.50,2027-01-05\n' $header > drop/d.csv
 check_run 1 '#6 d.csv: imported 1 row
 big.csv: over 10000000 bytes, so left until --max-size is raised'
 rm drop/big.csv
+
+# That's so even if it has the inode and time of a file that was picked up.
+touch -r drop/d.csv before
+dd if=/dev/null of=drop/d.csv bs=1048576 seek=1048576 2> /dev/null
+touch -r before drop/d.csv
+check_run 1 'd.csv: over 10000000 bytes, so left until --max-size is raised'
+rm drop/d.csv
