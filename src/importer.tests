@@ -1,4 +1,5 @@
 // Plays generated histories of uploads, renames and withdrawals through whole runs.
+import file_details
 import system { FakeDisk }
 import unix { FileControl, FileInfo }
 import ./wording
@@ -552,4 +553,23 @@ test "a site that gets files over the limit ends up like one that never does" (
   if io.exists("got_them/store/contents") {
     expect io.list_names("got_them/store/contents") == io.list_names("never_did/store/contents")
   }
+}
+
+// Leaves a file and its copy with the same time, and then corrects the file.
+fn expect_correction_beats_copy(name: Str, copy_name: Str) {
+  site = Site("site")
+  noon = system.FileTime.from_seconds(43_200)
+  for each_name in [name, copy_name] {
+    io.save("site/drop/{each_name}", Contents.first.text())
+    file_details.set_times("site/drop/{each_name}", noon, noon)
+  }
+
+  _ = site.run()
+  io.save("site/drop/{name}", Contents.third.text())
+  _ = site.run()
+  expect site.rows() == ["A 3 {name} 2"]
+}
+
+test "a copy with the same time doesn't keep a canceled order in the table" {
+  expect_correction_beats_copy("a.csv", each("a (1).csv", "a - Copy.csv"))
 }
