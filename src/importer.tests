@@ -573,3 +573,16 @@ fn expect_correction_beats_copy(name: Str, copy_name: Str) {
 test "a copy with the same time doesn't keep a canceled order in the table" {
   expect_correction_beats_copy("a.csv", each("a (1).csv", "a - Copy.csv"))
 }
+
+type MarkChar = Char where it is ' '..='-' | '0'..='}' | 'é'
+type Mark = List<MarkChar> where it.size <= 8
+
+test "however a copy's name is marked, the file itself can be corrected" (
+  before: Mark,
+  after: Mark,
+) {
+  (prefix, suffix) = (before.map(c => "{c}").join(""), after.map(c => "{c}").join(""))
+  if before.size + after.size > 0 {
+    expect_correction_beats_copy("a.csv", "{prefix}a{suffix}.csv")
+  }
+}
