@@ -49,7 +49,8 @@
 9. A file over the size limit changes nothing, and stops no other file.
 
 ## Other rules that a user would notice
-- Files that settle in the same run arrive in order of modification time, and then of name.
+- Files that settle in the same run arrive in order of modification time, then of the number of bytes
+  in their paths below the drop folder, and then of name.
 - A correction counts as the newest file, so it also wins keys from files that came in between.
 - A whole file comes back even if it has more bad rows than that run's `--max-bad`, as it isn't judged
   again. Rejected files, duplicates and parts that are already undone don't stand in its way.

@@ -45,6 +45,10 @@ New contents under an earlier name are a correction, so give each partner a subf
 their own. Where two files have the same `order_id`, the newer one wins. The drop folder is never
 changed, and removing a file from it doesn't withdraw the file.
 
+Of two identical files, the one that's picked up second is the copy, and a correction under a copy's
+name displaces nothing. If their times are equal, the shorter name goes first, so `a (1).csv` is the
+copy of `a.csv`.
+
 An upload that stalls between rows looks like a correction that drops the last rows, so it's
 imported. If a replaced file arrives again under the name where it was displaced, and all that was
 imported there meanwhile was only its start, byte for byte, those parts are undone. The file returns

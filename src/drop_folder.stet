@@ -2,7 +2,7 @@
 import codec
 import io
 import sha256
-import system { FsError }
+import system { FsError, raw_name_bytes }
 import ./arrivals { Sighting, Stamp }
 
 // This is Linux's PATH_MAX. A longer path can still be looked up, but very slowly if it's deep.
@@ -46,7 +46,8 @@ pub fn survey(folder: io.Folder, max_bytes: Int) -> Survey {
     }
   }
 
-  found.files.sort_by(seen => (seen.stamp.modified, seen.name[..]))
+  // A copy often keeps its original's time, and has a longer name. The original has to come first.
+  found.files.sort_by(seen => (seen.stamp.modified, raw_name_bytes(seen.name).size, seen.name[..]))
   found.skipped.sort_by(skipped => skipped.name[..])
   found
 }

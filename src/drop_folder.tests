@@ -27,16 +27,18 @@ test "order files are listed oldest first, and others are passed over" {
   ]
 }
 
-test "files with the same time are listed by name" {
+test "files with the same time are listed by the bytes in their paths, and then by name" {
   noon = system.FileTime.from_seconds(43_200)
-  for name in ["b.csv", "c.csv", "a.csv"] {
-    _ = put(name, "text")
-    file_details.set_times("drop/{name}", noon, noon)
+  not_utf8 = system.decode_file_name(concat([[0xe9], ".csv"]))
+  names: List<Text> = ["a.csv", "b.csv", "c.csv", not_utf8, "aa.csv", "é.csv", "a/a.csv"]
+  for at in [1, 6, 2, 5, 0, 4, 3] {
+    _ = put(names[at], "text")
+    file_details.set_times(system.any_path("drop/{names[at]}"), noon, noon)
   }
 
   found = survey(io.Folder.open_to_read("drop"), no_limit)
   expect found.files.all(seen => seen.stamp.modified == found.files[0].stamp.modified)
-  expect found.files.map(seen => seen.name) == ["a.csv", "b.csv", "c.csv"]
+  expect found.files.map(seen => seen.name) == names
 }
 
 test "a file or a folder that can't be read doesn't hide the rest" {
