@@ -8,6 +8,8 @@ import ./arrivals { Sighting, Stamp }
 // This is Linux's PATH_MAX. A longer path can still be looked up, but very slowly if it's deep.
 const max_path_bytes = 4096
 
+pub type SizeLimit = Int where it >= 1, "must be at least 1"
+
 // Why a file wasn't picked up in this run. The next run looks at it again.
 pub type Reason = changing | not_csv | oversized | unreadable(FsError)
 pub data Skipped { name: Text, reason: Reason }
@@ -20,7 +22,7 @@ pub fn digest_of(contents: [u8]) -> Text { codec.hex(sha256.sha256(contents)) }
 // Hashes every order file of up to `max_bytes`, since a correction can have its predecessor's size
 // and time. It doesn't use `walk`, where one name that can't be looked up would hide the rest of
 // its folder.
-pub fn survey(folder: io.Folder, max_bytes: Int) -> Survey {
+pub fn survey(folder: io.Folder, max_bytes: SizeLimit) -> Survey {
   // However deep a partner nests folders, no name is looked up that's longer than a path can be.
   claim before io.Folder.stat(_, name) { name.size <= 4096 }
   claim before io.Folder.list_names(_, name) { name.size <= 4096 }
@@ -54,7 +56,7 @@ pub fn survey(folder: io.Folder, max_bytes: Int) -> Survey {
 
 // Returns a file's contents if it's still just as it was seen, and nobody is known to be writing
 // it. Otherwise it fails with Skipped.
-pub fn read_settled(folder: io.Folder, seen: Sighting, max_bytes: Int) -> List<u8> {
+pub fn read_settled(folder: io.Folder, seen: Sighting, max_bytes: SizeLimit) -> List<u8> {
   claim if succeeds {
     digest_of(result) == seen.digest
       and result.size <= max_bytes

@@ -3,11 +3,11 @@ import error
 import io
 import tasks
 import ./arrivals { Arrival, Percent, assess }
-import ./drop_folder { Skipped }
+import ./drop_folder { SizeLimit, Skipped }
 import ./ledger { Ledger }
 import ./store { Store, Update }
 
-pub data Policy { settle: Duration, max_bad_percent: Percent, max_bytes: Int }
+pub data Policy { settle: Duration, max_bad_percent: Percent, max_bytes: SizeLimit }
 
 pub data Run { update: Update, skipped: List<Skipped> }
 
@@ -66,6 +66,7 @@ pub fn run(drop_path: Path, store_path: Path, policy: Policy) -> Run {
         continue
       }
 
+      prove contents.size <= policy.max_bytes
       target.keep_contents(contents)
       settled.push(Arrival {
         seen,

@@ -49,7 +49,7 @@ fn Site.rename(self, from: Name, to: Name) {
   if io.exists(@path(from)) { io.rename(@path(from), @path(to)) } else { io.remove(@path(to)) }
 }
 
-fn Site.run(self, max_bad_percent: Percent = 40, max_bytes: Int = 1000) -> Update {
+fn Site.run(self, max_bad_percent: Percent = 40, max_bytes: SizeLimit = 1000) -> Update {
   run("{@top}/drop", "{@top}/store", Policy { settle: 1s, max_bad_percent, max_bytes }).update
 }
 

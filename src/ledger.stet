@@ -280,6 +280,7 @@ fn replay(entries: [Entry]) -> Standing {
   for at, entry in entries {
     invariant rules.follows(replayed, entries[..at])
 
+    proof rules.one_more(replayed, entries[..at], entry, entries[..at + 1])
     _ = replayed.receive(entry)
   }
 
@@ -324,26 +325,24 @@ pub fn Ledger.fates(self) -> List<Fate> {
     }
 
     parts = replayed.parts_of(entry.arrival)
+    proof rules.one_more(replayed, @history(done), entry, @history(done + 1))
     outcome = replayed.receive(entry)
+    prove outcome == rules.outcome(@history(done), entry)
     undoings.add(done, entry.arrival.seen.name, outcome, parts.size)
     outcomes.push(outcome)
   }
 
-  fates = List.filled_by(@entries.size, at => {
-    outcome = outcomes[at]
-    if outcome is not :imported(_) { return Fate { outcome } }
-    known: read Import? = replayed.imports.get(@entries[at].arrival.seen.digest)
-    replaced_by = known?.replaced_by()
+  var fates = List<Fate>()
+  for done, entry in @entries {
+    invariant fates.size == done
+    invariant every at, fate in fates { @is_told_right(at, fate) }
 
-    // Of several parts, the earlier ones are told as replaced by the next.
-    is_undone = if known is some(file) and replaced_by is none {
-      file.is_undone
-    } else {
-      undoings.last_parts.has(at)
-    }
-
-    Fate { outcome, replaced_by, undone_by: if is_undone { undoings.receipts[at] } else { none } }
-  })
+    known: read Import? = replayed.imports.get(entry.arrival.seen.digest)
+    fate = undoings.fate_of(done, outcomes[done], known)
+    proof imported_has_original(self, done, @entries.size)
+    prove @is_told_right(done, fate)
+    fates.push(fate)
+  }
 
   proof reported_in_force(self, fates, @entries.size)
   fates
@@ -362,6 +361,20 @@ fn Undoings.add(edit self, at: Int, name: Str, outcome: Outcome, part_count: Siz
   parts = versions.split_off(versions.size - part_count)
   for position in parts { @receipts[position] = at + 1 }
   if parts.last() is some(last) { _ = @last_parts.add(last) }
+}
+
+fn Undoings.fate_of(self, at: Int, outcome: Outcome, known: read Import?) -> Fate {
+  if outcome is not :imported(_) { return Fate { outcome } }
+  replaced_by = known?.replaced_by()
+
+  // Of several parts, the earlier ones are told as replaced by the next.
+  is_undone = if known is some(file) and replaced_by is none {
+    file.is_undone
+  } else {
+    @last_parts.has(at)
+  }
+
+  Fate { outcome, replaced_by, undone_by: if is_undone { @receipts[at] } else { none } }
 }
 
 spec fn Ledger.outcome_at(self, at: Int) -> Outcome {

@@ -8,6 +8,7 @@ import cli
 import error
 import io
 import ./arrivals { Percent }
+import ./drop_folder { SizeLimit }
 import ./importer { Policy }
 import ./ledger { Fate, Ledger }
 import ./store { Store, Update }
@@ -26,14 +27,13 @@ type Command =
   | restore(file: Text)   // undo a withdrawal
 
 data RunOptions {
-  drop: cli.File,                  // where partners leave their files
-  settle: Settle = 10s,            // how long a file has to stay unchanged
-  max_bad: Percent = 10,           // reject a file if more than this percentage of its rows are bad
-  max_size: MaxSize = 10_000_000,  // leave a file that has more than this many bytes
+  drop: cli.File,  // where partners leave their files
+  settle: Settle = 10s,  // how long a file has to stay unchanged
+  max_bad: Percent = 10,  // reject a file if more than this percentage of its rows are bad
+  max_size: SizeLimit = 10_000_000,  // leave a file that has more than this many bytes
 }
 
 type Settle = Duration where it >= 0s, "can't be negative"
-type MaxSize = Int where it >= 1, "must be at least 1"
 
 Options is cli.Cli { store as "--store FOLDER", command as "COMMAND" }
 

@@ -18,14 +18,16 @@ pub proof fn only_acceptable_files_are_in_force(history: [Entry]) {
 }
 
 // Good rows never go missing, unless other acceptable contents came later, under a name that
-// these had arrived under.
+// these had arrived under, or a file that starts with them did.
 pub proof fn only_a_correction_displaces(history: [Entry], sent: Entry) {
   require history.has(sent), has_rows_to_import(sent)
   claim (any origin in files_in_force(history) { origin.digest == digest_of(sent) })
     or was_corrected(history, digest_of(sent))
+    or was_finished(history, digest_of(sent))
 
   is_imported(history, digest_of(sent))
   replacement_is_later(history, digest_of(sent))
+  whole_is_later(history, digest_of(sent))
 }
 
 spec fn was_called(history: [Entry], digest: Text, name: Text) -> Bool {
@@ -40,9 +42,16 @@ spec fn was_corrected(history: [Entry], digest: Text) -> Bool {
   }
 }
 
-// A file that's too bad or a repeat changes nothing. Any other takes all of its predecessor out,
-// leaves the rest in their order, and comes last.
+spec fn was_finished(history: [Entry], digest: Text) -> Bool {
+  any at, later in history {
+    later.arrival.starts.has(digest) and was_called(history[..at], digest, name_of(later))
+  }
+}
+
+// A file that's too bad, or a repeat that has no parts, changes nothing. A new one takes all of its
+// predecessor out, leaves the rest in their order, and comes last.
 pub proof fn an_arrival_changes_just_its_predecessor(before: [Entry], entry: Entry) {
+  require parts(before, entry).size == 0
   claim files_in_force(before + [entry])
     == if is_taken(before, entry) {
       files_in_force(before).filter(origin => stands_for(before, name_of(entry)) != origin.digest)

@@ -237,12 +237,64 @@ fn Standing.displace(edit self, entry: Entry) {
 fn Standing.undo(edit self, name: Str, parts: [Version]) {
   edit versions = @versions[name]
   versions.truncate(versions.size - parts.size)
-  for version in parts {
-    if edit @imports.get(version.digest) is some(known) { known.is_undone = true }
+  mark_undone(edit @imports, parts)
+  cancel_corrections(edit @imports, name, parts)
+}
+
+fn mark_undone(edit imports: Map<Text, Import>, parts: [Version]) {
+  claim imports.keys() == (old imports).keys()
+  claim every digest: Text {
+    imports.get(digest)
+      == if (old imports).get(digest) is some(was) and parts.any(each => each.digest == digest) {
+        some(Import { ..was, is_undone: true })
+      } else {
+        (old imports).get(digest)
+      }
   }
 
-  for version in parts {
-    edit known = @imports.get(version.predecessor else continue) else continue
+  for done, version in parts {
+    invariant imports.keys() == (old imports).keys()
+    invariant every digest: Text {
+      imports.get(digest)
+        == if (old imports).get(digest) is some(was)
+            and parts[..done].any(each => each.digest == digest) {
+              some(Import { ..was, is_undone: true })
+            } else {
+              (old imports).get(digest)
+            }
+    }
+
+    if edit imports.get(version.digest) is some(known) { known.is_undone = true }
+  }
+}
+
+spec fn is_released(was: Import, now: Import?, digest: Text, name: Text, parts: [Version]) -> Bool {
+  now is some(known)
+    and known.file == was.file
+    and known.name == was.name
+    and known.is_undone == was.is_undone
+    and known.corrections
+      == if not was.is_undone and parts.any(each => each.predecessor == digest) {
+        was.corrections.filter(correction => correction.name != name)
+      } else {
+        was.corrections
+      }
+}
+
+// A part keeps its corrections, so that `list` still says which part came after it.
+fn cancel_corrections(edit imports: Map<Text, Import>, name: Str, parts: [Version]) {
+  claim imports.keys() == (old imports).keys()
+  claim every digest, was in old imports {
+    is_released(was, imports.get(digest), digest, name, parts)
+  }
+
+  for done, version in parts {
+    invariant imports.keys() == (old imports).keys()
+    invariant every digest, was in old imports {
+      is_released(was, imports.get(digest), digest, name, parts[..done])
+    }
+
+    edit known = imports.get(version.predecessor else continue) else continue
     if not known.is_undone {
       known.corrections.retain(correction => correction.name != name)
     }

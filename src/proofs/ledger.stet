@@ -35,15 +35,36 @@ proof fn history_grows(ledger: Ledger, at: Int) {
   )
 }
 
+spec fn Ledger.is_told_right(self, at: Int, fate: Fate) -> Bool {
+  entry = @entries.get(at) else return false
+  (whole, digest) = (@history(@entries.size), rules.digest_of(entry))
+  fate.outcome == @outcome_at(at)
+    and if fate.outcome is :imported(_) {
+      fate.replaced_by == rules.replaced_by(whole, digest)
+        and (entry.arrival.has_no_rows()
+          or (fate.replaced_by is none and fate.undone_by is none)
+            == rules.is_unchallenged(whole, digest))
+    } else {
+      fate.replaced_by is none
+    }
+}
+
+proof fn imported_has_original(ledger: Ledger, at: Int, end: Int) {
+  require 0 <= at < end <= ledger.entries.size
+  claim if ledger.outcome_at(at) is :imported(_) and not ledger.entries[at].arrival.has_no_rows() {
+    rules.original(ledger.history(end), rules.digest_of(ledger.entries[at])) is not none
+  }
+
+  prove if not ledger.withdrawn.has(ledger.entries[at].file) {
+    ledger.history(end).has(ledger.entries[at])
+  }
+}
+
 proof fn reported_in_force(ledger: Ledger, fates: [Fate], end: Int) {
   spec whole = ledger.history(ledger.entries.size)
 
   require 0 <= end <= ledger.entries.size, fates.size == ledger.entries.size
-  require every at, fate in fates {
-    fate.outcome == ledger.outcome_at(at)
-      and (fate.outcome is not :imported(_)
-        or fate.replaced_by == rules.replaced_by(whole, rules.digest_of(ledger.entries[at])))
-  }
+  require every at, fate in fates { ledger.is_told_right(at, fate) }
 
   claim rules.imported(ledger.history(end))
       .filter(entry => rules.is_unchallenged(whole, rules.digest_of(entry)))
@@ -52,6 +73,7 @@ proof fn reported_in_force(ledger: Ledger, fates: [Fate], end: Int) {
       .filter(
         at => fates[at].outcome is :imported(_)
           and fates[at].replaced_by is none
+          and fates[at].undone_by is none
           and not ledger.entries[at].arrival.has_no_rows()
       )
       .map(at => rules.origin_of(ledger.entries[at]))

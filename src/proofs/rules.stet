@@ -1,6 +1,31 @@
 // Lemmas about the rules, for the promises and for the ledger's claims.
 part of rules
 
+pub proof fn one_more(state: Standing, before: [Entry], entry: Entry, after: [Entry]) {
+  require follows(state, before), identical(after, before + [entry])
+  claim identical(without_last(after), before) and after.last() == entry
+  claim identical(state.parts_of(entry.arrival), parts(before, entry))
+  claim every digest: Text {
+    is_undone(after, digest)
+      == (is_undone(before, digest)
+        or (original(before, digest) is not none
+          and parts(before, entry).any(version => version.digest == digest)))
+  }
+
+  claim every digest: Text {
+    corrections(after, digest)
+      == if is_undone(after, digest) {
+        corrections(before, digest)
+      } else if is_taken(before, entry) and stands_for(before, name_of(entry)) == digest {
+        corrections(before, digest) + [Correction { file: entry.file, name: name_of(entry) }]
+      } else if parts(before, entry).any(version => version.predecessor == digest) {
+        corrections(before, digest).filter(correction => correction.name != name_of(entry))
+      } else {
+        corrections(before, digest)
+      }
+  }
+}
+
 pub proof fn same_files(state: Standing, history: [Entry]) {
   require follows(state, history)
   claim state.in_force() == files_in_force(history)
@@ -30,6 +55,7 @@ proof fn same_files_in(known: [MapEntry<Text, Import>], entries: [Entry], histor
 }
 
 proof fn survivors(entries: [Entry], before: [Entry], entry: Entry) {
+  require parts(before, entry).size == 0
   claim entries.filter(each => is_unchallenged(before + [entry], digest_of(each))).map(origin_of)
     == entries
       .filter(each => is_unchallenged(before, digest_of(each)))
@@ -61,5 +87,20 @@ proof fn replacement_is_later(history: [Entry], digest: Text) {
   if history.last() is some(last) {
     replacement_is_later(without_last(history), digest)
     name_was_used(without_last(history), name_of(last))
+  }
+}
+
+proof fn versions_had_the_name(history: [Entry], name: Text) {
+  claim every version in versions(history, name) { was_called(history, version.digest, name) }
+
+  if history.size > 0 { versions_had_the_name(without_last(history), name) }
+}
+
+proof fn whole_is_later(history: [Entry], digest: Text) {
+  claim if is_undone(history, digest) { was_finished(history, digest) }
+
+  if history.last() is some(last) {
+    whole_is_later(without_last(history), digest)
+    versions_had_the_name(without_last(history), name_of(last))
   }
 }
