@@ -90,3 +90,23 @@ pub proof fn an_arrival_changes_just_its_predecessor(before: [Entry], entry: Ent
     )
   }
 }
+
+// A file is sent again under a name that stands for it, and stalls any number of times, each at a
+// new place. Once it finishes, the same files are in force as before, in the same order.
+pub proof fn a_stall_leaves_no_trace(before: [Entry], stalls: [Entry], whole: Entry) {
+  require stands_for(before, name_of(whole)) == digest_of(whole)
+  require is_unchallenged(before, digest_of(whole))
+  require are_stalls_of(before, stalls, whole)
+  claim files_in_force(before + stalls + [whole]) == files_in_force(before)
+
+  while_stalled(before, stalls, whole)
+  once_finished(before, before + stalls, whole)
+}
+
+spec fn are_stalls_of(before: [Entry], stalls: [Entry], whole: Entry) -> Bool {
+  last = stalls.last() else return true
+  are_stalls_of(before, without_last(stalls), whole)
+    and name_of(last) == name_of(whole)
+    and original(before + without_last(stalls), digest_of(last)) is none
+    and (whole.arrival.starts.has(digest_of(last)) or not last.arrival.is_acceptable())
+}

@@ -1,6 +1,6 @@
 // What a history of arrivals means, oldest first and without the withdrawn ones. None of this runs.
 // It's what the ledger's claims hold the code to, so it mustn't call that code.
-part promises, proofs/rules
+part promises, proofs/rules, proofs/stalls
 
 import ./master { Origin }
 import ./standing { Correction, Entry, Import, Outcome, Standing, Version }
@@ -84,7 +84,7 @@ pub spec fn parts(before: [Entry], entry: Entry) -> [Version] {
   decreases before.size * 2 + 1
 
   (earlier, digest) = (versions(before, name_of(entry)), digest_of(entry))
-  if original(before, digest) is none or is_undone(before, digest) { return [] }
+  if corrections(before, digest).size == 0 or is_undone(before, digest) { return [] }
   first = earlier.find_last_where(version => version.predecessor == digest) else return []
   since = earlier[first..]
   if since.all(version => entry.arrival.starts.has(version.digest)) { since } else { [] }

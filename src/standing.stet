@@ -72,12 +72,12 @@ pub spec fn Standing.versions_of(self, name: Text) -> [Version] {
 // displaced its contents under its name and all those after, if each is only its start.
 pub fn Standing.parts_of(self, arrival: Arrival) -> List<Version> {
   Sighting { name, digest, .. } = arrival.seen
-  if arrival.starts.is_empty() { return [] }
   known = @imports.get(digest) else return []
+  if known.corrections.is_empty() or known.is_undone { return [] }
   versions = @versions.get(name) else return []
   first = versions.find_last_where(version => version.predecessor == digest) else return []
   is_whole = versions[first..].all(version => arrival.starts.has(version.digest))
-  if is_whole and not known.is_undone { versions[first..] } else { [] }
+  if is_whole { versions[first..] } else { [] }
 }
 
 pub fn Standing.receive(edit self, entry: Entry) -> Outcome {
