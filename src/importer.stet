@@ -5,7 +5,7 @@ import tasks
 import ./arrivals { Arrival, Percent, assess }
 import ./drop_folder { SizeLimit, Skipped }
 import ./ledger { Ledger }
-import ./store { Store, Update }
+import ./store { Store, Update, is_start_of }
 
 pub data Policy { settle: Duration, max_bad_percent: Percent, max_bytes: SizeLimit }
 
@@ -24,13 +24,15 @@ pub fn run(drop_path: Path, store_path: Path, policy: Policy) -> Run {
   claim before io.File.read_all(_, max_bytes) { max_bytes <= policy.max_bytes }
   claim before Store.keep_contents(_, kept) { kept.size <= policy.max_bytes }
 
-  // It's recorded only if it was unchanged and its contents were kept, with their own counts.
+  // It's recorded only if it was unchanged and its contents were kept, with their own counts and
+  // starts.
   claim before Ledger.record(ledger, recorded) {
     every arrival in recorded {
       arrival.max_bad_percent == (ledger.limits().get(arrival.seen) else policy.max_bad_percent)
         and any drop_folder.read_settled(_, seen, _) returned contents {
           seen == arrival.seen
             and arrival.quality == assess(contents)
+            and (every digest in arrival.starts { is_start_of(digest, contents) })
             and any Store.keep_contents(_, kept) returned _ { kept == contents }
         }
     }

@@ -50,11 +50,26 @@ pub fn Store.keep_contents(self, contents: [u8]) {
 
 pub fn Store.contents_size(self, digest: Str) -> Int? { io.stat(@contents_path(digest))?.size }
 
+pub spec fn is_start_of(digest: Text, contents: [u8]) -> Bool {
+  any size in 0..=contents.size { digest_of(contents[..size]) == digest }
+}
+
 // Returns those of the stored files `digests` that `contents` start with.
 pub fn Store.find_starts(self, contents: [u8], digests: [Text]) -> List<Text> {
+  claim if succeeds {
+    every digest in result { is_start_of(digest, contents) }
+  }
+
   var starts = List<Text>()
   for digest in digests {
-    if contents.starts_with(@read_contents(digest)) { starts.push(digest) }
+    invariant every start in starts { is_start_of(start, contents) }
+
+    stored = @read_contents(digest)
+    if contents.starts_with(stored) {
+      prove identical(contents[..stored.size], stored)
+      prove is_start_of(digest, contents)
+      starts.push(digest)
+    }
   }
 
   starts
