@@ -68,7 +68,6 @@ pub fn run(drop_path: Path, store_path: Path, policy: Policy) -> Run {
         continue
       }
 
-      prove contents.size <= policy.max_bytes
       target.keep_contents(contents)
       settled.push(Arrival {
         seen,

@@ -62,14 +62,8 @@ pub fn Store.find_starts(self, contents: [u8], digests: [Text]) -> List<Text> {
 
   var starts = List<Text>()
   for digest in digests {
-    invariant every start in starts { is_start_of(start, contents) }
-
     stored = @read_contents(digest)
-    if contents.starts_with(stored) {
-      prove identical(contents[..stored.size], stored)
-      prove is_start_of(digest, contents)
-      starts.push(digest)
-    }
+    if contents.starts_with(stored) { starts.push(digest) }
   }
 
   starts

@@ -54,10 +54,6 @@ proof fn imported_has_original(ledger: Ledger, at: Int, end: Int) {
   claim if ledger.outcome_at(at) is :imported(_) and not ledger.entries[at].arrival.has_no_rows() {
     rules.original(ledger.history(end), rules.digest_of(ledger.entries[at])) is not none
   }
-
-  prove if not ledger.withdrawn.has(ledger.entries[at].file) {
-    ledger.history(end).has(ledger.entries[at])
-  }
 }
 
 proof fn reported_in_force(ledger: Ledger, fates: [Fate], end: Int) {

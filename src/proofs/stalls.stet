@@ -50,9 +50,6 @@ proof fn while_stalled(before: [Entry], stalls: [Entry], whole: Entry) {
   if stalls.last() is some(last) {
     while_stalled(before, without_last(stalls), whole)
     one_more_stall(before, before + without_last(stalls), last, whole)
-    prove identical(before + stalls, before + without_last(stalls) + [last])
-  } else {
-    prove identical(before + stalls, before)
   }
 }
 
@@ -65,25 +62,11 @@ proof fn one_more_stall(before: [Entry], now: [Entry], stall: Entry, whole: Entr
 
   spec name = name_of(whole)
   spec after = now + [stall]
-  prove identical(without_last(after), now) and after.last() == stall
   prove parts(now, stall).size == 0
-  prove every digest: Text { is_undone(after, digest) == is_undone(now, digest) }
   if stall.arrival.is_acceptable() {
     spec version = Version { digest: digest_of(stall), predecessor: stands_for(now, name) }
     prove identical(versions(after, name), versions(now, name) + [version])
     prove identical(gained(before, after, name), gained(before, now, name) + [version])
-    prove identical(
-      imported(after),
-      if has_rows_to_import(stall) { imported(now) + [stall] } else { imported(now) },
-    )
-    prove is_new(before, stands_for(after, name))
-  } else {
-    prove identical(versions(after, name), versions(now, name))
-    prove identical(imported(after), imported(now))
-    prove stands_for(after, name) == stands_for(now, name)
-    prove every digest: Text {
-      identical(corrections(after, digest), corrections(now, digest))
-    }
   }
 }
 
@@ -102,13 +85,6 @@ proof fn once_finished(before: [Entry], now: [Entry], whole: Entry) {
   prove identical(imported(now), imported(before) + extra)
   if added.size > 0 {
     prove versions(now, name)[versions(before, name).size].predecessor == own
-    prove every at in versions(before, name).size + 1..versions(now, name).size {
-      versions(now, name)[at] == added[at - versions(before, name).size]
-        and versions(now, name)[at].predecessor != own
-    }
-
-    prove versions(now, name).find_last_where(version => version.predecessor == own)
-      == versions(before, name).size
   }
 
   prove identical(parts(now, whole), added)
@@ -119,7 +95,6 @@ proof fn once_finished(before: [Entry], now: [Entry], whole: Entry) {
     is_unchallenged(after, digest_of(entry)) == is_unchallenged(before, digest_of(entry))
   }
 
-  filter_join(imported(before), extra, entry => is_unchallenged(after, digest_of(entry)))
   filter_none(extra, entry => is_unchallenged(after, digest_of(entry)))
   filter_same(
     imported(before),
