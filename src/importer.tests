@@ -449,8 +449,9 @@ fn Cut.text(self) -> Text {
   lines[..lines.size - Int(@short_by else 0) % lines.size]
 }
 
-// A repeat may stall several times, and other files may arrive meanwhile.
-type Event = stall(Name, Cut) | finish(Name) | upload(Name, Contents)
+// A repeat may stall several times, other files may arrive meanwhile, and the renamed file may move
+// on.
+type Event = stall(Name, Cut) | finish(Name) | upload(Name, Contents) | move_on
 type Events = List<Event> where it.size <= 12
 
 test "once a repeated upload finishes, the table is as if it had never stalled" (
@@ -466,7 +467,7 @@ test "once a repeated upload finishes, the table is as if it had never stalled" 
     _ = site.run()
   }
 
-  for event in events + [Event.finish(:a), :finish(:b)] {
+  for event in events + Name.all.map(name => Event.finish(name)) {
     match event {
       :stall(name, cut) => if own_names.has(name) {
         stalled.write(name, cut.text())
@@ -479,6 +480,12 @@ test "once a repeated upload finishes, the table is as if it had never stalled" 
       :upload(name, contents) => if not unfinished.has(name) {
         for site in [stalled, never_did] { site.upload(name, contents) }
         own_names.retain(other => other != name)
+      }
+      :move_on => if own_names.has(:b)
+          and not unfinished.has(:b)
+          and not io.exists(stalled.path(:c)) {
+        for site in [stalled, never_did] { site.rename(:b, :c) }
+        own_names.push(:c)
       }
     }
 
@@ -506,6 +513,20 @@ test "a finished upload doesn't undo a correction under the file's other name" {
 
   expect listed[4] == "duplicate of #1, which undoes its parts but stays replaced by #4"
   expect site.rows() == ["B 2 b.csv 3", "C 2 b.csv 2"]
+}
+
+test "a file that's renamed while its upload stalls can be corrected under the new name" {
+  site = Site("site")
+  _ = site.list_after([
+    :upload(:a, :first),
+    :rename(:a, :b),
+    :upload(:a, :shorter),
+    :rename(:b, :c),
+    :upload(:a, :first),
+    :upload(:c, :third),
+  ])
+
+  expect site.rows() == ["A 3 c.csv 2"]
 }
 
 test "a file that was renamed over one part, and displaced by the next, comes back too" {
