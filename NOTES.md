@@ -5,7 +5,7 @@
   displaced. So a part stays in force, until it's withdrawn, if its upload is finished or first seen
   whole under another name, if it was a copy being sent under a new name, or if it was an old version
   being sent after a correction. In the last case the part has displaced that correction. And a file
-  that's renamed while a part displaces it can't be corrected under the new name.
+  that's renamed to a name that's in use, while a part displaces it, can't be corrected under it.
 - **What if a renamed file is corrected under one name while its upload stalls under the other?**
   Bringing it back would break rules 3 and 8. So the parts are undone, and the receipt says
   `duplicate of #1, which undoes its parts but stays replaced by #4`.

@@ -110,7 +110,8 @@ fn model_in_force(history: [Delivery]) -> List<Delivery> {
       is_whole = not original.is_undone
         and not since.is_empty()
         and since.all(at => contents.text().starts_with(files[at].delivery.contents.text()))
-      is_renamed = original.delivery.identity == identity and is_in_force(files, original)
+      is_renamed = original.delivery.identity == identity
+        and (is_in_force(files, original) or (own.is_empty() and not stands_for.has(name)))
       if is_whole or is_renamed { stands_for[name] = contents }
       if is_whole {
         for at in since { files[at].is_undone = true }

@@ -51,8 +51,8 @@ pub spec fn imported(history: [Entry]) -> [Entry] {
   if is_added(before, last) { imported(before) + [last] } else { imported(before) }
 }
 
-// A name stands for the contents that were last imported under it, renamed to it while in force, or
-// finished under it. After a file with no rows, it stands for nothing.
+// A name stands for the contents that were last imported under it, finished under it, or renamed to
+// it while they were in force or it was unused. After a file with no rows, it stands for nothing.
 pub spec fn stands_for(history: [Entry], name: Text) -> Text? {
   claim if result is some(digest) { original(history, digest) is not none }
   decreases history.size * 2
@@ -60,7 +60,9 @@ pub spec fn stands_for(history: [Entry], name: Text) -> Text? {
   last = history.last() else return none
   (before, digest) = (without_last(history), digest_of(last))
   if name_of(last) != name { return stands_for(before, name) }
-  is_renamed = original(before, digest)?.file == last.file and is_unchallenged(before, digest)
+  is_unused = stands_for(before, name) is none and versions(before, name).size == 0
+  is_renamed =
+    original(before, digest)?.file == last.file and (is_unchallenged(before, digest) or is_unused)
   if is_added(before, last) or is_renamed or parts(before, last).size > 0 { return digest }
   if is_taken(before, last) { none } else { stands_for(before, name) }
 }

@@ -118,9 +118,11 @@ pub fn Standing.receive(edit self, entry: Entry) -> Outcome {
         and @versions_of(other) == (old self).versions_of(other))
   }
 
-  // Its own name changes hands only to new rows, to a file in force that was renamed, or back to a
-  // whole file. After a file with no rows, it stands for nothing.
-  spec is_renamed = (old self).is_in_force(digest) and (old @imports)[digest].file == entry.file
+  // Its own name changes hands only to new rows, to a file that was renamed, or back to a whole
+  // file. After a file with no rows, it stands for nothing.
+  spec is_renamed = is_repeat
+    and (old @imports)[digest].file == entry.file
+    and ((old self).is_in_force(digest) or (old self).is_unused(name))
   claim @current.get(name)
     == if is_added or is_renamed or is_finished {
       some(digest)
@@ -187,9 +189,13 @@ pub fn Standing.receive(edit self, entry: Entry) -> Outcome {
 
     kept = if @current.get(seen.name) == seen.digest { none } else { @file_called(seen.name) }
 
-    // A renamed file can be corrected under its new name. A copy can't, and nor can a late repeat
-    // of a replaced version, which would hide its replacement from the next correction.
-    if original.file == entry.file and original.is_in_force() { @current[seen.name] = seen.digest }
+    // A renamed file can be corrected under its new name, and a copy can't. A replaced version may
+    // come back, so it takes a new name too. But under a used one, it would hide its replacement
+    // from the next correction.
+    if original.file == entry.file and (original.is_in_force() or @is_unused(seen.name)) {
+      @current[seen.name] = seen.digest
+    }
+
     return :duplicate(original.file, kept)
   }
 
@@ -206,6 +212,10 @@ pub fn Standing.receive(edit self, entry: Entry) -> Outcome {
   }
 
   :imported(replaced)
+}
+
+fn Standing.is_unused(self, name: Str) -> Bool {
+  not @current.has(name) and not (@versions.get(name) is some(earlier) and not earlier.is_empty())
 }
 
 // Returns the file that this name stands for, if it's in force.
