@@ -612,3 +612,27 @@ test "a file that was picked up under a higher limit isn't reported until it cha
 fn overwrite(name: Str, words: Str) {
   main_host().edit_disk(disk => disk.files["drop/{name}"] = sheet(words).into_bytes())
 }
+
+test "a part that an earlier version imported is undone too" with scenarios {
+  with_tool(() => {
+    for words in ["A1 B1", "A1"] { upload_and_run("a.csv", words) }
+    saved = read_file("store/ledger.json") else panic("there's no ledger")
+    older = saved.replace(`,"starts":[]`, "")
+    expect older != saved and not older.contains("starts")
+    write_file("store/ledger.json", older)
+
+    upload("a.csv", "A1 B1")
+    expect run_command(run) == printed("#3 a.csv: duplicate of #1, which is back in force")
+  })
+}
+
+test "a part's damaged contents are reported, and aren't taken for a start" with scenarios {
+  with_tool(() => {
+    for words in ["A1 B1", "A2"] { upload_and_run("a.csv", words) }
+    write_file("store/contents/{drop_folder.digest_of(sheet("A2"))}.csv", header)
+    upload("a.csv", "A1 B1")
+    result = run_command(run)
+    expect result.exit_code == 2 and result.stderr.contains("is damaged")
+    expect table_words() == "A2@a.csv:2"
+  })
+}
