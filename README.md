@@ -95,19 +95,23 @@ memory, so raise `--max-size` with care.
 
 **Files in force,** for any history in the ledger (src/ledger.stet, src/rules.stet,
 src/promises.stet). Contents are known by their SHA-256.
-- Contents with rows are imported at most once, even after they're replaced. A repeat changes nothing
-  that's in force, and nor does a file that's over the limit.
-- Any other file displaces the one that its name stood for, and comes into force as the newest if it
+- Contents with rows are imported at most once, even after they're replaced. A file with too many bad
+  rows changes nothing that's in force, and nor does a repeat, unless it undoes its parts.
+- If a file in force is sent again under a name that stands for it, and stalls any number of times,
+  each with new contents, then once it finishes the same files are in force, in the same order. That's
+  so if the parts were recorded as its starts, and nothing else arrived meanwhile.
+- A new, acceptable file displaces the one that its name stood for, and comes into force as the newest if it
   has rows. The others keep their order and their names.
-- Imported contents stay in force until they're withdrawn, or until other acceptable contents come
-  under a name that they had arrived under.
+- Imported contents stay in force until they're withdrawn, or until other acceptable contents, or a file
+  that starts with them, come under a name that they had arrived under.
 - After a withdrawal, the same files are in force, in the same order, as if the ledger didn't have
   that file's entries. Restoring puts them back in their place, and leaves other withdrawals alone.
 - An arrival is an earlier file just if it has that file's contents, and also its name, or its inode
   and time. If it has no rows, the name counts only with the time. Recording, withdrawing and
   restoring never change or remove an entry.
-- The files that are worked out for the receipts and `list` as imported with rows, and not replaced,
-  are exactly those in force. Putting that into words is only tested.
+- The files that are worked out for the receipts and `list` as imported with rows, and not replaced or
+  undone, are exactly those in force. Putting that into words is only tested, and so is which receipt
+  is said to have undone a part.
 
 **The table** (src/master.stet, src/store.stet)
 - It's made from all the orders of the files in force, and no others. Its text has one line for each
@@ -116,13 +120,18 @@ src/promises.stet). Contents are known by their SHA-256.
 **The order of a command's steps** (src/importer.stet, src/drop_folder.stet, src/store.stet)
 - A file is recorded only if it was seen before the wait, had the same contents, inode and time after
   it, wasn't known to be open for writing before that last read, and has had its contents saved.
+  What's recorded as its start really is one.
+- No file over `--max-size` is read whole from the drop folder, kept or recorded.
 - The table and the receipts are made from the ledger that was just saved. That's marked as published
   only after the table and each new entry's receipt have been written.
 
 The proofs are about calls that return. They trust the standard library and the CSV writer's claims.
 
 ## What's only tested
-- That every settled file does get picked up, oldest first, and that the wait lasts for `--settle`.
+- That every settled file within the size limit does get picked up, in the right order, and that the
+  wait lasts for `--settle`. Also which larger files are reported, and that they take no time.
+- That all of a file's parts are found. Generated stalls, with other files in between, are compared
+  byte for byte with a store whose uploads never stalled.
 - Reading the header and the cells, which values are valid, and which files are unusable as a whole.
   Rows between stray quotes can still pass for one long note if they lack over a quarter of their
   commas, or have spaces after their commas and lack a date or a cell.
@@ -139,4 +148,4 @@ The proofs are about calls that return. They trust the standard library and the 
 Stored contents are checked against their SHA-256 each time that they're read, and the ledger's file
 numbers each time that it's loaded. The limits in package.stet keep it from writing outside the store.
 
-NOTES.md has the open questions and the finer rules.
+NOTES.md has the open questions, the settled ones and the finer rules.
