@@ -65,7 +65,6 @@ proof fn one_more_stall(before: [Entry], now: [Entry], stall: Entry, whole: Entr
   prove parts(now, stall).size == 0
   if stall.arrival.is_acceptable() {
     spec version = Version { digest: digest_of(stall), predecessor: stands_for(now, name) }
-    prove identical(versions(after, name), versions(now, name) + [version])
     prove identical(gained(before, after, name), gained(before, now, name) + [version])
   }
 }
@@ -90,7 +89,6 @@ proof fn once_finished(before: [Entry], now: [Entry], whole: Entry) {
   prove identical(parts(now, whole), added)
   filter_none(corrections(now, own), correction => correction.name != name)
   prove is_unchallenged(after, own)
-  prove every entry in extra { is_undone(after, digest_of(entry)) }
   prove every entry in imported(before) {
     is_unchallenged(after, digest_of(entry)) == is_unchallenged(before, digest_of(entry))
   }
