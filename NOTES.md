@@ -52,8 +52,8 @@
 - Files that settle in the same run arrive in order of modification time, then of the number of bytes
   in their paths below the drop folder, and then of name.
 - A correction counts as the newest file, so it also wins keys from files that came in between.
-- A whole file comes back even if it has more bad rows than that run's `--max-bad`, as it isn't judged
-  again. Rejected files, duplicates and parts that are already undone don't stand in its way.
+- A whole file comes back even if it has more bad rows than that run's `--max-bad`, as it isn't
+  judged again. Rejected files, duplicates and parts that are already undone don't stand in its way.
 - A file that was renamed over one part, and displaced by the next, comes back when they're undone.
 - A part that has been undone never comes back, unless a withdrawal changes the history.
 - A whole file that an earlier version called a plain duplicate comes back when it's next touched.

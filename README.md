@@ -100,10 +100,10 @@ src/promises.stet). Contents are known by their SHA-256.
 - If a file in force is sent again under a name that stands for it, and stalls any number of times,
   each with new contents, then once it finishes the same files are in force, in the same order. That's
   so if the parts were recorded as its starts, and nothing else arrived meanwhile.
-- A new, acceptable file displaces the one that its name stood for, and comes into force as the newest if it
-  has rows. The others keep their order and their names.
-- Imported contents stay in force until they're withdrawn, or until other acceptable contents, or a file
-  that starts with them, come under a name that they had arrived under.
+- A new, acceptable file displaces the one that its name stood for, and comes into force as the
+  newest if it has rows. The others keep their order and their names.
+- Imported contents stay in force until they're withdrawn, or until other acceptable contents, or a
+  file that starts with them, come under a name that they had arrived under.
 - After a withdrawal, the same files are in force, in the same order, as if the ledger didn't have
   that file's entries. Restoring puts them back in their place, and leaves other withdrawals alone.
 - An arrival is an earlier file just if it has that file's contents, and also its name, or its inode
