@@ -1,14 +1,11 @@
 # Notes
 
 ## Open questions about the spec
-- **Should the rule for stalled uploads reach further?** We keep to the name where the file was
-  displaced. So a part stays in force, until it's withdrawn, if its upload is finished or first seen
-  whole under another name, if it was a copy being sent under a new name, or if it was an old version
-  being sent after a correction. In the last case the part has displaced that correction. And a file
-  that's renamed to a name that's in use, while a part displaces it, can't be corrected under it.
-- **What if a renamed file is corrected under one name while its upload stalls under the other?**
-  Bringing it back would break rules 3 and 8. So the parts are undone, and the receipt says
-  `duplicate of #1, which undoes its parts but stays replaced by #4`.
+- **Does a rejected file meet a new format if it's moved away and then put back as it was?** We say
+  no. A run may notice its return only because another file had the name in between, and withdrawing
+  that one would then break rule 6. It keeps the format that it had under that name, until it's touched.
+- **Should two partners' identical files both be imported?** We say no, as duplicates work across
+  partners. So the second partner gets none of those orders, and its receipt names the first one's file.
 
 ## Settled with the owner
 - Partners needn't mark an upload as complete. So one that stalls for longer than `--settle` looks
@@ -22,7 +19,15 @@
   receipt says so, and names the file to withdraw.
 - Withdrawing a file doesn't withdraw its copies. A copy under another name takes over, and the
   command says so. The same file renamed, or sent again under its own name, is withdrawn with it.
-- An order is a row of CSV with the six columns in README.md, and all partners share its key.
+- The rule for stalled uploads keeps to the name where the file was displaced. So a part stays in
+  force, until it's withdrawn, if its upload is finished or first seen whole under another name, if it
+  was a copy being sent under a new name, or if it was an old version being sent after a correction.
+  In the last case the part has displaced that correction. And a file that's renamed to a name that's
+  in use, while a part displaces it, can't be corrected under it.
+- If a renamed file is corrected under one name while its upload stalls under the other, the parts are
+  undone, and the receipt says `duplicate of #1, which undoes its parts but stays replaced by #4`.
+- An order is a row of CSV with the six columns in README.md. Its key is its partner with its
+  `order_id`, and the rows that have no partner share their keys.
 - Cells may have line breaks. A quoted cell is taken for two stray quotes if more than one of the
   row's lines has as many cells as the header, with quotes ignored. If the row is a valid order, only
   lines that also have a date for a cell count, so that a note can have many commas. The lines are
@@ -42,11 +47,15 @@
 3. A correction displaces all of its predecessor's rows, and no other file.
 4. Identical contents are imported once, whatever the file is called.
 5. A file with too many bad rows changes nothing in the master table.
-6. Withdrawing any file, whole or part, leaves exactly the table that would exist had it never arrived.
+6. Withdrawing any file, whole or part, leaves exactly the table that would exist had it never arrived,
+   however partners and formats have changed.
 7. Nothing goes missing unnoticed. Each file that's picked up gets a receipt, and each rejected row
    is set aside with a reason, even if a run is killed or two run at once.
 8. Once a repeated upload finishes, the table is as if it had never stalled.
 9. A file over the size limit changes nothing, and stops no other file.
+10. One partner's order never hides another's, whatever their numbers.
+11. Changing a format never changes how an earlier arrival is read.
+12. A run whose partners.ini has a mistake, or can't be read, changes nothing.
 
 ## Other rules that a user would notice
 - Files that settle in the same run arrive in order of modification time, then of the number of bytes
@@ -86,3 +95,16 @@
 - Names that start with `.` or `~$` are passed over in silence. Links are reported and not followed.
 - A path of more than 4,096 bytes below the drop folder is reported as unreadable.
 - The drop folder and the store can't be inside one another.
+- In a partner's file, the commas and dates in these rules are its own separator and date form.
+- In partners.ini, only headings can be in any case. A comment may be indented, but can't follow a
+  section or a value. The file is UTF-8, and may have a byte-order mark and CR LF endings.
+- Of two columns with the same heading, the later setting's line is reported.
+- A run goes by partners.ini as it is when the wait for `--settle` ends.
+- A change of format alone prints nothing. An interrupted run's `partners are now` is printed by the
+  command that finishes its work.
+- `partners` counts from the stored files, so it doesn't notice edits to master.csv.
+- A receipt names the partner whose folder the file was found in, even if it was moved from another's.
+- A correction belongs to the partner whose folder it's in. If its predecessor was another's, the
+  receipt lists all of the predecessor's orders as dropped.
+- A copy that's read by another format than its original has its own bad rows listed, since it may
+  take over. So has a withdrawn file that arrives again under another format than at first.
