@@ -44,6 +44,7 @@ pub fn run(drop_path: Path, store_path: Path, policy: Policy) -> Run {
 
   folder = io.Folder.open_to_read(drop_path)
   target = Store.create(store_path)
+  _ = target.read_partners()  // So that a mistake is reported without a wait.
   survey = drop_folder.survey(folder, policy.max_bytes)
   earlier = target.read_ledger()
   candidates = earlier.unrecorded(survey.files)
@@ -53,6 +54,9 @@ pub fn run(drop_path: Path, store_path: Path, policy: Policy) -> Run {
   if not candidates.is_empty() { wait(policy.settle) }
 
   update = target.update((edit current) => {
+    // They're read again under the lock, or a run that waited could undo a later run's change.
+    declared = target.read_partners()
+    current.set_partners(declared.keys())
     var settled = List<Arrival>()
 
     // A file that's put back just as it was may be noticed only because another had its name in

@@ -9,7 +9,11 @@ import ./standing { Entry, Import, Outcome, Standing }
 
 // Entry n, counting from 1, has receipt n. A file's number is that of its first receipt.
 // A withdrawn file's entries stay, so that it isn't picked up again from the drop folder.
-pub type Ledger { pub readonly entries: List<Entry> = [], pub readonly withdrawn: Set<Int> = Set() }
+pub type Ledger {
+  pub readonly entries: List<Entry> = [],
+  pub readonly withdrawn: Set<Int> = Set(),
+  pub readonly partners: Set<Text> = Set(),  // as of the last run
+}
   // No entry is ever changed or removed, so a receipt's number always means the same arrival.
   claim every method { (old @entries).is_prefix_of(@entries) }
 
@@ -20,6 +24,14 @@ pub Ledger is Json
 pub data Fate { outcome: Outcome, replaced_by: Int? = none, undone_by: Int? = none }
 
 pub fn Ledger.new() -> Ledger { Ledger {} }
+
+pub fn Ledger.set_partners(edit self, names: [Text]) {
+  // Partners have no say in which files are in force.
+  claim identical(@standing(), (old self).standing())
+  claim every name: Text { @partners.has(name) == names.has(name) }
+
+  @partners = Set.of(names)
+}
 
 spec fn last_called(entries: [Entry], name: Text) -> Int? {
   entries.find_last_where(entry => rules.name_of(entry) == name)

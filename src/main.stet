@@ -47,6 +47,10 @@ RunOptions is cli.Cli {
 // `needs_attention` means that a file was rejected, was too large or couldn't be read.
 data Report { lines: List<Text> = [], needs_attention: Bool = false }
 
+fn Report.add_new_partners(edit self, update: Update) {
+  if update.has_new_partners { @lines.push(wording.partners_line(update.ledger.partners)) }
+}
+
 fn Report.add_new_entries(edit self, update: Update) {
   for at in update.first_new..update.fates.size {
     @lines.push(wording.entry_line(at + 1, update.ledger.entries[at].arrival, update.fates[at]))
@@ -64,6 +68,7 @@ fn import_files(store_path: Path, options: RunOptions) -> Report {
   run = importer.run(options.drop.path(), store_path, policy)
 
   var report = Report {}
+  report.add_new_partners(run.update)
   report.add_new_entries(run.update)
   for skipped in run.skipped {
     report.lines.push(wording.skipped_line(skipped, options.max_size))
@@ -102,6 +107,7 @@ fn change_file(store_path: Path, reference: Str, change: fn(edit Ledger, Int)) -
   })
 
   var report = Report {}
+  report.add_new_partners(update)
   for at, entry in update.ledger.entries[..update.first_new] {
     if entry.file == file or update.fates[at] != earlier_fates[at] {
       report.lines.push(wording.entry_line(at + 1, entry.arrival, update.fates[at]))

@@ -636,3 +636,92 @@ test "a part's damaged contents are reported, and aren't taken for a start" with
     expect table_words() == "A2@a.csv:2"
   })
 }
+
+fn declare(text: Str) { write_file("store/partners.ini", text) }
+
+// Returns the last cell of each of the table's lines, with the header's.
+fn last_column() -> List<Text> {
+  text = read_file("store/master.csv") else panic("there's no master table")
+  text.lines().map(line => "{line.cut_last(',').1 else line}")
+}
+
+test "adding or removing a partner applies to earlier files" with scenarios {
+  with_tool(() => {
+    upload_and_run("acme/a.csv", "A1 B1")
+    upload_and_run("bolt/2027/a.csv", "A2")
+    upload_and_run("a.csv", "B3")
+    before = read_file("store/master.csv")
+
+    declare("[bolt]\n[acme]\n")
+    expect run_command(run) == printed("partners are now: acme, bolt")
+    expect table_words() == "B3@a.csv:2 A1@acme/a.csv:2 B1@acme/a.csv:3 A2@bolt/2027/a.csv:2"
+    expect last_column() == ["partner", "", "acme", "acme", "bolt"]
+
+    declare("[acme]\n[bolt]\n")
+    expect run_command(run) == CommandResult {}
+
+    if each(true, false) { scenarios.remove_file("store/partners.ini") } else { declare("# none") }
+    expect run_command(run) == printed("partners are now: none")
+    expect read_file("store/master.csv") == before
+  })
+}
+
+test "a withdrawal goes by the last run's partners" with scenarios {
+  with_tool(() => {
+    declare("[acme]")
+    for words in ["A1", "A2"] { upload_and_run("acme/a.csv", words) }
+    declare(each("", "oops"))
+    expect withdrawal("2") == printed("#1 acme/a.csv: imported 1 row\n#2 acme/a.csv: withdrawn")
+    expect last_column() == ["partner", "acme"]
+  })
+}
+
+test "a partners.ini that's wrong or unreadable stops the run before any change" with scenarios {
+  with_tool(() => {
+    upload_and_run("acme/a.csv", "A1")
+    before = (read_file("store/ledger.json"), read_file("store/master.csv"))
+    upload("acme/b.csv", "B1")
+    declare("[acme]\n[acme]")
+    expect run_command(run) == CommandResult {
+      exit_code: 2,
+      stderr: "dropimport: partners.ini line 2: the section [acme] is repeated\n",
+    }
+
+    declare("[acme]")
+    if each(true, false) {
+      main_host().edit_disk(disk => disk.denied = ["store/partners.ini"])
+    } else {
+      write_file("store/partners.ini", concat(["[caf", [0xe9], "]"]))
+    }
+
+    result = run_command(run)
+    expect result.exit_code == 2 and result.stderr.contains("partners.ini")
+    expect (read_file("store/ledger.json"), read_file("store/master.csv")) == before
+    expect read_file("store/contents/{drop_folder.digest_of(sheet("B1"))}.csv") is none
+  })
+}
+
+test "a change of partners is reported by the command that finishes it" with scenarios {
+  with_tool(() => {
+    declare("[acme]")
+    upload("acme/a.csv", "A1")
+    main_host().edit_disk(disk => disk.denied = ["store/receipts"])
+    expect run_command(run).exit_code == 2
+    main_host().edit_disk(disk => disk.denied = [])
+    expect run_command(each(run, "restore 1 --store store"))
+      == printed("partners are now: acme\n#1 acme/a.csv: imported 1 row")
+    expect run_command(run) == CommandResult {}
+  })
+}
+
+test "a run that was waiting doesn't undo another's change of partners" with scenarios {
+  with_tool(() => {
+    upload("acme/a.csv", "A1")
+    slow = start_command("{run} --settle 1m")
+    scenarios.wait(1s)
+    declare("[acme]")
+    expect run_command(run) == printed("partners are now: acme\n#1 acme/a.csv: imported 1 row")
+    expect slow.wait_for_exit(1m) == 0 and slow.stdout() == ""
+    expect last_column() == ["partner", "acme"]
+  })
+}

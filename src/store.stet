@@ -3,10 +3,12 @@
 import error
 import io
 import json { Json }
+import system
 import ./drop_folder { digest_of }
 import ./ledger { Fate, Ledger, numbers_match_contents }
 import ./master { Origin, Row }
-import ./orders { Sheet }
+import ./orders { Order, Sheet }
+import ./partners
 import ./receipts { Details }
 import ./standing { Entry }
 
@@ -16,13 +18,14 @@ data Saved {
   ledger: Ledger,
   receipt_count: Size = 0,  // how many entries have their receipts
   is_published: Bool = false,
+  has_new_partners: Bool = false,  // whether they've changed since it was last published
 } where receipt_count <= ledger.entries.size
 
 Saved is Json { is_saved = true }
 
 // The ledger after a change. Entries from `first_new` on are published for the first time, and may
-// include some from a command that was interrupted.
-pub data Update { ledger: Ledger, fates: List<Fate>, first_new: Size }
+// include some from a command that was interrupted. So may a change of partners.
+pub data Update { ledger: Ledger, fates: List<Fate>, first_new: Size, has_new_partners: Bool }
 
 pub fn Store.create(top: Path) -> Store {
   io.make_folders(top)
@@ -37,6 +40,15 @@ pub fn Store.open(top: Path) -> Store {
 }
 
 pub fn Store.read_ledger(self) -> Ledger { @load().ledger }
+
+pub fn Store.read_partners(self) -> Set<Text> {
+  // A broken link exists, so it's reported, and isn't taken for having no partners.
+  path: Path = "{@top}/partners.ini"
+  text = if io.exists(path) { io.read_text(path) } else { "" }
+  partners.parse(text) catch e {
+    fail error.other("partners.ini line {e.line}: {system.unquoted_line(e.reason)}")
+  }
+}
 
 // Keeps a file's contents, since the partner may overwrite them and a withdrawal may need them.
 pub fn Store.keep_contents(self, contents: [u8]) {
@@ -100,10 +112,17 @@ pub fn Store.update<E>(self, change: fn(edit Ledger) fails E) -> Update {
   before = @load()
   var after = copy before.ledger
   change(edit after)
-  update = Update { ledger: after, fates: after.fates(), first_new: before.receipt_count }
+  has_new_partners = before.has_new_partners or after.partners != before.ledger.partners
+  update = Update {
+    ledger: after,
+    fates: after.fates(),
+    first_new: before.receipt_count,
+    has_new_partners,
+  }
+
   if after == before.ledger and before.is_published and io.exists(@table_path()) { return update }
 
-  @save(Saved { ledger: after, receipt_count: before.receipt_count })
+  @save(Saved { ledger: after, receipt_count: before.receipt_count, has_new_partners })
   @publish_table(after)
   for at in update.first_new..after.entries.size { @publish_receipt(after, at, update.fates[at]) }
   @save(Saved { ledger: after, receipt_count: after.entries.size, is_published: true })
@@ -166,19 +185,28 @@ fn Store.read_sheet(self, digest: Str) -> Sheet {
   }
 }
 
-fn add_rows(edit rows: List<Row>, file: Origin, take sheet: Sheet) {
-  claim rows == old rows + (old sheet.orders).map(order => Row { order, origin: Frozen.of(file) })
+fn add_rows(edit rows: List<Row>, file: Origin, declared: Set<Text>, take sheet: Sheet) {
+  claim rows == old rows + (old sheet.orders).map(order => row_of(order, file, declared))
 
   origin = Frozen.of(file)
-  for order in take sheet.orders { rows.push(Row { order, origin }) }
+  partner = Frozen.of(partners.owner(declared, file.name) else "")
+  for order in take sheet.orders { rows.push(Row { order, origin, partner }) }
+}
+
+spec fn row_of(order: Order, file: Origin, declared: Set<Text>) -> Row {
+  Row {
+    order,
+    origin: Frozen.of(file),
+    partner: Frozen.of(partners.owner(declared, file.name) else ""),
+  }
 }
 
 // Each file's orders in turn, with that file as their origin.
-spec fn rows_of(files: [Origin], sheets: [Sheet?]) -> [Row] {
+spec fn rows_of(files: [Origin], sheets: [Sheet?], declared: Set<Text>) -> [Row] {
   some(some(sheet)) = sheets.last() else return []
   file = files.get(sheets.size - 1) else return []
-  rows_of(files, sheets[..sheets.size - 1])
-    + sheet.orders.map(order => Row { order, origin: Frozen.of(file) })
+  rows_of(files, sheets[..sheets.size - 1], declared)
+    + sheet.orders.map(order => row_of(order, file, declared))
 }
 
 fn Store.publish_table(self, current: Ledger) {
@@ -189,9 +217,10 @@ fn Store.publish_table(self, current: Ledger) {
     files.get(Store.read_sheet.calls.size)?.digest == digest
   }
 
-  claim before master.to_csv(rows) {
+  claim before master.to_csv(rows, has_partners) {
     Store.read_sheet.calls.size == files.size
-      and rows == rows_of(files, Store.read_sheet.calls.map(call => call.result))
+      and rows == rows_of(files, Store.read_sheet.calls.map(call => call.result), current.partners)
+      and has_partners == (current.partners.size > 0)
   }
 
   claim before io.save(_, saved, _) { last master.to_csv returned text and saved == text.bytes }
@@ -200,11 +229,11 @@ fn Store.publish_table(self, current: Ledger) {
   var rows = List<Row>()
   for at, file in current.standing().in_force() {
     spec earlier = Store.read_sheet.calls.map(call => call.result)
-    add_rows(edit rows, file, @read_sheet(file.digest))
+    add_rows(edit rows, file, current.partners, @read_sheet(file.digest))
     prove identical(Store.read_sheet.calls.map(call => call.result)[..at], earlier)
   }
 
-  io.save(@table_path(), master.to_csv(rows))
+  io.save(@table_path(), master.to_csv(rows, has_partners: not current.partners.is_empty()))
 }
 
 // The folders are made each time, since whoever sends the papers on may have moved them away.

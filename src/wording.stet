@@ -11,6 +11,11 @@ pub fn entry_line(number: Int, arrival: Arrival, fate: Fate) -> Text {
   "#{number} {safe(arrival.seen.name)}: {describe(arrival, fate)}"
 }
 
+pub fn partners_line(partners: Set<Text>) -> Text {
+  names = if partners.is_empty() { "none" } else { partners.keys().sorted().join(", ") }
+  "partners are now: {safe(names)}"
+}
+
 pub fn skipped_line(skipped: Skipped, max_bytes: Int) -> Text {
   reason = match skipped.reason {
     :changing => "still changing, so left for the next run"
