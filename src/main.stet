@@ -1,5 +1,6 @@
 // dropimport run --drop FOLDER --store FOLDER
 // dropimport list --store FOLDER
+// dropimport partners --store FOLDER
 // dropimport withdraw FILE --store FOLDER
 // dropimport restore FILE --store FOLDER
 //
@@ -11,6 +12,7 @@ import ./arrivals { Percent }
 import ./drop_folder { SizeLimit }
 import ./importer { Policy }
 import ./ledger { Fate, Ledger }
+import ./master
 import ./store { Store, Update }
 import ./wording
 
@@ -23,6 +25,7 @@ data Options {
 type Command =
   | run(RunOptions)       // import the files that have stopped changing
   | list                  // show every receipt, and what has become of its file
+  | partners              // count each partner's orders in the table
   | withdraw(file: Text)  // take a file out of the table, by its name or a receipt's number
   | restore(file: Text)   // undo a withdrawal
 
@@ -88,6 +91,19 @@ fn list_entries(store_path: Path) -> Report {
   report
 }
 
+fn count_orders(store_path: Path) -> Report {
+  source = Store.open(store_path)
+  current = source.read_ledger()
+  counts = master.count_by_partner(source.read_rows(current))
+  var report = Report {}
+  for partner in current.partners.keys().sorted() {
+    report.lines.push(wording.count_line(partner, counts.get(partner) else 0))
+  }
+
+  if counts.get("") is some(count) { report.lines.push(wording.count_line("(no partner)", count)) }
+  report
+}
+
 fn find_file(current: Ledger, reference: Str) -> Int {
   match current.find_files(reference) {
     [] => fail error.other("no file or receipt is called {reference}")
@@ -123,6 +139,7 @@ fn perform(options: Options) -> u8 {
   report = match options.command {
     :run(run_options) => import_files(store_path, run_options)
     :list => list_entries(store_path)
+    :partners => count_orders(store_path)
     :withdraw(reference) => change_file(store_path, reference, Ledger.withdraw)
     :restore(reference) => change_file(store_path, reference, Ledger.restore)
   }

@@ -8,6 +8,7 @@ import ./drop_folder
 const header = "order_id,customer,sku,quantity,unit_price,order_date\n"
 const run = "run --drop drop --store store"
 const list = "list --store store"
+const count = "partners --store store"
 
 fn with_tool(scene: fn()) {
   scenarios.run(main, autostart: false, files: [("drop/.keep", "")], scene)
@@ -723,5 +724,30 @@ test "a run that was waiting doesn't undo another's change of partners" with sce
     expect run_command(run) == printed("partners are now: acme\n#1 acme/a.csv: imported 1 row")
     expect slow.wait_for_exit(1m) == 0 and slow.stdout() == ""
     expect last_column() == ["partner", "acme"]
+  })
+}
+
+test "partners counts the rows in the table, by the last run's partners" with scenarios {
+  with_tool(() => {
+    expect run_command(count).exit_code == 2
+    _ = run_command(run)
+    expect run_command(count) == CommandResult {}
+
+    upload_and_run("acme/a.csv", "A1 B1")
+    upload_and_run("acme/b.csv", "A2")
+    upload_and_run("bolt/a.csv", "A3")
+    declare("[bolt]\n[acme]\n[Dax]")
+    expect run_command(count) == printed("(no partner): 2 orders")
+    _ = run_command(run)
+    expect run_command(count) == printed("Dax: 0 orders\nacme: 2 orders\nbolt: 1 order")
+  })
+}
+
+test "whatever fails, new partners and their files come together or not at all" with scenarios {
+  with_tool(() => {
+    upload_and_run("acme/a.csv", "A1")
+    upload("bolt/a.csv", "A2")
+    declare("[acme]\n[bolt]")
+    scenarios.check_all_or_nothing(run, reads: [count], ignored_files: timed_files)
   })
 }

@@ -65,6 +65,13 @@ fn sorted_winners(rows: [Row]) -> List<Int> {
   winners
 }
 
+// Returns how many of the table's rows each partner has, if it has any.
+pub fn count_by_partner(rows: [Row]) -> Map<Text, Int> {
+  var counts = Map<Text, Int>()
+  for _, at in merge(rows) { counts.increment(rows[at].partner[..]) }
+  counts
+}
+
 spec fn csv_line(cells: [Text]) -> [u8] { csv.format_row(cells, cells.size, ',') + ['\n'] }
 
 // README.md's columns, in order. This is only for the claim on `to_csv`.

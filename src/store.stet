@@ -209,22 +209,19 @@ spec fn rows_of(files: [Origin], sheets: [Sheet?], declared: Set<Text>) -> [Row]
     + sheet.orders.map(order => row_of(order, file, declared))
 }
 
-fn Store.publish_table(self, current: Ledger) {
+pub fn Store.read_rows(self, current: Ledger) -> List<Row> {
   spec files = current.standing().in_force()
 
-  // It reads each file in force once, oldest first, and the table is made of all their orders.
+  // It reads each file in force once, oldest first, and returns all their orders.
   claim before Store.read_sheet(_, digest) {
     files.get(Store.read_sheet.calls.size)?.digest == digest
   }
 
-  claim before master.to_csv(rows, has_partners) {
+  claim if succeeds {
     Store.read_sheet.calls.size == files.size
-      and rows == rows_of(files, Store.read_sheet.calls.map(call => call.result), current.partners)
-      and has_partners == (current.partners.size > 0)
+      and result
+        == rows_of(files, Store.read_sheet.calls.map(call => call.result), current.partners)
   }
-
-  claim before io.save(_, saved, _) { last master.to_csv returned text and saved == text.bytes }
-  claim if succeeds { io.save returned _ }
 
   var rows = List<Row>()
   for at, file in current.standing().in_force() {
@@ -233,6 +230,21 @@ fn Store.publish_table(self, current: Ledger) {
     prove identical(Store.read_sheet.calls.map(call => call.result)[..at], earlier)
   }
 
+  rows
+}
+
+fn Store.publish_table(self, current: Ledger) {
+  claim before master.to_csv(rows, has_partners) {
+    has_partners == (current.partners.size > 0)
+      and last Store.read_rows(_, source) returned found
+      and identical(source, current)
+      and rows == found
+  }
+
+  claim before io.save(_, saved, _) { last master.to_csv returned text and saved == text.bytes }
+  claim if succeeds { io.save returned _ }
+
+  rows = @read_rows(current)
   io.save(@table_path(), master.to_csv(rows, has_partners: not current.partners.is_empty()))
 }
 

@@ -16,6 +16,10 @@ pub fn partners_line(partners: Set<Text>) -> Text {
   "partners are now: {safe(names)}"
 }
 
+pub fn count_line(partner: Str, count: Int) -> Text {
+  "{safe(partner)}: {count.with_noun("order")}"
+}
+
 pub fn skipped_line(skipped: Skipped, max_bytes: Int) -> Text {
   reason = match skipped.reason {
     :changing => "still changing, so left for the next run"
