@@ -1,6 +1,6 @@
 // Works out which of a CSV file's lines make up each row.
 import csv
-import time
+import ./formats { Format }
 
 // A file's lines, without their LFs. The last has no ending, and is empty if the file ends with
 // one.
@@ -9,26 +9,28 @@ pub type Lines = [[u8]]
 // The row that has the lines `first..end`, counting from 0.
 pub data Span { first: Size, end: Size } where first < end
 
-// What a spreadsheet writes for an unused row.
-const filler = ascii_set(" \t\r,\"")
+// What a spreadsheet writes between the separators of an unused row.
+const filler = ascii_set(" \t\r\"")
 
-pub spec fn has_text(line: [u8]) -> Bool {
-  any byte in line { byte is not ' ' | '\t' | '\r' | ',' | '"' }
+pub spec fn has_text(line: [u8], format: Format) -> Bool {
+  any byte in line {
+    byte is not ' ' | '\t' | '\r' | '"' and byte != format.separator.byte
+  }
 }
 
 // Each line from `from` on that has any text is in exactly one row, and no row has two lines that
 // look like orders.
-pub spec fn divides(rows: [Span], lines: Lines, from: Size, width: Size) -> Bool {
+pub spec fn divides(rows: [Span], lines: Lines, from: Size, width: Size, format: Format) -> Bool {
   (every row in rows {
     from <= row.first
       and row.end <= lines.size
-      and lines[row.first..row.end].count(line => looks_like_order(line, width)) <= 1
+      and lines[row.first..row.end].count(line => looks_like_order(line, width, format)) <= 1
   })
     and (every at, row in rows {
       every earlier in rows[..at] { earlier.end <= row.first }
     })
     and every at in from..lines.size {
-      not has_text(lines[at]) or any row in rows { row.first <= at < row.end }
+      not has_text(lines[at], format) or any row in rows { row.first <= at < row.end }
     }
 }
 
@@ -46,26 +48,27 @@ pub fn find_rows(
   lines: Lines,
   from: Size,
   width: Size,
+  format: Format,
   is_order: fn([Text]) -> Bool,
 ) -> List<Span> {
-  claim divides(result, lines, from, width)
+  claim divides(result, lines, from, width, format)
 
-  var rows = List<Span>(), reader = CellReader(), first = from
-  while next_row(lines, first) is some(quoted) {
+  var rows = List<Span>(), reader = CellReader(format), first = from
+  while next_row(lines, first, format) is some(quoted) {
     invariant from <= first
     invariant every row in rows {
       from <= row.first
         and row.end <= first
         and row.end <= lines.size
-        and lines[row.first..row.end].count(line => looks_like_order(line, width)) <= 1
+        and lines[row.first..row.end].count(line => looks_like_order(line, width, format)) <= 1
     }
 
     invariant every at in from..min(first, lines.size) {
-      not has_text(lines[at]) or any row in rows { row.first <= at < row.end }
+      not has_text(lines[at], format) or any row in rows { row.first <= at < row.end }
     }
 
     own = lines[quoted.first..quoted.end]
-    is_whole = own.size == 1 or is_one_row(own, width, edit reader, is_order)
+    is_whole = own.size == 1 or is_one_row(own, width, format, edit reader, is_order)
     first = if is_whole { quoted.end } else { quoted.first + 1 }
     rows.push(Span { first: quoted.first, end: first })
   }
@@ -74,12 +77,12 @@ pub fn find_rows(
 }
 
 // Returns the first row from line `from` on that isn't blank, going by its quotes alone.
-pub fn next_row(lines: Lines, from: Size) -> Span? {
+pub fn next_row(lines: Lines, from: Size, format: Format) -> Span? {
   claim if result is some(row) { from <= row.first and row.end <= lines.size }
-  claim every at in from..(result?.first else lines.size) { not has_text(lines[at]) }
+  claim every at in from..(result?.first else lines.size) { not has_text(lines[at], format) }
 
   var first = from
-  while first < lines.size and is_blank(lines[first]) { first += 1 }
+  while first < lines.size and is_blank(lines[first], format) { first += 1 }
   if first >= lines.size { return none }
   if has_odd_quotes(lines[first]) and lines[first + 1..].find_where(has_odd_quotes) is some(after) {
     return Span { first, end: first + after + 2 }
@@ -94,59 +97,70 @@ pub fn next_row(lines: Lines, from: Size) -> Span? {
 fn is_one_row(
   lines: Lines,
   width: Size,
+  format: Format,
   edit reader: CellReader,
   is_order: fn([Text]) -> Bool,
 ) -> Bool {
-  claim if result { lines.count(line => looks_like_order(line, width)) <= 1 }
+  claim if result {
+    lines.count(line => looks_like_order(line, width, format)) <= 1
+  }
 
   error = reader.read(lines)
   if error is some(:bare_quote | :text_after_quote | :unclosed_quote) { return false }
-  if lines.count(line => is_full(line, width)) <= 1 { return true }
+  if lines.count(line => is_full(line, width, format)) <= 1 { return true }
   error is none
     and is_order(reader.cells())
-    and lines.count(line => looks_like_order(line, width)) <= 1
+    and lines.count(line => looks_like_order(line, width, format)) <= 1
 }
 
-fn is_blank(line: [u8]) -> Bool {
-  line.all(byte => filler.has(byte)) and not has_odd_quotes(line)
+fn is_blank(line: [u8], format: Format) -> Bool {
+  line.all(byte => filler.has(byte) or byte == format.separator.byte) and not has_odd_quotes(line)
 }
 
 fn has_odd_quotes(line: [u8]) -> Bool { line.has('"') and line.count(byte => byte == '"') % 2 == 1 }
 
 // Whether a line has enough cells for a row, if its quotes are ignored.
-pub fn is_full(line: [u8], width: Size) -> Bool { line.count(byte => byte == ',') + 1 >= width }
+pub fn is_full(line: [u8], width: Size, format: Format) -> Bool {
+  separator = format.separator.byte
+  line.count(byte => byte == separator) + 1 >= width
+}
 
-pub fn looks_like_order(line: [u8], width: Size) -> Bool {
-  is_full(line, width) and line.split(',').any(is_date)
+pub fn looks_like_order(line: [u8], width: Size, format: Format) -> Bool {
+  is_full(line, width, format)
+    and line.split(format.separator.byte).any(cell => is_date(cell, format))
 }
 
 // Whether a line has at least three quarters of a row's separators, whatever is between them. A
-// comma before a space doesn't count, since that's how people write in a note.
-fn has_shape_of_row(line: [u8], width: Size) -> Bool {
-  separators = line.split(',').list()[1..].count(cell => not cell.starts_with(" "))
+// separator before a space doesn't count, since that's how people write in a note.
+fn has_shape_of_row(line: [u8], width: Size, format: Format) -> Bool {
+  separators =
+    line.split(format.separator.byte).list()[1..].count(cell => not cell.starts_with(" "))
   separators * 4 >= (width - 1) * 3
 }
 
 // Whether lines that were read as one row may be several, good or bad.
-pub fn may_be_several_rows(lines: Lines, width: Size) -> Bool {
+pub fn may_be_several_rows(lines: Lines, width: Size, format: Format) -> Bool {
   lines.size > 1
-    and lines.count(line => looks_like_order(line, width) or has_shape_of_row(line, width)) > 1
+    and lines.count(
+      line => looks_like_order(line, width, format) or has_shape_of_row(line, width, format)
+    ) > 1
 }
 
 // Whether a line is really several, which end in a CR alone.
-pub fn has_several_rows(line: [u8], width: Size) -> Bool {
-  line.find_or_end('\r') < line.size - 1 and may_be_several_rows(line.split('\r').list(), width)
+pub fn has_several_rows(line: [u8], width: Size, format: Format) -> Bool {
+  line.find_or_end('\r') < line.size - 1
+    and may_be_several_rows(line.split('\r').list(), width, format)
 }
 
-fn is_date(cell: [u8]) -> Bool {
-  cell.trim_chars(filler).utf8() is some(text) and time.Date.read(text) is not none
+fn is_date(cell: [u8], format: Format) -> Bool {
+  cell.trim_chars(filler).utf8() is some(text) and format.dates.parse(text) is not none
 }
 
 // Reads one row at a time, into buffers that it keeps.
 pub unique type CellReader { reader: csv.LineReader }
 
-pub fn CellReader.new() -> CellReader {
-  var reader = csv.line_reader(',')
+pub fn CellReader.new(format: Format) -> CellReader {
+  var reader = csv.line_reader(format.separator.byte)
   reader.max_row_bytes = Size.largest()
   _ = reader.add_line("")  // Otherwise it would let its first row start with a byte-order mark.
   CellReader { reader }

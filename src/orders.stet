@@ -1,6 +1,7 @@
 // Reads a partner's CSV file, and sorts its rows into valid orders and rejected rows.
 import time
 import unicode
+import ./formats { Column, DecimalMark, Format, is_same_heading }
 import ./layout { CellReader, Lines, Span }
 
 pub type Price = Decimal(2)
@@ -23,17 +24,22 @@ pub data Sheet { orders: List<Order> = [], rejected: List<RejectedRow> = [] }
 // The file as a whole can't be used, however few of its rows are bad.
 pub data UnusableFile { reason: Text }
 
-table Column | requirement: Str {
-  order_id   | "must have only letters, digits and - _ . /, and start with a letter or a digit"
-  customer   | "must have no control characters"
-  sku        | "must have only letters, digits and - _ . /, and start with a letter or a digit"
-  quantity   | "must be a whole number of at least 1"
-  unit_price | "must be an amount such as 12.50, with no sign and at most two decimal places"
-  order_date | "must be a date such as 2027-01-31"
+const example_date = time.Date { year: 2027, month: 1, day: 31 }
+
+fn requirement(column: Column, format: Format) -> Text {
+  match column {
+    :order_id | :sku =>
+      "must have only letters, digits and - _ . /, and start with a letter or a digit"
+    :customer => "must have no control characters"
+    :quantity => "must be a whole number of at least 1"
+    :unit_price => "must be an amount such as 12{Char(format.decimal.byte)}50, "
+      + "with no sign and at most two decimal places"
+    :order_date => "must be a date such as {format.dates.write(example_date)}"
+  }
 }
 
 // `positions` says where each Column is in a row, in the order of `Column.all`.
-type Header { positions: List<Int>, width: Size }
+type Header { positions: List<Int>, width: Size, format: Format }
 
 data BadRow { reason: Text }
 
@@ -47,21 +53,21 @@ spec fn accounts_for(sheet: Sheet, rows: [Span]) -> Bool {
 
 // `is_stored` is for contents that the ledger has counted already. They aren't judged as a whole
 // again, since a check that was added later would stop the table from ever being rebuilt.
-pub fn parse(contents: [u8], is_stored: Bool = false) -> Sheet {
+pub fn parse(contents: [u8], format: Format = Format {}, is_stored: Bool = false) -> Sheet {
   // Every row below the header is a valid order or is set aside.
   claim if succeeds {
-    layout.next_row(layout.split_lines(contents), 0) is some(top)
-      and read_header(layout.split_lines(contents)[top.first..top.end]) returns header
+    layout.next_row(layout.split_lines(contents), 0, format) is some(top)
+      and read_header(layout.split_lines(contents)[top.first..top.end], format) returns header
       and any rows: List<Span> {
-        layout.divides(rows, layout.split_lines(contents), top.end, header.width)
+        layout.divides(rows, layout.split_lines(contents), top.end, header.width, format)
           and accounts_for(result, rows)
       }
   }
 
   lines = layout.split_lines(contents)
-  top = layout.next_row(lines, 0) else fail UnusableFile { reason: "the file is empty" }
-  header = read_header(lines[top.first..top.end])
-  rows = layout.find_rows(lines, top.end, header.width, cells => header.is_order(cells))
+  top = layout.next_row(lines, 0, format) else fail UnusableFile { reason: "the file is empty" }
+  header = read_header(lines[top.first..top.end], format)
+  rows = layout.find_rows(lines, top.end, header.width, format, cells => header.is_order(cells))
   if not is_stored { header.check_file(lines, top, rows) }
   header.sort_rows(lines, rows)
 }
@@ -73,12 +79,12 @@ fn Header.check_file(self, lines: Lines, top: Span, rows: [Span]) {
   }
 
   for row in rows {
-    if layout.may_be_several_rows(lines[row.first..row.end], @width) {
+    if layout.may_be_several_rows(lines[row.first..row.end], @width, @format) {
       fail UnusableFile { reason: "a quote on line {row.first + 1} takes in the rows below it" }
     }
   }
 
-  if lines.find_where(line => layout.has_several_rows(line, @width)) is some(at) {
+  if lines.find_where(line => layout.has_several_rows(line, @width, @format)) is some(at) {
     fail UnusableFile { reason: "line {at + 1} has several rows, with only a CR between them" }
   }
 
@@ -91,8 +97,12 @@ fn Header.check_file(self, lines: Lines, top: Span, rows: [Span]) {
 // can. If there are rows below, a wrong width shows anyway, by making them all bad.
 fn Header.takes_in_rows(self, own: Lines, is_whole_file: Bool) -> Bool {
   lines = own.flat_map(line => line.split('\r').list())
-  lines[1..].any(line => layout.looks_like_order(line, Column.all.size))
-    or layout.may_be_several_rows(lines, if is_whole_file { Column.all.size } else { @width })
+  lines[1..].any(line => layout.looks_like_order(line, Column.all.size, @format))
+    or layout.may_be_several_rows(
+      lines,
+      if is_whole_file { Column.all.size } else { @width },
+      @format,
+    )
 }
 
 fn Header.sort_rows(self, lines: Lines, rows: [Span]) -> Sheet {
@@ -103,7 +113,7 @@ fn Header.sort_rows(self, lines: Lines, rows: [Span]) -> Sheet {
     every earlier in result.orders[..at] { earlier.order_id != order.order_id }
   }
 
-  var sheet = Sheet {}, reader = CellReader(), first_lines = Map<Text, Int>()
+  var sheet = Sheet {}, reader = CellReader(@format), first_lines = Map<Text, Int>()
   for row in rows {
     invariant every order in sheet.orders { first_lines.has(order.order_id) }
 
@@ -113,7 +123,10 @@ fn Header.sort_rows(self, lines: Lines, rows: [Span]) -> Sheet {
       order = @parse_order(reader.cells(), line)
       known_keys = first_lines.size
       first = first_lines.get_or_insert(order.order_id, line)
-      if first_lines.size == known_keys { fail BadRow { reason: "order_id repeats line {first}" } }
+      if first_lines.size == known_keys {
+        fail BadRow { reason: "{@format.heading(:order_id)} repeats line {first}" }
+      }
+
       sheet.orders.push(order)
     } catch BadRow { reason } {
       original = own.map(bytes => bytes.utf8_lossy()).join("\n").trim_suffix("\r")
@@ -132,31 +145,29 @@ fn Header.ends_mid_row(self, lines: Lines, rows: [Span]) -> Bool {
   if rows.last() is some(last) and last.end == lines.size { return @is_short(lines[last.first..]) }
 
   // A row that starts with empty cells looks blank if it's cut there.
-  not tail.trim().is_empty() and not layout.is_full(tail, @width)
+  has_begun = tail.has(@format.separator.byte) or not tail.trim().is_empty()
+  has_begun and not layout.is_full(tail, @width, @format)
 }
 
 fn Header.is_short(self, row: Lines) -> Bool {
-  var reader = CellReader()
+  var reader = CellReader(@format)
   if reader.read(row) is some(kind) {
-    return kind == :unclosed_quote or not layout.is_full(row.join(""), @width)
+    return kind == :unclosed_quote or not layout.is_full(row.join(""), @width, @format)
   }
 
   cells = reader.cells()
   if cells.size != @width { return cells.size < @width }
   @positions.find(@width - 1) is some(column)
-    and is_unfinished(Column.all[column], unicode.trim(cells[@width - 1]))
+    and is_unfinished(Column.all[column], unicode.trim(cells[@width - 1]), @format)
 }
 
 // Whether `text` isn't a valid value, but is how one starts.
-fn is_unfinished(column: Column, text: Str) -> Bool {
+fn is_unfinished(column: Column, text: Str, format: Format) -> Bool {
   if text.is_empty() { return true }
   match column {
-    :unit_price => text.ends_with(".") and parse_price("{text}0") is not none
-
-    // Any start of a date can be finished as one of these two is.
-    :order_date => ["2001-01-01", "2001-01-10"].any(date => {
-      text.size < date.size and time.Date.read("{text}{date[text.size..]}") is not none
-    })
+    :unit_price => text.bytes.last() == format.decimal.byte
+      and parse_price("{text}0", format.decimal) is not none
+    :order_date => format.dates.is_unfinished(text)
     else => false
   }
 }
@@ -166,26 +177,27 @@ fn Header.is_order(self, cells: [Text]) -> Bool {
   true
 }
 
-fn read_header(lines: Lines) -> Header {
-  var reader = CellReader()
+fn read_header(lines: Lines, format: Format) -> Header {
+  var reader = CellReader(format)
   if reader.read(lines) is some(kind) {
     fail UnusableFile { reason: "the header is invalid: {kind.message()}" }
   }
 
   cells = reader.cells()
-  names = cells.map(cell => unicode.trim(cell).lower_ascii())
+  names = cells.map(cell => unicode.trim(cell))
   var positions = List<Int>()
   for column in Column.all {
-    position = names.find_where(name => name == column.name)
-      else fail UnusableFile { reason: "the header has no {column.name} column" }
-    if names.count(name => name == column.name) > 1 {
-      fail UnusableFile { reason: "the header has more than one {column.name} column" }
+    heading = format.heading(column)
+    position = names.find_where(name => is_same_heading(name, heading))
+      else fail UnusableFile { reason: "the header has no {heading} column" }
+    if names.count(name => is_same_heading(name, heading)) > 1 {
+      fail UnusableFile { reason: "the header has more than one {heading} column" }
     }
 
     positions.push(position)
   }
 
-  Header { positions, width: cells.size }
+  Header { positions, width: cells.size, format }
 }
 
 // Fails with every problem in the row, so that the partner can mend them all at once.
@@ -203,8 +215,9 @@ fn Header.parse_order(self, cells: [Text], line: Int) -> Order {
   customer = @parse_cell(cells, :customer, edit problems, parse_name)
   sku = @parse_cell(cells, :sku, edit problems, parse_code)
   quantity = @parse_cell(cells, :quantity, edit problems, parse_quantity)
-  unit_price = @parse_cell(cells, :unit_price, edit problems, parse_price)
-  order_date = @parse_cell(cells, :order_date, edit problems, time.Date.read)
+  unit_price =
+    @parse_cell(cells, :unit_price, edit problems, text => parse_price(text, @format.decimal))
+  order_date = @parse_cell(cells, :order_date, edit problems, text => @format.dates.parse(text))
   if not problems.is_empty() { fail BadRow { reason: problems.join("; ") } }
 
   Order {
@@ -230,12 +243,15 @@ fn Header.parse_cell<T: Owned>(
 ) -> T? {
   text = unicode.trim(cells[@positions[Int(column)]])
   if text.is_empty() {
-    problems.push("{column.name} is empty")
+    problems.push("{@format.heading(column)} is empty")
     return none
   }
 
   value = parse_value(text)
-  if value is none { problems.push("{column.name} {column.requirement}") }
+  if value is none {
+    problems.push("{@format.heading(column)} {requirement(column, @format)}")
+  }
+
   value
 }
 
@@ -258,11 +274,11 @@ fn parse_quantity(text: Str) -> Int? {
 }
 
 // `Price.read` alone would take a sign, an exponent, and 1.500, which often means 1500.
-fn parse_price(text: Str) -> Price? {
-  (whole, fraction) = text.cut('.')
+fn parse_price(text: Str, mark: DecimalMark) -> Price? {
+  (whole, fraction) = text.cut(mark.byte)
   if not is_digits(whole) { return none }
   if fraction is some(places) and not (is_digits(places) and places.size <= 2) { return none }
-  Price.read(text)
+  if mark == :point { Price.read(text) } else { Price.read(text.replace(",", ".")) }
 }
 
 fn is_digits(text: Str) -> Bool {

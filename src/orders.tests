@@ -1,3 +1,5 @@
+import ./formats { DateForm, Heading, Separator }
+
 const header = "order_id,customer,sku,quantity,unit_price,order_date\n"
 
 fn reasons(rows: Str) -> List<Text> {
@@ -218,8 +220,8 @@ test "rows with no valid date can't hide in a note, in the header or behind CRs"
   expect why_unusable(text) == reason
 }
 
-fn why_unusable(contents: [u8]) -> Text? {
-  _ = parse(contents) catch e { return e.reason }
+fn why_unusable(contents: [u8], format: Format = Format {}) -> Text? {
+  _ = parse(contents, format) catch e { return e.reason }
   none
 }
 
@@ -306,4 +308,111 @@ test "a file that's cut inside a row is unusable, unless what's left is a whole 
 test "a last row that no cut explains is just a bad row, even with no line break" {
   expect reasons("A,Ann,pen,1,1,{each("5/1/27", "2027-13", "2027-02-30", "é")}").size == 1
   expect reasons("A,Ann,pen,1,1,2027-01-05\n{each(" ", "\r", ",,,,,")}") == []
+}
+
+const german = Format {
+  separator: :semicolon,
+  decimal: :comma,
+  dates: :dotted,
+  headings: [
+    Heading { column: :order_id, text: "Nr" },
+    Heading { column: :customer, text: "Kunde" },
+    Heading { column: :unit_price, text: "Preis" },
+  ],
+}
+
+test "reasons use the partner's headings, and give examples in its format" {
+  sheet = parse(
+    " NR ;kunde;sku;quantity;Preis;order_date;order_id\n"
+      + "A;Ng, Zoë;pen;1;1,5;5.1.2027;\n;;;;;;\nA;Bo;pen;1;1;5.1.2027;\n"
+      + "B;;pen;1;1.50;2027-01-05;\n,,,,,,\n",
+    german,
+  )
+
+  expect sheet.orders.map(order => "{order.customer}|{order.unit_price}|{order.order_date}")
+    == ["Ng, Zoë|1.50|2027-01-05"]
+  expect sheet.rejected.map(row => row.reason) == [
+    "Nr repeats line 2",
+    "Kunde is empty; "
+      + "Preis must be an amount such as 12,50, with no sign and at most two decimal places; "
+      + "order_date must be a date such as 31.01.2027",
+    "has 1 cell, but the header has 7",
+  ]
+  expect why_unusable(header.replace(",", ";"), german) == "the header has no Nr column"
+  expect why_unusable("nr;NR\n", german) == "the header has more than one Nr column"
+}
+
+// Rewrites a file in which every comma is a separator. Its prices lose their cents.
+fn translate(text: Str, format: Format) -> Text {
+  text
+    .replace(",", "{Char(format.separator.byte)}")
+    .replace("1.50", "1")
+    .replace("05/01/2027", "soon")
+    .replace("2027-01-05", format.dates.write(time.Date { year: 2027, month: 1, day: 5 }))
+}
+
+fn verdict(text: Str, format: Format) -> (Text?, List<Order>, List<Int>) {
+  sheet = parse(translate(text, format), format) catch e { return (e.reason, [], []) }
+  (none, sheet.orders, sheet.rejected.map(row => row.line))
+}
+
+table Ending | text: Str {
+  nothing    | ""
+  blank_rows | ",,,,,,\r\n\"\", \n,,,,,,"
+  cut_blank  | ",,"
+  cut_row    | "Z,Ann,pen"
+  long_note  | "Z,Ann,pen,1,1.50,2027-01-05,\"sizes\n6, 8, 10, 12, 14, 16, 18\"\n"
+}
+
+test "blank rows, stray quotes and cuts have the same effect in every format" (
+  rows: SampleRows,
+  picks: [u8; 5],
+  ending: Ending,
+  dates: DateForm,
+) {
+  slips = [
+    Slip.opening_quote(picks[0], picks[1]),
+    :closing_quote(picks[2], picks[3]),
+    :lone_cr(picks[4]),
+  ]
+  for chosen in [slips[..0], slips[..2], slips[2..], slips[..]] {
+    text = with_slips(rows, chosen) + ending.text
+    for separator in Separator.all {
+      expect verdict(text, Format { separator, dates }) == verdict(text, Format {})
+    }
+  }
+}
+
+fn each_format() -> Format {
+  Format {
+    separator: each(Separator.all),
+    decimal: each(DecimalMark.all),
+    dates: each(DateForm.all),
+  }
+}
+
+test "in every format, stray quotes in the notes cost only their own lines" {
+  (_, kept, bad_lines) = verdict(with_stray_quotes(6, 6, 30), each_format())
+  expect kept.size == 38 and bad_lines == [6, 31]
+}
+
+test "in every format, a cut row is unusable unless what's left is a whole order" {
+  format = each_format()
+  separator = "{Char(format.separator.byte)}"
+  amount = "1{Char(format.decimal.byte)}50"
+  price = if amount.contains(separator) { "\"{amount}\"" } else { amount }
+  names = "note,{header.trim_end()}".split(',').list()
+  values: List<Text> = ["", "B-1", "Zoë", "pen", "12", price, format.dates.write(example_date)]
+  for turn in 0..7 {
+    top = (names[turn..] + names[..turn]).join(separator)
+    row = (values[turn..] + values[..turn]).join(separator)
+    for end in 1..=row.size {
+      contents = concat([top, "\n", row.bytes[..end]])
+      if why_unusable(contents, format) is some(reason) {
+        expect end < row.size and reason.ends_with("it looks half uploaded")
+      } else {
+        expect parse(contents, format).orders.size == 1
+      }
+    }
+  }
 }
