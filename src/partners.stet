@@ -1,33 +1,65 @@
 // Reads partners.ini, and says whose a file is.
 import unicode
+import ./formats { Column, DateForm, DecimalMark, Format, Heading, Separator, is_same_heading }
 
 // `line` counts from 1.
 pub data Mistake { line: Int, reason: Text }
 
-// Returns the partner whose folder has the file `name`, which is a path below the drop folder.
-pub fn owner(partners: Set<Text>, name: Str) -> Text? {
+// Returns the folder directly below the drop folder that has the file `name`.
+fn top_folder(name: Str) -> Str? {
   (folder, some(_)) = name.cut('/') else return none
+  folder
+}
+
+pub fn owner(partners: Set<Text>, name: Str) -> Text? {
+  folder = try top_folder(name)
   if partners.has(folder) { folder } else { none }
 }
 
-// Returns the partners that `text` declares, or fails with a Mistake.
-pub fn parse(text: Str) -> Set<Text> {
-  var declared = Set<Text>()
+pub fn format_for(declared: Map<Text, Format>, name: Str) -> Format {
+  if top_folder(name) is some(folder) and declared.get(folder) is some(format) {
+    format
+  } else {
+    Format {}
+  }
+}
+
+// `lines` says where each setting was given.
+type Section { format: Format = Format {}, lines: Map<Text, Int> = Map() }
+
+data Setting { line: Int, name: Str, value: Str }
+
+// Returns the format of each partner that `text` declares, or fails with a Mistake.
+pub fn parse(text: Str) -> Map<Text, Format> {
+  var sections = Map<Text, Section>(), current: Str? = none
   for at, untrimmed in text.trim_prefix("\u{feff}").lines() {
     (line, content) = (at + 1, unicode.trim(untrimmed))
     if content.is_empty() or content.starts_with("#") { continue }
 
-    name = section_name(content) else fail Mistake { line, reason: "expected [partner]" }
-    if name.is_empty() { fail Mistake { line, reason: "the section has no name" } }
-    if name.has('/') {
-      fail Mistake { line, reason: "a section's name can't have /" }
-    }
+    if section_name(content) is some(name) {
+      if name.is_empty() { fail Mistake { line, reason: "the section has no name" } }
+      if name.has('/') {
+        fail Mistake { line, reason: "a section's name can't have /" }
+      }
 
-    if declared.has(name) {
-      fail Mistake { line, reason: "the section [{name}] is repeated" }
-    }
+      if sections.has(name) {
+        fail Mistake { line, reason: "the section [{name}] is repeated" }
+      }
 
-    _ = declared.add(name)
+      sections[name] = Section {}
+      current = name
+    } else {
+      (name, some(value)) = content.cut('=')
+        else fail Mistake { line, reason: "expected [partner] or setting = value" }
+      partner = current else fail Mistake { line, reason: "a setting comes before any section" }
+      sections[partner].set(Setting { line, name: unicode.trim(name), value: unicode.trim(value) })
+    }
+  }
+
+  var declared = Map<Text, Format>()
+  for partner, section in sections {
+    section.check_headings()
+    declared[partner] = section.format
   }
 
   declared
@@ -35,4 +67,47 @@ pub fn parse(text: Str) -> Set<Text> {
 
 fn section_name(content: Str) -> Str? {
   unicode.trim(try (try content.strip_prefix("[")).strip_suffix("]"))
+}
+
+fn Section.set(edit self, setting: Setting) {
+  Setting { line, name, value } = setting
+  if @lines.has(name) {
+    fail Mistake { line, reason: "{name} is repeated in this section" }
+  }
+
+  @lines[name] = line
+
+  match name {
+    "separator" => @format.separator = setting.choose(Separator.all, choice => choice.name)
+    "decimal" => @format.decimal = setting.choose(DecimalMark.all, choice => choice.name)
+    "dates" => @format.dates = setting.choose(DateForm.all, choice => choice.pattern)
+    else => {
+      column = Column.from_name(name)
+        else fail Mistake { line, reason: "unknown setting \"{name}\"" }
+      if value.is_empty() {
+        fail Mistake { line, reason: "the heading for {name} is empty" }
+      }
+
+      @format.headings.push(Heading { column, text: value })
+    }
+  }
+}
+
+fn Setting.choose<T: Plain>(self, choices: [T], spell: fn(T) -> Text) -> T {
+  spellings = choices.map(spell)
+  if spellings.find_where(spelling => spelling == @value) is some(at) { return choices[at] }
+  fail Mistake { line: @line, reason: "{@name} must be one of {spellings.join(", ")}" }
+}
+
+// This needs the whole section, since two columns may swap their names.
+fn Section.check_headings(self) {
+  for own in @format.headings {
+    line = @lines[own.column.name]
+    for other in Column.all {
+      is_earlier = not @lines.has(other.name) or @lines[other.name] < line
+      if is_earlier and is_same_heading(own.text, @format.heading(other)) {
+        fail Mistake { line, reason: "{own.column.name} has the same heading as {other.name}" }
+      }
+    }
+  }
 }

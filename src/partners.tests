@@ -20,5 +20,43 @@ test "a mistake in a section's line is reported with its number" {
   expect mistake_in("[acme]\n\n# again\n[ acme ]") == "4: the section [acme] is repeated"
   expect mistake_in(each("[]", "[ ]")) == "1: the section has no name"
   expect mistake_in(each("[a/b]", "[acme/]")) == "1: a section's name can't have /"
-  expect mistake_in(each("acme", "[acme", "[acme] # ours", "; note")) == "1: expected [partner]"
+  expect mistake_in(each("acme", "[acme", "[acme] # ours", "; note"))
+    == "1: expected [partner] or setting = value"
+}
+
+test "each section has its own settings" {
+  declared = parse(
+    "[a]\nseparator=tab\n decimal = comma \ndates = MM/DD/YYYY\nsku = Item # = [x]\n[b]\n[c]\nseparator = pipe"
+  )
+  expect declared.values() == [
+    Format {
+      separator: :tab,
+      decimal: :comma,
+      dates: :month_first,
+      headings: [Heading { column: :sku, text: "Item # = [x]" }],
+    },
+    Format {},
+    Format { separator: :pipe },
+  ]
+}
+
+test "a mistake in a setting is reported with its line" {
+  expect mistake_in("sku = Item\n[a]") == "1: a setting comes before any section"
+  expect mistake_in("[a]\nSKU = Item") == `2: unknown setting "SKU"`
+  expect mistake_in("[a]\nsku = ") == "2: the heading for sku is empty"
+  expect mistake_in("[a]\nsku = Item\nsku = Item") == "3: sku is repeated in this section"
+  expect mistake_in("[a]\ndecimal = {each("", ",", "Comma")}")
+    == "2: decimal must be one of point, comma"
+  expect mistake_in("[a]\nseparator = colon")
+    == "2: separator must be one of comma, semicolon, tab, pipe"
+  expect mistake_in("[a]\ndates = DD.MM.YY")
+    == "2: dates must be one of YYYY-MM-DD, DD.MM.YYYY, DD/MM/YYYY, MM/DD/YYYY"
+}
+
+test "two columns can swap their headings, but can't share one" {
+  expect mistake_in("[a]\nsku = customer\ncustomer = sku\nquantity = Quantity") is none
+  expect mistake_in("[a]\nsku = Nr\n\norder_id = NR\n[b]")
+    == "4: order_id has the same heading as sku"
+  expect mistake_in("[a]\norder_id = SKU\ndecimal = comma")
+    == "2: order_id has the same heading as sku"
 }

@@ -5,6 +5,7 @@ import io
 import json { Json }
 import system
 import ./drop_folder { digest_of }
+import ./formats { Format }
 import ./ledger { Fate, Ledger, numbers_match_contents }
 import ./master { Origin, Row }
 import ./orders { Order, Sheet }
@@ -41,7 +42,7 @@ pub fn Store.open(top: Path) -> Store {
 
 pub fn Store.read_ledger(self) -> Ledger { @load().ledger }
 
-pub fn Store.read_partners(self) -> Set<Text> {
+pub fn Store.read_partners(self) -> Map<Text, Format> {
   // A broken link exists, so it's reported, and isn't taken for having no partners.
   path: Path = "{@top}/partners.ini"
   text = if io.exists(path) { io.read_text(path) } else { "" }
