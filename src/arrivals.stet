@@ -1,6 +1,7 @@
 // What's recorded about a file when it's picked up. None of it depends on which files are in force,
 // so it stays true when another file is withdrawn.
 import system { FileTime }
+import ./formats { Format }
 import ./orders
 
 pub type Percent = Int where 0 <= it <= 100
@@ -14,23 +15,30 @@ pub data Sighting { name: Text, digest: Text, stamp: Stamp }
 pub type Quality = counted(Counts) | unusable(Text)
 pub data Counts { good: Size, bad: Size }
 
-// `starts` has the digests of earlier files under this name that are this one cut short.
+// `starts` has the digests of earlier files under this name that are this one cut short. `format`
+// is how it's read, whatever partners.ini says later.
 pub data Arrival {
   seen: Sighting,
   received: Moment,
   quality: Quality,
   max_bad_percent: Percent,
   starts: List<Text> = [],
+  format: Format = Format {},
 }
 
-pub fn assess(contents: [u8]) -> Quality {
-  claim if orders.parse(contents) returns sheet {
+// What an arrival is judged by.
+pub data Terms { max_bad_percent: Percent, format: Format }
+
+pub fn Arrival.terms(self) -> Terms { Terms { max_bad_percent: @max_bad_percent, format: @format } }
+
+pub fn assess(contents: [u8], format: Format) -> Quality {
+  claim if orders.parse(contents, format) returns sheet {
     result is :counted(rows) and rows.good == sheet.orders.size and rows.bad == sheet.rejected.size
   }
 
-  claim if result is :counted(_) { orders.parse(contents) returns _ }
+  claim if result is :counted(_) { orders.parse(contents, format) returns _ }
 
-  sheet = orders.parse(contents) catch e { return :unusable(e.reason) }
+  sheet = orders.parse(contents, format) catch e { return :unusable(e.reason) }
   :counted(Counts { good: sheet.orders.size, bad: sheet.rejected.size })
 }
 

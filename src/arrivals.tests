@@ -13,6 +13,7 @@ test "a file with only bad rows is refused at any limit" {
 
 test "a file's rows are counted" {
   header = "order_id,customer,sku,quantity,unit_price,order_date\n"
-  expect assess(header + "A,Ann,pen,1,1,2027-01-05\nB\nC\n") == :counted(Counts { good: 1, bad: 2 })
-  expect assess("") == :unusable("the file is empty")
+  expect assess(header + "A,Ann,pen,1,1,2027-01-05\nB\nC\n", Format {})
+    == :counted(Counts { good: 1, bad: 2 })
+  expect assess("", Format {}) == :unusable("the file is empty")
 }

@@ -1,5 +1,6 @@
 // How a partner writes its order files. Each default is how a file with no partner is written.
 import csv
+import json { Json }
 import time
 import unicode
 
@@ -9,6 +10,9 @@ pub data Format {
   dates: DateForm = :year_first,
   headings: List<Heading> = [],
 }
+
+// Each arrival saves its format, and most have the default.
+Format is Json { omits_defaults = true }
 
 pub type Column = order_id | customer | sku | quantity | unit_price | order_date
 

@@ -2,9 +2,10 @@
 import error
 import io
 import tasks
-import ./arrivals { Arrival, Percent, assess }
+import ./arrivals { Arrival, Percent, Terms, assess }
 import ./drop_folder { SizeLimit, Skipped }
 import ./ledger { Ledger }
+import ./partners
 import ./store { Store, Update, is_start_of }
 
 pub data Policy { settle: Duration, max_bad_percent: Percent, max_bytes: SizeLimit }
@@ -28,10 +29,14 @@ pub fn run(drop_path: Path, store_path: Path, policy: Policy) -> Run {
   // starts.
   claim before Ledger.record(ledger, recorded) {
     every arrival in recorded {
-      arrival.max_bad_percent == (ledger.limits().get(arrival.seen) else policy.max_bad_percent)
+      (last Store.read_partners returned declared
+          and arrival.terms() == (ledger.terms().get(arrival.seen) else Terms {
+            max_bad_percent: policy.max_bad_percent,
+            format: partners.format_for(declared, arrival.seen.name),
+          }))
         and any drop_folder.read_settled(_, seen, _) returned contents {
           seen == arrival.seen
-            and arrival.quality == assess(contents)
+            and arrival.quality == assess(contents, arrival.format)
             and (every digest in arrival.starts { is_start_of(digest, contents) })
             and any Store.keep_contents(_, kept) returned _ { kept == contents }
         }
@@ -60,8 +65,8 @@ pub fn run(drop_path: Path, store_path: Path, policy: Policy) -> Run {
     var settled = List<Arrival>()
 
     // A file that's put back just as it was may be noticed only because another had its name in
-    // between. It keeps its limit, or withdrawing that other file would leave a trace.
-    earlier_limits = current.limits()
+    // between. It keeps its limit and format, or withdrawing that other file would leave a trace.
+    earlier_terms = current.terms()
 
     // Another run may have recorded some of them during the wait.
     news = current.unrecorded(candidates)
@@ -72,12 +77,18 @@ pub fn run(drop_path: Path, store_path: Path, policy: Policy) -> Run {
         continue
       }
 
+      terms = earlier_terms.get(seen) else Terms {
+        max_bad_percent: policy.max_bad_percent,
+        format: partners.format_for(declared, seen.name),
+      }
+
       target.keep_contents(contents)
       settled.push(Arrival {
         seen,
         received: Clock.now(),
-        quality: assess(contents),
-        max_bad_percent: earlier_limits.get(seen) else policy.max_bad_percent,
+        quality: assess(contents, terms.format),
+        max_bad_percent: terms.max_bad_percent,
+        format: terms.format,
         starts: target.find_starts(contents, possible_parts.get(seen.name)?.keys() else []),
       })
     }

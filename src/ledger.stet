@@ -3,7 +3,7 @@ part proofs/ledger
 
 import json { Json }
 import system { FileTime }
-import ./arrivals { Arrival, Percent, Sighting, Stamp }
+import ./arrivals { Arrival, Sighting, Stamp, Terms }
 import ./rules
 import ./standing { Entry, Import, Outcome, Standing }
 
@@ -81,18 +81,30 @@ pub fn Ledger.recorded_under(self, names: Set<Text>) -> List<Sighting> {
   latest.values()
 }
 
-// Returns the limit of bad rows that each sighting was judged by.
-pub fn Ledger.limits(self) -> Map<Sighting, Percent> {
+// Returns the limit of bad rows and the format that each sighting was judged by.
+pub fn Ledger.terms(self) -> Map<Sighting, Terms> {
   claim every entry in @entries { result.has(entry.arrival.seen) }
-  claim every seen, limit in result {
+  claim every seen, terms in result {
     any entry in @entries {
-      entry.arrival.seen == seen and entry.arrival.max_bad_percent == limit
+      entry.arrival.seen == seen
+        and entry.arrival.max_bad_percent == terms.max_bad_percent
+        and entry.arrival.format == terms.format
     }
   }
 
-  var limits = Map<Sighting, Percent>()
-  for entry in @entries { limits[entry.arrival.seen] = entry.arrival.max_bad_percent }
-  limits
+  var judged = Map<Sighting, Terms>()
+  for entry in @entries { judged[entry.arrival.seen] = entry.arrival.terms() }
+  judged
+}
+
+// Returns the arrival that an imported file's rows came from. Its first may have been rejected
+// under another format.
+pub fn Ledger.imported_arrival(self, file: Int) -> read Arrival {
+  for entry in @entries[file - 1..] {
+    if entry.file == file and entry.arrival.is_acceptable() { return entry.arrival }
+  }
+
+  panic("an imported file has an acceptable arrival")
 }
 
 // Returns, by name, the digests of the files that may be parts of these sightings: the acceptable

@@ -1,10 +1,11 @@
 // Merges rows by key into the master table.
 import csv
+import ./formats { Format }
 import ./orders { Order }
 
 // A row's origin has no receipt number and no time. Those depend on what else has arrived, so they
 // would leave a trace of a withdrawn file in the table.
-pub data Origin { name: Text, digest: Text }
+pub data Origin { name: Text, digest: Text, format: Format }
 
 // `partner` is empty if the row has none.
 pub data Row { order: Order, origin: Frozen<Origin>, partner: Frozen<Text> }

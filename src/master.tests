@@ -1,7 +1,7 @@
 const order_columns = "order_id,customer,sku,quantity,unit_price,order_date"
 
 fn rows_of(name: Str, lines: Str, partner: Str = "") -> List<Row> {
-  origin = Frozen.of(Origin { name, digest: "0123456789abcdef" })
+  origin = Frozen.of(Origin { name, digest: "0123456789abcdef", format: Format {} })
   orders.parse("{order_columns}\n{lines}").orders
     .map(order => Row { order, origin, partner: Frozen.of("{partner}") })
 }

@@ -9,7 +9,7 @@ pub spec fn digest_of(entry: Entry) -> Text { entry.arrival.seen.digest }
 pub spec fn name_of(entry: Entry) -> Text { entry.arrival.seen.name }
 
 pub spec fn origin_of(entry: Entry) -> Origin {
-  Origin { name: name_of(entry), digest: digest_of(entry) }
+  Origin { name: name_of(entry), digest: digest_of(entry), format: entry.arrival.format }
 }
 
 pub spec fn has_rows_to_import(entry: Entry) -> Bool {
@@ -163,6 +163,7 @@ spec fn is_import_of(known: Import?, history: [Entry], digest: Text) -> Bool {
   known is some(found)
     and found.file == entry.file
     and found.name == name_of(entry)
+    and found.format == entry.arrival.format
     and found.corrections == corrections(history, digest)
     and found.is_undone == is_undone(history, digest)
 }

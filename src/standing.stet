@@ -1,5 +1,6 @@
 // Decides what each arrival does, and so which files are in force.
 import ./arrivals { Arrival, Sighting }
+import ./formats { Format }
 import ./master { Origin }
 
 // `file` numbers a file. It's the same after a rename, or a second upload under the same name.
@@ -11,6 +12,7 @@ pub data Entry { file: Int, arrival: Arrival }
 pub data Import {
   file: Int,
   name: Text,
+  format: Format,
   corrections: List<Correction> = [],  // oldest first
   is_undone: Bool = false,
 }
@@ -53,14 +55,21 @@ pub fn Standing.in_force(self) -> List<Origin> {
     }
   }
 
-  // They're in the order that they were imported in, and each has the name that it came under.
+  // They're in the order that they were imported in, and each has the name and the format that it
+  // came under.
   claim result
-    == @imports.entry_list()
-      .filter(known => known.value.is_in_force())
-      .map(known => Origin { name: known.value.name, digest: known.key })
+    == @imports.entry_list().filter(known => known.value.is_in_force()).map(known => Origin {
+      name: known.value.name,
+      digest: known.key,
+      format: known.value.format,
+    })
 
   @imports.filter_map((digest, known) => {
-    if known.is_in_force() { Origin { name: known.name, digest } } else { none }
+    if known.is_in_force() {
+      Origin { name: known.name, digest, format: known.format }
+    } else {
+      none
+    }
   })
 }
 
@@ -99,7 +108,8 @@ pub fn Standing.receive(edit self, entry: Entry) -> Outcome {
   // Any other file comes into force under its name, if it has rows.
   claim if is_taken { result is :imported(_) }
   claim if is_added {
-    @imports.get(digest) == Import { file: entry.file, name } and @current.get(name) == digest
+    @imports.get(digest) == Import { file: entry.file, name, format: entry.arrival.format }
+      and @current.get(name) == digest
   }
 
   // It displaces its predecessor. Unless an upload finishes, nothing else leaves the table, and
@@ -144,11 +154,12 @@ pub fn Standing.receive(edit self, entry: Entry) -> Outcome {
   claim @imports.keys()
     == if is_added { (old @imports).keys() + [digest] } else { (old @imports).keys() }
 
-  // Each keeps its file and its name, and remembers the corrections that displace it.
+  // Each keeps its file, name and format, and remembers the corrections that displace it.
   claim every other, was in old @imports {
     @imports.get(other) is some(now)
       and now.file == was.file
       and now.name == was.name
+      and now.format == was.format
       and now.is_undone == (was.is_undone or undone.any(version => version.digest == other))
       and now.corrections
         == if now.is_undone {
@@ -207,7 +218,12 @@ pub fn Standing.receive(edit self, entry: Entry) -> Outcome {
   // Files with no rows all look alike, and each has to be able to cancel its own predecessor. So
   // none of them is remembered as an import.
   if not entry.arrival.has_no_rows() {
-    @imports[seen.digest] = Import { file: entry.file, name: seen.name }
+    @imports[seen.digest] = Import {
+      file: entry.file,
+      name: seen.name,
+      format: entry.arrival.format,
+    }
+
     @current[seen.name] = seen.digest
   }
 
@@ -282,6 +298,7 @@ spec fn is_released(was: Import, now: Import?, digest: Text, name: Text, parts: 
   now is some(known)
     and known.file == was.file
     and known.name == was.name
+    and known.format == was.format
     and known.is_undone == was.is_undone
     and known.corrections
       == if not was.is_undone and parts.any(each => each.predecessor == digest) {

@@ -173,15 +173,15 @@ fn Store.read_contents(self, digest: Str) -> List<u8> {
   contents
 }
 
-fn Store.read_sheet(self, digest: Str) -> Sheet {
+fn Store.read_sheet(self, digest: Str, format: Format) -> Sheet {
   claim if succeeds {
     any io.read(_, _) returned contents {
-      digest_of(contents) == digest and orders.parse(contents, is_stored: true) == result
+      digest_of(contents) == digest and orders.parse(contents, format, is_stored: true) == result
     }
   }
 
   contents = @read_contents(digest)
-  orders.parse(contents, is_stored: true) catch e {
+  orders.parse(contents, format, is_stored: true) catch e {
     fail error.other("{@contents_path(digest).display()} can't be used: {e.reason}")
   }
 }
@@ -213,9 +213,12 @@ spec fn rows_of(files: [Origin], sheets: [Sheet?], declared: Set<Text>) -> [Row]
 pub fn Store.read_rows(self, current: Ledger) -> List<Row> {
   spec files = current.standing().in_force()
 
-  // It reads each file in force once, oldest first, and returns all their orders.
-  claim before Store.read_sheet(_, digest) {
-    files.get(Store.read_sheet.calls.size)?.digest == digest
+  // It reads each file in force once, oldest first and by its own format, and returns all their
+  // orders.
+  claim before Store.read_sheet(_, digest, format) {
+    files.get(Store.read_sheet.calls.size) is some(file)
+      and file.digest == digest
+      and file.format == format
   }
 
   claim if succeeds {
@@ -227,7 +230,7 @@ pub fn Store.read_rows(self, current: Ledger) -> List<Row> {
   var rows = List<Row>()
   for at, file in current.standing().in_force() {
     spec earlier = Store.read_sheet.calls.map(call => call.result)
-    add_rows(edit rows, file, current.partners, @read_sheet(file.digest))
+    add_rows(edit rows, file, current.partners, @read_sheet(file.digest, file.format))
     prove identical(Store.read_sheet.calls.map(call => call.result)[..at], earlier)
   }
 
@@ -287,9 +290,10 @@ fn Store.read_details(self, current: Ledger, at: Int, fate: Fate) -> Details {
     or (fate.outcome is :withdrawn and file != at + 1)
   if is_repeat or arrival.quality is :unusable(_) { return Details {} }
 
-  sheet = @read_sheet(arrival.seen.digest)
+  sheet = @read_sheet(arrival.seen.digest, arrival.format)
   :imported(some(replaced)) = fate.outcome else return Details { rejected: sheet.rejected }
-  predecessor = @read_sheet(current.entries[replaced - 1].arrival.seen.digest)
+  earlier = current.imported_arrival(replaced)
+  predecessor = @read_sheet(earlier.seen.digest, earlier.format)
   Details {
     rejected: sheet.rejected,
     dropped: receipts.dropped_keys(predecessor.orders, sheet.orders),

@@ -10,7 +10,7 @@ test "a file that an earlier version imported stays readable, though it would be
     "\nA,Ann,pen,1,1,2027-01-05\nB,\"Bo\nJr\",pen",
     ",note\nA,Ann,pen,1,1,2027-01-05,\"rush\nB,Bo,pen,1,1,soon,12\"\n",
   )
-  expect arrivals.assess(contents) is :unusable(_)
+  expect arrivals.assess(contents, Format {}) is :unusable(_)
 
   store = Store.create("store")
   store.keep_contents(contents)

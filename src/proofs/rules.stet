@@ -41,12 +41,13 @@ proof fn same_files_in(known: [MapEntry<Text, Import>], entries: [Entry], histor
   require every at in 0..known.size {
     known[at].key == digest_of(entries[at])
       and known[at].value.name == name_of(entries[at])
+      and known[at].value.format == entries[at].arrival.format
       and known[at].value.is_in_force() == is_unchallenged(history, digest_of(entries[at]))
   }
 
   claim known
       .filter(each => each.value.is_in_force())
-      .map(each => Origin { name: each.value.name, digest: each.key })
+      .map(each => Origin { name: each.value.name, digest: each.key, format: each.value.format })
     == entries.filter(entry => is_unchallenged(history, digest_of(entry))).map(origin_of)
 
   if known.size > 0 {
