@@ -608,3 +608,33 @@ test "however a copy's name is marked, the file itself can be corrected" (
     expect_correction_beats_copy("a.csv", "{prefix}a{suffix}.csv")
   }
 }
+
+fn Site.declare(self, text: Str) {
+  io.make_folders("{@top}/store")
+  io.save("{@top}/store/partners.ini", text)
+}
+
+test "a moved file keeps its partner and its format, and its correction doesn't" {
+  site = Site("site")
+  site.declare("[acme]\n[bolt]\ndecimal = comma")
+  for folder in ["acme", "bolt"] { io.make_folders("site/drop/{folder}") }
+  io.save("site/drop/acme/a.csv", Contents.first.text())
+  _ = site.run()
+  before = site.master()
+
+  io.rename("site/drop/acme/a.csv", "site/drop/bolt/a.csv")
+  expect site.run().fates[1].outcome == :duplicate(1, none)
+  expect site.master() == before and not io.exists("site/store/rejected")
+
+  io.save("site/drop/bolt/a.csv", Contents.third.text().replace("1.50", "2"))
+  _ = site.run()
+  expect site.rows() == ["A 3 bolt/a.csv 2"]
+  expect io.read_text("site/store/receipts/000003.txt").ends_with("Dropped:   A, B\n")
+}
+
+test "a partners.ini that's a broken link isn't taken for having no partners" {
+  site = Site("site")
+  _ = site.run()
+  file_details.make_symlink("gone.ini", "site/store/partners.ini")
+  expect site.run() fails io.Error { .. }
+}

@@ -4,6 +4,7 @@ part proofs/ledger
 import json { Json }
 import system { FileTime }
 import ./arrivals { Arrival, Sighting, Stamp, Terms }
+import ./partners
 import ./rules
 import ./standing { Entry, Import, Outcome, Standing }
 
@@ -31,6 +32,10 @@ pub fn Ledger.set_partners(edit self, names: [Text]) {
   claim every name: Text { @partners.has(name) == names.has(name) }
 
   @partners = Set.of(names)
+}
+
+pub fn Ledger.owner(self, arrival: Arrival) -> Text? {
+  partners.owner(@partners, arrival.seen.name)
 }
 
 spec fn last_called(entries: [Entry], name: Text) -> Int? {

@@ -885,3 +885,35 @@ test "a ledger from before there were partners is read by the default format" wi
     expect run_command(count) == printed("cora: 1 order")
   })
 }
+
+test "a partner's receipt shows the partner and the format" with scenarios {
+  with_tool(() => {
+    declare("[acme]\n[cora]\nseparator = tab\ndecimal = comma\ndates = DD.MM.YYYY\nsku = Artikel")
+    for name in ["acme/a.csv", "cora/a.csv"] { upload(name, "") }
+    _ = run_command(run)
+    expect receipt(1)[2..4]
+      == ["Partner:   acme", "Format:    separator = comma, decimal = point, dates = YYYY-MM-DD"]
+    expect receipt(2)[2..4] == [
+      "Partner:   cora",
+      "Format:    separator = tab, decimal = comma, dates = DD.MM.YYYY, sku = Artikel",
+    ]
+  })
+}
+
+test "an arrival that may come into force under another format has its bad rows listed"
+    with scenarios {
+  with_tool(() => {
+    text = "{header}A,Ann,pen,1,1,13/1/2027\nB,Bo,pen,1,1,1/13/2027\n"
+    declare("[dax]\ndates = DD/MM/YYYY")
+    for name in ["a", "b"] { write_file("drop/dax/{name}.csv", text) }
+    _ = run_command("{run} --max-bad 50")
+    expect read_file("store/rejected/000002.csv") is none
+
+    declare("[dax]\ndates = MM/DD/YYYY")
+    name = each("a", "c")
+    if name == "a" { _ = withdrawal("1") }
+    write_file("drop/dax/{name}.csv", text)
+    _ = run_command("{run} --max-bad 50")
+    expect read_file("store/rejected/000003.csv")?.contains("A,Ann") == true
+  })
+}

@@ -1,6 +1,7 @@
 // The papers that are written for each file that's picked up.
 import csv
 import ./arrivals { Arrival }
+import ./formats { Format }
 import ./ledger { Fate }
 import ./orders { Order, RejectedRow }
 import ./wording
@@ -17,10 +18,21 @@ pub fn dropped_keys(predecessor: [Order], correction: [Order]) -> List<Text> {
   predecessor.map(order => order.order_id).filter(key => not kept.has(key))
 }
 
-pub fn receipt(number: Int, arrival: Arrival, fate: Fate, details: Details) -> Text {
+pub fn receipt(
+  number: Int,
+  arrival: Arrival,
+  partner: Text?,
+  fate: Fate,
+  details: Details,
+) -> Text {
   var text = ""
   text.add("Receipt:   #{number}\n")
   text.add("File:      {wording.safe(arrival.seen.name)}\n")
+  if partner is some(name) { text.add("Partner:   {wording.safe(name)}\n") }
+  if partner is not none or arrival.format != (Format {}) {
+    text.add("Format:    {wording.describe_format(arrival.format)}\n")
+  }
+
   text.add("SHA-256:   {arrival.seen.digest}\n")
   text.add("Received:  {arrival.received}\n")
   text.add("Result:    {wording.describe(arrival, fate)}\n")

@@ -258,7 +258,14 @@ fn Store.publish_receipt(self, current: Ledger, at: Int, fate: Fate) {
   claim if succeeds {
     last Store.read_details returned found
       and (last io.save(_, written, _) returned _
-        and written == receipts.receipt(at + 1, current.entries[at].arrival, fate, found).bytes)
+        and written
+          == receipts.receipt(
+            at + 1,
+            current.entries[at].arrival,
+            current.owner(current.entries[at].arrival),
+            fate,
+            found,
+          ).bytes)
       and (found.rejected.is_empty() or any io.save(_, listed, _) returned _ {
         listed == receipts.rejected_csv(found.rejected).bytes
       })
@@ -277,7 +284,7 @@ fn Store.publish_receipt(self, current: Ledger, at: Int, fate: Fate) {
   io.make_folders("{@top}/receipts")
   io.save(
     "{@top}/receipts/{receipts.receipt_name(number)}",
-    receipts.receipt(number, arrival, fate, details),
+    receipts.receipt(number, arrival, current.owner(arrival), fate, details),
   )
 }
 
@@ -285,17 +292,23 @@ fn Store.read_details(self, current: Ledger, at: Int, fate: Fate) -> Details {
   Entry { file, arrival } = current.entries[at]
 
   // After an interrupted run, a file can be withdrawn before its first receipt is written. It may
-  // be restored, and there'll be no other chance to list its bad rows.
-  is_repeat = fate.outcome is :duplicate(_, _) | :finished(_, _)
-    or (fate.outcome is :withdrawn and file != at + 1)
+  // be restored, and there'll be no other chance to list its bad rows. The same goes for a copy,
+  // which may take over, if another format gives it bad rows of its own.
+  is_repeat = match fate.outcome {
+    :duplicate(original, _) | :finished(original, _) =>
+      file == original or arrival.format == current.imported_arrival(original).format
+    :withdrawn => file != at + 1 and arrival.format == current.entries[file - 1].arrival.format
+    :imported(_) | :rejected => false
+  }
+
   if is_repeat or arrival.quality is :unusable(_) { return Details {} }
 
   sheet = @read_sheet(arrival.seen.digest, arrival.format)
   :imported(some(replaced)) = fate.outcome else return Details { rejected: sheet.rejected }
   earlier = current.imported_arrival(replaced)
   predecessor = @read_sheet(earlier.seen.digest, earlier.format)
-  Details {
-    rejected: sheet.rejected,
-    dropped: receipts.dropped_keys(predecessor.orders, sheet.orders),
-  }
+
+  // The same number is another key under another partner.
+  kept: [Order] = if current.owner(earlier) == current.owner(arrival) { sheet.orders } else { [] }
+  Details { rejected: sheet.rejected, dropped: receipts.dropped_keys(predecessor.orders, kept) }
 }

@@ -2,6 +2,7 @@
 import printf
 import ./arrivals { Arrival }
 import ./drop_folder { Skipped }
+import ./formats { Format }
 import ./ledger { Fate }
 
 // Partners choose the names, so one could otherwise forge a line or control the terminal.
@@ -53,6 +54,14 @@ pub fn describe(arrival: Arrival, fate: Fate) -> Text {
 
   if fate.replaced_by is some(file) { text.add("; later replaced by #{file}") }
   if fate.undone_by is some(receipt) { text.add("; later undone by #{receipt}") }
+  text
+}
+
+// Words a format as partners.ini does.
+pub fn describe_format(format: Format) -> Text {
+  Format { separator, decimal, dates, headings } = format
+  var text = "separator = {separator.name}, decimal = {decimal.name}, dates = {dates.pattern}"
+  for heading in headings { text.add(", {heading.column.name} = {safe(heading.text)}") }
   text
 }
 
