@@ -26,15 +26,25 @@ fn Contents.text(self) -> Text {
   text
 }
 
-// A drop folder and its store.
-data Site { top: Path }
+// A drop folder and its store. With `has_folders`, each name has a folder that can be a partner's.
+data Site { top: Path, has_folders: Bool }
 
-fn Site.new(top: Path) -> Site {
+fn Site.new(top: Path, has_folders: Bool = false) -> Site {
   io.make_folders("{top}/drop")
-  Site { top }
+  if has_folders {
+    for name in Name.all { io.make_folders("{top}/drop/{name.name}") }
+  }
+
+  Site { top, has_folders }
 }
 
-fn Site.path(self, name: Name) -> Path { "{@top}/drop/{name.name}.csv" }
+fn Site.path(self, name: Name) -> Path {
+  if @has_folders { return "{@top}/drop/{name.name}/{name.name}.csv" }
+  "{@top}/drop/{name.name}.csv"
+}
+
+fn without_folder(path: Str) -> Str { path.cut('/').1 else path }
+
 fn Site.master(self) -> Text { io.read_text("{@top}/store/master.csv") }
 
 fn Site.write(self, name: Name, text: Str) {
@@ -65,6 +75,25 @@ fn Site.restore(self, reference: Str) {
   })
 }
 
+fn Site.declare(self, text: Str) {
+  io.make_folders("{@top}/store")
+  io.save("{@top}/store/partners.ini", text)
+}
+
+// What partners.ini says of each name's folder. A decimal comma makes every row here bad.
+type Declaration = undeclared | plain | decimal_comma
+type Setup = [Declaration; 3]
+
+fn Site.set_up(self, setup: Setup) {
+  var text = ""
+  for at, name in Name.all {
+    if setup[at] != :undeclared { text.add("[{name.name}]\n") }
+    if setup[at] == :decimal_comma { text.add("decimal = comma\n") }
+  }
+
+  @declare(text)
+}
+
 test "a wait that's cut short doesn't count" {
   _ = tasks.within(1s, () => { expect wait(1m) fails error.Error { .. } })
 }
@@ -89,7 +118,7 @@ test "a repeat is recorded with its starts that have had its name since, even if
 }
 
 // The model follows each file by an identity that it gives it at the upload, and knows no digests.
-data Delivery { identity: Int, name: Name, contents: Contents }
+data Delivery { identity: Int, upload: Int, name: Name, contents: Contents, is_misread: Bool }
 data Imported { delivery: Delivery, predecessor: Contents?, is_undone: Bool = false }
 
 fn is_in_force(files: [Imported], file: Imported) -> Bool {
@@ -100,7 +129,7 @@ fn is_in_force(files: [Imported], file: Imported) -> Bool {
 fn model_in_force(history: [Delivery]) -> List<Delivery> {
   var files = List<Imported>(), stands_for = Map<Name, Contents>()
   for delivery in history {
-    Delivery { identity, name, contents } = delivery
+    Delivery { identity, name, contents, is_misread, .. } = delivery
     first = files.first_where(file => file.delivery.contents == contents and contents != :no_rows)
     if first is some(original) {
       own = List
@@ -116,7 +145,7 @@ fn model_in_force(history: [Delivery]) -> List<Delivery> {
       if is_whole {
         for at in since { files[at].is_undone = true }
       }
-    } else if not contents.is_too_bad {
+    } else if contents == :no_rows or not (contents.is_too_bad or is_misread) {
       files.push(Imported { delivery, predecessor: stands_for.swap_remove(name) })
       if contents != :no_rows { stands_for[name] = contents }
     }
@@ -125,8 +154,20 @@ fn model_in_force(history: [Delivery]) -> List<Delivery> {
   files.filter(file => is_in_force(files, file)).map(file => file.delivery)
 }
 
-fn model_rows(history: [Delivery]) -> List<Text> {
+fn model_rows(history: [Delivery], setup: Setup) -> List<Text> {
   files = model_in_force(history)
+  var rows = newest_rows(files.filter(file => setup[Int(file.name)] == :undeclared))
+  declared = Name.all.filter(name => setup[Int(name)] != :undeclared)
+  if not declared.is_empty() { rows = rows.map(row => "{row} ") }  // Their last cell is empty.
+  for partner in declared {
+    rows += newest_rows(files.filter(file => file.name == partner))
+      .map(row => "{row} {partner.name}")
+  }
+
+  rows
+}
+
+fn newest_rows(files: [Delivery]) -> List<Text> {
   var rows = List<Text>()
   for key in "ABCD".bytes {
     Delivery { name, contents, .. } =
@@ -141,15 +182,16 @@ fn model_rows(history: [Delivery]) -> List<Text> {
 fn Site.rows(self) -> List<Text> {
   @master().lines()[1..].map(line => {
     cells = line.split(',').list()
-    "{cells[0]} {cells[3]} {cells[6]} {cells[8]}"
+    "{cells[0]} {cells[3]} {without_folder(cells[6])} {cells[8..].join(" ")}"
   })
 }
 
-type Step = upload(Name, Contents) | rename(Name, Name) | withdraw(u8)
+type Step = upload(Name, Contents) | rename(Name, Name) | withdraw(u8) | declare(Setup)
 type Steps = List<Step> where it.size <= 16
 
 fn expect_like_model(steps: [Step]) {
-  site = Site("site")
+  site = Site("site", has_folders: steps.any(step => step is :declare(_)))
+  var setup: Setup = [:undeclared; 3]
   var history = List<Delivery>(), present = Map<Name, Delivery>(), withdrawn = List<Int>()
   var receipts = List<Delivery>()
   for at, step in steps {
@@ -158,13 +200,22 @@ fn expect_like_model(steps: [Step]) {
         resent = history.last_where(
           past => past.name == name and past.contents == contents and contents != :no_rows
         )
-        present[name] = Delivery { identity: resent?.identity else at, name, contents }
+        present[name] = Delivery {
+          identity: resent?.identity else at,
+          upload: at,
+          name,
+          contents,
+          is_misread: setup[Int(name)] == :decimal_comma,
+        }
+
         history.push(present[name])
         site.upload(name, contents)
       }
       :rename(from, to) => {
         moved = present.swap_remove(from) else continue
-        present[to] = Delivery { ..moved, name: to }
+        put_back = history.first_where(past => past.upload == moved.upload and past.name == to)
+        is_misread = put_back?.is_misread else (setup[Int(to)] == :decimal_comma)
+        present[to] = Delivery { ..moved, name: to, is_misread }
         history.push(present[to])
         site.rename(from, to)
       }
@@ -174,10 +225,15 @@ fn expect_like_model(steps: [Step]) {
         withdrawn.push(receipts[index].identity)
         site.withdraw("{index + 1}")
       }
+      :declare(next) => {
+        setup = next
+        site.set_up(setup)
+      }
     }
 
     if site.run().ledger.entries.size > receipts.size { receipts.push(history[history.size - 1]) }
-    expect site.rows() == model_rows(history.filter(past => not withdrawn.has(past.identity)))
+    expect site.rows()
+      == model_rows(history.filter(past => not withdrawn.has(past.identity)), setup)
   }
 }
 
@@ -243,6 +299,7 @@ type Action =
   | run_strictly
   | withdraw(u8)
   | restore(u8)
+  | declare(Setup)
 
 type Actions = List<Action> where it.size <= 20
 
@@ -278,7 +335,8 @@ fn Site.play(self, actions: [Action]) -> Story {
         @rename(from, to)
       }
       :run | :run_strictly => for entry in @run(action.limit()).ledger.entries[receipts.size..] {
-        name = Name.from_name(entry.arrival.seen.name.trim_suffix(".csv")) else panic("no name")
+        name = Name.from_name(without_folder(entry.arrival.seen.name).trim_suffix(".csv"))
+          else panic("no name")
         upload = present[name]
         contents = story.uploads[upload]
         file = story.file_of.get(upload) else known.get((name, contents)) else upload
@@ -294,6 +352,7 @@ fn Site.play(self, actions: [Action]) -> Story {
         _ = story.withdrawn.swap_remove(receipts[Int(pick) % receipts.size])
         @restore("{Int(pick) % receipts.size + 1}")
       }
+      :declare(setup) => @set_up(setup)
     }
   }
 
@@ -310,12 +369,14 @@ fn Site.play_without_withdrawn(self, actions: [Action], story: Story) {
       :rename(from, to) => @rename(from, to)
       :run | :run_strictly => _ = @run(action.limit())
       :withdraw(_) | :restore(_) => {}
+      :declare(setup) => @set_up(setup)
     }
   }
 }
 
 fn expect_no_trace(actions: [Action]) {
-  (got_them, never_did) = (Site("got_them"), Site("never_did"))
+  has_folders = actions.any(action => action is :declare(_))
+  (got_them, never_did) = (Site("got_them", has_folders), Site("never_did", has_folders))
   never_did.play_without_withdrawn(actions, got_them.play(actions))
   expect got_them.master() == never_did.master()
 }
@@ -429,6 +490,41 @@ test "a withdrawal leaves no trace on a file that moves about while the limit ch
     io.remove_tree("got_them")
     io.remove_tree("never_did")
   }
+}
+
+data FormatHop { setup: Setup, to: Name, newcomer: Contents? }
+
+test "a withdrawal leaves no trace on a file that moves about while the formats change" (
+  hops: [FormatHop; 4],
+) {
+  var actions: List<Action> = [:upload(:a, :first)], from = Name.a
+  for hop in hops {
+    actions += [Action.declare(hop.setup), :rename(from, hop.to)]
+    if hop.newcomer is some(contents) { actions.push(:upload(from, contents)) }
+    actions.push(:run)
+    from = hop.to
+  }
+
+  for pick in 0..hops.size * 2 {
+    expect_no_trace(actions + [Action.withdraw(u8(pick))])
+    io.remove_tree("got_them")
+    io.remove_tree("never_did")
+  }
+}
+
+test "a withdrawn file can't have won a rejected one a new format" {
+  expect_no_trace([
+    :declare([:decimal_comma; 3]),
+    :upload(:a, :first),
+    :run,
+    :rename(:a, :b),
+    :upload(:a, :third),
+    :run,
+    :declare([:plain; 3]),
+    :rename(:b, :a),
+    :run,
+    :withdraw(2),
+  ])
 }
 
 // It shares keys with the other contents, but no row.
@@ -609,11 +705,6 @@ test "however a copy's name is marked, the file itself can be corrected" (
   }
 }
 
-fn Site.declare(self, text: Str) {
-  io.make_folders("{@top}/store")
-  io.save("{@top}/store/partners.ini", text)
-}
-
 test "a moved file keeps its partner and its format, and its correction doesn't" {
   site = Site("site")
   site.declare("[acme]\n[bolt]\ndecimal = comma")
@@ -628,7 +719,7 @@ test "a moved file keeps its partner and its format, and its correction doesn't"
 
   io.save("site/drop/bolt/a.csv", Contents.third.text().replace("1.50", "2"))
   _ = site.run()
-  expect site.rows() == ["A 3 bolt/a.csv 2"]
+  expect site.rows() == ["A 3 a.csv 2 bolt"]
   expect io.read_text("site/store/receipts/000003.txt").ends_with("Dropped:   A, B\n")
 }
 

@@ -43,3 +43,12 @@ orders 200000 | sed '2,$s/,Customer/,"Customer/' > drop/large.csv
 import || [ $? -eq 1 ]
 [ "$(cat out)" = '#2004 large.csv: rejected, since it has no valid row' ]
 [ "$(wc -l < store/rejected/002004.csv)" -eq 200001 ]
+
+# A partner with a format of its own uses the same half a million numbers.
+mkdir drop/cora
+printf '[cora]\nseparator = semicolon\ndecimal = comma\ndates = DD.MM.YYYY\n' > store/partners.ini
+orders 500000 | sed -e 'y/,./;,/' -e 's/2027-01-05/5.1.2027/' > drop/cora/large.csv
+import
+[ "$("$PROGRAM" partners --store store)" = 'cora: 490,000 orders
+(no partner): 491,998 orders' ]
+[ "$(wc -l < store/master.csv)" -eq 981999 ]
