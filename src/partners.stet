@@ -5,18 +5,34 @@ import ./formats { Column, DateForm, DecimalMark, Format, Heading, Separator, is
 // `line` counts from 1.
 pub data Mistake { line: Int, reason: Text }
 
-// Returns the folder directly below the drop folder that has the file `name`.
+// Whether the file `name` is anywhere in `folder`, which is directly below the drop folder.
+spec fn is_in_folder(name: Str, folder: Str) -> Bool {
+  not folder.bytes.has('/') and name.starts_with(folder) and name.bytes.get(folder.size) == '/'
+}
+
 fn top_folder(name: Str) -> Str? {
+  claim every candidate: Text { (result == candidate) == is_in_folder(name, candidate) }
+
   (folder, some(_)) = name.cut('/') else return none
   folder
 }
 
 pub fn owner(partners: Set<Text>, name: Str) -> Text? {
+  claim every partner: Text {
+    (result == partner) == (partners.has(partner) and is_in_folder(name, partner))
+  }
+
   folder = try top_folder(name)
   if partners.has(folder) { folder } else { none }
 }
 
 pub fn format_for(declared: Map<Text, Format>, name: Str) -> Format {
+  claim every partner, own in declared {
+    if is_in_folder(name, partner) { result == own }
+  }
+
+  claim result == (Format {}) or any partner, _ in declared { is_in_folder(name, partner) }
+
   if top_folder(name) is some(folder) and declared.get(folder) is some(format) {
     format
   } else {

@@ -17,6 +17,16 @@ pub proof fn only_acceptable_files_are_in_force(history: [Entry]) {
   }
 }
 
+// Whatever arrives later, and under whatever format, imported contents are read as they first were.
+pub proof fn a_later_format_changes_nothing(before: [Entry], later: [Entry], digest: Text) {
+  require original(before, digest) is not none
+  claim every origin in files_in_force(before + later) {
+    origin.digest != digest or original(before, digest)?.arrival.format == origin.format
+  }
+
+  original_stays(before, later, digest)
+}
+
 // Good rows never go missing, unless other acceptable contents came later, under a name that
 // these had arrived under, or a file that starts with them did.
 pub proof fn only_a_correction_displaces(history: [Entry], sent: Entry) {

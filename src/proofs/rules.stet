@@ -105,3 +105,13 @@ proof fn whole_is_later(history: [Entry], digest: Text) {
     versions_had_the_name(without_last(history), name_of(last))
   }
 }
+
+proof fn original_stays(before: [Entry], later: [Entry], digest: Text) {
+  require original(before, digest) is not none
+  claim original(before + later, digest) == original(before, digest)
+
+  if later.size > 0 {
+    prove identical(without_last(before + later), before + without_last(later))
+    original_stays(before, without_last(later), digest)
+  }
+}
