@@ -74,13 +74,7 @@ pub proof fn an_arrival_changes_just_its_predecessor(before: [Entry], entry: Ent
 
   survivors(imported(before), before, entry)
   if is_added(before, entry) {
-    prove identical(imported(before + [entry]), imported(before) + [entry])
     prove is_unchallenged(before + [entry], digest_of(entry))
-    filter_join(
-      imported(before),
-      [entry],
-      each => is_unchallenged(before + [entry], digest_of(each)),
-    )
   } else {
     prove identical(imported(before + [entry]), imported(before))
     if not is_taken(before, entry) {

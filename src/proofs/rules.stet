@@ -110,8 +110,5 @@ proof fn original_stays(before: [Entry], later: [Entry], digest: Text) {
   require original(before, digest) is not none
   claim original(before + later, digest) == original(before, digest)
 
-  if later.size > 0 {
-    prove identical(without_last(before + later), before + without_last(later))
-    original_stays(before, without_last(later), digest)
-  }
+  if later.size > 0 { original_stays(before, without_last(later), digest) }
 }

@@ -60,13 +60,7 @@ proof fn one_more_stall(before: [Entry], now: [Entry], stall: Entry, whole: Entr
   require whole.arrival.starts.has(digest_of(stall)) or not stall.arrival.is_acceptable()
   claim is_stalled(before, now + [stall], whole)
 
-  spec name = name_of(whole)
-  spec after = now + [stall]
   prove parts(now, stall).size == 0
-  if stall.arrival.is_acceptable() {
-    spec version = Version { digest: digest_of(stall), predecessor: stands_for(now, name) }
-    prove identical(gained(before, after, name), gained(before, now, name) + [version])
-  }
 }
 
 proof fn once_finished(before: [Entry], now: [Entry], whole: Entry) {
