@@ -31,11 +31,11 @@ pub table DecimalMark | byte: Ascii {
   comma               | ','
 }
 
-pub table DateForm | pattern: Str | mark: Ascii {
-  year_first       | "YYYY-MM-DD" | '-'
-  dotted           | "DD.MM.YYYY" | '.'
-  day_first        | "DD/MM/YYYY" | '/'
-  month_first      | "MM/DD/YYYY" | '/'
+pub table DateForm | pattern: Str | mark: Ascii | example: Str {
+  year_first       | "YYYY-MM-DD" | '-'         | "2027-01-31"
+  dotted           | "DD.MM.YYYY" | '.'         | "31.01.2027"
+  day_first        | "DD/MM/YYYY" | '/'         | "31/01/2027"
+  month_first      | "MM/DD/YYYY" | '/'         | "01/31/2027"
 }
 
 pub fn Format.heading(self, column: Column) -> Text {

@@ -8,6 +8,7 @@ test "a date is read in its own form, with one digit or two for a day or a month
   )
 
   expect form.parse(text) == time.Date.of(2027, 1, 5)
+  expect form.parse(form.example) == time.Date.of(2027, 1, 31)
 }
 
 test "any other date is bad" {

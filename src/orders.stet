@@ -24,8 +24,6 @@ pub data Sheet { orders: List<Order> = [], rejected: List<RejectedRow> = [] }
 // The file as a whole can't be used, however few of its rows are bad.
 pub data UnusableFile { reason: Text }
 
-const example_date = time.Date { year: 2027, month: 1, day: 31 }
-
 fn requirement(column: Column, format: Format) -> Text {
   match column {
     :order_id | :sku =>
@@ -34,7 +32,7 @@ fn requirement(column: Column, format: Format) -> Text {
     :quantity => "must be a whole number of at least 1"
     :unit_price => "must be an amount such as 12{Char(format.decimal.byte)}50, "
       + "with no sign and at most two decimal places"
-    :order_date => "must be a date such as {format.dates.write(example_date)}"
+    :order_date => "must be a date such as {format.dates.example}"
   }
 }
 

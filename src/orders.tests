@@ -402,7 +402,7 @@ test "in every format, a cut row is unusable unless what's left is a whole order
   amount = "1{Char(format.decimal.byte)}50"
   price = if amount.contains(separator) { "\"{amount}\"" } else { amount }
   names = "note,{header.trim_end()}".split(',').list()
-  values: List<Text> = ["", "B-1", "Zoë", "pen", "12", price, format.dates.write(example_date)]
+  values: List<Text> = ["", "B-1", "Zoë", "pen", "12", price, format.dates.example]
   for turn in 0..7 {
     top = (names[turn..] + names[..turn]).join(separator)
     row = (values[turn..] + values[..turn]).join(separator)
