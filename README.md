@@ -30,6 +30,7 @@ Each takes `--store FOLDER`.
 |-|-|
 | `run --drop FOLDER` | Picks up the new `.csv` files in the folder and below it |
 | `list` | Shows every receipt, and what has become of its file |
+| `partners` | Counts each partner's orders in the table |
 | `withdraw FILE` | Takes a file out. Give a receipt's number, or a name that only one file has had |
 | `restore FILE` | Undoes a withdrawal |
 
@@ -42,8 +43,8 @@ reports it, unless it was picked up under a higher limit and hasn't changed. `wi
 ignore the limit.
 
 New contents under an earlier name are a correction, so give each partner a subfolder or names of
-their own. Where two files have the same `order_id`, the newer one wins. The drop folder is never
-changed, and removing a file from it doesn't withdraw the file.
+their own. Where two files have the same key, the newer one wins. The drop folder is never changed,
+and removing a file from it doesn't withdraw the file.
 
 Of two identical files, the one that's picked up second is the copy, and a correction under a copy's
 name displaces nothing. If their times are equal, the shorter name goes first, so `a (1).csv` is the
@@ -67,30 +68,77 @@ others are ignored.
 
 | Column | Value |
 |-|-|
-| `order_id` (the key), `sku` | ASCII letters, digits and `- _ . /`, starting with a letter or a digit |
+| `order_id`, `sku` | ASCII letters, digits and `- _ . /`, starting with a letter or a digit |
 | `customer` | Any text without control characters |
 | `quantity` | A whole number of at least 1 |
 | `unit_price` | An amount such as `12.50`, with no sign and at most two decimal places |
 | `order_date` | A date such as `2027-01-31` |
 
+## Partners
+To give partners their own order numbers and formats, declare them in partners.ini, in the store.
+
+```ini
+# Each section names a folder directly below the drop folder, exactly.
+[acme]
+
+[cora]
+separator = semicolon
+decimal = comma
+dates = DD.MM.YYYY
+order_id = Bestellnr
+```
+
+A row is a partner's if its `source_file` is anywhere in that folder, so a moved file keeps its
+partner. The table's key is the partner with the `order_id`, and rows with no partner share their
+keys. While any partner is declared, master.csv has a last column, `partner`, and is sorted by that
+first. Corrections and duplicates work across partners.
+
+Each `run` reads partners.ini, and other commands use the last run's partners. Adding or removing one
+applies to earlier files too: the run rebuilds the table, and prints `partners are now: acme, cora`.
+If partners.ini has a mistake or can't be read, the run says why, changes nothing and exits with 2.
+
+| Setting | Values, with the default first |
+|-|-|
+| `separator` | `comma`, `semicolon`, `tab` or `pipe` |
+| `decimal` | `point` or `comma` |
+| `dates` | `YYYY-MM-DD`, `DD.MM.YYYY`, `DD/MM/YYYY` or `MM/DD/YYYY`. The last three allow one digit for a day or a month |
+| Any of the six columns | The heading that replaces its name, in any case |
+
+A file is always read by the format that its folder had when it was picked up, which its receipt
+shows. A rejected file meets a new format when it's sent again, renamed or touched. master.csv keeps
+the default format.
+
+### Repairing an import with the wrong date form
+Changing `dates` doesn't change what's imported. Nor does sending the same file again, since it's a
+duplicate, or stays withdrawn if you withdrew it. Make it a correction:
+
+1. Put `dates` right in partners.ini.
+2. Add a blank line to the end of the file, under the same name: `echo >> drop/cora/jan.csv`. If it's
+   gone, first copy it back from the store's contents/, where it's named by its receipt's SHA-256.
+3. Run the importer, and check that it says `replacing` and the old file's number.
+
+A correction counts as the newest file. So if later files have some of the same orders, add a blank
+line to those too, oldest first.
+
 ## The store
 | Path | What it has |
 |-|-|
 | master.csv | The table, with each row's `source_file`, `source_sha256` (12 digits) and `source_line` |
+| partners.ini | Your partners and their formats, if you declare any |
 | receipts/000001.txt | What was done with a file, and the keys that a correction dropped |
 | rejected/000001.csv | That file's bad rows, each with its line and reasons |
-| ledger.json, contents/ | Every arrival and its contents. The table is rebuilt from these, so keep them |
+| ledger.json, contents/ | Every arrival, its format and its contents. The table is rebuilt from these, so keep them |
 
 Every run hashes the order files in the drop folder, and every change rebuilds the table in memory.
 Two million rows took about 5 seconds and 600 MB. A file of junk can take 80 times its size in
 memory, so raise `--max-size` with care.
 
 ## What's proved
-**Rows** (src/layout.stet, src/orders.stet, src/arrivals.stet)
+**Rows,** in any format (src/layout.stet, src/orders.stet, src/arrivals.stet)
 - Unless a file is unusable as a whole, each line below its header that has any text is in exactly
   one row, and each row is either an order or set aside. No two of its orders have the same key.
-- No row has two lines that each have a row's worth of commas and a date. Recognizing such a line is
-  only tested, and so is noticing other rows between stray quotes.
+- No row has two lines that each have a row's worth of separators and a date. Recognizing such a line
+  is only tested, and so is noticing other rows between stray quotes.
 - The limit of bad rows is applied exactly, to those counts. A file with only bad rows never passes.
 
 **Files in force,** for any history in the ledger (src/ledger.stet, src/rules.stet,
@@ -106,6 +154,8 @@ src/promises.stet). Contents are known by their SHA-256.
   file that starts with them, come under a name that they had arrived under.
 - After a withdrawal, the same files are in force, in the same order, as if the ledger didn't have
   that file's entries. Restoring puts them back in their place, and leaves other withdrawals alone.
+- A file in force has the format of the arrival that it was imported from, whatever arrives later.
+  Changing the partners doesn't change which files are in force.
 - An arrival is an earlier file just if it has that file's contents, and also its name, or its inode
   and time. If it has no rows, the name counts only with the time. Recording, withdrawing and
   restoring never change or remove an entry.
@@ -113,14 +163,19 @@ src/promises.stet). Contents are known by their SHA-256.
   undone, are exactly those in force. Putting that into words is only tested, and so is which receipt
   is said to have undone a part.
 
-**The table** (src/master.stet, src/store.stet)
-- It's made from all the orders of the files in force, and no others. Its text has one line for each
-  key, in order, with the values of the newest row that has the key, and that row's own origin.
+**The table** (src/master.stet, src/partners.stet, src/store.stet)
+- It's made from all the orders of the files in force, each read by its own format, and no others. Its
+  text has one line for each key, in order, with the values of the newest row that has the key, and
+  that row's own origin and partner.
+- A row is a partner's just if its file was imported in that partner's folder, and one partner's
+  order never hides another's.
 
 **The order of a command's steps** (src/importer.stet, src/drop_folder.stet, src/store.stet)
 - A file is recorded only if it was seen before the wait, had the same contents, inode and time after
   it, wasn't known to be open for writing before that last read, and has had its contents saved.
   What's recorded as its start really is one.
+- It's counted and recorded by the format that was read for its folder from partners.ini, unless it
+  was put back just as it had been under that name. Then it keeps the format that it had.
 - No file over `--max-size` is read whole from the drop folder, kept or recorded.
 - The table and the receipts are made from the ledger that was just saved. That's marked as published
   only after the table and each new entry's receipt have been written.
@@ -134,11 +189,14 @@ The proofs are about calls that return. They trust the standard library and the 
   byte for byte with a store whose uploads never stalled.
 - Reading the header and the cells, which values are valid, and which files are unusable as a whole.
   Rows between stray quotes can still pass for one long note if they lack over a quarter of their
-  commas, or have spaces after their commas and lack a date or a cell.
+  separators, or have spaces after them and lack a date or a cell.
+- Reading partners.ini, that a mistake in it changes nothing, that a run takes its partners from it and
+  rebuilds the table, and the counts that `partners` prints.
 - That an upload that was cut short is rejected. NOTES.md lists the cuts that can't be seen.
 - That the ledger, without a withdrawn file's entries, is the one that there'd have been without the
-  file. Generated histories, with copies and several withdrawals and restores, are compared byte for
-  byte with a store that never got those files. Others are compared with a simple model.
+  file. Generated histories, with copies, changes of partners and formats, and several withdrawals and
+  restores, are compared byte for byte with a store that never got those files. Others are compared
+  with a simple model.
 - Which file a name or a number on the command line means, which paths are written, and the text of
   the receipts, the rejected rows and the output.
 - That two commands can run at once, and that after a kill, a power loss or a failing disk a change
