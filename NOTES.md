@@ -1,11 +1,12 @@
 # Notes
 
 ## Open questions about the spec
-- **Does a rejected file meet a new format if it's moved away and then put back as it was?** We say
-  no. A run may notice its return only because another file had the name in between, and withdrawing
-  that one would then break rule 6. It keeps the format that it had under that name, until it's touched.
-- **Should two partners' identical files both be imported?** We say no, as duplicates work across
-  partners. So the second partner gets none of those orders, and its receipt names the first one's file.
+- **Is a copy retried, if it was called a duplicate but its own format would have rejected it?** We say
+  yes, though the ticket names only rejected files. Without its original it would have been rejected
+  and retried, so rule 6 needs that. It gets a new receipt, as a duplicate again.
+- **Which format was a file last judged by, if it has had several names?** We say the last under the
+  name that it has now. Otherwise a file that's linked into two partners' folders would be retried by
+  every run. So one that's retried, rejected and then renamed back meets the new format there too.
 
 ## Settled with the owner
 - Partners needn't mark an upload as complete. So one that stalls for longer than `--settle` looks
@@ -39,6 +40,9 @@
 - Stored files aren't judged again, but are read by today's rules. So in a store from the first
   version, orders that were lost between stray quotes appear at the next change, and the order on the
   first quote's line leaves, with no receipt.
+- A rejected file that's moved away, and then put back as it was, meets its folder's new format.
+- Duplicates work across partners. So if two send identical files, the second gets none of those
+  orders, and its receipt names the first one's file.
 
 ## Rules that must always hold
 1. A file that is still changing isn't imported.
@@ -56,6 +60,8 @@
 10. One partner's order never hides another's, whatever their numbers.
 11. Changing a format never changes how an earlier arrival is read.
 12. A run whose partners.ini has a mistake, or can't be read, changes nothing.
+13. Once its format is right, a rejected file is imported without anyone touching it.
+14. A file is retried at most once for each change of format.
 
 ## Other rules that a user would notice
 - Files that settle in the same run arrive in order of modification time, then of the number of bytes
@@ -74,8 +80,14 @@
   open quote, half a character, or a required last cell that's empty or only the start of a value.
 - A file is rejected if a quote in its header takes in rows, or if a line has several rows with
   only a CR between them.
-- A rejected file is judged again only when it's sent again, renamed or touched. One that's put
-  back under a name just as it was there, with the same inode and time, keeps the limit it had there.
+- A rejected file is judged again only when it's sent again, renamed or touched, or its format changes.
+- A file that's put back under a name just as it was there, with the same inode and time, keeps the
+  limit and the format that it last had there, unless it's due for a retry.
+- Changing just the case of a heading is a change of format. A change that no run saw isn't one.
+- A rejected file that's withdrawn is retried too, and its line says `withdrawn`. If it's restored, the
+  retry counts from its own place.
+- A file whose rows were imported isn't retried, even if it was since moved or sent again under a
+  format that can't read it.
 - A rename is known by the file's contents, inode and modification time. A file that's both renamed
   and edited between two runs is a new file, and one that's uploaded again under a new name is a copy.
 - A file over the size limit that was picked up before counts as changed if it's renamed or touched.
