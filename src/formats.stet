@@ -46,6 +46,14 @@ pub fn Format.heading(self, column: Column) -> Text {
   }
 }
 
+// Unlike `==`, this ignores the order of the headings, and any that only repeat a column's name.
+pub fn Format.has_same_settings(self, other: Format) -> Bool {
+  @separator == other.separator
+    and @decimal == other.decimal
+    and @dates == other.dates
+    and Column.all.all(column => @heading(column) == other.heading(column))
+}
+
 // Only ASCII can match ASCII, or a Kelvin sign could make a second `sku` column in a stored file.
 pub fn is_same_heading(one: Str, other: Str) -> Bool {
   one.is_ascii() == other.is_ascii() and unicode.equals_no_case(one, other)

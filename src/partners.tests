@@ -60,3 +60,23 @@ test "two columns can swap their headings, but can't share one" {
   expect mistake_in("[a]\norder_id = SKU\ndecimal = comma")
     == "2: order_id has the same heading as sku"
 }
+
+fn format_of(settings: Str) -> Format { format_for(parse("[a]\n{settings}"), "a/a.csv") }
+
+test "comments, the order of lines and defaults that are written out change no setting" {
+  respelled = each(
+    "# ours\nsku = Item\n\nquantity=Qty",
+    "quantity = Qty\nsku = Item",
+    "sku = Item\nquantity = Qty\ncustomer = customer\nseparator = comma\ndates = YYYY-MM-DD",
+  )
+
+  expect format_of("sku = Item\nquantity = Qty").has_same_settings(format_of(respelled))
+}
+
+test "any one setting makes another format" {
+  others: List<Text> = ["separator = tab", "decimal = comma", "dates = DD.MM.YYYY", "sku = SKU"]
+  for setting in others + Column.all.map(column => "{column.name} = Nr") {
+    expect not format_of(setting).has_same_settings(Format {})
+    expect not format_of("").has_same_settings(format_of(setting))
+  }
+}
