@@ -49,27 +49,34 @@ pub fn run(drop_path: Path, store_path: Path, policy: Policy) -> Run {
 
   folder = io.Folder.open_to_read(drop_path)
   target = Store.create(store_path)
-  _ = target.read_partners()  // So that a mistake is reported without a wait.
+  declared_at_first = target.read_partners()
   survey = drop_folder.survey(folder, policy.max_bytes)
   earlier = target.read_ledger()
   candidates = earlier.unrecorded(survey.files)
   var skipped = without_picked_up(survey.skipped, folder, target, earlier)
 
   // Files are watched, and not judged by their age, since their times come from others' clocks.
-  if not candidates.is_empty() { wait(policy.settle) }
+  due_at_first = earlier.retries(declared_at_first)
+  has_work = not candidates.is_empty() or survey.files.any(seen => due_at_first.has(seen))
+  if has_work { wait(policy.settle) }
 
   update = target.update((edit current) => {
     // They're read again under the lock, or a run that waited could undo a later run's change.
     declared = target.read_partners()
     current.set_partners(declared.keys())
+    if not has_work { return }  // There was no wait, so no file is known to have settled.
+
+    retries = current.retries(declared)
     var settled = List<Arrival>()
 
     // A file that's put back just as it was may be noticed only because another had its name in
-    // between. It keeps its limit and format, or withdrawing that other file would leave a trace.
+    // between. Unless it's due for a retry anyway, it keeps its limit and format, or withdrawing
+    // that other file would leave a trace.
     earlier_terms = current.terms()
 
     // Another run may have recorded some of them during the wait.
-    news = current.unrecorded(candidates)
+    unrecorded = Set.of(current.unrecorded(candidates))
+    news = survey.files.filter(seen => unrecorded.has(seen) or retries.has(seen))
     possible_parts = current.possible_parts(news)
     for seen in news {
       contents = drop_folder.read_settled(folder, seen, policy.max_bytes) catch Skipped(file) {
@@ -77,7 +84,8 @@ pub fn run(drop_path: Path, store_path: Path, policy: Policy) -> Run {
         continue
       }
 
-      terms = earlier_terms.get(seen) else Terms {
+      kept_terms = if retries.has(seen) { none } else { earlier_terms.get(seen) }
+      terms = kept_terms else Terms {
         max_bad_percent: policy.max_bad_percent,
         format: partners.format_for(declared, seen.name),
       }

@@ -154,6 +154,17 @@ fn model_in_force(history: [Delivery]) -> List<Delivery> {
   files.filter(file => is_in_force(files, file)).map(file => file.delivery)
 }
 
+fn Delivery.is_refused(self) -> Bool {
+  @contents != :no_rows and (@contents.is_too_bad or @is_misread)
+}
+
+// A file that has only ever been refused arrives again if its folder's format has changed.
+fn model_retry(history: [Delivery], file: Delivery, setup: Setup) -> Delivery? {
+  is_misread = setup[Int(file.name)] == :decimal_comma
+  is_rejected = history.all(past => past.identity != file.identity or past.is_refused())
+  if is_rejected and is_misread != file.is_misread { Delivery { ..file, is_misread } } else { none }
+}
+
 fn model_rows(history: [Delivery], setup: Setup) -> List<Text> {
   files = model_in_force(history)
   var rows = newest_rows(files.filter(file => setup[Int(file.name)] == :undeclared))
@@ -195,6 +206,7 @@ fn expect_like_model(steps: [Step]) {
   var history = List<Delivery>(), present = Map<Name, Delivery>(), withdrawn = List<Int>()
   var receipts = List<Delivery>()
   for at, step in steps {
+    delivered = history.size
     match step {
       :upload(name, contents) => {
         resent = history.last_where(
@@ -213,9 +225,10 @@ fn expect_like_model(steps: [Step]) {
       }
       :rename(from, to) => {
         moved = present.swap_remove(from) else continue
-        put_back = history.first_where(past => past.upload == moved.upload and past.name == to)
+        put_back = history.last_where(past => past.upload == moved.upload and past.name == to)
         is_misread = put_back?.is_misread else (setup[Int(to)] == :decimal_comma)
-        present[to] = Delivery { ..moved, name: to, is_misread }
+        arrived = Delivery { ..moved, name: to, is_misread }
+        present[to] = model_retry(history, arrived, setup) else arrived
         history.push(present[to])
         site.rename(from, to)
       }
@@ -228,10 +241,16 @@ fn expect_like_model(steps: [Step]) {
       :declare(next) => {
         setup = next
         site.set_up(setup)
+        for waiting in present.values().sorted_by(file => file.upload) {
+          present[waiting.name] = model_retry(history, waiting, setup) else continue
+          history.push(present[waiting.name])
+        }
       }
     }
 
-    if site.run().ledger.entries.size > receipts.size { receipts.push(history[history.size - 1]) }
+    picked_up = site.run().ledger.entries.size - receipts.size
+    if step is not :rename(_, _) { expect picked_up == history.size - delivered }
+    receipts.extend(history.last_items(picked_up))
     expect site.rows()
       == model_rows(history.filter(past => not withdrawn.has(past.identity)), setup)
   }
@@ -253,6 +272,16 @@ test "the table agrees with the model while one file keeps stalling" (rounds: Ro
     steps.push(round.then)
   }
 
+  expect_like_model(steps)
+}
+
+test "the table agrees with the model while the formats keep changing" (
+  first_files: [Contents; 3],
+  rounds: [(Setup, Step); 5],
+) {
+  var steps: List<Step> = [:declare([:decimal_comma; 3])]
+  for at, name in Name.all { steps.push(:upload(name, first_files[at])) }
+  for (setup, step) in rounds { steps += [Step.declare(setup), step] }
   expect_like_model(steps)
 }
 

@@ -4,6 +4,7 @@ part proofs/ledger
 import json { Json }
 import system { FileTime }
 import ./arrivals { Arrival, Sighting, Stamp, Terms }
+import ./formats { Format }
 import ./partners
 import ./rules
 import ./standing { Entry, Import, Outcome, Standing }
@@ -86,7 +87,30 @@ pub fn Ledger.recorded_under(self, names: Set<Text>) -> List<Sighting> {
   latest.values()
 }
 
-// Returns the limit of bad rows and the format that each sighting was judged by.
+// Returns the sightings that were unacceptable when they were last judged, by another format than
+// their folder has now. It ignores withdrawals, and whether a copy was called a duplicate, or
+// withdrawing a file would leave a trace.
+pub fn Ledger.retries(self, declared: Map<Text, Format>) -> Set<Sighting> {
+  var passed = Set<Int>()
+  for entry in @entries {
+    if entry.arrival.is_acceptable() and not entry.arrival.has_no_rows() {
+      _ = passed.add(entry.file)
+    }
+  }
+
+  var due = Set<Sighting>()
+  for entry in @entries {
+    Entry { file, arrival } = entry
+    is_due = not arrival.is_acceptable()
+      and not passed.has(file)
+      and not arrival.format.has_same_settings(partners.format_for(declared, arrival.seen.name))
+    if is_due { _ = due.add(arrival.seen) } else { _ = due.swap_remove(arrival.seen) }
+  }
+
+  due
+}
+
+// Returns the limit of bad rows and the format that each sighting was last judged by.
 pub fn Ledger.terms(self) -> Map<Sighting, Terms> {
   claim every entry in @entries { result.has(entry.arrival.seen) }
   claim every seen, terms in result {

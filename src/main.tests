@@ -830,15 +830,16 @@ test "a partner's files are judged by its format" with scenarios {
   })
 }
 
-test "a rejected file meets a new format when it's sent again, and can then be corrected"
+test "a rejected file meets a new format, sent again or not, and can then be corrected"
     with scenarios {
   with_tool(() => {
     write_file("drop/cora/a.csv", coras_file)
     expect run_command(run).exit_code == 1
     declare(coras_format)
-    expect run_command(run) == printed("partners are now: cora")
-    write_file("drop/cora/a.csv", coras_file)
-    expect run_command(run) == printed("#2 cora/a.csv: imported 2 rows")
+    if each(false, true) { write_file("drop/cora/a.csv", coras_file) }
+    expect run_command(run) == printed("partners are now: cora\n#2 cora/a.csv: imported 2 rows")
+    expect receipt(1).last() == "Result:    rejected, since the header has no order_id column"
+    expect receipt(2).last() == "Result:    imported 2 rows"
     write_file("drop/cora/a.csv", coras_file.replace("1002", "1003"))
     expect run_command(run) == printed("#3 cora/a.csv: imported 2 rows, replacing #1")
     expect receipt(3).last() == "Dropped:   1002"
@@ -915,5 +916,75 @@ test "an arrival that may come into force under another format has its bad rows 
     write_file("drop/dax/{name}.csv", text)
     _ = run_command("{run} --max-bad 50")
     expect read_file("store/rejected/000003.csv")?.contains("A,Ann") == true
+  })
+}
+
+test "rejected files are retried each time that their own partner's format changes" with scenarios {
+  with_tool(() => {
+    top = header.replace(",", ";")
+    declare("[acme]\n[cora]\n")
+    write_file(
+      "drop/acme/a.csv",
+      "{header.replace("quantity", "qty")}1,Ann,pen,2,1.50,2027-01-05\n",
+    )
+    write_file("drop/cora/a.csv", "{top}1;Eva;pen;2;1.50;2027-01-04\n2;Roth;ink;1;4;2027-01-04\n")
+    write_file("drop/cora/b.csv", "{top}3;Eva;pad;5;0.80;05.01.2027\n")
+    expect run_command(run) == printed(
+      "partners are now: acme, cora\n"
+        + "#1 acme/a.csv: rejected, since the header has no quantity column\n"
+        + "#2 cora/a.csv: rejected, since the header has no order_id column\n"
+        + "#3 cora/b.csv: rejected, since the header has no order_id column",
+      exit_code: 1,
+    )
+
+    declare("[acme]\n[cora]\nseparator = semicolon\n")
+    expect run_command(run) == printed(
+      "#4 cora/a.csv: imported 2 rows\n#5 cora/b.csv: rejected, since it has no valid row",
+      exit_code: 1,
+    )
+
+    declare("# Our partners\n[cora]\ndecimal = point\nseparator = semicolon\n\n[acme]\nsku = sku\n")
+    expect run_command("{run} --max-bad 50") == CommandResult {}
+
+    declare("[acme]\n[cora]\nseparator = semicolon\ndates = DD.MM.YYYY\n")
+    write_file("drop/cora/c.csv", "{top}4;Roth;pen;1;1.50;06.01.2027\n")
+    expect run_command(run)
+      == printed("#6 cora/b.csv: imported 1 row\n#7 cora/c.csv: imported 1 row")
+
+    write_file("drop/cora/a.csv", "{header}1,Eva,pen,3,1.50,2027-01-04\n")
+    expect run_command(run)
+      == printed("#8 cora/a.csv: rejected, since the header has no order_id column", exit_code: 1)
+    declare("[acme]\n")
+    expect run_command(run)
+      == printed("partners are now: acme\n#9 cora/a.csv: imported 1 row, replacing #2")
+
+    declare("[acme]\nquantity = qty\n[cora]\nseparator = pipe\n")
+    expect run_command(run)
+      == printed("partners are now: acme, cora\n#10 acme/a.csv: imported 1 row")
+    expect run_command(count) == printed("acme: 1 order\ncora: 3 orders")
+  })
+}
+
+// Leaves acme/a.csv rejected, by a format that can't read its prices.
+fn reject_by_format(words: Str) {
+  declare("[acme]\ndecimal = comma")
+  upload("acme/a.csv", words)
+  expect run_command(run).exit_code == 1
+}
+
+test "a retry goes by its own run's limit, even under a format that was tried before"
+    with scenarios {
+  with_tool(() => {
+    reject_by_format("A1 B0")
+    for text in ["[acme]", "[acme]\ndecimal = comma"] {
+      declare(text)
+      expect run_command(run).exit_code == 1
+      expect run_command("{run} --max-bad 50") == CommandResult {}
+    }
+
+    declare("[acme]")
+    expect run_command("{run} --max-bad 50")
+      == printed("#4 acme/a.csv: imported 1 row, set aside 1")
+    expect read_file("store/rejected/000004.csv")?.lines().size == 2
   })
 }
