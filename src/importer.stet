@@ -2,7 +2,7 @@
 import error
 import io
 import tasks
-import ./arrivals { Arrival, Percent, Terms, assess }
+import ./arrivals { Arrival, Percent, Sighting, Terms, assess }
 import ./drop_folder { SizeLimit, Skipped }
 import ./ledger { Ledger }
 import ./partners
@@ -53,7 +53,8 @@ pub fn run(drop_path: Path, store_path: Path, policy: Policy) -> Run {
   survey = drop_folder.survey(folder, policy.max_bytes)
   earlier = target.read_ledger()
   candidates = earlier.unrecorded(survey.files)
-  var skipped = without_picked_up(survey.skipped, folder, target, earlier)
+  picked_up = find_picked_up(survey.skipped, folder, target, earlier)
+  var skipped = survey.skipped
 
   // Files are watched, and not judged by their age, since their times come from others' clocks.
   due_at_first = earlier.retries(declared_at_first)
@@ -64,9 +65,16 @@ pub fn run(drop_path: Path, store_path: Path, policy: Policy) -> Run {
     // They're read again under the lock, or a run that waited could undo a later run's change.
     declared = target.read_partners()
     current.set_partners(declared.keys())
+    retries = current.retries(declared)
+
+    // A file over the size limit is reported only if it would otherwise be picked up.
+    skipped.retain(file => {
+      seen = picked_up.get(file.name) else return true
+      retries.has(seen)
+    })
+
     if not has_work { return }  // There was no wait, so no file is known to have settled.
 
-    retries = current.retries(declared)
     var settled = List<Arrival>()
 
     // A file that's put back just as it was may be noticed only because another had its name in
@@ -107,21 +115,21 @@ pub fn run(drop_path: Path, store_path: Path, policy: Policy) -> Run {
   Run { update, skipped }
 }
 
-// Leaves out the files that were picked up under a higher size limit, and haven't changed since.
-fn without_picked_up(
+// Returns, by name, the unchanged files that were picked up under a higher size limit.
+fn find_picked_up(
   skipped: [Skipped],
   folder: io.Folder,
   target: Store,
   ledger: Ledger,
-) -> List<Skipped> {
+) -> Map<Text, Sighting> {
   oversized = skipped.filter(file => file.reason is :oversized).map(file => file.name)
-  var picked_up = Set<Text>()
+  var picked_up = Map<Text, Sighting>()
   for seen in ledger.recorded_under(Set.of(oversized)) {
     size = target.contents_size(seen.digest) else continue
-    if drop_folder.is_unchanged(folder, seen, size) { _ = picked_up.add(seen.name) }
+    if drop_folder.is_unchanged(folder, seen, size) { picked_up[seen.name] = seen }
   }
 
-  skipped.filter(file => not picked_up.has(file.name))
+  picked_up
 }
 
 fn wait(duration: Duration) {

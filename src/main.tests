@@ -988,3 +988,17 @@ test "a retry goes by its own run's limit, even under a format that was tried be
     expect read_file("store/rejected/000004.csv")?.lines().size == 2
   })
 }
+
+test "a file that's due for a retry is reported while it's over the size limit" with scenarios {
+  with_tool(() => {
+    reject_by_format("A1")
+    expect run_command("{run} --max-size 1") == CommandResult {}
+    declare("[acme]")
+    for _ in 0..2 {
+      expect run_command("{run} --max-size 1") == oversized("acme/a.csv", 1)
+    }
+
+    expect run_command(run) == printed("#2 acme/a.csv: imported 1 row")
+    expect run_command("{run} --max-size 1") == CommandResult {}
+  })
+}
