@@ -556,6 +556,60 @@ test "a withdrawn file can't have won a rejected one a new format" {
   ])
 }
 
+test "a rejected file that's put back meets the new format, whatever had its name meanwhile" {
+  site = Site("site", has_folders: true)
+  _ = site.play([:declare([:decimal_comma; 3]), :upload(:a, :third), :run])
+  io.rename(site.path(:a), "aside")
+  if each(false, true) { site.upload(:a, :second) }
+  site.set_up([:plain; 3])
+  _ = site.run()
+  io.rename("aside", site.path(:a))
+  _ = site.run()
+  expect site.rows() == ["A 3 a.csv 2 a"]
+}
+
+test "a withdrawn file can't have cost its copy a retry" {
+  expect_no_trace([
+    :declare([:plain, :decimal_comma, :plain]),
+    :upload(:a, :first),
+    :copy_file(:a, :b),
+    :run,
+    :declare([:plain; 3]),
+    :run,
+    :withdraw(0),
+  ])
+}
+
+test "an imported file isn't retried after it's moved to a format that can't read it" {
+  site = Site("site", has_folders: true)
+  listed = site.list_after([
+    :declare([:plain, :decimal_comma, :plain]),
+    :upload(:a, :first),
+    :rename(:a, :b),
+    :declare([:plain; 3]),
+  ])
+
+  expect listed == ["imported 2 rows", "duplicate of #1"]
+}
+
+test "a file with no rows is retried even if it had passed under another name" {
+  site = Site("site", has_folders: true)
+  site.declare("[b]\nseparator = pipe")
+  _ = site.play([:upload(:a, :no_rows), :run, :rename(:a, :b), :run])
+  site.declare("[b]")
+  expect site.run().fates.map(fate => fate.outcome) == [:imported(none), :rejected, :imported(none)]
+}
+
+test "withdrawals and restores leave no trace on the retries" (
+  first_files: [Contents; 3],
+  rounds: [(Setup, Action); 5],
+  last_pick: u8,
+) {
+  var actions = Name.all.map(name => Action.upload(name, first_files[Int(name)]))
+  for (setup, action) in rounds { actions += [Action.declare(setup), action, :run] }
+  expect_no_trace(actions + [Action.withdraw(last_pick)])
+}
+
 // It shares keys with the other contents, but no row.
 const whole_file = """
   order_id,customer,sku,quantity,unit_price,order_date

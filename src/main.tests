@@ -874,6 +874,8 @@ test "a wrong date form lasts until the file is corrected, or a copy takes over"
 test "a ledger from before there were partners is read by the default format" with scenarios {
   with_tool(() => {
     upload_and_run("cora/a.csv", "A1")
+    write_file("drop/cora/b.csv", coras_file)
+    expect run_command(run).exit_code == 1
     var older = read_file("store/ledger.json") else panic("there's no ledger")
     for field in [`,"format":{}`, `,"partners":[]`, `,"has_new_partners":false`] {
       older = older.replace(field, "")
@@ -882,8 +884,8 @@ test "a ledger from before there were partners is read by the default format" wi
     expect not older.contains("format") and not older.contains("partners")
     write_file("store/ledger.json", older)
     declare(coras_format)
-    expect run_command(run) == printed("partners are now: cora")
-    expect run_command(count) == printed("cora: 1 order")
+    expect run_command(run) == printed("partners are now: cora\n#3 cora/b.csv: imported 2 rows")
+    expect run_command(count) == printed("cora: 3 orders")
   })
 }
 
@@ -1000,5 +1002,67 @@ test "a file that's due for a retry is reported while it's over the size limit" 
 
     expect run_command(run) == printed("#2 acme/a.csv: imported 1 row")
     expect run_command("{run} --max-size 1") == CommandResult {}
+  })
+}
+
+test "a retry has to settle, and its format has to differ when the wait ends" with scenarios {
+  with_tool(() => {
+    reject_by_format("A1")
+    declare("[acme]")
+    process = start_command("{run} --settle 1m")
+    scenarios.wait(59s)
+    is_edited = each(false, true)
+    if is_edited { upload("acme/a.csv", "A1 B1") } else { declare("[acme]\ndecimal = comma") }
+    expect process.wait_for_exit(1m) == 0
+    expect process.stdout()
+      == if is_edited { "acme/a.csv: still changing, so left for the next run\n" } else { "" }
+  })
+}
+
+test "a format that's put right during the wait brings a retry in its usual order" with scenarios {
+  with_tool(() => {
+    reject_by_format("A1")
+    upload("acme/b.csv", "A2")
+    process = start_command("{run} --settle 1m")
+    scenarios.wait(59s)
+    declare("[acme]")
+    expect process.wait_for_exit(1m) == 0
+    expect process.stdout() == "#2 acme/a.csv: imported 1 row\n#3 acme/b.csv: imported 1 row\n"
+  })
+}
+
+test "a rejected file that's gone isn't waited for" with scenarios {
+  with_tool(() => {
+    reject_by_format("A1")
+    scenarios.remove_file("drop/acme/a.csv")
+    declare("[acme]")
+    process = start_command("{run} --settle 1h")
+    expect process.wait_for_exit(1m) == 0 and process.stdout() == ""
+  })
+}
+
+test "a withdrawn file stays withdrawn when it's retried, until it's restored" with scenarios {
+  with_tool(() => {
+    reject_by_format("A1")
+    _ = withdrawal("1")
+    declare("[acme]")
+    expect run_command(run) == printed("#2 acme/a.csv: withdrawn")
+    expect run_command(run) == CommandResult {}
+    expect table_words() == ""
+    _ = run_command("restore 1 --store store")
+    expect table_words() == "A1@acme/a.csv:2"
+  })
+}
+
+test "a file is retried once, whatever fails, and even by two runs at once" with scenarios {
+  set_time_limit(120s)
+  with_tool(() => {
+    reject_by_format(each("A1", "A0"))
+    declare("[acme]")
+    if each(true, false) {
+      scenarios.check_concurrent(run, run, reads: [list])
+    } else {
+      scenarios.check_all_or_nothing(run, reads: [list], ignored_files: timed_files)
+    }
   })
 }

@@ -63,3 +63,16 @@ dd if=/dev/null of=drop/d.csv bs=1048576 seek=1048576 2> /dev/null
 touch -r before drop/d.csv
 check_run 1 'd.csv: over 10000000 bytes, so left until --max-size is raised'
 rm drop/d.csv
+
+# A file that's linked into two partners' folders is retried only where the format has changed.
+mkdir drop/acme drop/bolt
+printf '%s\nE,Ann,pen,1,1.50,5.1.2027\n' $header > drop/acme/e.csv
+ln drop/acme/e.csv drop/bolt/e.csv
+printf '[acme]\n[bolt]\ndecimal = comma\n' > store/partners.ini
+check_run 1 'partners are now: acme, bolt
+#7 acme/e.csv: rejected, since it has no valid row
+#8 bolt/e.csv: rejected, since it has no valid row'
+check_run 0 ''
+printf '[acme]\ndates = DD/MM/YYYY\n[bolt]\ndecimal = comma\n' > store/partners.ini
+check_run 1 '#9 acme/e.csv: rejected, since it has no valid row'
+check_run 0 ''
