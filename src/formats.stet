@@ -48,6 +48,10 @@ pub fn Format.heading(self, column: Column) -> Text {
 
 // Unlike `==`, this ignores the order of the headings, and any that only repeat a column's name.
 pub fn Format.has_same_settings(self, other: Format) -> Bool {
+  claim result
+    == (Format { ..self, headings: [] } == (Format { ..other, headings: [] })
+      and every column: Column { @heading(column) == other.heading(column) })
+
   @separator == other.separator
     and @decimal == other.decimal
     and @dates == other.dates

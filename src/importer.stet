@@ -12,6 +12,13 @@ pub data Policy { settle: Duration, max_bad_percent: Percent, max_bytes: SizeLim
 
 pub data Run { update: Update, skipped: List<Skipped> }
 
+// A retry goes by the run's own terms. Any other arrival is news, and keeps any terms that it had.
+spec fn is_judged_right(ledger: Ledger, arrival: Arrival, own: Terms) -> Bool {
+  if ledger.is_due(arrival.seen, own.format) { return arrival.terms() == own }
+  not ledger.is_recorded(arrival.seen)
+    and arrival.terms() == (ledger.terms().get(arrival.seen) else own)
+}
+
 pub fn run(drop_path: Path, store_path: Path, policy: Policy) -> Run {
   // A file is read only if it was seen before a full wait.
   claim before wait(_) { drop_folder.survey returned _ }
@@ -29,11 +36,10 @@ pub fn run(drop_path: Path, store_path: Path, policy: Policy) -> Run {
   // starts.
   claim before Ledger.record(ledger, recorded) {
     every arrival in recorded {
-      (last Store.read_partners returned declared
-          and arrival.terms() == (ledger.terms().get(arrival.seen) else Terms {
-            max_bad_percent: policy.max_bad_percent,
-            format: partners.format_for(declared, arrival.seen.name),
-          }))
+      (last Store.read_partners returned declared and is_judged_right(ledger, arrival, Terms {
+        max_bad_percent: policy.max_bad_percent,
+        format: partners.format_for(declared, arrival.seen.name),
+      }))
         and any drop_folder.read_settled(_, seen, _) returned contents {
           seen == arrival.seen
             and arrival.quality == assess(contents, arrival.format)

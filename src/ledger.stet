@@ -47,7 +47,7 @@ spec fn last_passed(entries: [Entry], file: Int) -> Int? {
   entries.find_last_where(entry => entry.file == file and entry.arrival.is_acceptable())
 }
 
-spec fn Ledger.is_recorded(self, seen: Sighting) -> Bool {
+pub spec fn Ledger.is_recorded(self, seen: Sighting) -> Bool {
   at = last_called(@entries, seen.name) else return false
   Entry { file, arrival } = @entries[at]
   arrival.seen == seen and (arrival.is_acceptable() or (last_passed(@entries, file) else at) <= at)
@@ -87,19 +87,77 @@ pub fn Ledger.recorded_under(self, names: Set<Text>) -> List<Sighting> {
   latest.values()
 }
 
+spec fn last_judged(entries: [Entry], seen: Sighting) -> Int? {
+  entries.find_last_where(entry => entry.arrival.seen == seen)
+}
+
+spec fn Ledger.is_outdated(self, judged: Entry, format: Format) -> Bool {
+  not judged.arrival.is_acceptable()
+    and not judged.arrival.format.has_same_settings(format)
+    and every entry in @entries {
+      entry.file != judged.file or not rules.has_rows_to_import(entry)
+    }
+}
+
+// Whether `seen` should be retried, if its folder has this format.
+pub spec fn Ledger.is_due(self, seen: Sighting, format: Format) -> Bool {
+  last_judged(@entries, seen) is some(at) and @is_outdated(@entries[at], format)
+}
+
+// A file that's reported as rejected is due under any other format, unless its rows have passed.
+pub proof fn no_rejected_file_is_forgotten(
+  ledger: Ledger,
+  seen: Sighting,
+  at: Int,
+  format: Format,
+) {
+  require last_judged(ledger.entries, seen) == at, ledger.outcome_at(at) is :rejected
+  require not ledger.entries[at].arrival.format.has_same_settings(format)
+  claim ledger.is_due(seen, format) or any entry in ledger.entries {
+    entry.file == ledger.entries[at].file and rules.has_rows_to_import(entry)
+  }
+}
+
+// Once a format has judged a file, it isn't due under those settings until others have judged it.
+pub proof fn a_format_is_tried_once(ledger: Ledger, at: Int, format: Format) {
+  require 0 <= at < ledger.entries.size
+  require every later in at..ledger.entries.size {
+    ledger.entries[later].arrival.seen != ledger.entries[at].arrival.seen
+      or ledger.entries[later].arrival.format.has_same_settings(format)
+  }
+
+  claim not ledger.is_due(ledger.entries[at].arrival.seen, format)
+}
+
 // Returns the sightings that were unacceptable when they were last judged, by another format than
 // their folder has now. It ignores withdrawals, and whether a copy was called a duplicate, or
 // withdrawing a file would leave a trace.
 pub fn Ledger.retries(self, declared: Map<Text, Format>) -> Set<Sighting> {
+  claim every seen: Sighting {
+    result.has(seen) == @is_due(seen, partners.format_for(declared, seen.name))
+  }
+
   var passed = Set<Int>()
-  for entry in @entries {
+  for done, entry in @entries {
+    invariant every file: Int {
+      passed.has(file) == any earlier in @entries[..done] {
+        earlier.file == file and rules.has_rows_to_import(earlier)
+      }
+    }
+
     if entry.arrival.is_acceptable() and not entry.arrival.has_no_rows() {
       _ = passed.add(entry.file)
     }
   }
 
   var due = Set<Sighting>()
-  for entry in @entries {
+  for done, entry in @entries {
+    invariant every seen: Sighting {
+      due.has(seen)
+        == (last_judged(@entries[..done], seen) is some(at)
+          and @is_outdated(@entries[at], partners.format_for(declared, seen.name)))
+    }
+
     Entry { file, arrival } = entry
     is_due = not arrival.is_acceptable()
       and not passed.has(file)
@@ -114,11 +172,9 @@ pub fn Ledger.retries(self, declared: Map<Text, Format>) -> Set<Sighting> {
 pub fn Ledger.terms(self) -> Map<Sighting, Terms> {
   claim every entry in @entries { result.has(entry.arrival.seen) }
   claim every seen, terms in result {
-    any entry in @entries {
-      entry.arrival.seen == seen
-        and entry.arrival.max_bad_percent == terms.max_bad_percent
-        and entry.arrival.format == terms.format
-    }
+    last_judged(@entries, seen) is some(at)
+      and @entries[at].arrival.max_bad_percent == terms.max_bad_percent
+      and @entries[at].arrival.format == terms.format
   }
 
   var judged = Map<Sighting, Terms>()
