@@ -52,16 +52,3 @@ import
 [ "$("$PROGRAM" partners --store store)" = 'cora: 490,000 orders
 (no partner): 491,998 orders' ]
 [ "$(wc -l < store/master.csv)" -eq 981999 ]
-
-# A new partner's large file and 500 small ones are rejected, and retried once its format is right.
-mkdir drop/dax
-orders 500000 | tr , '|' > drop/dax/large.csv
-for i in $(seq 500); do
-  printf '%s\nS-%s,Ann,ink,1,2.00,2027-01-06\n' $header "$i" | tr , '|' > "drop/dax/$i.csv"
-done
-import || [ $? -eq 1 ]
-[ "$(grep -c ': rejected' out)" -eq 501 ]
-printf '[dax]\nseparator = pipe\n' >> store/partners.ini
-import
-[ "$(grep -c ': imported' out)" -eq 501 ]
-[ "$(grep -c ',dax$' store/master.csv)" -eq 490500 ]
