@@ -76,7 +76,6 @@ pub proof fn an_arrival_changes_just_its_predecessor(before: [Entry], entry: Ent
   if is_added(before, entry) {
     prove is_unchallenged(before + [entry], digest_of(entry))
   } else {
-    prove identical(imported(before + [entry]), imported(before))
     if not is_taken(before, entry) {
       filter_all(
         files_in_force(before),
