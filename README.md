@@ -28,7 +28,7 @@ Each takes `--store FOLDER`.
 
 | Command | What it does |
 |-|-|
-| `run --drop FOLDER` | Picks up the new `.csv` files in the folder and below it |
+| `run --drop FOLDER` | Picks up the new `.csv` files in the folder and below it, and any retries |
 | `list` | Shows every receipt, and what has become of its file |
 | `partners` | Counts each partner's orders in the table |
 | `withdraw FILE` | Takes a file out. Give a receipt's number, or a name that only one file has had |
@@ -39,8 +39,8 @@ changed meanwhile. Where the system can tell, it also leaves one that's still op
 rejects a file in which more than `--max-bad` percent (10) of the rows are bad.
 
 A file of more than `--max-size` bytes (10000000) isn't picked up, kept or given a receipt. Each run
-reports it, unless it was picked up under a higher limit and hasn't changed. `withdraw` and `restore`
-ignore the limit.
+reports it, unless it was picked up under a higher limit, hasn't changed and isn't due for a retry.
+`withdraw` and `restore` ignore the limit.
 
 New contents under an earlier name are a correction, so give each partner a subfolder or names of
 their own. Where two files have the same key, the newer one wins. The drop folder is never changed,
@@ -105,8 +105,23 @@ If partners.ini has a mistake or can't be read, the run says why, changes nothin
 | Any of the six columns | The heading that replaces its name, in any case |
 
 A file is always read by the format that its folder had when it was picked up, which its receipt
-shows. A rejected file meets a new format when it's sent again, renamed or touched. master.csv keeps
-the default format.
+shows. master.csv keeps the default format.
+
+### Retrying rejected files
+`run` picks a rejected file up again by itself, if it's still in the drop folder and its folder's
+format is no longer the one that it was last judged by. Any changed setting counts, also from adding
+or removing a section. Comments, the order of lines, writing out a default and `--max-bad` don't.
+
+A retry is a new arrival with a new receipt. The earlier receipt stays, the file keeps its number, and
+a withdrawn file stays withdrawn. It's judged by the new format and that run's `--max-bad`, and
+`--settle` and `--max-size` apply as for a touched file. If it's rejected again, the run exits with 1,
+and later runs leave it until the format changes again.
+
+It takes its place among that run's files in the usual order, by modification time. **So it's newer
+than the files from earlier runs,** and wins any orders that it shares with them. It can also be a
+correction, and displace the file that was imported under its name.
+
+A copy that its own format would have rejected is retried too, since it may take over from its original.
 
 ### Repairing an import with the wrong date form
 Changing `dates` doesn't change what's imported. Nor does sending the same file again, since it's a
@@ -163,6 +178,11 @@ src/promises.stet). Contents are known by their SHA-256.
   undone, are exactly those in force. Putting that into words is only tested, and so is which receipt
   is said to have undone a part.
 
+**Retries** (src/ledger.stet, src/formats.stet)
+- A file is due for a retry just if it was unacceptable when it was last judged under its name, its
+  folder's settings differ from those, and it has never passed with rows. So once a format has judged
+  it there, it isn't due until the format changes. That a run picks up all that are due is only tested.
+
 **The table** (src/master.stet, src/partners.stet, src/store.stet)
 - It's made from all the orders of the files in force, each read by its own format, and no others. Its
   text has one line for each key, in order, with the values of the newest row that has the key, and
@@ -175,7 +195,10 @@ src/promises.stet). Contents are known by their SHA-256.
   it, wasn't known to be open for writing before that last read, and has had its contents saved.
   What's recorded as its start really is one.
 - It's counted and recorded by the format that was read for its folder from partners.ini, unless it
-  was put back just as it had been under that name. Then it keeps the format that it had.
+  was put back just as it had been under that name, and isn't due for a retry. Then it keeps the
+  format that it last had there. The same goes for `--max-bad`.
+- What last arrived under a name is recorded again only if it's due for a retry, or was unacceptable
+  there and has since passed under another name.
 - No file over `--max-size` is read whole from the drop folder, kept or recorded.
 - The table and the receipts are made from the ledger that was just saved. That's marked as published
   only after the table and each new entry's receipt have been written.
