@@ -200,13 +200,22 @@ fn Site.rows(self) -> List<Text> {
 type Step = upload(Name, Contents) | rename(Name, Name) | withdraw(u8) | declare(Setup)
 type Steps = List<Step> where it.size <= 16
 
+fn name_of(arrival: Arrival) -> Name {
+  Name.from_name(without_folder(arrival.seen.name).trim_suffix(".csv")) else panic("no name")
+}
+
+fn is_retry(earlier: [Arrival], arrival: Arrival) -> Bool {
+  last = earlier.last_where(past => past.seen == arrival.seen) else return false
+  last.format != arrival.format
+}
+
 fn expect_like_model(steps: [Step]) {
   site = Site("site", has_folders: steps.any(step => step is :declare(_)))
   var setup: Setup = [:undeclared; 3]
   var history = List<Delivery>(), present = Map<Name, Delivery>(), withdrawn = List<Int>()
   var receipts = List<Delivery>()
   for at, step in steps {
-    delivered = history.size
+    var retry_count = 0
     match step {
       :upload(name, contents) => {
         resent = history.last_where(
@@ -229,6 +238,7 @@ fn expect_like_model(steps: [Step]) {
         is_misread = put_back?.is_misread else (setup[Int(to)] == :decimal_comma)
         arrived = Delivery { ..moved, name: to, is_misread }
         present[to] = model_retry(history, arrived, setup) else arrived
+        if present[to] != arrived { retry_count += 1 }
         history.push(present[to])
         site.rename(from, to)
       }
@@ -244,13 +254,15 @@ fn expect_like_model(steps: [Step]) {
         for waiting in present.values().sorted_by(file => file.upload) {
           present[waiting.name] = model_retry(history, waiting, setup) else continue
           history.push(present[waiting.name])
+          retry_count += 1
         }
       }
     }
 
-    picked_up = site.run().ledger.entries.size - receipts.size
-    if step is not :rename(_, _) { expect picked_up == history.size - delivered }
-    receipts.extend(history.last_items(picked_up))
+    recorded = site.run().ledger.entries.map(entry => entry.arrival)
+    (earlier, news) = (recorded[..receipts.size], recorded[receipts.size..])
+    expect news.count(arrival => is_retry(earlier, arrival)) == retry_count
+    for arrival in news { receipts.push(present[name_of(arrival)]) }
     expect site.rows()
       == model_rows(history.filter(past => not withdrawn.has(past.identity)), setup)
   }
@@ -364,8 +376,7 @@ fn Site.play(self, actions: [Action]) -> Story {
         @rename(from, to)
       }
       :run | :run_strictly => for entry in @run(action.limit()).ledger.entries[receipts.size..] {
-        name = Name.from_name(without_folder(entry.arrival.seen.name).trim_suffix(".csv"))
-          else panic("no name")
+        name = name_of(entry.arrival)
         upload = present[name]
         contents = story.uploads[upload]
         file = story.file_of.get(upload) else known.get((name, contents)) else upload
