@@ -1054,15 +1054,20 @@ test "a withdrawn file stays withdrawn when it's retried, until it's restored" w
   })
 }
 
-test "a file is retried once, whatever fails, and even by two runs at once" with scenarios {
+test "whatever fails, a retry is recorded whole or not at all" with scenarios {
   set_time_limit(120s)
   with_tool(() => {
     reject_by_format(each("A1", "A0"))
     declare("[acme]")
-    if each(true, false) {
-      scenarios.check_concurrent(run, run, reads: [list])
-    } else {
-      scenarios.check_all_or_nothing(run, reads: [list], ignored_files: timed_files)
-    }
+    scenarios.check_all_or_nothing(run, reads: [list], ignored_files: timed_files)
+  })
+}
+
+test "two runs at once retry a file only once" with scenarios {
+  set_time_limit(120s)
+  with_tool(() => {
+    reject_by_format(each("A1", "A0"))
+    declare("[acme]")
+    scenarios.check_concurrent(run, run, reads: [list])
   })
 }
