@@ -149,6 +149,10 @@ Two million rows took about 5 seconds and 600 MB. A file of junk can take 80 tim
 memory, so raise `--max-size` with care.
 
 ## What's proved
+A file *passes* if its format can read it and it hasn't too many bad rows. It's *in force* if it was
+imported with rows, and hasn't been replaced, undone or withdrawn. A *part* is what was imported of a
+stalled upload. The *ledger* has an entry for each time that a file was picked up.
+
 **Rows,** in any format (src/layout.stet, src/orders.stet, src/arrivals.stet)
 - Unless a file is unusable as a whole, each line below its header that has any text is in exactly
   one row, and each row is either an order or set aside. No two of its orders have the same key.
@@ -162,46 +166,52 @@ src/promises.stet). Contents are known by their SHA-256.
   rows changes nothing that's in force, and nor does a repeat, unless it undoes its parts.
 - If a file in force is sent again under a name that stands for it, and stalls any number of times,
   each with new contents, then once it finishes the same files are in force, in the same order. That's
-  so if the parts were recorded as its starts, and nothing else arrived meanwhile.
-- A new, acceptable file displaces the one that its name stood for, and comes into force as the
+  so if its parts were all found, and nothing else arrived meanwhile. It isn't so for a withdrawn or
+  rejected file, whose last part stays in force until you withdraw it (REVIEWS.md).
+- A new file that passes displaces the one that its name stood for, and comes into force as the
   newest if it has rows. The others keep their order and their names.
-- Imported contents stay in force until they're withdrawn, or until other acceptable contents, or a
+- Imported contents stay in force until they're withdrawn, or until other contents that pass, or a
   file that starts with them, come under a name that they had arrived under.
 - After a withdrawal, the same files are in force, in the same order, as if the ledger didn't have
   that file's entries. Restoring puts them back in their place, and leaves other withdrawals alone.
 - A file in force has the format of the arrival that it was imported from, whatever arrives later.
   Changing the partners doesn't change which files are in force.
-- An arrival is an earlier file just if it has that file's contents, and also its name, or its inode
-  and time. If it has no rows, the name counts only with the time. Recording, withdrawing and
-  restoring never change or remove an entry.
+- An arrival counts as an earlier file, and is withdrawn with it, just if it has that file's contents,
+  and also its name, or its inode and time. If it passes with no rows, the name counts only with the
+  time. One with no rows that its format can't read is matched by the name alone (REVIEWS.md).
+- Recording, withdrawing and restoring never change or remove an entry.
 - The files that are worked out for the receipts and `list` as imported with rows, and not replaced or
   undone, are exactly those in force. Putting that into words is only tested, and so is which receipt
   is said to have undone a part.
 
 **Retries** (src/ledger.stet, src/formats.stet)
-- A file is due for a retry just if it was unacceptable when it was last judged under its name, its
-  folder's settings differ from those, and it has never passed with rows. So once a format has judged
-  it there, it isn't due until the format changes. That a run picks up all that are due is only tested.
+- A file is due for a retry just if it didn't pass when it was last judged under its name, its
+  folder's settings differ from the ones that judged it, and it has never passed with rows. So once a
+  format has judged it there, it isn't due until the format changes. That a run picks up all that are
+  due is only tested.
 
 **The table** (src/master.stet, src/partners.stet, src/store.stet)
 - It's made from all the orders of the files in force, each read by its own format, and no others. Its
   text has one line for each key, in order, with the values of the newest row that has the key, and
   that row's own origin and partner.
 - A row is a partner's just if its file was imported in that partner's folder, and one partner's
-  order never hides another's.
+  order never hides another's. A partner's whole file can still be a duplicate of another's, and then
+  adds no orders.
 
 **The order of a command's steps** (src/importer.stet, src/drop_folder.stet, src/store.stet)
 - A file is recorded only if it was seen before the wait, had the same contents, inode and time after
   it, wasn't known to be open for writing before that last read, and has had its contents saved.
-  What's recorded as its start really is one.
+  A file that's taken for its part really is its start, byte for byte.
 - It's counted and recorded by the format that was read for its folder from partners.ini, unless it
   was put back just as it had been under that name, and isn't due for a retry. Then it keeps the
   format that it last had there. The same goes for `--max-bad`.
-- What last arrived under a name is recorded again only if it's due for a retry, or was unacceptable
+- What last arrived under a name is recorded again only if it's due for a retry, or didn't pass
   there and has since passed under another name.
-- No file over `--max-size` is read whole from the drop folder, kept or recorded.
+- No file over `--max-size` is loaded into memory from the drop folder, kept or recorded. One that was
+  picked up under a higher limit is still hashed by each run, to see that it's unchanged.
 - The table and the receipts are made from the ledger that was just saved. That's marked as published
-  only after the table and each new entry's receipt have been written.
+  only after the table and each new entry's receipt have been written. That every import, withdrawal
+  and restore does get saved, and does reach master.csv, is only tested.
 
 The proofs are about calls that return. They trust the standard library and the CSV writer's claims.
 
