@@ -67,3 +67,71 @@ These are documented, and most are settled:
 - Of two partners who send identical files, the second gets no orders.
 - A retried January file wins shared orders from a February file that was imported before it.
 - A retry under a wrong date form imports swapped dates, and putting `dates` right doesn't mend them.
+
+## 2027-01-06, second review, of e8adb7b
+The code is as it was above, so that review's bugs stand. These were tried on the built program:
+- 2,767 kills and disk errors, one at each file system call of two runs, a withdrawal and a restore.
+  master.csv was always the old table or the new, and repeating the command gave the right table and
+  receipts. Power losses weren't tried.
+- Stores made by five earlier versions, with 16 kinds of file, and a retry in each version's store.
+- 1,920 files from Python's CSV writer, in all 32 formats, with shuffled columns and notes of several
+  lines. Every value and line number was right.
+- Reused inodes, preallocated uploads, renamed folders, odd paths for the two folders, links in the
+  store, a socket and a leased file. A run on a ledger padded to 300,000 entries took 1.5 s.
+
+### Bugs, worst first
+There's a `run` after each change to the drop folder.
+
+**4. Once a file is cleared from the drop folder, a copy can be taken for a rename, and putting the copy
+right loses the first file's orders.**
+- Input, on ext4: `cp -p mon.csv drop/monday.csv`, with 40 orders (#1). Then `rm drop/monday.csv`, and a
+  run sees the empty folder. Then `cp -p mon.csv drop/tuesday.csv`, by mistake (#2), and
+  `cp -p tue.csv drop/tuesday.csv`, with 30 other orders (#3). `cp -p` stands for any upload that keeps
+  a file's time.
+- Right: 70 orders. NOTES.md settles this very case, which "doesn't cost Monday's rows", and says that a
+  file "that's uploaded again under a new name is a copy".
+- Seen: `#3 tuesday.csv: imported 30 rows, replacing #1`, with exit 0, and Monday's 40 orders are gone.
+  The disk has to give the new file the removed one's inode, which `ls -i` shows. The orders were lost
+  at the first try, and in 3 of 10 more.
+- Likewise, if #1 is withdrawn and removed, its upload under a new name can be called `withdrawn`, with
+  exit 0 and no orders. It should take over, as a copy.
+
+**5. If a repeated upload sets the file's size first and then stalls, the orders after the cut stay lost
+when it finishes.**
+- Input: a.csv has 40 orders (#1), with `order_date` last. It's sent again by a tool that preallocates,
+  and the connection drops in the 19th row's date, so the rest is zero bytes (#2):
+  `head -20 a.csv | head -c -4 > drop/a.csv; truncate -r a.csv drop/a.csv`. Then it's sent whole (#3).
+- Right: 40 orders, by rule 8. A cut in the middle of a date isn't among those that NOTES.md says look
+  complete. Without the zeros, #2 is rejected as half uploaded, and the table keeps all 40.
+- Seen: `#2 a.csv: imported 18 rows, set aside 1, replacing #1`, and then `#3 a.csv: duplicate of #1, so
+  it doesn't replace #2`, both with exit 0. The table is left with 18 orders.
+- If the cut is in a last column that's ignored, such as a note, there isn't even a bad row.
+- README.md undoes only parts that match byte for byte, but nothing warns of this kind of upload.
+
+**6. A file that the first version imported can stop every later run.** This one should be rare.
+- Input: a.csv has a blank row above its header, with a no-break space in it (`printf '\302\240,,,,,\n'`),
+  and 20 orders. A build of 5836caa imports them. Then b.csv arrives with 5 more, for today's build.
+- Right: b.csv's orders reach the table. NOTES.md says that stored files aren't judged again, and warns
+  only of a change to rows with stray quotes.
+- Seen: each run exits with 2 and `"store/contents/….csv" can't be used: "the header has no order_id
+  column"`, with no name or number to withdraw. `list` says that b.csv is imported, but master.csv lacks
+  it. A corrected a.csv updates the table, but runs still exit with 2 until `withdraw 1`.
+
+### For the owner to decide
+Each was seen. The first four could cost a user orders:
+- Renaming a partner's folder and its section leaves its earlier orders with no partner. With acme and
+  bolt both renamed, 70 orders became 40, as bolt's numbers hid acme's, with exit 0. That follows from
+  README.md's rules, but it's the harm that rule 10 is about.
+- A store accepts any `--drop`. After `--drop drop/acme`, a run with `--drop drop/bolt` takes bolt's
+  orders.csv for a correction of acme's. A run with the right folder doesn't bring acme's orders back.
+- Bug 1 needs no repeat. If a new correction stalls, and is rejected once it's whole, its part stays in
+  force. 40 good orders became 19 from the rejected file.
+- A file that passes under a wrong format isn't retried. With 19 whole prices and one of `1,50`, the
+  last order stays out after `decimal = comma` is added, even if the file is touched.
+- A run that dies just before it prints, or can't write its output, never reports its rejected files.
+  The next run doesn't exit with 1 either, though the receipts are there.
+- If master.csv, receipts/ or partners.ini is a link out of the store, runs exit with 2. For master.csv
+  that comes after the change is recorded, and for receipts/ after the table has changed too.
+- `--max-size` hardly bounds the table. A 9.4 MB file with a path of 3,770 bytes made a 1 GB master.csv.
+- A name that isn't UTF-8 isn't in master.csv "exactly as sent". Latin-1's `ü` becomes U+10FEFC.
+- A program that holds a write lease on one file, and won't give it up, delays the whole run by 45 s.
