@@ -1,12 +1,7 @@
 # Notes
 
 ## Open questions about the spec
-- **Is a copy retried, if it was called a duplicate but its own format would have rejected it?** We say
-  yes, though the ticket names only rejected files. Without its original it would have been rejected
-  and retried, so rule 6 needs that. It gets a new receipt, as a duplicate again.
-- **Which format was a file last judged by, if it has had several names?** We say the last under the
-  name that it has now. Otherwise a file that's linked into two partners' folders would be retried by
-  every run. So one that's retried, rejected and then renamed back meets the new format there too.
+None.
 
 ## Settled with the owner
 - Partners needn't mark an upload as complete. So one that stalls for longer than `--settle` looks
@@ -43,6 +38,10 @@
 - A rejected file that's moved away, and then put back as it was, meets its folder's new format.
 - Duplicates work across partners. So if two send identical files, the second gets none of those
   orders, and its receipt names the first one's file.
+- A copy that was called a duplicate is retried if its own format would have rejected it, since rule 6
+  needs that. It gets a new receipt, as a duplicate again.
+- A file that has had several names was last judged by the last format under the name that it has now.
+  So one that's retried, rejected and then renamed back meets the new format there too.
 
 ## Rules that must always hold
 1. A file that is still changing isn't imported.
