@@ -1071,3 +1071,24 @@ test "two runs at once retry a file only once" with scenarios {
     scenarios.check_concurrent(run, run, reads: [list])
   })
 }
+
+// Returns a file of orders that are numbered from `first` on.
+fn numbered(first: Int, size: Size, quantity: Int = 1) -> Text {
+  header + List.filled_by(size, at => "O{first + at},Ann,pen,{quantity},1.50,2027-01-05\n").join("")
+}
+
+const has_zero = "rejected, since it has a zero byte, so it's half uploaded or isn't UTF-8"
+
+test "an upload that sets its size first, and stalls, costs no orders" with scenarios {
+  with_tool(() => {
+    whole = numbered(1, 40)
+    write_file("drop/a.csv", whole)
+    _ = run_command(run)
+    sent = numbered(1, 19).trim_suffix("-05\n")
+    write_file("drop/a.csv", sent + "\u{0}".repeat(whole.size - sent.size))
+    expect run_command(run) == printed("#2 a.csv: {has_zero}", exit_code: 1)
+    write_file("drop/a.csv", whole)
+    expect run_command(run) == printed("#3 a.csv: duplicate of #1")
+    expect run_command(count) == printed("(no partner): 40 orders")
+  })
+}
