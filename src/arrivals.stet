@@ -38,6 +38,9 @@ pub fn assess(contents: [u8], format: Format) -> Quality {
 
   claim if result is :counted(_) { orders.parse(contents, format) returns _ }
 
+  // Zeros stand in for bytes that haven't been uploaded, so nobody knows what rows such a file has.
+  claim if contents.has(0) { result is :unusable(_) }
+
   sheet = orders.parse(contents, format) catch e { return :unusable(e.reason) }
   :counted(Counts { good: sheet.orders.size, bad: sheet.rejected.size })
 }

@@ -685,6 +685,27 @@ test "once a repeated upload finishes, the table is as if it had never stalled" 
   }
 }
 
+// A tool that sends a file in several pieces at once can leave a gap anywhere.
+data Gap { start: u8, size: u8 }
+
+test "an upload with zeros anywhere leaves the table as it was, at any limit" (
+  gap: Gap,
+  has_notes: Bool,
+  max_bad_percent: Percent,
+) {
+  site = Site("site")
+  whole = if has_notes { whole_file.replace("\n", ",note\n") } else { whole_file }
+  site.write(:a, whole)
+  _ = site.run()
+  before = site.master()
+
+  start = Int(gap.start) % whole.size
+  end = min(start + 1 + gap.size, whole.size)
+  site.write(:a, whole[..start] + "\u{0}".repeat(end - start) + whole[end..])
+  expect site.run(max_bad_percent).fates[1].outcome is :rejected
+  expect site.master() == before
+}
+
 // Plays each action with a run after it. Returns what `list` would then say of each file.
 fn Site.list_after(self, actions: [Action]) -> List<Text> {
   _ = @play(actions.flat_map(action => [action, Action.run]))
