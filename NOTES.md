@@ -61,6 +61,7 @@ None.
 12. A run whose partners.ini has a mistake, or can't be read, changes nothing.
 13. Once its format is right, a rejected file is imported without anyone touching it.
 14. A file is retried at most once for each change of format.
+15. An upload with zero bytes never displaces an order.
 
 ## Other rules that a user would notice
 - Files that settle in the same run arrive in order of modification time, then of the number of bytes
@@ -77,6 +78,8 @@ None.
 - A file with only bad rows is rejected, even at `--max-bad 100`.
 - A file is rejected as half uploaded if its last line has no line break, and has too few cells, an
   open quote, half a character, or a required last cell that's empty or only the start of a value.
+- A zero byte is the reason that's given for a rejection, whatever else is wrong. A file with zeros
+  that an earlier version imported keeps its rows, and is a duplicate if it's sent again.
 - A file is rejected if a quote in its header takes in rows, or if a line has several rows with
   only a CR between them.
 - A rejected file is judged again only when it's sent again, renamed or touched, or its format changes.

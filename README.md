@@ -64,7 +64,8 @@ read one. It's 2 if the command couldn't finish, and then it's safe to run it ag
 
 ## Order files
 An order file is UTF-8 CSV with a header. These columns are required, in any order and any case, and
-others are ignored.
+others are ignored. A file with a zero byte anywhere is rejected, since that's what a stalled upload
+leaves if its tool sets the size first.
 
 | Column | Value |
 |-|-|
@@ -158,7 +159,8 @@ stalled upload. The *ledger* has an entry for each time that a file was picked u
   one row, and each row is either an order or set aside. No two of its orders have the same key.
 - No row has two lines that each have a row's worth of separators and a date. Recognizing such a line
   is only tested, and so is noticing other rows between stray quotes.
-- The limit of bad rows is applied exactly, to those counts. A file with only bad rows never passes.
+- The limit of bad rows is applied exactly, to those counts. A file with only bad rows never passes,
+  and nor does one that's picked up with a zero byte in it.
 
 **Files in force,** for any history in the ledger (src/ledger.stet, src/rules.stet,
 src/promises.stet). Contents are known by their SHA-256.

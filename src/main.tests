@@ -1092,3 +1092,21 @@ test "an upload that sets its size first, and stalls, costs no orders" with scen
     expect run_command(count) == printed("(no partner): 40 orders")
   })
 }
+
+test "a file with zeros that an earlier version imported keeps its rows" with scenarios {
+  with_tool(() => {
+    padded = sheet("A1") + "\u{0}\u{0}"
+    write_file("drop/a.csv", padded)
+    _ = run_command("{run} --max-bad 50")
+    saved = read_file("store/ledger.json") else panic("there's no ledger")
+    verdict = "\{\"unusable\":\"{has_zero.trim_prefix("rejected, since ")}\"}"
+    write_file("store/ledger.json", saved.replace(verdict, `{"counted":{"good":1,"bad":1}}`))
+
+    write_file("drop/a.csv", padded)
+    expect run_command(run) == printed("#2 a.csv: duplicate of #1")
+    expect run_command(count) == printed("(no partner): 1 order")
+    upload_and_run("a.csv", "B1")
+    expect receipt(3).last() == "Dropped:   A"
+    expect withdrawal("3").exit_code == 0 and table_words() == "A1@a.csv:2"
+  })
+}

@@ -62,6 +62,11 @@ pub fn parse(contents: [u8], format: Format = Format {}, is_stored: Bool = false
       }
   }
 
+  // Some tools set a file's size first, and what they haven't sent yet reads as zeros.
+  if not is_stored and contents.has(0) {
+    fail UnusableFile { reason: "it has a zero byte, so it's half uploaded or isn't UTF-8" }
+  }
+
   lines = layout.split_lines(contents)
   top = layout.next_row(lines, 0, format) else fail UnusableFile { reason: "the file is empty" }
   header = read_header(lines[top.first..top.end], format)

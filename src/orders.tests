@@ -163,11 +163,19 @@ test "a byte that isn't UTF-8 costs only its own line" {
   expect sheet.rejected.map(row => row.original) == ["A,\u{fffd},pen,1,1,2027-01-05"]
 }
 
+const has_zero = "it has a zero byte, so it's half uploaded or isn't UTF-8"
+
+test "a zero byte is the reason that's given, whatever else is wrong" {
+  rest = each("", "\n", "id,name\n", "\"{header}", "{header}A,Ann", "{header}A\nB\n")
+  expect why_unusable(each("\u{0}{rest}", "{rest}\u{0}")) == has_zero
+}
+
 test "damage to one row leaves the others, and never hides that row" (position: u8, byte: u8) {
   var row = copy "B,\"Bo\",pen,12,1.50,2027-01-05".bytes
   row[Int(position) % row.size] = byte
-  sheet =
-    parse(concat([header, "a1,Ann,pen,1,1,2027-01-05\n", row, "\nc1,Cy,pen,1,1,2027-01-05\n"]))
+  contents = concat([header, "a1,Ann,pen,1,1,2027-01-05\n", row, "\nc1,Cy,pen,1,1,2027-01-05\n"])
+  if byte == 0 { expect why_unusable(contents) == has_zero }
+  sheet = parse(contents, is_stored: byte == 0)
   expect sheet.orders.first()?.order_id == "a1" and sheet.orders.last()?.order_id == "c1"
   expect sheet.orders.size + sheet.rejected.size >= 3
 }
