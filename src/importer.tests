@@ -844,3 +844,21 @@ test "a partners.ini that's a broken link isn't taken for having no partners" {
   file_details.make_symlink("gone.ini", "site/store/partners.ini")
   expect site.run() fails io.Error { .. }
 }
+
+// A fake disk never reuses an inode, so a file that's moved out and in again stands for a copy that
+// has its original's inode and time.
+fn Site.take_away(self, name: Name) { io.rename(@path(name), "{@top}/aside") }
+fn Site.bring_back(self, name: Name) { io.rename("{@top}/aside", @path(name)) }
+
+test "putting right a copy that got a cleared file's inode doesn't cost that file's orders" {
+  site = Site("site")
+  site.upload(:a, :first)
+  _ = site.run()
+  site.take_away(:a)
+  _ = site.run()
+  site.bring_back(:b)
+  _ = site.run()
+  site.upload(:b, :second)
+  _ = site.run()
+  expect site.rows() == ["A 1 a.csv 2", "B 2 b.csv 3", "C 2 b.csv 2"]
+}
