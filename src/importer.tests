@@ -862,3 +862,50 @@ test "putting right a copy that got a cleared file's inode doesn't cost that fil
   _ = site.run()
   expect site.rows() == ["A 1 a.csv 2", "B 2 b.csv 3", "C 2 b.csv 2"]
 }
+
+// What may happen once a copy has come.
+type Sequel =
+  | upload(Name, Contents)
+  | copy_file(Name, Name)
+  | rename(Name, Name)
+  | withdraw(u8)
+  | restore(u8)
+
+type Sequels = List<Sequel> where it.size <= 8
+
+test "once a run has found a file gone, it makes no difference which inode its copy gets" (
+  contents: Contents,
+  is_left_for_later: Bool,
+  sequels: Sequels,
+) {
+  (reused, fresh) = (Site("reused"), Site("fresh"))
+  for site in [reused, fresh] {
+    site.upload(:a, contents)
+    _ = site.run()
+    site.take_away(:a)
+    _ = site.run()
+  }
+
+  reused.bring_back(:b)
+  fresh.upload(:b, contents)
+  for site in [reused, fresh] {
+    if is_left_for_later { _ = site.run(max_bytes: 1) }
+    _ = site.run()
+  }
+
+  for sequel in sequels {
+    for site in [reused, fresh] { site.perform(sequel) }
+    expect reused.run().fates == fresh.run().fates
+    expect reused.master() == fresh.master()
+  }
+}
+
+fn Site.perform(self, sequel: Sequel) {
+  match sequel {
+    :upload(name, contents) => @upload(name, contents)
+    :copy_file(from, to) => if io.exists(@path(from)) { @write(to, io.read_text(@path(from))) }
+    :rename(from, to) => @rename(from, to)
+    :withdraw(pick) => @withdraw("{pick % 4 + 1}")
+    :restore(pick) => @restore("{pick % 4 + 1}")
+  }
+}
