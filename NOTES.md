@@ -1,7 +1,10 @@
 # Notes
 
 ## Open questions about the spec
-None.
+- **Does a run see a file that has a hidden name?** We say no, since it passes over those, and uploads
+  are made under them. So a file that's hidden during a run, and then given a new name, is a copy.
+- **Are two hard links one file, if a run first sees them together, or one is put back with the other?**
+  We say yes, as before, though the previous run saw neither. They can't be copies of each other.
 
 ## Settled with the owner
 - Partners needn't mark an upload as complete. So one that stalls for longer than `--settle` looks
@@ -62,6 +65,7 @@ None.
 13. Once its format is right, a rejected file is imported without anyone touching it.
 14. A file is retried at most once for each change of format.
 15. An upload with zero bytes never displaces an order.
+16. Once a run finds a file gone, correcting its copy never displaces it.
 
 ## Other rules that a user would notice
 - Files that settle in the same run arrive in order of modification time, then of the number of bytes
@@ -92,6 +96,11 @@ None.
   format that can't read it.
 - A rename is known by the file's contents, inode and modification time. A file that's both renamed
   and edited between two runs is a new file, and one that's uploaded again under a new name is a copy.
+- A run sees a file that it reports and leaves, such as `a.old` or one that's too large. If it doesn't
+  read it, the inode, time and size have to match. It doesn't see into a folder that's denied to it.
+- A file that was found gone stays so until it's back under a name that it had. Its copy is a copy even
+  if a run has left it for later, and is picked up again if it's renamed to the file's own name.
+- A run that ends before it has saved its work has found nothing gone, and nor has an earlier version's.
 - A file over the size limit that was picked up before counts as changed if it's renamed or touched.
 - An upload that stalls while it's still within the size limit is picked up like any other part. It
   stays in force until the limit is raised for the whole file, or the part is withdrawn.

@@ -50,6 +50,11 @@ Of two identical files, the one that's picked up second is the copy, and a corre
 name displaces nothing. If their times are equal, the shorter name goes first, so `a (1).csv` is the
 copy of `a.csv`.
 
+A file counts as renamed, and can be corrected under its new name, only if the previous run saw it in
+the drop folder, under any name. Otherwise it's a copy, unless it's put back under its own name. A
+disk can give a copy a removed file's inode, so a file that's removed and copied in between two runs,
+keeping its time, can still pass for a rename. So run the importer after you clear files away.
+
 An upload that stalls between rows looks like a correction that drops the last rows, so it's
 imported. If a replaced file arrives again under the name where it was displaced, and all that was
 imported there meanwhile was only its start, byte for byte, those parts are undone. The file returns
@@ -178,8 +183,11 @@ src/promises.stet). Contents are known by their SHA-256.
   that file's entries. Restoring puts them back in their place, and leaves other withdrawals alone.
 - A file in force has the format of the arrival that it was imported from, whatever arrives later.
   Changing the partners doesn't change which files are in force.
+- A file is marked as gone just if none of the files that a run saw has its contents, inode and time,
+  and the mark comes off just if it's reported back as it once arrived. What a run saw is only tested.
 - An arrival counts as an earlier file, and is withdrawn with it, just if it has that file's contents,
-  and also its name, or its inode and time. If it passes with no rows, the name counts only with the
+  and also its name, or its inode and time while it isn't marked as gone. Any other is a copy, and
+  putting it right under its name leaves the original in force. If it passes with no rows, the name counts only with the
   time. One with no rows that its format can't read is matched by the name alone (REVIEWS.md).
 - Recording, withdrawing and restoring never change or remove an entry.
 - The files that are worked out for the receipts and `list` as imported with rows, and not replaced or
@@ -206,9 +214,9 @@ src/promises.stet). Contents are known by their SHA-256.
   A file that's taken for its part really is its start, byte for byte.
 - It's counted and recorded by the format that was read for its folder from partners.ini, unless it
   was put back just as it had been under that name, and isn't due for a retry. Then it keeps the
-  format that it last had there. The same goes for `--max-bad`.
+  format that it last had there, though a copy that got its inode doesn't. The same goes for `--max-bad`.
 - What last arrived under a name is recorded again only if it's due for a retry, or didn't pass
-  there and has since passed under another name.
+  there and has since passed under another name, or a copy has its inode and time now.
 - No file over `--max-size` is loaded into memory from the drop folder, kept or recorded. One that was
   picked up under a higher limit is still hashed by each run, to see that it's unchanged.
 - The table and the receipts are made from the ledger that was just saved. That's marked as published

@@ -14,8 +14,22 @@ pub type SizeLimit = Int where it >= 1, "must be at least 1"
 pub type Reason = changing | not_csv | oversized | unreadable(FsError)
 pub data Skipped { name: Text, reason: Reason }
 
+// What's known of a skipped file without reading it.
+pub data Glimpse { name: Text, stamp: Stamp, size: Int }
+
 // `files` are oldest first, which is the order that they arrive in.
-pub data Survey { files: List<Sighting> = [], skipped: List<Skipped> = [] }
+pub data Survey {
+  files: List<Sighting> = [],
+  skipped: List<Skipped> = [],
+  glimpses: List<Glimpse> = [],
+}
+
+fn Survey.add_skipped(edit self, skipped: Skipped, stat: io.Stat?) {
+  @skipped.push(skipped)
+  if stat is some(known) {
+    @glimpses.push(Glimpse { name: skipped.name, stamp: stamp_of(known), size: known.size })
+  }
+}
 
 pub fn digest_of(contents: [u8]) -> Text { codec.hex(sha256.sha256(contents)) }
 
@@ -33,18 +47,20 @@ pub fn survey(folder: io.Folder, max_bytes: SizeLimit) -> Survey {
 
   var found = Survey {}, unvisited = visible_names(folder, "")
   while unvisited.pop() is some(name) {
+    var stat: io.Stat? = none
     {
       if name.size > max_path_bytes { fail folder.error(name, :invalid) }
 
-      if folder.stat(name)?.kind == :folder {
+      stat = folder.stat(name)
+      if stat?.kind == :folder {
         unvisited.append(visible_names(folder, name))
       } else if name.lower_ascii().ends_with(".csv") {
         found.files.push(sight(folder, name, max_bytes))
       } else {
-        found.skipped.push(Skipped { name, reason: :not_csv })
+        found.add_skipped(Skipped { name, reason: :not_csv }, stat)
       }
     } catch error {
-      found.skipped.push(skip(name, error))
+      found.add_skipped(skip(name, error), stat)
     }
   }
 
@@ -97,6 +113,16 @@ pub fn is_unchanged(folder: io.Folder, seen: Sighting, size: Int) -> Bool {
     _ = skip(seen.name, error)  // This passes on an error that should end the run.
     false
   }
+}
+
+// Whether a file still has the name and the stamp that it was seen with.
+pub fn is_still_there(folder: io.Folder, seen: Sighting) -> Bool {
+  stat = folder.stat(seen.name) catch error {
+    _ = skip(seen.name, error)  // This passes on an error that should end the run.
+    return false
+  }
+
+  stat.map(stamp_of) == seen.stamp
 }
 
 fn sight(folder: io.Folder, name: Str, max_bytes: Int) -> Sighting {

@@ -3,7 +3,7 @@ import error
 import io
 import tasks
 import ./arrivals { Arrival, Percent, Sighting, Terms, assess }
-import ./drop_folder { SizeLimit, Skipped }
+import ./drop_folder { SizeLimit, Skipped, Survey }
 import ./ledger { Ledger }
 import ./partners
 import ./store { Store, Update, is_start_of }
@@ -56,8 +56,11 @@ pub fn run(drop_path: Path, store_path: Path, policy: Policy) -> Run {
   folder = io.Folder.open_to_read(drop_path)
   target = Store.create(store_path)
   declared_at_first = target.read_partners()
-  survey = drop_folder.survey(folder, policy.max_bytes)
+
+  // The ledger is read first, since the survey says nothing of files that are recorded after it.
   earlier = target.read_ledger()
+  survey = drop_folder.survey(folder, policy.max_bytes)
+  present = find_present(survey, target, earlier)
   candidates = earlier.unrecorded(survey.files)
   picked_up = find_picked_up(survey.skipped, folder, target, earlier)
   var skipped = survey.skipped
@@ -72,6 +75,12 @@ pub fn run(drop_path: Path, store_path: Path, policy: Policy) -> Run {
     declared = target.read_partners()
     current.set_partners(declared.keys())
     retries = current.retries(declared)
+
+    // A file that seems to be put back is looked for again, as a later run may have found it gone.
+    current.mark_gone(present, earlier.entries.size)
+    current.mark_back(
+      Set.of(current.unfollowed(present).filter(seen => drop_folder.is_still_there(folder, seen)))
+    )
 
     // A file over the size limit is reported only if it would otherwise be picked up.
     skipped.retain(file => {
@@ -119,6 +128,22 @@ pub fn run(drop_path: Path, store_path: Path, policy: Policy) -> Run {
   })
 
   Run { update, skipped }
+}
+
+// Returns what a survey saw. A file that it didn't read is known by its stamp and size.
+fn find_present(survey: Survey, target: Store, ledger: Ledger) -> List<Sighting> {
+  glimpses = survey.glimpses.group_by(file => file.stamp)
+  var present = copy survey.files
+  for entry in ledger.entries {
+    seen = entry.arrival.seen
+    for file in glimpses.get(seen.stamp) else continue {
+      if target.contents_size(seen.digest) == file.size {
+        present.push(Sighting { ..seen, name: file.name })
+      }
+    }
+  }
+
+  present
 }
 
 // Returns, by name, the unchanged files that were picked up under a higher size limit.

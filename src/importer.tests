@@ -59,6 +59,11 @@ fn Site.rename(self, from: Name, to: Name) {
   if io.exists(@path(from)) { io.rename(@path(from), @path(to)) } else { io.remove(@path(to)) }
 }
 
+// A fake disk never reuses an inode, so a file that's moved out and in again stands for a copy that
+// has its original's inode and time.
+fn Site.take_away(self, name: Name) { io.rename(@path(name), "{@top}/aside") }
+fn Site.bring_back(self, name: Name) { io.rename("{@top}/aside", @path(name)) }
+
 fn Site.run(self, max_bad_percent: Percent = 40, max_bytes: SizeLimit = 1000) -> Update {
   run("{@top}/drop", "{@top}/store", Policy { settle: 1s, max_bad_percent, max_bytes }).update
 }
@@ -845,11 +850,6 @@ test "a partners.ini that's a broken link isn't taken for having no partners" {
   expect site.run() fails io.Error { .. }
 }
 
-// A fake disk never reuses an inode, so a file that's moved out and in again stands for a copy that
-// has its original's inode and time.
-fn Site.take_away(self, name: Name) { io.rename(@path(name), "{@top}/aside") }
-fn Site.bring_back(self, name: Name) { io.rename("{@top}/aside", @path(name)) }
-
 test "putting right a copy that got a cleared file's inode doesn't cost that file's orders" {
   site = Site("site")
   site.upload(:a, :first)
@@ -908,4 +908,124 @@ fn Site.perform(self, sequel: Sequel) {
     :withdraw(pick) => @withdraw("{pick % 4 + 1}")
     :restore(pick) => @restore("{pick % 4 + 1}")
   }
+}
+
+// Returns the number of the file that was picked up last.
+fn Site.last_file(self) -> Int? { @run().ledger.entries.last()?.file }
+
+test "a file that a run saw under any name, and left, can still be renamed" {
+  site = Site("site")
+  site.upload(:a, :first)
+  _ = site.run()
+  reason = each("too large", "not a .csv", "unreadable", "open")
+  path: Path = if reason == "not a .csv" { "site/drop/b.old" } else { site.path(:b) }
+  io.rename(site.path(:a), path)
+  if reason == "unreadable" { file_details.chmod(path, 0) }
+  writer: io.File? = if reason == "open" { io.open_to_write(path) } else { none }
+  expect site.run(max_bytes: if reason == "too large" { 1 } else { 1000 }).fates.size == 1
+
+  file_details.chmod(path, 0o644)
+  if take writer is some(file) { file.close() }
+  io.rename(path, site.path(:c))
+  expect site.run().ledger.entries.map(entry => entry.file) == [1, 1]
+}
+
+test "a file is gone if it's hidden, or if other contents have its inode and time" {
+  site = Site("site")
+  site.upload(:a, :first)
+  _ = site.run()
+  is_hidden = each(true, false)
+  name = if is_hidden { ".a.csv" } else { each("a.csv", "a.old") }
+  io.rename(site.path(:a), "site/drop/{name}")
+  if not is_hidden {
+    Fs.files["site/drop/{name}"] = Contents.longer.text().into_bytes()
+  }
+
+  receipt_count = site.run().fates.size
+
+  Fs.files["site/drop/{name}"] = Contents.first.text().into_bytes()
+  io.rename("site/drop/{name}", site.path(:b))
+  expect site.last_file() == receipt_count + 1
+}
+
+test "a file that's put back under its own name is no news, and can be renamed again" {
+  site = Site("site")
+  site.upload(:a, :first)
+  _ = site.run()
+  site.take_away(:a)
+  _ = site.run()
+  site.bring_back(:a)
+  expect site.run(max_bytes: each(1, 1000)).fates.size == 1
+  site.rename(:a, :b)
+  expect site.run().ledger.entries.map(entry => entry.file) == [1, 1]
+}
+
+test "a copy that's given its gone original's name doesn't get that file's limit" {
+  site = Site("site")
+  site.upload(:a, :flawed)
+  _ = site.run(10)
+  site.take_away(:a)
+  _ = site.run()
+  site.bring_back(:b)
+  _ = site.run(10)
+  site.rename(:b, :a)
+  expect site.last_file() == 2
+  expect site.rows() == ["B 4 a.csv 2", "D 4 a.csv 4"]
+}
+
+// Has `meanwhile` happen while a run waits for another file to settle.
+fn during_a_wait(meanwhile: concurrent fn()) {
+  io.save("site/drop/slow.csv", Contents.no_rows.text())
+  _ = tasks.all(
+    () => run("site/drop", "site/store", Policy {
+      settle: 1m,
+      max_bad_percent: 40,
+      max_bytes: 1000,
+    }),
+    () => {
+      wait(1s)
+      meanwhile()
+    },
+  )
+}
+
+test "a run that was waiting doesn't bring back a file that another has found gone" {
+  site = Site("site")
+  site.upload(:a, :first)
+  _ = site.run()
+  if each(false, true) {
+    site.take_away(:a)
+    _ = site.run()
+    site.bring_back(:a)
+  }
+
+  during_a_wait(() => {
+    site.take_away(:a)
+    _ = site.run()
+    site.bring_back(:b)
+  })
+
+  expect site.last_file() == 3
+}
+
+test "a run that was waiting doesn't take a file that came meanwhile for gone" {
+  site = Site("site")
+  during_a_wait(() => {
+    site.upload(:a, :first)
+    _ = site.run()
+    site.rename(:a, :b)
+  })
+
+  expect site.run().ledger.entries.map(entry => entry.file) == [1, 2, 2]
+}
+
+test "a ledger from before files were followed has none that's gone" {
+  site = Site("site")
+  site.upload(:a, :first)
+  _ = site.run()
+  saved = io.read_text("site/store/ledger.json")
+  expect saved.contains(`,"gone":[]`)
+  io.save("site/store/ledger.json", saved.replace(`,"gone":[]`, ""))
+  site.rename(:a, :b)
+  expect site.run().ledger.entries.map(entry => entry.file) == [1, 1]
 }

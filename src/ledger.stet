@@ -15,6 +15,7 @@ pub type Ledger {
   pub readonly entries: List<Entry> = [],
   pub readonly withdrawn: Set<Int> = Set(),
   pub readonly partners: Set<Text> = Set(),  // as of the last run
+  pub readonly gone: Set<Int> = Set(),       // the positions of entries whose files left the folder
 }
   // No entry is ever changed or removed, so a receipt's number always means the same arrival.
   claim every method { (old @entries).is_prefix_of(@entries) }
@@ -39,6 +40,99 @@ pub fn Ledger.owner(self, arrival: Arrival) -> Text? {
   partners.owner(@partners, arrival.seen.name)
 }
 
+// Whether the two make the same table and receipts. Which files are gone has no say in those.
+pub fn Ledger.has_same_records(self, other: Ledger) -> Bool {
+  @entries == other.entries and @withdrawn == other.withdrawn and @partners == other.partners
+}
+
+// A file is followed through renames by its contents and stamp, until a run finds it gone. After
+// that, a copy may get the same stamp.
+spec fn last_followed(entries: [Entry], gone: Set<Int>, digest: Text, stamp: Stamp) -> Entry? {
+  claim if result is some(entry) { entries.has(entry) and rules.digest_of(entry) == digest }
+
+  last = entries.last() else return none
+  is_same = rules.digest_of(last) == digest and last.arrival.seen.stamp == stamp
+  if is_same and not gone.has(entries.size - 1) { return last }
+  last_followed(rules.without_last(entries), gone, digest, stamp)
+}
+
+spec fn Ledger.followed_as(self, seen: Sighting) -> Int? {
+  last_followed(@entries, @gone, seen.digest, seen.stamp)?.file
+}
+
+// The numbers of the files that are followed, by their digests and stamps.
+type Followed { files: Map<(Text, Stamp), Int> = Map() }
+
+fn Followed.add(edit self, entry: Entry) {
+  @files[(entry.arrival.seen.digest, entry.arrival.seen.stamp)] = entry.file
+}
+
+fn Followed.find(self, seen: Sighting) -> Int? { @files.get((seen.digest, seen.stamp)) }
+
+// Whether this entry's file is gone, and a copy has its stamp now.
+fn Followed.has_copy_of(self, entry: Entry) -> Bool {
+  @find(entry.arrival.seen) is some(file) and file != entry.file
+}
+
+fn Ledger.followed(self) -> Followed {
+  claim result.lists(@entries, @gone)
+
+  var followed = Followed {}
+  for at, entry in @entries {
+    invariant followed.lists(@entries[..at], @gone)
+
+    if not @gone.has(at) { followed.add(entry) }
+  }
+
+  followed
+}
+
+// Returns the sightings that aren't of a file that's followed. They're new, or copies, or put back.
+pub fn Ledger.unfollowed(self, sightings: [Sighting]) -> List<Sighting> {
+  claim result == sightings.filter(seen => @followed_as(seen) is none)
+
+  followed = @followed()
+  sightings.filter(seen => followed.find(seen) is none)
+}
+
+spec fn is_missing(entry: Entry, present: [Sighting]) -> Bool {
+  every seen in present {
+    seen.digest != rules.digest_of(entry) or seen.stamp != entry.arrival.seen.stamp
+  }
+}
+
+// Marks the entries before position `end` whose files aren't in `present` under any name. A mark
+// stays even if the stamp is seen again, since that may be a copy which is still being uploaded.
+pub fn Ledger.mark_gone(edit self, present: [Sighting], end: Size) {
+  claim @has_same_records(old self)
+  claim every at, entry in @entries {
+    @gone.has(at) == ((old @gone).has(at) or (at < end and is_missing(entry, present)))
+  }
+
+  found = Set.of(present.map(seen => (seen.digest, seen.stamp)))
+  for at, entry in @entries {
+    invariant every other, earlier in @entries {
+      @gone.has(other)
+        == ((old @gone).has(other) or (other < min(at, end) and is_missing(earlier, present)))
+    }
+
+    if at >= end or @gone.has(at) { continue }
+    if not found.has((entry.arrival.seen.digest, entry.arrival.seen.stamp)) { _ = @gone.add(at) }
+  }
+}
+
+// Follows those files again that are just as they once arrived, under the same name.
+pub fn Ledger.mark_back(edit self, sightings: Set<Sighting>) {
+  claim @has_same_records(old self)
+  claim every at, entry in @entries {
+    @gone.has(at) == ((old @gone).has(at) and not sightings.has(entry.arrival.seen))
+  }
+
+  for at, entry in @entries {
+    if sightings.has(entry.arrival.seen) { _ = @gone.swap_remove(at) }
+  }
+}
+
 spec fn last_called(entries: [Entry], name: Text) -> Int? {
   entries.find_last_where(entry => rules.name_of(entry) == name)
 }
@@ -50,11 +144,14 @@ spec fn last_passed(entries: [Entry], file: Int) -> Int? {
 pub spec fn Ledger.is_recorded(self, seen: Sighting) -> Bool {
   at = last_called(@entries, seen.name) else return false
   Entry { file, arrival } = @entries[at]
-  arrival.seen == seen and (arrival.is_acceptable() or (last_passed(@entries, file) else at) <= at)
+  arrival.seen == seen
+    and (arrival.is_acceptable() or (last_passed(@entries, file) else at) <= at)
+    and (@followed_as(seen) else file) == file
 }
 
 // Returns the sightings that differ from what last arrived under their names. A file that was
 // rejected under its name, and has passed under another since, is news too: it's been renamed back.
+// So is a copy that got its original's stamp, and has now been given its name.
 pub fn Ledger.unrecorded(self, sightings: [Sighting]) -> List<Sighting> {
   claim result == sightings.filter(seen => not @is_recorded(seen))
 
@@ -67,11 +164,14 @@ pub fn Ledger.unrecorded(self, sightings: [Sighting]) -> List<Sighting> {
     if entry.arrival.is_acceptable() { passed[entry.file] = at }
   }
 
+  followed = @followed()
   sightings.filter(seen => {
     at = latest.get(seen.name) else return true
     Entry { file, arrival } = @entries[at]
     has_passed_since = passed.get(file) is some(later) and later > at
-    arrival.seen != seen or (has_passed_since and not arrival.is_acceptable())
+    arrival.seen != seen
+      or (has_passed_since and not arrival.is_acceptable())
+      or followed.has_copy_of(@entries[at])
   })
 }
 
@@ -168,18 +268,30 @@ pub fn Ledger.retries(self, declared: Map<Text, Format>) -> Set<Sighting> {
   due
 }
 
-// Returns the limit of bad rows and the format that each sighting was last judged by.
+// Returns the limit of bad rows and the format that each sighting was last judged by. A copy that
+// got its original's stamp doesn't inherit them.
 pub fn Ledger.terms(self) -> Map<Sighting, Terms> {
-  claim every entry in @entries { result.has(entry.arrival.seen) }
-  claim every seen, terms in result {
-    last_judged(@entries, seen) is some(at)
-      and @entries[at].arrival.max_bad_percent == terms.max_bad_percent
-      and @entries[at].arrival.format == terms.format
+  claim every seen: Sighting { result.get(seen) == @last_terms(@entries, seen) }
+
+  followed = @followed()
+  var judged = Map<Sighting, Terms>()
+  for at, entry in @entries {
+    invariant every seen: Sighting { judged.get(seen) == @last_terms(@entries[..at], seen) }
+
+    if followed.has_copy_of(entry) {
+      _ = judged.swap_remove(entry.arrival.seen)
+    } else {
+      judged[entry.arrival.seen] = entry.arrival.terms()
+    }
   }
 
-  var judged = Map<Sighting, Terms>()
-  for entry in @entries { judged[entry.arrival.seen] = entry.arrival.terms() }
   judged
+}
+
+spec fn Ledger.last_terms(self, entries: [Entry], seen: Sighting) -> Terms? {
+  Entry { file, arrival } = entries[try last_judged(entries, seen)]
+  if (@followed_as(seen) else file) != file { return none }
+  Terms { max_bad_percent: arrival.max_bad_percent, format: arrival.format }
 }
 
 // Returns the arrival that an imported file's rows came from. Its first may have been rejected
@@ -211,12 +323,11 @@ pub fn Ledger.possible_parts(self, sightings: [Sighting]) -> Map<Text, Set<Text>
   found
 }
 
-spec fn last_with_stamp(entries: [Entry], digest: Text, stamp: Stamp) -> Entry? {
-  claim if result is some(entry) { entries.has(entry) and rules.digest_of(entry) == digest }
+spec fn last_seen_as(entries: [Entry], seen: Sighting) -> Entry? {
+  claim if result is some(entry) { entries.has(entry) and entry.arrival.seen == seen }
 
   last = entries.last() else return none
-  if rules.digest_of(last) == digest and last.arrival.seen.stamp == stamp { return last }
-  last_with_stamp(rules.without_last(entries), digest, stamp)
+  if last.arrival.seen == seen { last } else { last_seen_as(rules.without_last(entries), seen) }
 }
 
 spec fn last_with_name(entries: [Entry], digest: Text, name: Text) -> Entry? {
@@ -227,13 +338,15 @@ spec fn last_with_name(entries: [Entry], digest: Text, name: Text) -> Entry? {
   last_with_name(rules.without_last(entries), digest, name)
 }
 
-// An entry continues a file that was renamed, or else one that was sent again, or else is a new
-// one.
-spec fn is_numbered_well(before: [Entry], entry: Entry) -> Bool {
+// An entry continues a file that was renamed, or else one that was put back, or else one that was
+// sent again, or else is a new one.
+spec fn is_numbered_well(before: [Entry], gone: Set<Int>, entry: Entry) -> Bool {
   seen = entry.arrival.seen
-  if last_with_stamp(before, seen.digest, seen.stamp) is some(renamed) {
+  if last_followed(before, gone, seen.digest, seen.stamp) is some(renamed) {
     return entry.file == renamed.file
   }
+
+  if last_seen_as(before, seen) is some(put_back) { return entry.file == put_back.file }
 
   if last_with_name(before, seen.digest, seen.name) is some(sent)
       and (not entry.arrival.has_no_rows()
@@ -266,9 +379,9 @@ pub fn Ledger.find_misnumbered(self) -> Int? {
 pub fn Ledger.record(edit self, new_arrivals: [Arrival]) {
   claim @entries.map(entry => entry.arrival)
     == (old @entries).map(entry => entry.arrival) + new_arrivals
-  claim identical(@withdrawn, old @withdrawn)
+  claim identical(@withdrawn, old @withdrawn) and identical(@gone, old @gone)
   claim every at in (old @entries).size..@entries.size {
-    is_numbered_well(@entries[..at], @entries[at])
+    is_numbered_well(@entries[..at], @gone, @entries[at])
   }
 
   // So withdrawing one file can't take out other contents.
@@ -277,44 +390,49 @@ pub fn Ledger.record(edit self, new_arrivals: [Arrival]) {
   spec earlier = @entries
   var known = KnownFiles {}
   for at, entry in @entries {
-    invariant known.lists(@entries[..at])
+    invariant known.lists(@entries[..at], @gone)
 
-    known.add(entry.arrival.seen, entry.file)
+    known.add(entry, @gone.has(at))
   }
 
   for done, arrival in new_arrivals {
-    invariant known.lists(@entries)
+    invariant known.lists(@entries, @gone)
     invariant earlier.is_prefix_of(@entries)
     invariant if numbers_match_contents(earlier) { numbers_match_contents(@entries) }
     invariant @entries.map(entry => entry.arrival)
       == earlier.map(entry => entry.arrival) + new_arrivals[..done]
     invariant every at in earlier.size..@entries.size {
-      is_numbered_well(@entries[..at], @entries[at])
+      is_numbered_well(@entries[..at], @gone, @entries[at])
     }
 
-    file = known.find(arrival) else (@entries.size + 1)
-    known.add(arrival.seen, file)
-    @entries.push(Entry { file, arrival })
+    entry = Entry { file: known.find(arrival) else (@entries.size + 1), arrival }
+    known.add(entry, @gone.has(@entries.size))
+    @entries.push(entry)
   }
 }
 
-// Two arrivals are the same file if they have the same contents, and also the same stamp (it was
-// renamed) or the same name (it was sent again). Any other with those contents is a copy.
+// Two arrivals are the same file if they have the same contents, and also the same name (it was put
+// back or sent again), or the same stamp while it's followed (it was renamed). Any other with those
+// contents is a copy.
 type KnownFiles {
-  by_stamp: Map<(Text, Stamp), Int> = Map(),
+  followed: Followed = Followed {},
+  by_sighting: Map<Sighting, Int> = Map(),
   by_name: Map<(Text, Text), Upload> = Map(),
 }
 
 data Upload { file: Int, modified: FileTime }
 
-fn KnownFiles.add(edit self, seen: Sighting, file: Int) {
-  @by_stamp[(seen.digest, seen.stamp)] = file
+fn KnownFiles.add(edit self, entry: Entry, is_gone: Bool) {
+  (file, seen) = (entry.file, entry.arrival.seen)
+  if not is_gone { @followed.add(entry) }
+  @by_sighting[seen] = file
   @by_name[(seen.digest, seen.name)] = Upload { file, modified: seen.stamp.modified }
 }
 
 fn KnownFiles.find(self, arrival: Arrival) -> Int? {
   seen = arrival.seen
-  if @by_stamp.get((seen.digest, seen.stamp)) is some(file) { return file }
+  if @followed.find(seen) is some(file) { return file }
+  if @by_sighting.get(seen) is some(file) { return file }
   sent = try @by_name.get((seen.digest, seen.name))
 
   // Files with no rows all look alike, so only its time tells one cancellation from the next.

@@ -1110,3 +1110,13 @@ test "a file with zeros that an earlier version imported keeps its rows" with sc
     expect withdrawal("3").exit_code == 0 and table_words() == "A1@a.csv:2"
   })
 }
+
+test "a run that only finds a file gone prints nothing, and leaves the table alone" with scenarios {
+  with_tool(() => {
+    upload_and_run("a.csv", "A1")
+    write_file("store/master.csv", "edited")
+    scenarios.remove_file("drop/a.csv")
+    expect run_command(run) == CommandResult {}
+    expect read_file("store/master.csv") == "edited"
+  })
+}

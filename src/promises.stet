@@ -94,6 +94,21 @@ pub proof fn an_arrival_changes_just_its_predecessor(before: [Entry], entry: Ent
   }
 }
 
+// A copy comes under a name that its original has never had, and is put right there. The original
+// stays in force.
+pub proof fn correcting_a_copy_spares_the_original(before: [Entry], mistake: Entry, mended: Entry) {
+  require original(before, digest_of(mistake)) is some(first) and first.file != mistake.file
+  require is_unchallenged(before, digest_of(mistake))
+  require not was_called(before, digest_of(mistake), name_of(mistake))
+  require name_of(mended) == name_of(mistake)
+  claim is_unchallenged(before + [mistake] + [mended], digest_of(mistake))
+
+  name_was_used(before, name_of(mistake))
+  versions_had_the_name(before, name_of(mistake))
+  prove identical(without_last(before + [mistake]), before)
+  prove identical(without_last(before + [mistake] + [mended]), before + [mistake])
+}
+
 // A file is sent again under a name that stands for it, and stalls any number of times, each at a
 // new place. Once it finishes, the same files are in force as before, in the same order.
 pub proof fn a_stall_leaves_no_trace(before: [Entry], stalls: [Entry], whole: Entry) {

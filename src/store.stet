@@ -104,6 +104,7 @@ pub fn Store.update<E>(self, change: fn(edit Ledger) fails E) -> Update {
       and saved.receipt_count == loaded.receipt_count + Store.publish_receipt.calls.size
       and Store.publish_receipt never failed
       and (not saved.is_published
+        or (loaded.is_published and saved.ledger.has_same_records(loaded.ledger))
         or (saved.receipt_count == saved.ledger.entries.size
           and last Store.publish_table(_, current) returned _
           and identical(saved.ledger, current)))
@@ -121,7 +122,13 @@ pub fn Store.update<E>(self, change: fn(edit Ledger) fails E) -> Update {
     has_new_partners,
   }
 
-  if after == before.ledger and before.is_published and io.exists(@table_path()) { return update }
+  if after.has_same_records(before.ledger) and before.is_published and io.exists(@table_path()) {
+    if after != before.ledger {
+      @save(Saved { ledger: after, receipt_count: before.receipt_count, is_published: true })
+    }
+
+    return update
+  }
 
   @save(Saved { ledger: after, receipt_count: before.receipt_count, has_new_partners })
   @publish_table(after)

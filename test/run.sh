@@ -76,3 +76,17 @@ check_run 0 ''
 printf '[acme]\ndates = DD/MM/YYYY\n[bolt]\ndecimal = comma\n' > store/partners.ini
 check_run 1 '#9 acme/e.csv: rejected, since it has no valid row'
 check_run 0 ''
+
+# A copy that has a cleared file's inode and time isn't that file. The link makes sure of the inode.
+rm -r drop store
+mkdir drop
+printf '%s\nM,Ann,pen,1,1.50,2027-01-05\n' $header > monday
+ln monday drop/monday.csv
+check_run 0 '#1 monday.csv: imported 1 row'
+rm drop/monday.csv
+check_run 0 ''
+ln monday drop/tuesday.csv
+check_run 0 '#2 tuesday.csv: duplicate of #1'
+printf '%s\nT,Ann,pen,1,1.50,2027-01-06\n' $header > drop/tuesday.csv
+check_run 0 '#3 tuesday.csv: imported 1 row'
+check 0 '(no partner): 2 orders' partners

@@ -1,10 +1,15 @@
 // Lemmas for the ledger's claims.
 part of ledger
 
-spec fn KnownFiles.lists(self, entries: [Entry]) -> Bool {
-  (every key: (Text, Stamp) {
-    @by_stamp.get(key) == last_with_stamp(entries, key.0, key.1)?.file
-  })
+spec fn Followed.lists(self, entries: [Entry], gone: Set<Int>) -> Bool {
+  every key: (Text, Stamp) {
+    @files.get(key) == last_followed(entries, gone, key.0, key.1)?.file
+  }
+}
+
+spec fn KnownFiles.lists(self, entries: [Entry], gone: Set<Int>) -> Bool {
+  @followed.lists(entries, gone)
+    and (every seen: Sighting { @by_sighting.get(seen) == last_seen_as(entries, seen)?.file })
     and every key: (Text, Text) {
       @by_name.get(key) == last_with_name(entries, key.0, key.1)
         .map(entry => Upload { file: entry.file, modified: entry.arrival.seen.stamp.modified })
