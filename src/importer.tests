@@ -2,6 +2,7 @@
 import file_details
 import system { FakeDisk }
 import unix { FileControl, FileInfo }
+import ./standing { Entry }
 import ./wording
 
 with Fs, Disk, FileInfo, FileControl = FakeDisk.new()
@@ -202,32 +203,57 @@ fn Site.rows(self) -> List<Text> {
   })
 }
 
-type Step = upload(Name, Contents) | rename(Name, Name) | withdraw(u8) | declare(Setup)
+type Step =
+  | upload(Name, Contents)
+  | rename(Name, Name)
+  | take_away(Name)
+  | bring_back(Name)
+  | withdraw(u8)
+  | declare(Setup)
+
 type Steps = List<Step> where it.size <= 16
 
 fn name_of(arrival: Arrival) -> Name {
   Name.from_name(without_folder(arrival.seen.name).trim_suffix(".csv")) else panic("no name")
 }
 
-fn is_retry(earlier: [Arrival], arrival: Arrival) -> Bool {
-  last = earlier.last_where(past => past.seen == arrival.seen) else return false
-  last.format != arrival.format
+fn is_retry(earlier: [Entry], entry: Entry) -> Bool {
+  last = earlier.last_where(past => past.arrival.seen == entry.arrival.seen) else return false
+  last.file == entry.file and last.arrival.format != entry.arrival.format
+}
+
+// Returns the identity of the file that last had these rows under this name.
+fn model_resent(history: [Delivery], name: Name, contents: Contents) -> Int? {
+  if contents == :no_rows { return none }
+  history.last_where(past => past.name == name and past.contents == contents)?.identity
+}
+
+// Returns a file as it arrives under the name `to`, and whether that's a retry.
+fn model_move(history: [Delivery], file: Delivery, to: Name, setup: Setup) -> (Delivery, Bool) {
+  is_misread = if history.last_where(past => past.upload == file.upload and past.name == to)
+        is some(put_back)
+      and put_back.identity == file.identity {
+    put_back.is_misread
+  } else {
+    setup[Int(to)] == :decimal_comma
+  }
+
+  arrived = Delivery { ..file, name: to, is_misread }
+  retried = model_retry(history, arrived, setup) else return (arrived, false)
+  (retried, true)
 }
 
 fn expect_like_model(steps: [Step]) {
   site = Site("site", has_folders: steps.any(step => step is :declare(_)))
   var setup: Setup = [:undeclared; 3]
   var history = List<Delivery>(), present = Map<Name, Delivery>(), withdrawn = List<Int>()
-  var receipts = List<Delivery>()
+  var receipts = List<Delivery>(), aside: Delivery? = none
   for at, step in steps {
     var retry_count = 0
     match step {
       :upload(name, contents) => {
-        resent = history.last_where(
-          past => past.name == name and past.contents == contents and contents != :no_rows
-        )
         present[name] = Delivery {
-          identity: resent?.identity else at,
+          identity: model_resent(history, name, contents) else at,
           upload: at,
           name,
           contents,
@@ -239,13 +265,26 @@ fn expect_like_model(steps: [Step]) {
       }
       :rename(from, to) => {
         moved = present.swap_remove(from) else continue
-        put_back = history.last_where(past => past.upload == moved.upload and past.name == to)
-        is_misread = put_back?.is_misread else (setup[Int(to)] == :decimal_comma)
-        arrived = Delivery { ..moved, name: to, is_misread }
-        present[to] = model_retry(history, arrived, setup) else arrived
-        if present[to] != arrived { retry_count += 1 }
-        history.push(present[to])
+        (arrived, is_retried) = model_move(history, moved, to, setup)
+        present[to] = arrived
+        if is_retried { retry_count += 1 }
+        history.push(arrived)
         site.rename(from, to)
+      }
+      :take_away(name) => {
+        aside = some(present.swap_remove(name) else continue)
+        site.take_away(name)
+      }
+      :bring_back(to) => {
+        // A run has found it gone, so it's a copy unless it has had this name.
+        file = aside.take() else continue
+        own = history.last_where(past => past.upload == file.upload and past.name == to)
+        identity = own?.identity else model_resent(history, to, file.contents) else at
+        (arrived, is_retried) = model_move(history, Delivery { ..file, identity }, to, setup)
+        present[to] = arrived
+        if is_retried { retry_count += 1 }
+        history.push(arrived)
+        site.bring_back(to)
       }
       :withdraw(pick) => {
         if receipts.is_empty() { continue }
@@ -264,10 +303,10 @@ fn expect_like_model(steps: [Step]) {
       }
     }
 
-    recorded = site.run().ledger.entries.map(entry => entry.arrival)
+    recorded = site.run().ledger.entries
     (earlier, news) = (recorded[..receipts.size], recorded[receipts.size..])
-    expect news.count(arrival => is_retry(earlier, arrival)) == retry_count
-    for arrival in news { receipts.push(present[name_of(arrival)]) }
+    expect news.count(entry => is_retry(earlier, entry)) == retry_count
+    for entry in news { receipts.push(present[name_of(entry.arrival)]) }
     expect site.rows()
       == model_rows(history.filter(past => not withdrawn.has(past.identity)), setup)
   }
@@ -299,6 +338,19 @@ test "the table agrees with the model while the formats keep changing" (
   var steps: List<Step> = [:declare([:decimal_comma; 3])]
   for at, name in Name.all { steps.push(:upload(name, first_files[at])) }
   for (setup, step) in rounds { steps += [Step.declare(setup), step] }
+  expect_like_model(steps)
+}
+
+test "the table agrees with the model while files keep leaving and coming back" (
+  contents: Contents,
+  rounds: [(Name, Step); 4],
+) {
+  var steps: List<Step> = [:upload(:a, contents)], from = Name.a
+  for (to, step) in rounds {
+    steps += [Step.take_away(from), :bring_back(to), step]
+    from = if step is :rename(moved, next) and moved == to { next } else { to }
+  }
+
   expect_like_model(steps)
 }
 

@@ -1120,3 +1120,11 @@ test "a run that only finds a file gone prints nothing, and leaves the table alo
     expect read_file("store/master.csv") == "edited"
   })
 }
+
+test "whatever fails while a file is found gone, the store stays whole" with scenarios {
+  with_tool(() => {
+    upload_and_run("a.csv", "A1")
+    scenarios.remove_file("drop/a.csv")
+    scenarios.check_all_or_nothing(run, reads: [list])
+  })
+}
