@@ -1128,3 +1128,34 @@ test "whatever fails while a file is found gone, the store stays whole" with sce
     scenarios.check_all_or_nothing(run, reads: [list])
   })
 }
+
+fn send(name: Str, text: Str) -> CommandResult {
+  write_file("drop/{name}", text)
+  run_command(run)
+}
+
+test "a run says that part of a withdrawn or rejected file is still imported" with scenarios {
+  with_tool(() => {
+    is_withdrawn = each(true, false)
+    (start, rest) = (numbered(1, 19, quantity: 900), numbered(20, 21, quantity: 900))
+    whole = start + (if is_withdrawn { rest } else { rest.replace("900", "0") }).trim_prefix(header)
+    _ = send("a.csv", numbered(1, 40))
+    _ = send("a.csv", whole)
+    if is_withdrawn { _ = withdrawal("2") }
+    _ = send("a.csv", start)
+    before = read_file("store/master.csv")
+
+    verdict = if is_withdrawn {
+      "withdrawn"
+    } else {
+      "rejected, since over 10% of its rows are bad (21 of 40)"
+    }
+
+    warned = "{verdict}; #3 is only its start, and is still imported"
+    expect send("a.csv", whole) == printed("#4 a.csv: {warned}", exit_code: 1)
+    expect receipt(4)[3] == "Result:    {warned}"
+    expect read_file("store/master.csv") == before
+    expect run_command(run) == CommandResult {}
+    expect run_command(list).stdout.ends_with("#4 a.csv: {verdict}\n")
+  })
+}
