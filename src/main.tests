@@ -1159,3 +1159,58 @@ test "a run says that part of a withdrawn or rejected file is still imported" wi
     expect run_command(list).stdout.ends_with("#4 a.csv: {verdict}\n")
   })
 }
+
+// Several of these start with others, and those with a quantity of 0 are rejected.
+table Draft | words: Str {
+  bare      | ""
+  short     | "A1"
+  long      | "A1 B1"
+  flawed    | "A1 B1 C0"
+  mistaken  | "A1 B0"
+  unrelated | "A2"
+}
+
+type Dispatch = send(Draft) | send_elsewhere(Draft) | withdraw(u8)
+type Dispatches = List<Dispatch> where it.size <= 10
+
+// Returns the number of the last file that `list` shows as imported under a.csv, if it still counts
+// and is only the start of `whole`. `sent` has what each receipt was for.
+fn listed_start(listed: [Str], sent: [Text], whole: Str) -> Int? {
+  at = try listed.find_last_where(line => line.contains("a.csv: imported"))
+  is_start = sent[at].size < whole.size and whole.starts_with(sent[at])
+  if is_start and not listed[at].contains("; later") { at + 1 } else { none }
+}
+
+test "a run warns just when a file that it refuses has left its start in the table" (
+  dispatches: Dispatches,
+) with scenarios {
+  with_tool(() => {
+    var sent = List<Text>()
+    for dispatch in dispatches {
+      match dispatch {
+        :withdraw(pick) => if not sent.is_empty() {
+          result = withdrawal("{Int(pick) % sent.size + 1}")
+          expect result.exit_code == 0 and not result.stdout.contains("its start")
+        }
+        :send_elsewhere(draft) => {
+          sent.push(sheet(draft.words))
+          _ = send("b.csv", sheet(draft.words))
+        }
+        :send(draft) => {
+          sent.push(sheet(draft.words))
+          result = send("a.csv", sheet(draft.words))
+          listing = run_command(list).stdout
+          line = listing.lines()[sent.size - 1]
+          is_rejected = line.contains(": rejected")
+          start = listed_start(listing.lines(), sent, sheet(draft.words))
+          expect result
+            == if (is_rejected or line.ends_with(": withdrawn")) and start is some(number) {
+              printed("{line}; #{number} is only its start, and is still imported", exit_code: 1)
+            } else {
+              printed(line, exit_code: if is_rejected { 1 } else { 0 })
+            }
+        }
+      }
+    }
+  })
+}
