@@ -23,6 +23,8 @@
   was a copy being sent under a new name, or if it was an old version being sent after a correction.
   In the last case the part has displaced that correction. And a file that's renamed to a name that's
   in use, while a part displaces it, can't be corrected under it.
+- The part of a file that turns out to be rejected or withdrawn stays in force, since it may be a real
+  correction that cut off bad rows.
 - If a renamed file is corrected under one name while its upload stalls under the other, the parts are
   undone, and the receipt says `duplicate of #1, which undoes its parts but stays replaced by #4`.
 - An order is a row of CSV with the six columns in README.md. Its key is its partner with its
@@ -57,7 +59,8 @@
    however partners and formats have changed.
 7. Nothing goes missing unnoticed. Each file that's picked up gets a receipt, and each rejected row
    is set aside with a reason, even if a run is killed or two run at once.
-8. Once a repeated upload finishes, the table is as if it had never stalled.
+8. Once a repeated upload finishes, the table is as if it had never stalled. Rules 5 and 6 outrank
+   this one, so a rejected or withdrawn file undoes no part, and the run warns of the part instead.
 9. A file over the size limit changes nothing, and stops no other file.
 10. One partner's order never hides another's, whatever their numbers.
 11. Changing a format never changes how an earlier arrival is read.
@@ -75,6 +78,8 @@
   judged again. Rejected files, duplicates and parts that are already undone don't stand in its way.
 - A file that was renamed over one part, and displaced by the next, comes back when they're undone.
 - A part that has been undone never comes back, unless a withdrawal changes the history.
+- The warning that a file's start is still imported goes by how things stand when the run ends. If
+  `withdraw` or `restore` finishes an interrupted run, the warning is only in the receipt.
 - A whole file that an earlier version called a plain duplicate comes back when it's next touched.
 - A correction's bad row doesn't fall back on its predecessor's row. The receipt lists it as dropped.
 - A file with a header and no rows is never a duplicate, so it can always cancel its predecessor.

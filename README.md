@@ -64,8 +64,13 @@ Rows are missing until the upload finishes, and resending a whole file also undo
 that only cut its end. So have partners upload under a hidden name, such as `.acme.csv`, and then
 rename the file.
 
-The exit code is 1 if the command picked up a file and rejected it, left one for its size, or couldn't
-read one. It's 2 if the command couldn't finish, and then it's safe to run it again.
+A file that's rejected or withdrawn changes nothing, so its part stays. If the last file that was
+imported under its name is only its start, and isn't replaced or undone, the run's line and the receipt
+add `; #3 is only its start, and is still imported`. Withdraw #3, unless it was a real correction.
+
+The exit code is 1 if the command picked up a file and rejected it, left one for its size, couldn't
+read one, or gave that warning. It's 2 if the command couldn't finish, and then it's safe to run it
+again.
 
 ## Order files
 An order file is UTF-8 CSV with a header. These columns are required, in any order and any case, and
@@ -174,7 +179,8 @@ src/promises.stet). Contents are known by their SHA-256.
 - If a file in force is sent again under a name that stands for it, and stalls any number of times,
   each with new contents, then once it finishes the same files are in force, in the same order. That's
   so if its parts were all found, and nothing else arrived meanwhile. It isn't so for a withdrawn or
-  rejected file, whose last part stays in force until you withdraw it (REVIEWS.md).
+  rejected file, whose last part stays in force until you withdraw it. The warning of that is only
+  tested.
 - A new file that passes displaces the one that its name stood for, and comes into force as the
   newest if it has rows. The others keep their order and their names.
 - Imported contents stay in force until they're withdrawn, or until other contents that pass, or a

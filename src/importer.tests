@@ -1081,3 +1081,12 @@ test "a ledger from before files were followed has none that's gone" {
   site.rename(:a, :b)
   expect site.run().ledger.entries.map(entry => entry.file) == [1, 1]
 }
+
+test "a start that's replaced under its other name is no leftover" {
+  site = Site("site")
+  _ = site.list_after([:upload(:a, :shorter), :rename(:a, :b)])
+  is_replaced = each(false, true)
+  if is_replaced { site.upload(:b, :second) }
+  site.write(:a, Contents.shorter.text() + "!\n")
+  expect site.run().leftovers.values() == if is_replaced { [] } else { [1] }
+}

@@ -323,6 +323,18 @@ pub fn Ledger.possible_parts(self, sightings: [Sighting]) -> Map<Text, Set<Text>
   found
 }
 
+// Returns, by name, the position of the last entry that `fates` has as imported under it.
+pub fn Ledger.last_imports(self, fates: [Fate]) -> Map<Text, Int> {
+  require fates.size == @entries.size
+
+  var latest = Map<Text, Int>()
+  for at, entry in @entries {
+    if fates[at].outcome is :imported(_) { latest[entry.arrival.seen.name] = at }
+  }
+
+  latest
+}
+
 spec fn last_seen_as(entries: [Entry], seen: Sighting) -> Entry? {
   claim if result is some(entry) { entries.has(entry) and entry.arrival.seen == seen }
 

@@ -47,17 +47,20 @@ RunOptions is cli.Cli {
   max_size as "--max-size BYTES"
 }
 
-// `needs_attention` means that a file was rejected, was too large or couldn't be read.
+// `needs_attention` means that a file was rejected, was too large or couldn't be read, or that the
+// start of a withdrawn one is still imported.
 data Report { lines: List<Text> = [], needs_attention: Bool = false }
 
 fn Report.add_new_partners(edit self, update: Update) {
   if update.has_new_partners { @lines.push(wording.partners_line(update.ledger.partners)) }
 }
 
-fn Report.add_new_entries(edit self, update: Update) {
+fn Report.add_new_entries(edit self, update: Update, shows_leftovers: Bool) {
   for at in update.first_new..update.fates.size {
-    @lines.push(wording.entry_line(at + 1, update.ledger.entries[at].arrival, update.fates[at]))
-    if update.fates[at].outcome is :rejected { @needs_attention = true }
+    (arrival, fate) = (update.ledger.entries[at].arrival, update.fates[at])
+    leftover = if shows_leftovers { update.leftovers.get(at) } else { none }
+    @lines.push(wording.entry_line(at + 1, arrival, fate, leftover))
+    if fate.outcome is :rejected or leftover is not none { @needs_attention = true }
   }
 }
 
@@ -72,7 +75,7 @@ fn import_files(store_path: Path, options: RunOptions) -> Report {
 
   var report = Report {}
   report.add_new_partners(run.update)
-  report.add_new_entries(run.update)
+  report.add_new_entries(run.update, shows_leftovers: true)
   for skipped in run.skipped {
     report.lines.push(wording.skipped_line(skipped, options.max_size))
     if skipped.reason is :oversized | :unreadable(_) { report.needs_attention = true }
@@ -130,7 +133,7 @@ fn change_file(store_path: Path, reference: Str, change: fn(edit Ledger, Int)) -
     }
   }
 
-  report.add_new_entries(update)
+  report.add_new_entries(update, shows_leftovers: false)
   report
 }
 

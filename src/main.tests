@@ -1214,3 +1214,40 @@ test "a run warns just when a file that it refuses has left its start in the tab
     }
   })
 }
+
+test "a start that's replaced or undone isn't warned of" with scenarios {
+  with_tool(() => {
+    versions: List<Text> = each(["A1 B1", "A1", "A1 B1"], ["A1 B1", "", "A1 B1"], ["A1", "A2"])
+    for words in versions { upload_and_run("a.csv", words) }
+    expect send("a.csv", sheet("A1 B1 C0")).stdout.ends_with("are bad (1 of 3)\n")
+  })
+}
+
+test "a start goes by its first receipt's number" with scenarios {
+  with_tool(() => {
+    reject_by_format("A1")
+    declare("[acme]")
+    _ = run_command(run)
+    expect send("acme/a.csv", sheet("A1 B0")).stdout
+      .ends_with("; #1 is only its start, and is still imported\n")
+  })
+}
+
+test "an interrupted run's warning is in its receipt, and only a run prints it" with scenarios {
+  with_tool(() => {
+    upload_and_run("a.csv", "A1 B1")
+    _ = withdrawal("1")
+    upload_and_run("a.csv", "A1")
+    main_host().edit_disk(disk => disk.denied = ["store/receipts"])
+    expect send("a.csv", sheet("A1 B1")).exit_code == 2
+    main_host().edit_disk(disk => disk.denied = [])
+    warned = "withdrawn; #2 is only its start, and is still imported"
+    if each(true, false) {
+      expect run_command(run) == printed("#3 a.csv: {warned}", exit_code: 1)
+    } else {
+      expect withdrawal("1") == printed("#1 a.csv: withdrawn\n#3 a.csv: withdrawn")
+    }
+
+    expect receipt(3)[3] == "Result:    {warned}"
+  })
+}

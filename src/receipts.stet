@@ -23,6 +23,7 @@ pub fn receipt(
   arrival: Arrival,
   partner: Text?,
   fate: Fate,
+  leftover: Int?,
   details: Details,
 ) -> Text {
   var text = ""
@@ -35,7 +36,7 @@ pub fn receipt(
 
   text.add("SHA-256:   {arrival.seen.digest}\n")
   text.add("Received:  {arrival.received}\n")
-  text.add("Result:    {wording.describe(arrival, fate)}\n")
+  text.add("Result:    {wording.describe(arrival, fate, leftover)}\n")
   if not details.rejected.is_empty() {
     text.add("Bad rows:  listed in rejected/{rejected_name(number)}\n")
   }

@@ -26,7 +26,13 @@ Saved is Json { is_saved = true }
 
 // The ledger after a change. Entries from `first_new` on are published for the first time, and may
 // include some from a command that was interrupted. So may a change of partners.
-pub data Update { ledger: Ledger, fates: List<Fate>, first_new: Size, has_new_partners: Bool }
+pub data Update {
+  ledger: Ledger,
+  fates: List<Fate>,
+  first_new: Size,
+  has_new_partners: Bool,
+  leftovers: Map<Int, Int>,  // by a new entry's position, the imported file that's only its start
+}
 
 pub fn Store.create(top: Path) -> Store {
   io.make_folders(top)
@@ -82,6 +88,28 @@ pub fn Store.find_starts(self, contents: [u8], digests: [Text]) -> List<Text> {
   starts
 }
 
+// A stalled upload's part stays if the whole file is then rejected or withdrawn, since it may be a
+// real correction that cut off bad rows. This finds those, for the entries from `first` on.
+fn Store.find_leftovers(self, current: Ledger, fates: [Fate], first: Size) -> Map<Int, Int> {
+  var leftovers = Map<Int, Int>()
+  if first == fates.size { return leftovers }
+
+  last_imports = current.last_imports(fates)
+  for at in first..fates.size {
+    if fates[at].outcome is not :rejected | :withdrawn { continue }
+    whole = current.entries[at].arrival.seen
+    last = last_imports.get(whole.name) else continue
+    if fates[last].replaced_by is not none or fates[last].undone_by is not none { continue }
+
+    Entry { file, arrival } = current.entries[last]
+    is_start = arrival.seen.digest != whole.digest
+      and @read_contents(whole.digest).starts_with(@read_contents(arrival.seen.digest))
+    if is_start { leftovers[at] = file }
+  }
+
+  leftovers
+}
+
 // Every change goes through here. It also finishes the publishing of one that was interrupted.
 pub fn Store.update<E>(self, change: fn(edit Ledger) fails E) -> Update {
   claim before Store.load(_) { io.lock returned _ }
@@ -92,7 +120,7 @@ pub fn Store.update<E>(self, change: fn(edit Ledger) fails E) -> Update {
     last Store.save(_, saved) returned _ and identical(saved.ledger, current)
   }
 
-  claim before Store.publish_receipt(_, current, at, fate) {
+  claim before Store.publish_receipt(_, current, at, fate, _) {
     (last Store.save(_, saved) returned _
         and identical(saved.ledger, current)
         and at == saved.receipt_count + Store.publish_receipt.calls.size)
@@ -115,11 +143,14 @@ pub fn Store.update<E>(self, change: fn(edit Ledger) fails E) -> Update {
   var after = copy before.ledger
   change(edit after)
   has_new_partners = before.has_new_partners or after.partners != before.ledger.partners
+  fates = after.fates()
+  leftovers = @find_leftovers(after, fates, before.receipt_count)
   update = Update {
     ledger: after,
-    fates: after.fates(),
+    fates,
     first_new: before.receipt_count,
     has_new_partners,
+    leftovers,
   }
 
   if after.has_same_records(before.ledger) and before.is_published and io.exists(@table_path()) {
@@ -132,7 +163,10 @@ pub fn Store.update<E>(self, change: fn(edit Ledger) fails E) -> Update {
 
   @save(Saved { ledger: after, receipt_count: before.receipt_count, has_new_partners })
   @publish_table(after)
-  for at in update.first_new..after.entries.size { @publish_receipt(after, at, update.fates[at]) }
+  for at in update.first_new..after.entries.size {
+    @publish_receipt(after, at, update.fates[at], update.leftovers.get(at))
+  }
+
   @save(Saved { ledger: after, receipt_count: after.entries.size, is_published: true })
   update
 }
@@ -260,7 +294,7 @@ fn Store.publish_table(self, current: Ledger) {
 }
 
 // The folders are made each time, since whoever sends the papers on may have moved them away.
-fn Store.publish_receipt(self, current: Ledger, at: Int, fate: Fate) {
+fn Store.publish_receipt(self, current: Ledger, at: Int, fate: Fate, leftover: Int?) {
   // The receipt is saved, and so is the list of any bad rows that were found.
   claim if succeeds {
     last Store.read_details returned found
@@ -271,6 +305,7 @@ fn Store.publish_receipt(self, current: Ledger, at: Int, fate: Fate) {
             current.entries[at].arrival,
             current.owner(current.entries[at].arrival),
             fate,
+            leftover,
             found,
           ).bytes)
       and (found.rejected.is_empty() or any io.save(_, listed, _) returned _ {
@@ -291,7 +326,7 @@ fn Store.publish_receipt(self, current: Ledger, at: Int, fate: Fate) {
   io.make_folders("{@top}/receipts")
   io.save(
     "{@top}/receipts/{receipts.receipt_name(number)}",
-    receipts.receipt(number, arrival, current.owner(arrival), fate, details),
+    receipts.receipt(number, arrival, current.owner(arrival), fate, leftover, details),
   )
 }
 

@@ -8,8 +8,8 @@ import ./ledger { Fate }
 // Partners choose the names, so one could otherwise forge a line or control the terminal.
 pub fn safe(name: Str) -> Text { printf.replace_control_chars(name) }
 
-pub fn entry_line(number: Int, arrival: Arrival, fate: Fate) -> Text {
-  "#{number} {safe(arrival.seen.name)}: {describe(arrival, fate)}"
+pub fn entry_line(number: Int, arrival: Arrival, fate: Fate, leftover: Int? = none) -> Text {
+  "#{number} {safe(arrival.seen.name)}: {describe(arrival, fate, leftover)}"
 }
 
 pub fn partners_line(partners: Set<Text>) -> Text {
@@ -32,7 +32,8 @@ pub fn skipped_line(skipped: Skipped, max_bytes: Int) -> Text {
   "{safe(skipped.name)}: {reason}"
 }
 
-pub fn describe(arrival: Arrival, fate: Fate) -> Text {
+// `leftover` is an imported file that's only the start of this one.
+pub fn describe(arrival: Arrival, fate: Fate, leftover: Int? = none) -> Text {
   var text = ""
   match fate.outcome {
     :imported(replaced) => {
@@ -54,6 +55,10 @@ pub fn describe(arrival: Arrival, fate: Fate) -> Text {
 
   if fate.replaced_by is some(file) { text.add("; later replaced by #{file}") }
   if fate.undone_by is some(receipt) { text.add("; later undone by #{receipt}") }
+  if leftover is some(file) {
+    text.add("; #{file} is only its start, and is still imported")
+  }
+
   text
 }
 
