@@ -1251,3 +1251,37 @@ test "an interrupted run's warning is in its receipt, and only a run prints it" 
     expect receipt(3)[3] == "Result:    {warned}"
   })
 }
+
+const with_semicolons = "[cora]\nseparator = semicolon"
+
+// Leaves cora/a.csv with one order (#1), canceled (#2), and then takes away cora's separator.
+fn cancel_and_lose_format() {
+  declare(with_semicolons)
+  for words in ["A1", ""] { _ = send("cora/a.csv", sheet(words).replace(",", ";")) }
+  declare("[cora]")
+}
+
+const no_order_id = "rejected, since the header has no order_id column"
+
+test "withdrawing a header that was rejected doesn't bring back a canceled order" with scenarios {
+  with_tool(() => {
+    cancel_and_lose_format()
+    expect send("cora/a.csv", header.replace(",", ";"))
+      == printed("#3 cora/a.csv: {no_order_id}", exit_code: 1)
+    expect withdrawal("3") == printed("#3 cora/a.csv: withdrawn")
+    expect table_words() == ""
+  })
+}
+
+test "a header that's sent again isn't withdrawn with the last, and its retry cancels the order"
+    with scenarios {
+  with_tool(() => {
+    cancel_and_lose_format()
+    _ = withdrawal("2")
+    expect send("cora/a.csv", header.replace(",", ";"))
+      == printed("#3 cora/a.csv: {no_order_id}", exit_code: 1)
+    declare(with_semicolons)
+    expect run_command(run) == printed("#4 cora/a.csv: imported 0 rows, replacing #1")
+    expect table_words() == ""
+  })
+}
