@@ -2,6 +2,7 @@
 import file_details
 import system { FakeDisk }
 import unix { FileControl, FileInfo }
+import ./formats { Separator }
 import ./standing { Entry }
 import ./wording
 
@@ -1089,4 +1090,42 @@ test "a start that's replaced under its other name is no leftover" {
   if is_replaced { site.upload(:b, :second) }
   site.write(:a, Contents.shorter.text() + "!\n")
   expect site.run().leftovers.values() == if is_replaced { [] } else { [1] }
+}
+
+// What a spreadsheet may write for a sheet with no orders. Each comma stands for the separator.
+table Blank  | before: Str    | after: Str {
+  plain      | ""             | "\n"
+  unended    | "\u{feff}"     | ""
+  spare_rows | ",,,,,\r\n"    | "\r\n,,,,,\r\n\r\n"
+  long_note  | "\"a\nnote\"," | "\n"
+}
+
+type Rows = absent | after_lf | after_cr
+
+// The folder's format when a file is sent.
+data Guess { separator: Separator, has_wrong_heading: Bool }
+
+test "whatever the formats, each new header is a new file, and rows that are sent again aren't" (
+  blank: Blank,
+  separator: Separator,
+  guesses: [Guess; 3],
+  rows: Rows,
+) {
+  site = Site("site", has_folders: true)
+  lines = match rows {
+    :absent => Contents.no_rows.text()
+    :after_lf => Contents.first.text()
+    :after_cr => Contents.first.text().replace("\n", "\r")
+  }
+
+  text = (blank.before + lines.trim_end() + blank.after).replace(",", "{Char(separator.byte)}")
+  for guess in guesses {
+    heading = if guess.has_wrong_heading { "Nr" } else { "order_id" }
+    site.declare("[a]\nseparator = {guess.separator.name}\norder_id = {heading}")
+    site.write(:a, text)
+    _ = site.run()
+  }
+
+  expect site.run().ledger.entries.map(entry => entry.file)
+    == if rows == :absent { [1, 2, 3] } else { [1, 1, 1] }
 }
