@@ -83,7 +83,8 @@
 - A whole file that an earlier version called a plain duplicate comes back when it's next touched.
 - A correction's bad row doesn't fall back on its predecessor's row. The receipt lists it as dropped.
 - A file with a header and no rows is never a duplicate, so it can always cancel its predecessor.
-  With a new modification time it's a new file, even if the last one was withdrawn.
+  With a new modification time it's a new file, even if the last one was withdrawn, and even if its
+  folder's format can't read it. Any one row of six or more cells, by any separator, is such a header.
 - A file with only bad rows is rejected, even at `--max-bad 100`.
 - A file is rejected as half uploaded if its last line has no line break, and has too few cells, an
   open quote, half a character, or a required last cell that's empty or only the start of a value.

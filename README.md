@@ -193,8 +193,8 @@ src/promises.stet). Contents are known by their SHA-256.
   and the mark comes off just if it's reported back as it once arrived. What a run saw is only tested.
 - An arrival counts as an earlier file, and is withdrawn with it, just if it has that file's contents,
   and also its name, or its inode and time while it isn't marked as gone. Any other is a copy, and
-  putting it right under its name leaves the original in force. If it passes with no rows, the name counts only with the
-  time. One with no rows that its format can't read is matched by the name alone (REVIEWS.md).
+  putting it right under its name leaves the original in force. For a header with no rows, the name
+  counts only with the time. Recognizing one that its format can't read is only tested.
 - Recording, withdrawing and restoring never change or remove an entry.
 - The files that are worked out for the receipts and `list` as imported with rows, and not replaced or
   undone, are exactly those in force. Putting that into words is only tested, and so is which receipt

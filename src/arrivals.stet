@@ -16,7 +16,8 @@ pub type Quality = counted(Counts) | unusable(Text)
 pub data Counts { good: Size, bad: Size }
 
 // `starts` has the digests of earlier files under this name that are this one cut short. `format`
-// is how it's read, whatever partners.ini says later.
+// is how it's read, whatever partners.ini says later. `is_bare_header` doesn't depend on the
+// format.
 pub data Arrival {
   seen: Sighting,
   received: Moment,
@@ -24,6 +25,7 @@ pub data Arrival {
   max_bad_percent: Percent,
   starts: List<Text> = [],
   format: Format = Format {},
+  is_bare_header: Bool = false,
 }
 
 // What an arrival is judged by.
@@ -62,7 +64,7 @@ pub fn Arrival.is_acceptable(self) -> Bool {
   i128(rows.bad) * 100 <= i128(rows.good + rows.bad) * @max_bad_percent
 }
 
-// Whether the file has a header and nothing else.
+// Whether its own format reads the file as a header and nothing else.
 pub fn Arrival.has_no_rows(self) -> Bool {
   claim result == (@quality is :counted(rows) and rows.good + rows.bad == 0)
 

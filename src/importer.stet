@@ -5,6 +5,7 @@ import tasks
 import ./arrivals { Arrival, Percent, Sighting, Terms, assess }
 import ./drop_folder { SizeLimit, Skipped, Survey }
 import ./ledger { Ledger }
+import ./orders
 import ./partners
 import ./store { Store, Update, is_start_of }
 
@@ -43,6 +44,7 @@ pub fn run(drop_path: Path, store_path: Path, policy: Policy) -> Run {
         and any drop_folder.read_settled(_, seen, _) returned contents {
           seen == arrival.seen
             and arrival.quality == assess(contents, arrival.format)
+            and arrival.is_bare_header == orders.is_bare_header(contents)
             and (every digest in arrival.starts { is_start_of(digest, contents) })
             and any Store.keep_contents(_, kept) returned _ { kept == contents }
         }
@@ -120,6 +122,7 @@ pub fn run(drop_path: Path, store_path: Path, policy: Policy) -> Run {
         quality: assess(contents, terms.format),
         max_bad_percent: terms.max_bad_percent,
         format: terms.format,
+        is_bare_header: orders.is_bare_header(contents),
         starts: target.find_starts(contents, possible_parts.get(seen.name)?.keys() else []),
       })
     }

@@ -361,7 +361,7 @@ spec fn is_numbered_well(before: [Entry], gone: Set<Int>, entry: Entry) -> Bool 
   if last_seen_as(before, seen) is some(put_back) { return entry.file == put_back.file }
 
   if last_with_name(before, seen.digest, seen.name) is some(sent)
-      and (not entry.arrival.has_no_rows()
+      and (not (entry.arrival.has_no_rows() or entry.arrival.is_bare_header)
         or sent.arrival.seen.stamp.modified == seen.stamp.modified) {
     return entry.file == sent.file
   }
@@ -448,7 +448,8 @@ fn KnownFiles.find(self, arrival: Arrival) -> Int? {
   sent = try @by_name.get((seen.digest, seen.name))
 
   // Files with no rows all look alike, so only its time tells one cancellation from the next.
-  if arrival.has_no_rows() and sent.modified != seen.stamp.modified { none } else { sent.file }
+  is_cancellation = arrival.has_no_rows() or arrival.is_bare_header
+  if is_cancellation and sent.modified != seen.stamp.modified { none } else { sent.file }
 }
 
 // Returns the numbers of the files that `reference`, a receipt's number or a name, could mean.

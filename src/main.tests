@@ -1285,3 +1285,47 @@ test "a header that's sent again isn't withdrawn with the last, and its retry ca
     expect table_words() == ""
   })
 }
+
+test "zeros, a leftover start and a header under a wrong format cost no orders in one store"
+    with scenarios {
+  with_tool(() => {
+    noted = header.replace("\n", ",note\n")
+      + "A1,Ann,pen,1,1.50,2027-01-05,rush\nA2,Bo,ink,2,4,2027-01-05,gi"
+    rest = "ft\nA3,Cy,pad,3,0.80,2027-01-05,none\n"
+    coras_header = header.replace(",", ";")
+    declare("{with_semicolons}\n[acme [uk]]\n")
+    write_file("drop/a.csv", noted + rest)
+    write_file("drop/b.csv", "{header}B1,Di,pen,1,1.50,2027-01-05\nB2,Ed,ink,1,4,2027-01-05\n")
+    expect send("cora/a.csv", "{coras_header}1;Eva;pen;2;1.50;2027-01-04\n") == printed(
+      "partners are now: acme [uk], cora\n#1 a.csv: imported 3 rows\n"
+        + "#2 b.csv: imported 2 rows\n#3 cora/a.csv: imported 1 row"
+    )
+
+    start = "{header}B1,Di,pen,900,1.50,2027-01-05\n"
+    write_file("drop/a.csv", noted + "\u{0}".repeat(rest.size))
+    write_file("drop/b.csv", start)
+    expect send("cora/a.csv", coras_header) == printed(
+      "#4 a.csv: {has_zero}\n#5 b.csv: imported 1 row, replacing #2\n"
+        + "#6 cora/a.csv: imported 0 rows, replacing #3",
+      exit_code: 1,
+    )
+
+    whole = "{start}B2,Ed,ink,0,4,2027-01-05\n"
+    warning = "; #5 is only its start, and is still imported"
+    declare("[cora]\n[acme [uk]]\n")
+    write_file("drop/a.csv", noted + rest)
+    write_file("drop/b.csv", whole)
+    expect send("cora/a.csv", coras_header) == printed(
+      "#7 a.csv: duplicate of #1\n"
+        + "#8 b.csv: rejected, since over 10% of its rows are bad (1 of 2){warning}\n"
+        + "#9 cora/a.csv: {no_order_id}",
+      exit_code: 1,
+    )
+
+    expect withdrawal("9") == printed("#9 cora/a.csv: withdrawn")
+    expect withdrawal("8") == printed("#8 b.csv: withdrawn")
+    expect send("b.csv", whole) == printed("#10 b.csv: withdrawn{warning}", exit_code: 1)
+    expect run_command(count)
+      == printed("acme [uk]: 0 orders\ncora: 0 orders\n(no partner): 4 orders")
+  })
+}

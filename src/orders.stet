@@ -1,7 +1,7 @@
 // Reads a partner's CSV file, and sorts its rows into valid orders and rejected rows.
 import time
 import unicode
-import ./formats { Column, DecimalMark, Format, is_same_heading }
+import ./formats { Column, DecimalMark, Format, Separator, is_same_heading }
 import ./layout { CellReader, Lines, Span }
 
 pub type Price = Decimal(2)
@@ -73,6 +73,21 @@ pub fn parse(contents: [u8], format: Format = Format {}, is_stored: Bool = false
   rows = layout.find_rows(lines, top.end, header.width, format, cells => header.is_order(cells))
   if not is_stored { header.check_file(lines, top, rows) }
   header.sort_rows(lines, rows)
+}
+
+// Whether some format could read the file as a header with no rows. A format can give the columns
+// any headings, so this only goes by how many cells there are.
+pub fn is_bare_header(contents: [u8]) -> Bool {
+  lines = layout.split_lines(contents)
+  Separator.all.any(separator => {
+    format = Format { separator }
+    top = layout.next_row(lines, 0, format) else return false
+    if layout.next_row(lines, top.end, format) is not none { return false }
+
+    own = lines[top.first..top.end].flat_map(line => line.split('\r').list())
+    layout.is_full(own.join(""), Column.all.size, format)
+      and not layout.may_be_several_rows(own, Column.all.size, format)
+  })
 }
 
 // Fails if the file may have more rows than can be counted.
