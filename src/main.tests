@@ -1286,8 +1286,7 @@ test "a header that's sent again isn't withdrawn with the last, and its retry ca
   })
 }
 
-test "zeros, a leftover start and a header under a wrong format cost no orders in one store"
-    with scenarios {
+test "zeros, a leftover start, a misread header and a stray comment cost no orders" with scenarios {
   with_tool(() => {
     noted = header.replace("\n", ",note\n")
       + "A1,Ann,pen,1,1.50,2027-01-05,rush\nA2,Bo,ink,2,4,2027-01-05,gi"
@@ -1325,6 +1324,13 @@ test "zeros, a leftover start and a header under a wrong format cost no orders i
     expect withdrawal("9") == printed("#9 cora/a.csv: withdrawn")
     expect withdrawal("8") == printed("#8 b.csv: withdrawn")
     expect send("b.csv", whole) == printed("#10 b.csv: withdrawn{warning}", exit_code: 1)
+
+    declare("[cora] # was [cora-ltd]\n[acme [uk]]\n")
+    expect send("c.csv", "{header}C1,Fay,pen,1,1.50,2027-01-06\n") == CommandResult {
+      exit_code: 2,
+      stderr: "dropimport: partners.ini line 1: expected [partner] or setting = value\n",
+    }
+
     expect run_command(count)
       == printed("acme [uk]: 0 orders\ncora: 0 orders\n(no partner): 4 orders")
   })
