@@ -24,6 +24,31 @@ test "a mistake in a section's line is reported with its number" {
     == "1: expected [partner] or setting = value"
 }
 
+// A partner's name, whose brackets are in pairs, and anything that might follow its section.
+table NamePiece | text: Str {
+  word          | " b"
+  marks         | "#="
+  pair          | "[]"
+  nest          | "[[é] x]"
+}
+
+type NamePieces = List<NamePiece> where it.size <= 3
+type TrailingChar = Char where it is '[' | ']' | '#' | '=' | ' ' | 'a'
+type Trailer = List<TrailingChar> where it.size <= 6
+
+test "a section declares just its name, and any text after it is a mistake" (
+  pieces: NamePieces,
+  trailer: Trailer,
+) {
+  name = "a" + pieces.map(piece => piece.text).join("")
+  after = trailer.map(char => "{char}").join("")
+  if after.is_blank() {
+    expect parse("[first]\n[{name}]{after}").keys() == ["first", name]
+  } else {
+    expect mistake_in("[first]\n[{name}]{after}") == "2: expected [partner] or setting = value"
+  }
+}
+
 test "each section has its own settings" {
   declared = parse(
     "[a]\nseparator=tab\n decimal = comma \ndates = MM/DD/YYYY\nsku = Item # = [x]\n[b]\n[c]\nseparator = pipe"
