@@ -127,6 +127,7 @@
 - In a partner's file, the commas and dates in these rules are its own separator and date form.
 - In partners.ini, only headings can be in any case. A comment may be indented, but can't follow a
   section or a value. The file is UTF-8, and may have a byte-order mark and CR LF endings.
+- A section ends at the `]` that matches its opening `[`, so `[acme [uk]]` is valid and `[acme [uk]` isn't.
 - Of two columns with the same heading, the later setting's line is reported.
 - A run goes by partners.ini as it is when the wait for `--settle` ends.
 - A change of format alone prints nothing. An interrupted run's `partners are now` is printed by the

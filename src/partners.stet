@@ -45,6 +45,8 @@ type Section { format: Format = Format {}, lines: Map<Text, Int> = Map() }
 
 data Setting { line: Int, name: Str, value: Str }
 
+const malformed = "expected [partner] or setting = value"
+
 // Returns the format of each partner that `text` declares, or fails with a Mistake.
 pub fn parse(text: Str) -> Map<Text, Format> {
   var sections = Map<Text, Section>(), current: Str? = none
@@ -52,7 +54,8 @@ pub fn parse(text: Str) -> Map<Text, Format> {
     (line, content) = (at + 1, unicode.trim(untrimmed))
     if content.is_empty() or content.starts_with("#") { continue }
 
-    if section_name(content) is some(name) {
+    if content.starts_with("[") {
+      name = section_name(content) else fail Mistake { line, reason: malformed }
       if name.is_empty() { fail Mistake { line, reason: "the section has no name" } }
       if name.has('/') {
         fail Mistake { line, reason: "a section's name can't have /" }
@@ -65,8 +68,7 @@ pub fn parse(text: Str) -> Map<Text, Format> {
       sections[name] = Section {}
       current = name
     } else {
-      (name, some(value)) = content.cut('=')
-        else fail Mistake { line, reason: "expected [partner] or setting = value" }
+      (name, some(value)) = content.cut('=') else fail Mistake { line, reason: malformed }
       partner = current else fail Mistake { line, reason: "a setting comes before any section" }
       sections[partner].set(Setting { line, name: unicode.trim(name), value: unicode.trim(value) })
     }
@@ -81,8 +83,17 @@ pub fn parse(text: Str) -> Map<Text, Format> {
   declared
 }
 
+// Returns none unless the line ends at the ] that matches its opening [.
 fn section_name(content: Str) -> Str? {
-  unicode.trim(try (try content.strip_prefix("[")).strip_suffix("]"))
+  name = try (try content.strip_prefix("[")).strip_suffix("]")
+  var depth = 0
+  for byte in name.bytes {
+    if byte == '[' { depth += 1 }
+    if byte == ']' { depth -= 1 }
+    if depth < 0 { return none }
+  }
+
+  if depth == 0 { unicode.trim(name) } else { none }
 }
 
 fn Section.set(edit self, setting: Setting) {

@@ -20,7 +20,7 @@ test "a mistake in a section's line is reported with its number" {
   expect mistake_in("[acme]\n\n# again\n[ acme ]") == "4: the section [acme] is repeated"
   expect mistake_in(each("[]", "[ ]")) == "1: the section has no name"
   expect mistake_in(each("[a/b]", "[acme/]")) == "1: a section's name can't have /"
-  expect mistake_in(each("acme", "[acme", "[acme] # ours", "; note"))
+  expect mistake_in(each("acme", "[acme", "[acme] # ours", "; note", "[acme [uk]", "[a] [b]"))
     == "1: expected [partner] or setting = value"
 }
 
