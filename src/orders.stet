@@ -84,9 +84,13 @@ pub fn is_bare_header(contents: [u8]) -> Bool {
     top = layout.next_row(lines, 0, format) else return false
     if layout.next_row(lines, top.end, format) is not none { return false }
 
-    own = lines[top.first..top.end].flat_map(line => line.split('\r').list())
-    layout.is_full(own.join(""), Column.all.size, format)
-      and not layout.may_be_several_rows(own, Column.all.size, format)
+    (own, width) = (lines[top.first..top.end], Column.all.size)
+    layout.is_full(own.join(""), width, format)
+      and not layout.may_be_several_rows(
+        own.flat_map(line => line.split('\r').list()),
+        width,
+        format,
+      )
   })
 }
 
