@@ -89,7 +89,7 @@
 - A file is rejected as half uploaded if its last line has no line break, and has too few cells, an
   open quote, half a character, or a required last cell that's empty or only the start of a value.
 - A zero byte is the reason that's given for a rejection, whatever else is wrong. A file with zeros
-  that an earlier version imported keeps its rows, and is a duplicate if it's sent again.
+  that an earlier version imported keeps its rows. Sent again, it's a duplicate, and undoes its parts.
 - A file is rejected if a quote in its header takes in rows, or if a line has several rows with
   only a CR between them.
 - A rejected file is judged again only when it's sent again, renamed or touched, or its format changes.

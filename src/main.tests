@@ -1108,6 +1108,10 @@ test "a file with zeros that an earlier version imported keeps its rows" with sc
     upload_and_run("a.csv", "B1")
     expect receipt(3).last() == "Dropped:   A"
     expect withdrawal("3").exit_code == 0 and table_words() == "A1@a.csv:2"
+
+    // It also outlasts a stall before its zeros.
+    upload_and_run("a.csv", "")
+    expect send("a.csv", padded) == printed("#5 a.csv: duplicate of #1, which is back in force")
   })
 }
 
