@@ -42,6 +42,8 @@ pub fn Ledger.owner(self, arrival: Arrival) -> Text? {
 
 // Whether the two make the same table and receipts. Which files are gone has no say in those.
 pub fn Ledger.has_same_records(self, other: Ledger) -> Bool {
+  claim result == (Ledger { ..self, gone: other.gone } == other)
+
   @entries == other.entries and @withdrawn == other.withdrawn and @partners == other.partners
 }
 
