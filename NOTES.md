@@ -106,11 +106,12 @@
   read it, the inode, time and size have to match. It doesn't see into a folder that's denied to it.
 - A file that was found gone stays so until it's back under a name that it had. Its copy is a copy even
   if a run has left it for later, and is picked up again if it's renamed to the file's own name.
-- A run that ends before it has saved its work has found nothing gone, and nor has an earlier version's.
+- A file isn't marked as gone by a run that ends before it saves its work, or by an earlier version.
 - A file over the size limit that was picked up before counts as changed if it's renamed or touched.
 - An upload that stalls while it's still within the size limit is picked up like any other part. It
   stays in force until the limit is raised for the whole file, or the part is withdrawn.
-- A withdrawn file stays withdrawn if it's renamed, or has rows and is sent again under its own name.
+- A withdrawn file stays withdrawn if it's renamed or put back, or has rows and is sent again under
+  its own name.
 - Receipts aren't rewritten later, and aren't written again if they're moved away. An interrupted
   command's are written by the next one, and say what's true by then.
 - Within a file, the first valid row with a key is kept, and later ones are bad rows.
@@ -127,7 +128,8 @@
 - In a partner's file, the commas and dates in these rules are its own separator and date form.
 - In partners.ini, only headings can be in any case. A comment may be indented, but can't follow a
   section or a value. The file is UTF-8, and may have a byte-order mark and CR LF endings.
-- A section ends at the `]` that matches its opening `[`, so `[acme [uk]]` is valid and `[acme [uk]` isn't.
+- A section ends at the `]` that matches its opening `[`. So `[acme [uk]]` is valid, and `[acme [uk]`
+  is a mistake.
 - Of two columns with the same heading, the later setting's line is reported.
 - A run goes by partners.ini as it is when the wait for `--settle` ends.
 - A change of format alone prints nothing. An interrupted run's `partners are now` is printed by the

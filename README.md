@@ -189,12 +189,14 @@ src/promises.stet). Contents are known by their SHA-256.
   that file's entries. Restoring puts them back in their place, and leaves other withdrawals alone.
 - A file in force has the format of the arrival that it was imported from, whatever arrives later.
   Changing the partners doesn't change which files are in force.
-- A file is marked as gone just if none of the files that a run saw has its contents, inode and time,
-  and the mark comes off just if it's reported back as it once arrived. What a run saw is only tested.
+- A file is marked as *gone* just if none of the files that a run saw has its contents, inode and time.
+  It stays so until a run sees it under a name that it had. Working out what a run saw, and that each
+  run does mark the files, are only tested.
 - An arrival counts as an earlier file, and is withdrawn with it, just if it has that file's contents,
-  and also its name, or its inode and time while it isn't marked as gone. Any other is a copy, and
-  putting it right under its name leaves the original in force. For a header with no rows, the name
-  counts only with the time. Recognizing one that its format can't read is only tested.
+  and also its name, or its inode and time while it isn't gone. For a header with no rows, the name
+  counts only with the time. Recognizing a header that its format can't read is only tested.
+- If a copy comes under a name that its original never had, and the next arrival corrects it, the
+  original stays in force. Longer histories of copies are only tested.
 - Recording, withdrawing and restoring never change or remove an entry.
 - The files that are worked out for the receipts and `list` as imported with rows, and not replaced or
   undone, are exactly those in force. Putting that into words is only tested, and so is which receipt
@@ -220,7 +222,8 @@ src/promises.stet). Contents are known by their SHA-256.
   A file that's taken for its part really is its start, byte for byte.
 - It's counted and recorded by the format that was read for its folder from partners.ini, unless it
   was put back just as it had been under that name, and isn't due for a retry. Then it keeps the
-  format that it last had there, though a copy that got its inode doesn't. The same goes for `--max-bad`.
+  format that it last had there, though a copy that got its inode doesn't. The same goes for
+  `--max-bad`.
 - What last arrived under a name is recorded again only if it's due for a retry, or didn't pass
   there and has since passed under another name, or a copy has its inode and time now.
 - No file over `--max-size` is loaded into memory from the drop folder, kept or recorded. One that was
