@@ -1,12 +1,12 @@
 # Notes
 
 ## Open questions about the spec
-- **Does a run see a file that has a hidden name?** We say no, since it passes over those, and uploads
-  are made under them. So a file that's hidden during a run, and then given a new name, is a copy.
-- **Are two hard links one file, if a run first sees them together, or one is put back with the other?**
-  We say yes, as before, though the previous run saw neither. They can't be copies of each other.
+None.
 
 ## Settled with the owner
+- A run doesn't see a file that has a hidden name. So a file that's hidden during a run, and then given
+  a new name, is a copy.
+- Two hard links are one file if a run first sees them together, or one is put back with the other.
 - Partners needn't mark an upload as complete. So one that stalls for longer than `--settle` looks
   complete if it stops between two rows, in a header that has its six columns, in a note just after a
   line break, or in a last cell that's valid so far, as the `1` of `12` is.
