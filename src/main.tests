@@ -1339,3 +1339,76 @@ test "zeros, a leftover start, a misread header and a stray comment cost no orde
       == printed("acme [uk]: 0 orders\ncora: 0 orders\n(no partner): 4 orders")
   })
 }
+
+// Returns rows with the keys A1, A2 and so on, if `letter` is A. The last has a quantity of 0.
+fn rows_with_bad_last(letter: Str, size: Size) -> Text {
+  numbered(1, size - 1).replace("O", letter) + "{letter}{size},Ann,pen,0,1.50,2027-01-05\n"
+}
+
+test "a copy stands in while its original is withdrawn, and is then put right beside it"
+    with scenarios {
+  with_tool(() => {
+    write_file("drop/a.csv", rows_with_bad_last("A", 10))
+    write_file("drop/b.csv", rows_with_bad_last("B", 9))
+    write_file("drop/c.csv", rows_with_bad_last("A", 10))
+    upload(".d.csv", "D1")
+    write_file("drop/notes.txt", "Orders for January\n")
+    ignored = "notes.txt: ignored, since its name doesn't end in .csv"
+    expect run_command(run) == printed(
+      "#1 a.csv: imported 9 rows, set aside 1\n"
+        + "#2 b.csv: rejected, since over 10% of its rows are bad (1 of 9)\n"
+        + "#3 c.csv: duplicate of #1\n{ignored}",
+      exit_code: 1,
+    )
+
+    expect withdrawal("a.csv")
+      == printed("#1 a.csv: withdrawn\n#3 c.csv: imported 9 rows, set aside 1")
+    expect run_command("restore 1 --store store")
+      == printed("#1 a.csv: imported 9 rows, set aside 1\n#3 c.csv: duplicate of #1")
+
+    write_file("drop/c.csv", "{header}A1,Ann,pen,5,1.50,2027-01-05\nC1,Ann,pen,1,1.50,2027-01-05\n")
+    expect run_command(run) == printed("#4 c.csv: imported 2 rows\n{ignored}")
+    expect withdrawal("c.csv") == CommandResult {
+      exit_code: 2,
+      stderr: "dropimport: \"c.csv\" could be any of the files [3, 4], so give a number\n",
+    }
+
+    expect run_command(count) == printed("(no partner): 10 orders")
+  })
+}
+
+test "stray quotes cost only their rows, but an empty file and rows behind a CR are rejected"
+    with scenarios {
+  with_tool(() => {
+    var quoted = header.replace("\n", ",note\n")
+    for number in 1..=20 {
+      note = if number == 5 { "\"rush" } else if number == 15 { "12\"" } else { "none" }
+      quoted.add("A{number},Ann,pen,1,1.50,2027-01-05,{note}\n")
+    }
+
+    write_file("drop/a.csv", quoted)
+    write_file(
+      "drop/b.csv",
+      "\u{feff}SKU,Note,Order_ID,order_date,unit_price,quantity,customer\r\n"
+        + "pen,\"two\r\nlines\",B1,2027-01-05,1.5,2,\"Ng, Zoë\"\r\n"
+        + ",,,,,,\r\nink,,B2,2027-01-06,4,1,Bo",
+    )
+    write_file("drop/c.csv", "\n")
+    write_file("drop/d.csv", "{header}D1,Ann,pen,1,1.50,2027-01-05\rD2,Ann,pen,1,1.50,2027-01-05\n")
+    expect run_command(run) == printed(
+      "#1 a.csv: imported 18 rows, set aside 2\n"
+        + "#2 b.csv: imported 2 rows\n"
+        + "#3 c.csv: rejected, since the file is empty\n"
+        + "#4 d.csv: rejected, since line 2 has several rows, with only a CR between them",
+      exit_code: 1,
+    )
+  })
+}
+
+test "a folder that has only a partners.ini isn't taken for an empty store" with scenarios {
+  with_tool(() => {
+    declare("[acme]\n")
+    expect run_command(list)
+      == CommandResult { exit_code: 2, stderr: "dropimport: \"store\" has no ledger.json\n" }
+  })
+}
