@@ -1,5 +1,5 @@
 // The record of every arrival. What's in force is never stored. It's worked out from this record.
-part proofs/ledger
+part ledger/identity, ledger/news, proofs/ledger
 
 import json { Json }
 import system { FileTime }
@@ -47,255 +47,6 @@ pub fn Ledger.has_same_records(self, other: Ledger) -> Bool {
   @entries == other.entries and @withdrawn == other.withdrawn and @partners == other.partners
 }
 
-// A file is followed through renames by its contents and stamp, until a run finds it gone. After
-// that, a copy may get the same stamp.
-spec fn last_followed(entries: [Entry], gone: Set<Int>, digest: Text, stamp: Stamp) -> Entry? {
-  claim if result is some(entry) { entries.has(entry) and rules.digest_of(entry) == digest }
-
-  last = entries.last() else return none
-  is_same = rules.digest_of(last) == digest and last.arrival.seen.stamp == stamp
-  if is_same and not gone.has(entries.size - 1) { return last }
-  last_followed(rules.without_last(entries), gone, digest, stamp)
-}
-
-spec fn Ledger.followed_as(self, seen: Sighting) -> Int? {
-  last_followed(@entries, @gone, seen.digest, seen.stamp)?.file
-}
-
-// The numbers of the files that are followed, by their digests and stamps.
-type Followed { files: Map<(Text, Stamp), Int> = Map() }
-
-fn Followed.add(edit self, entry: Entry) {
-  @files[(entry.arrival.seen.digest, entry.arrival.seen.stamp)] = entry.file
-}
-
-fn Followed.find(self, seen: Sighting) -> Int? { @files.get((seen.digest, seen.stamp)) }
-
-// Whether this entry's file is gone, and a copy has its stamp now.
-fn Followed.has_copy_of(self, entry: Entry) -> Bool {
-  @find(entry.arrival.seen) is some(file) and file != entry.file
-}
-
-fn Ledger.followed(self) -> Followed {
-  claim result.lists(@entries, @gone)
-
-  var followed = Followed {}
-  for at, entry in @entries {
-    invariant followed.lists(@entries[..at], @gone)
-
-    if not @gone.has(at) { followed.add(entry) }
-  }
-
-  followed
-}
-
-// Returns the sightings that aren't of a file that's followed. They're new, or copies, or put back.
-pub fn Ledger.unfollowed(self, sightings: [Sighting]) -> List<Sighting> {
-  claim result == sightings.filter(seen => @followed_as(seen) is none)
-
-  followed = @followed()
-  sightings.filter(seen => followed.find(seen) is none)
-}
-
-spec fn is_missing(entry: Entry, present: [Sighting]) -> Bool {
-  every seen in present {
-    seen.digest != rules.digest_of(entry) or seen.stamp != entry.arrival.seen.stamp
-  }
-}
-
-// Marks the entries before position `end` whose files aren't in `present` under any name. A mark
-// stays even if the stamp is seen again, since that may be a copy which is still being uploaded.
-pub fn Ledger.mark_gone(edit self, present: [Sighting], end: Size) {
-  claim @has_same_records(old self)
-  claim every at, entry in @entries {
-    @gone.has(at) == ((old @gone).has(at) or (at < end and is_missing(entry, present)))
-  }
-
-  found = Set.of(present.map(seen => (seen.digest, seen.stamp)))
-  for at, entry in @entries {
-    invariant every other, earlier in @entries {
-      @gone.has(other)
-        == ((old @gone).has(other) or (other < min(at, end) and is_missing(earlier, present)))
-    }
-
-    if at >= end or @gone.has(at) { continue }
-    if not found.has((entry.arrival.seen.digest, entry.arrival.seen.stamp)) { _ = @gone.add(at) }
-  }
-}
-
-// Follows those files again that are just as they once arrived, under the same name.
-pub fn Ledger.mark_back(edit self, sightings: Set<Sighting>) {
-  claim @has_same_records(old self)
-  claim every at, entry in @entries {
-    @gone.has(at) == ((old @gone).has(at) and not sightings.has(entry.arrival.seen))
-  }
-
-  for at, entry in @entries {
-    if sightings.has(entry.arrival.seen) { _ = @gone.swap_remove(at) }
-  }
-}
-
-spec fn last_called(entries: [Entry], name: Text) -> Int? {
-  entries.find_last_where(entry => rules.name_of(entry) == name)
-}
-
-spec fn last_passed(entries: [Entry], file: Int) -> Int? {
-  entries.find_last_where(entry => entry.file == file and entry.arrival.is_acceptable())
-}
-
-pub spec fn Ledger.is_recorded(self, seen: Sighting) -> Bool {
-  at = last_called(@entries, seen.name) else return false
-  Entry { file, arrival } = @entries[at]
-  arrival.seen == seen
-    and (arrival.is_acceptable() or (last_passed(@entries, file) else at) <= at)
-    and (@followed_as(seen) else file) == file
-}
-
-// Returns the sightings that differ from what last arrived under their names. A file that was
-// rejected under its name, and has passed under another since, is news too: it's been renamed back.
-// So is a copy that got its original's stamp, and has now been given its name.
-pub fn Ledger.unrecorded(self, sightings: [Sighting]) -> List<Sighting> {
-  claim result == sightings.filter(seen => not @is_recorded(seen))
-
-  var latest = Map<Text, Int>(), passed = Map<Int, Int>()
-  for at, entry in @entries {
-    invariant every name: Text { latest.get(name) == last_called(@entries[..at], name) }
-    invariant every file: Int { passed.get(file) == last_passed(@entries[..at], file) }
-
-    latest[entry.arrival.seen.name] = at
-    if entry.arrival.is_acceptable() { passed[entry.file] = at }
-  }
-
-  followed = @followed()
-  sightings.filter(seen => {
-    at = latest.get(seen.name) else return true
-    Entry { file, arrival } = @entries[at]
-    has_passed_since = passed.get(file) is some(later) and later > at
-    arrival.seen != seen
-      or (has_passed_since and not arrival.is_acceptable())
-      or followed.has_copy_of(@entries[at])
-  })
-}
-
-// Returns what these names would have to hold for a run to find nothing new under them.
-pub fn Ledger.recorded_under(self, names: Set<Text>) -> List<Sighting> {
-  var latest = Map<Text, Sighting>()
-  for entry in @entries {
-    seen = entry.arrival.seen
-    if names.has(seen.name) { latest[seen.name] = seen }
-  }
-
-  for seen in @unrecorded(latest.values()) { _ = latest.swap_remove(seen.name) }
-  latest.values()
-}
-
-spec fn last_judged(entries: [Entry], seen: Sighting) -> Int? {
-  entries.find_last_where(entry => entry.arrival.seen == seen)
-}
-
-spec fn Ledger.is_outdated(self, judged: Entry, format: Format) -> Bool {
-  not judged.arrival.is_acceptable()
-    and not judged.arrival.format.has_same_settings(format)
-    and every entry in @entries {
-      entry.file != judged.file or not rules.has_rows_to_import(entry)
-    }
-}
-
-// Whether `seen` should be retried, if its folder has this format.
-pub spec fn Ledger.is_due(self, seen: Sighting, format: Format) -> Bool {
-  last_judged(@entries, seen) is some(at) and @is_outdated(@entries[at], format)
-}
-
-// A file that's reported as rejected is due under any other format, unless its rows have passed.
-pub proof fn no_rejected_file_is_forgotten(
-  ledger: Ledger,
-  seen: Sighting,
-  at: Int,
-  format: Format,
-) {
-  require last_judged(ledger.entries, seen) == at, ledger.outcome_at(at) is :rejected
-  require not ledger.entries[at].arrival.format.has_same_settings(format)
-  claim ledger.is_due(seen, format) or any entry in ledger.entries {
-    entry.file == ledger.entries[at].file and rules.has_rows_to_import(entry)
-  }
-}
-
-// Once a format has judged a file, it isn't due under those settings until others have judged it.
-pub proof fn a_format_is_tried_once(ledger: Ledger, at: Int, format: Format) {
-  require 0 <= at < ledger.entries.size
-  require every later in at..ledger.entries.size {
-    ledger.entries[later].arrival.seen != ledger.entries[at].arrival.seen
-      or ledger.entries[later].arrival.format.has_same_settings(format)
-  }
-
-  claim not ledger.is_due(ledger.entries[at].arrival.seen, format)
-}
-
-// Returns the sightings that were unacceptable when they were last judged, by another format than
-// their folder has now. It ignores withdrawals, and whether a copy was called a duplicate, or
-// withdrawing a file would leave a trace.
-pub fn Ledger.retries(self, declared: Map<Text, Format>) -> Set<Sighting> {
-  claim every seen: Sighting {
-    result.has(seen) == @is_due(seen, partners.format_for(declared, seen.name))
-  }
-
-  var passed = Set<Int>()
-  for done, entry in @entries {
-    invariant every file: Int {
-      passed.has(file) == any earlier in @entries[..done] {
-        earlier.file == file and rules.has_rows_to_import(earlier)
-      }
-    }
-
-    if entry.arrival.is_acceptable() and not entry.arrival.has_no_rows() {
-      _ = passed.add(entry.file)
-    }
-  }
-
-  var due = Set<Sighting>()
-  for done, entry in @entries {
-    invariant every seen: Sighting {
-      due.has(seen)
-        == (last_judged(@entries[..done], seen) is some(at)
-          and @is_outdated(@entries[at], partners.format_for(declared, seen.name)))
-    }
-
-    Entry { file, arrival } = entry
-    is_due = not arrival.is_acceptable()
-      and not passed.has(file)
-      and not arrival.format.has_same_settings(partners.format_for(declared, arrival.seen.name))
-    if is_due { _ = due.add(arrival.seen) } else { _ = due.swap_remove(arrival.seen) }
-  }
-
-  due
-}
-
-// Returns the limit of bad rows and the format that each sighting was last judged by. A copy that
-// got its original's stamp doesn't inherit them.
-pub fn Ledger.terms(self) -> Map<Sighting, Terms> {
-  claim every seen: Sighting { result.get(seen) == @last_terms(@entries, seen) }
-
-  followed = @followed()
-  var judged = Map<Sighting, Terms>()
-  for at, entry in @entries {
-    invariant every seen: Sighting { judged.get(seen) == @last_terms(@entries[..at], seen) }
-
-    if followed.has_copy_of(entry) {
-      _ = judged.swap_remove(entry.arrival.seen)
-    } else {
-      judged[entry.arrival.seen] = entry.arrival.terms()
-    }
-  }
-
-  judged
-}
-
-spec fn Ledger.last_terms(self, entries: [Entry], seen: Sighting) -> Terms? {
-  Entry { file, arrival } = entries[try last_judged(entries, seen)]
-  if (@followed_as(seen) else file) != file { return none }
-  Terms { max_bad_percent: arrival.max_bad_percent, format: arrival.format }
-}
-
 // Returns the arrival that an imported file's rows came from. Its first may have been rejected
 // under another format.
 pub fn Ledger.imported_arrival(self, file: Int) -> read Arrival {
@@ -335,123 +86,6 @@ pub fn Ledger.last_imports(self, fates: [Fate]) -> Map<Text, Int> {
   }
 
   latest
-}
-
-spec fn last_seen_as(entries: [Entry], seen: Sighting) -> Entry? {
-  claim if result is some(entry) { entries.has(entry) and entry.arrival.seen == seen }
-
-  last = entries.last() else return none
-  if last.arrival.seen == seen { last } else { last_seen_as(rules.without_last(entries), seen) }
-}
-
-spec fn last_with_name(entries: [Entry], digest: Text, name: Text) -> Entry? {
-  claim if result is some(entry) { entries.has(entry) and rules.digest_of(entry) == digest }
-
-  last = entries.last() else return none
-  if rules.digest_of(last) == digest and rules.name_of(last) == name { return last }
-  last_with_name(rules.without_last(entries), digest, name)
-}
-
-// An entry continues a file that was renamed, or else one that was put back, or else one that was
-// sent again, or else is a new one.
-spec fn is_numbered_well(before: [Entry], gone: Set<Int>, entry: Entry) -> Bool {
-  seen = entry.arrival.seen
-  if last_followed(before, gone, seen.digest, seen.stamp) is some(renamed) {
-    return entry.file == renamed.file
-  }
-
-  if last_seen_as(before, seen) is some(put_back) { return entry.file == put_back.file }
-
-  if last_with_name(before, seen.digest, seen.name) is some(sent)
-      and (not (entry.arrival.has_no_rows() or entry.arrival.is_bare_header)
-        or sent.arrival.seen.stamp.modified == seen.stamp.modified) {
-    return entry.file == sent.file
-  }
-
-  entry.file == before.size + 1
-}
-
-pub spec fn numbers_match_contents(entries: [Entry]) -> Bool {
-  every at, entry in entries {
-    1 <= entry.file <= at + 1 and rules.digest_of(entries[entry.file - 1]) == rules.digest_of(entry)
-  }
-}
-
-// Returns the first entry that doesn't have the number of a file with its contents.
-pub fn Ledger.find_misnumbered(self) -> Int? {
-  claim (result is none) == numbers_match_contents(@entries)
-
-  for at, entry in @entries {
-    is_right = 1 <= entry.file <= at + 1
-      and @entries[entry.file - 1].arrival.seen.digest == entry.arrival.seen.digest
-    if not is_right { return at }
-  }
-
-  none
-}
-
-pub fn Ledger.record(edit self, new_arrivals: [Arrival]) {
-  claim @entries.map(entry => entry.arrival)
-    == (old @entries).map(entry => entry.arrival) + new_arrivals
-  claim identical(@withdrawn, old @withdrawn) and identical(@gone, old @gone)
-  claim every at in (old @entries).size..@entries.size {
-    is_numbered_well(@entries[..at], @gone, @entries[at])
-  }
-
-  // So withdrawing one file can't take out other contents.
-  claim if numbers_match_contents(old @entries) { numbers_match_contents(@entries) }
-
-  spec earlier = @entries
-  var known = KnownFiles {}
-  for at, entry in @entries {
-    invariant known.lists(@entries[..at], @gone)
-
-    known.add(entry, @gone.has(at))
-  }
-
-  for done, arrival in new_arrivals {
-    invariant known.lists(@entries, @gone)
-    invariant earlier.is_prefix_of(@entries)
-    invariant if numbers_match_contents(earlier) { numbers_match_contents(@entries) }
-    invariant @entries.map(entry => entry.arrival)
-      == earlier.map(entry => entry.arrival) + new_arrivals[..done]
-    invariant every at in earlier.size..@entries.size {
-      is_numbered_well(@entries[..at], @gone, @entries[at])
-    }
-
-    entry = Entry { file: known.find(arrival) else (@entries.size + 1), arrival }
-    known.add(entry, @gone.has(@entries.size))
-    @entries.push(entry)
-  }
-}
-
-// Two arrivals are the same file if they have the same contents, and also the same name (it was put
-// back or sent again), or the same stamp while it's followed (it was renamed). Any other with those
-// contents is a copy.
-type KnownFiles {
-  followed: Followed = Followed {},
-  by_sighting: Map<Sighting, Int> = Map(),
-  by_name: Map<(Text, Text), Upload> = Map(),
-}
-
-data Upload { file: Int, modified: FileTime }
-
-fn KnownFiles.add(edit self, entry: Entry, is_gone: Bool) {
-  (file, seen) = (entry.file, entry.arrival.seen)
-  if not is_gone { @followed.add(entry) }
-  @by_sighting[seen] = file
-  @by_name[(seen.digest, seen.name)] = Upload { file, modified: seen.stamp.modified }
-}
-
-fn KnownFiles.find(self, arrival: Arrival) -> Int? {
-  seen = arrival.seen
-  if @followed.find(seen) is some(file) { return file }
-  if @by_sighting.get(seen) is some(file) { return file }
-  sent = try @by_name.get((seen.digest, seen.name))
-
-  // Files with no rows all look alike, so only its time tells one cancellation from the next.
-  is_cancellation = arrival.has_no_rows() or arrival.is_bare_header
-  if is_cancellation and sent.modified != seen.stamp.modified { none } else { sent.file }
 }
 
 // Returns the numbers of the files that `reference`, a receipt's number or a name, could mean.
