@@ -18,11 +18,9 @@ spec fn Ledger.followed_as(self, seen: Sighting) -> Int? {
   last_followed(@entries, @gone, seen.digest, seen.stamp)?.file
 }
 
-spec fn last_seen_as(entries: [Entry], seen: Sighting) -> Entry? {
-  claim if result is some(entry) { entries.has(entry) and entry.arrival.seen == seen }
-
-  last = entries.last() else return none
-  if last.arrival.seen == seen { last } else { last_seen_as(rules.without_last(entries), seen) }
+// The position of the last entry that has this very name, contents and stamp.
+spec fn last_seen_as(entries: [Entry], seen: Sighting) -> Int? {
+  entries.find_last_where(entry => entry.arrival.seen == seen)
 }
 
 spec fn last_with_name(entries: [Entry], digest: Text, name: Text) -> Entry? {
@@ -41,7 +39,7 @@ spec fn is_numbered_well(before: [Entry], gone: Set<Int>, entry: Entry) -> Bool 
     return entry.file == renamed.file
   }
 
-  if last_seen_as(before, seen) is some(put_back) { return entry.file == put_back.file }
+  if last_seen_as(before, seen) is some(put_back) { return entry.file == before[put_back].file }
 
   if last_with_name(before, seen.digest, seen.name) is some(sent)
       and (not (entry.arrival.has_no_rows() or entry.arrival.is_bare_header)

@@ -55,10 +55,6 @@ pub fn Ledger.recorded_under(self, names: Set<Text>) -> List<Sighting> {
   latest.values()
 }
 
-spec fn last_judged(entries: [Entry], seen: Sighting) -> Int? {
-  entries.find_last_where(entry => entry.arrival.seen == seen)
-}
-
 spec fn Ledger.is_outdated(self, judged: Entry, format: Format) -> Bool {
   not judged.arrival.is_acceptable()
     and not judged.arrival.format.has_same_settings(format)
@@ -69,7 +65,7 @@ spec fn Ledger.is_outdated(self, judged: Entry, format: Format) -> Bool {
 
 // Whether `seen` should be retried, if its folder has this format.
 pub spec fn Ledger.is_due(self, seen: Sighting, format: Format) -> Bool {
-  last_judged(@entries, seen) is some(at) and @is_outdated(@entries[at], format)
+  last_seen_as(@entries, seen) is some(at) and @is_outdated(@entries[at], format)
 }
 
 // A file that's reported as rejected is due under any other format, unless its rows have passed.
@@ -79,7 +75,7 @@ pub proof fn no_rejected_file_is_forgotten(
   at: Int,
   format: Format,
 ) {
-  require last_judged(ledger.entries, seen) == at, ledger.outcome_at(at) is :rejected
+  require last_seen_as(ledger.entries, seen) == at, ledger.outcome_at(at) is :rejected
   require not ledger.entries[at].arrival.format.has_same_settings(format)
   claim ledger.is_due(seen, format) or any entry in ledger.entries {
     entry.file == ledger.entries[at].file and rules.has_rows_to_import(entry)
@@ -122,7 +118,7 @@ pub fn Ledger.retries(self, declared: Map<Text, Format>) -> Set<Sighting> {
   for done, entry in @entries {
     invariant every seen: Sighting {
       due.has(seen)
-        == (last_judged(@entries[..done], seen) is some(at)
+        == (last_seen_as(@entries[..done], seen) is some(at)
           and @is_outdated(@entries[at], partners.format_for(declared, seen.name)))
     }
 
@@ -157,7 +153,7 @@ pub fn Ledger.terms(self) -> Map<Sighting, Terms> {
 }
 
 spec fn Ledger.last_terms(self, entries: [Entry], seen: Sighting) -> Terms? {
-  Entry { file, arrival } = entries[try last_judged(entries, seen)]
+  Entry { file, arrival } = entries[try last_seen_as(entries, seen)]
   if (@followed_as(seen) else file) != file { return none }
   Terms { max_bad_percent: arrival.max_bad_percent, format: arrival.format }
 }

@@ -9,7 +9,9 @@ spec fn Followed.lists(self, entries: [Entry], gone: Set<Int>) -> Bool {
 
 spec fn KnownFiles.lists(self, entries: [Entry], gone: Set<Int>) -> Bool {
   @followed.lists(entries, gone)
-    and (every seen: Sighting { @by_sighting.get(seen) == last_seen_as(entries, seen)?.file })
+    and (every seen: Sighting {
+      @by_sighting.get(seen) == last_seen_as(entries, seen).map(at => entries[at].file)
+    })
     and every key: (Text, Text) {
       @by_name.get(key) == last_with_name(entries, key.0, key.1)
         .map(entry => Upload { file: entry.file, modified: entry.arrival.seen.stamp.modified })
