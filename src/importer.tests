@@ -3,6 +3,7 @@ import file_details
 import system { FakeDisk }
 import unix { FileControl, FileInfo }
 import ./formats { Separator }
+import ./numbers { FileNumber }
 import ./standing { Entry }
 import ./wording
 
@@ -964,7 +965,7 @@ fn Site.perform(self, sequel: Sequel) {
 }
 
 // Returns the number of the file that was picked up last.
-fn Site.last_file(self) -> Int? { @run().ledger.entries.last()?.file }
+fn Site.last_file(self) -> FileNumber? { @run().ledger.entries.last()?.file }
 
 test "a file that a run saw under any name, and left, can still be renamed" {
   site = Site("site")
@@ -998,7 +999,7 @@ test "a file is gone if it's hidden, or if other contents have its inode and tim
 
   Fs.files["site/drop/{name}"] = Contents.first.text().into_bytes()
   io.rename("site/drop/{name}", site.path(:b))
-  expect site.last_file() == receipt_count + 1
+  expect site.last_file() == FileNumber(receipt_count + 1)
 }
 
 test "a file that's put back under its own name is no news, and can be renamed again" {

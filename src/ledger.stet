@@ -5,17 +5,17 @@ import json { Json }
 import system { FileTime }
 import ./arrivals { Arrival, Sighting, Stamp, Terms }
 import ./formats { Format }
+import ./numbers { FileNumber, Position, ReceiptNumber }
 import ./partners
 import ./rules
 import ./standing { Entry, Import, Outcome, Standing }
 
-// Entry n, counting from 1, has receipt n. A file's number is that of its first receipt.
 // A withdrawn file's entries stay, so that it isn't picked up again from the drop folder.
 pub type Ledger {
   pub readonly entries: List<Entry> = [],
-  pub readonly withdrawn: Set<Int> = Set(),
+  pub readonly withdrawn: Set<FileNumber> = Set(),
   pub readonly partners: Set<Text> = Set(),  // as of the last run
-  pub readonly gone: Set<Int> = Set(),       // the positions of entries whose files left the folder
+  pub readonly gone: Set<Position> = Set(),  // the entries whose files a run has found gone
 }
   // No entry is ever changed or removed, so a receipt's number always means the same arrival.
   claim every method { (old @entries).is_prefix_of(@entries) }
@@ -63,10 +63,10 @@ pub fn Ledger.possible_parts(self, sightings: [Sighting]) -> Map<Text, Set<Text>
 }
 
 // Returns, by name, the position of the last entry that `fates` has as imported under it.
-pub fn Ledger.last_imports(self, fates: [Fate]) -> Map<Text, Int> {
+pub fn Ledger.last_imports(self, fates: [Fate]) -> Map<Text, Position> {
   require fates.size == @entries.size
 
-  var latest = Map<Text, Int>()
+  var latest = Map<Text, Position>()
   for at, entry in @entries {
     if fates[at].outcome is :imported(_) { latest[entry.arrival.seen.name] = at }
   }

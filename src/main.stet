@@ -13,6 +13,7 @@ import ./drop_folder { SizeLimit }
 import ./importer { Policy }
 import ./ledger { Fate, Ledger }
 import ./master
+import ./numbers { FileNumber, ReceiptNumber }
 import ./store { Store, Update }
 import ./wording
 
@@ -59,7 +60,7 @@ fn Report.add_new_entries(edit self, update: Update, shows_leftovers: Bool) {
   for at in update.first_new..update.fates.size {
     (arrival, fate) = (update.ledger.entries[at].arrival, update.fates[at])
     leftover = if shows_leftovers { update.leftovers.get(at) } else { none }
-    @lines.push(wording.entry_line(at + 1, arrival, fate, leftover))
+    @lines.push(wording.entry_line(ReceiptNumber.at(at), arrival, fate, leftover))
     if fate.outcome is :rejected or leftover is not none { @needs_attention = true }
   }
 }
@@ -88,7 +89,7 @@ fn list_entries(store_path: Path) -> Report {
   current = Store.open(store_path).read_ledger()
   var report = Report {}
   for at, fate in current.fates() {
-    report.lines.push(wording.entry_line(at + 1, current.entries[at].arrival, fate))
+    report.lines.push(wording.entry_line(ReceiptNumber.at(at), current.entries[at].arrival, fate))
   }
 
   report
@@ -107,7 +108,7 @@ fn count_orders(store_path: Path) -> Report {
   report
 }
 
-fn find_file(current: Ledger, reference: Str) -> Int {
+fn find_file(current: Ledger, reference: Str) -> FileNumber {
   match current.find_files(reference) {
     [] => fail error.other("no file or receipt is called {reference}")
     [file] => file
@@ -117,8 +118,8 @@ fn find_file(current: Ledger, reference: Str) -> Int {
 
 // Applies `change` to one file. Reports the file's entries, and every other whose fate has changed
 // because of it.
-fn change_file(store_path: Path, reference: Str, change: fn(edit Ledger, Int)) -> Report {
-  var file = 0, earlier_fates = List<Fate>()
+fn change_file(store_path: Path, reference: Str, change: fn(edit Ledger, FileNumber)) -> Report {
+  var file = FileNumber(0), earlier_fates = List<Fate>()
   update = Store.open(store_path).update((edit current) => {
     file = find_file(current, reference)
     earlier_fates = current.fates()
@@ -129,7 +130,7 @@ fn change_file(store_path: Path, reference: Str, change: fn(edit Ledger, Int)) -
   report.add_new_partners(update)
   for at, entry in update.ledger.entries[..update.first_new] {
     if entry.file == file or update.fates[at] != earlier_fates[at] {
-      report.lines.push(wording.entry_line(at + 1, entry.arrival, update.fates[at]))
+      report.lines.push(wording.entry_line(ReceiptNumber.at(at), entry.arrival, update.fates[at]))
     }
   }
 

@@ -3,14 +3,15 @@ import csv
 import ./arrivals { Arrival }
 import ./formats { Format }
 import ./ledger { Fate }
+import ./numbers { FileNumber, ReceiptNumber }
 import ./orders { Order, RejectedRow }
 import ./wording
 
 // What had to be read from the files' contents. `dropped` is for a correction.
 pub data Details { rejected: List<RejectedRow> = [], dropped: List<Text> = [] }
 
-pub fn receipt_name(number: Int) -> Text { "{number.zero_pad(6)}.txt" }
-pub fn rejected_name(number: Int) -> Text { "{number.zero_pad(6)}.csv" }
+pub fn receipt_name(number: ReceiptNumber) -> Text { "{Int(number).zero_pad(6)}.txt" }
+pub fn rejected_name(number: ReceiptNumber) -> Text { "{Int(number).zero_pad(6)}.csv" }
 
 // Returns the keys that a correction no longer has a valid row for.
 pub fn dropped_keys(predecessor: [Order], correction: [Order]) -> List<Text> {
@@ -19,11 +20,11 @@ pub fn dropped_keys(predecessor: [Order], correction: [Order]) -> List<Text> {
 }
 
 pub fn receipt(
-  number: Int,
+  number: ReceiptNumber,
   arrival: Arrival,
   partner: Text?,
   fate: Fate,
-  leftover: Int?,
+  leftover: FileNumber?,
   details: Details,
 ) -> Text {
   var text = ""

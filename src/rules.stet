@@ -3,6 +3,7 @@
 part promises, proofs/rules, proofs/stalls
 
 import ./master { Origin }
+import ./numbers { FileNumber }
 import ./standing { Correction, Entry, Import, Outcome, Standing, Version }
 
 pub spec fn digest_of(entry: Entry) -> Text { entry.arrival.seen.digest }
@@ -123,7 +124,7 @@ pub spec fn corrections(history: [Entry], digest: Text) -> [Correction] {
   }
 }
 
-pub spec fn replaced_by(history: [Entry], digest: Text) -> Int? {
+pub spec fn replaced_by(history: [Entry], digest: Text) -> FileNumber? {
   corrections(history, digest).first()?.file
 }
 

@@ -2,32 +2,33 @@
 import ./arrivals { Arrival, Sighting }
 import ./formats { Format }
 import ./master { Origin }
+import ./numbers { FileNumber }
 
-// `file` numbers a file. It's the same after a rename, or a second upload under the same name.
-pub data Entry { file: Int, arrival: Arrival }
+// An arrival, and which file it was found to be.
+pub data Entry { file: FileNumber, arrival: Arrival }
 
 // Contents that were imported. They're in force unless a correction has displaced them, or they
 // were part of an upload that has finished since. A renamed file can have a correction under each
 // of its names, and undoing one mustn't cancel another.
 pub data Import {
-  file: Int,
+  file: FileNumber,
   name: Text,
   format: Format,
   corrections: List<Correction> = [],  // oldest first
   is_undone: Bool = false,
 }
 
-pub data Correction { file: Int, name: Text }
+pub data Correction { file: FileNumber, name: Text }
 
 // Contents that were imported under a name, and those that the name stood for until then.
 pub data Version { digest: Text, predecessor: Text? }
 
 pub type Outcome =
-  | imported(replaced: Int?)
+  | imported(replaced: FileNumber?)
   // `kept` is another file that this name stood for, and that stays in force.
-  | duplicate(original: Int, kept: Int?)
+  | duplicate(original: FileNumber, kept: FileNumber?)
   // A duplicate that undid its parts. It's back in force, unless it's replaced under another name.
-  | finished(original: Int, replaced_by: Int?)
+  | finished(original: FileNumber, replaced_by: FileNumber?)
   | rejected
   | withdrawn  // A Standing never receives such an entry.
 
@@ -38,7 +39,7 @@ pub type Standing {
 }
 
 pub fn Import.is_in_force(self) -> Bool { @corrections.is_empty() and not @is_undone }
-pub fn Import.replaced_by(self) -> Int? { @corrections.first()?.file }
+pub fn Import.replaced_by(self) -> FileNumber? { @corrections.first()?.file }
 
 pub fn Standing.new() -> Standing { Standing {} }
 
@@ -235,7 +236,7 @@ fn Standing.is_unused(self, name: Str) -> Bool {
 }
 
 // Returns the file that this name stands for, if it's in force.
-fn Standing.file_called(self, name: Str) -> Int? {
+fn Standing.file_called(self, name: Str) -> FileNumber? {
   claim result
     == if @current.get(name) is some(digest) and @is_in_force(digest) {
       some(@imports[digest].file)

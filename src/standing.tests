@@ -2,7 +2,7 @@ import ./helpers { arrival }
 
 fn Standing.send(
   edit self,
-  file: Int,
+  file: FileNumber,
   name: Str,
   digest: Str,
   good: Size = 1,

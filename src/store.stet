@@ -8,6 +8,7 @@ import ./drop_folder { digest_of }
 import ./formats { Format }
 import ./ledger { Fate, Ledger, numbers_match_contents }
 import ./master { Origin, Row }
+import ./numbers { FileNumber, Position, ReceiptNumber }
 import ./orders { Order, Sheet }
 import ./partners
 import ./receipts { Details }
@@ -31,7 +32,7 @@ pub data Update {
   fates: List<Fate>,
   first_new: Size,
   has_new_partners: Bool,
-  leftovers: Map<Int, Int>,  // by a new entry's position, the imported file that's only its start
+  leftovers: Map<Position, FileNumber>,  // the imported file that's only a new entry's start
 }
 
 pub fn Store.create(top: Path) -> Store {
@@ -90,8 +91,13 @@ pub fn Store.find_starts(self, contents: [u8], digests: [Text]) -> List<Text> {
 
 // A stalled upload's part stays if the whole file is then rejected or withdrawn, since it may be a
 // real correction that cut off bad rows. This finds those, for the entries from `first` on.
-fn Store.find_leftovers(self, current: Ledger, fates: [Fate], first: Size) -> Map<Int, Int> {
-  var leftovers = Map<Int, Int>()
+fn Store.find_leftovers(
+  self,
+  current: Ledger,
+  fates: [Fate],
+  first: Size,
+) -> Map<Position, FileNumber> {
+  var leftovers = Map<Position, FileNumber>()
   if first == fates.size { return leftovers }
 
   last_imports = current.last_imports(fates)
@@ -294,14 +300,14 @@ fn Store.publish_table(self, current: Ledger) {
 }
 
 // The folders are made each time, since whoever sends the papers on may have moved them away.
-fn Store.publish_receipt(self, current: Ledger, at: Int, fate: Fate, leftover: Int?) {
+fn Store.publish_receipt(self, current: Ledger, at: Position, fate: Fate, leftover: FileNumber?) {
   // The receipt is saved, and so is the list of any bad rows that were found.
   claim if succeeds {
     last Store.read_details returned found
       and (last io.save(_, written, _) returned _
         and written
           == receipts.receipt(
-            at + 1,
+            ReceiptNumber.at(at),
             current.entries[at].arrival,
             current.owner(current.entries[at].arrival),
             fate,
@@ -313,7 +319,7 @@ fn Store.publish_receipt(self, current: Ledger, at: Int, fate: Fate, leftover: I
       })
   }
 
-  (number, arrival) = (at + 1, current.entries[at].arrival)
+  (number, arrival) = (ReceiptNumber.at(at), current.entries[at].arrival)
   details = @read_details(current, at, fate)
   if not details.rejected.is_empty() {
     io.make_folders("{@top}/rejected")
@@ -330,7 +336,7 @@ fn Store.publish_receipt(self, current: Ledger, at: Int, fate: Fate, leftover: I
   )
 }
 
-fn Store.read_details(self, current: Ledger, at: Int, fate: Fate) -> Details {
+fn Store.read_details(self, current: Ledger, at: Position, fate: Fate) -> Details {
   Entry { file, arrival } = current.entries[at]
 
   // After an interrupted run, a file can be withdrawn before its first receipt is written. It may
@@ -339,7 +345,8 @@ fn Store.read_details(self, current: Ledger, at: Int, fate: Fate) -> Details {
   is_repeat = match fate.outcome {
     :duplicate(original, _) | :finished(original, _) =>
       file == original or arrival.format == current.imported_arrival(original).format
-    :withdrawn => file != at + 1 and arrival.format == current.entries[file - 1].arrival.format
+    :withdrawn => file.first_position() != at
+      and arrival.format == current.entries[file.first_position()].arrival.format
     :imported(_) | :rejected => false
   }
 

@@ -4,11 +4,17 @@ import ./arrivals { Arrival }
 import ./drop_folder { Skipped }
 import ./formats { Format }
 import ./ledger { Fate }
+import ./numbers { FileNumber, ReceiptNumber }
 
 // Partners choose the names, so one could otherwise forge a line or control the terminal.
 pub fn safe(name: Str) -> Text { printf.replace_control_chars(name) }
 
-pub fn entry_line(number: Int, arrival: Arrival, fate: Fate, leftover: Int? = none) -> Text {
+pub fn entry_line(
+  number: ReceiptNumber,
+  arrival: Arrival,
+  fate: Fate,
+  leftover: FileNumber? = none,
+) -> Text {
   "#{number} {safe(arrival.seen.name)}: {describe(arrival, fate, leftover)}"
 }
 
@@ -33,7 +39,7 @@ pub fn skipped_line(skipped: Skipped, max_bytes: Int) -> Text {
 }
 
 // `leftover` is an imported file that's only the start of this one.
-pub fn describe(arrival: Arrival, fate: Fate, leftover: Int? = none) -> Text {
+pub fn describe(arrival: Arrival, fate: Fate, leftover: FileNumber? = none) -> Text {
   var text = ""
   match fate.outcome {
     :imported(replaced) => {

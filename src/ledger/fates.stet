@@ -4,10 +4,14 @@ part of ledger
 
 // What has become of an entry. `replaced_by` is the correction that later displaced its rows, and
 // `undone_by` is the receipt that showed it to be only part of an upload.
-pub data Fate { outcome: Outcome, replaced_by: Int? = none, undone_by: Int? = none }
+pub data Fate {
+  outcome: Outcome,
+  replaced_by: FileNumber? = none,
+  undone_by: ReceiptNumber? = none,
+}
 
 // The entries before position `end` that aren't withdrawn.
-pub spec fn Ledger.history(self, end: Int) -> [Entry] {
+pub spec fn Ledger.history(self, end: Position) -> [Entry] {
   @entries.first_items(end).filter(entry => not @withdrawn.has(entry.file))
 }
 
@@ -96,20 +100,20 @@ pub fn Ledger.fates(self) -> List<Fate> {
 
 // Follows a Standing's versions by their entries' positions, which it doesn't know.
 type Undoings {
-  versions: Map<Text, List<Int>> = Map(),  // by name
-  receipts: Map<Int, Int> = Map(),         // the receipt that undid each part
-  last_parts: Set<Int> = Set(),
+  versions: Map<Text, List<Position>> = Map(),     // by name
+  receipts: Map<Position, ReceiptNumber> = Map(),  // the receipt that undid each part
+  last_parts: Set<Position> = Set(),
 }
 
-fn Undoings.add(edit self, at: Int, name: Str, outcome: Outcome, part_count: Size) {
+fn Undoings.add(edit self, at: Position, name: Str, outcome: Outcome, part_count: Size) {
   edit versions = @versions.get_or_insert(name, [])
   if outcome is :imported(_) { versions.push(at) }
   parts = versions.split_off(versions.size - part_count)
-  for position in parts { @receipts[position] = at + 1 }
+  for position in parts { @receipts[position] = ReceiptNumber.at(at) }
   if parts.last() is some(last) { _ = @last_parts.add(last) }
 }
 
-fn Undoings.fate_of(self, at: Int, outcome: Outcome, known: read Import?) -> Fate {
+fn Undoings.fate_of(self, at: Position, outcome: Outcome, known: read Import?) -> Fate {
   if outcome is not :imported(_) { return Fate { outcome } }
   replaced_by = known?.replaced_by()
 
@@ -123,15 +127,15 @@ fn Undoings.fate_of(self, at: Int, outcome: Outcome, known: read Import?) -> Fat
   Fate { outcome, replaced_by, undone_by: if is_undone { @receipts[at] } else { none } }
 }
 
-spec fn Ledger.outcome_at(self, at: Int) -> Outcome {
+spec fn Ledger.outcome_at(self, at: Position) -> Outcome {
   entry = @entries.get(at) else return :withdrawn
   if @withdrawn.has(entry.file) { :withdrawn } else { rules.outcome(@history(at), entry) }
 }
 
 // Returns the arrival that an imported file's rows came from. Its first may have been rejected
 // under another format.
-pub fn Ledger.imported_arrival(self, file: Int) -> read Arrival {
-  for entry in @entries[file - 1..] {
+pub fn Ledger.imported_arrival(self, file: FileNumber) -> read Arrival {
+  for entry in @entries[file.first_position()..] {
     if entry.file == file and entry.arrival.is_acceptable() { return entry.arrival }
   }
 

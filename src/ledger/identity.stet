@@ -5,7 +5,7 @@ part of ledger
 
 // A file is followed through renames by its contents and stamp, until a run finds it gone. After
 // that, a copy may get the same stamp.
-spec fn last_followed(entries: [Entry], gone: Set<Int>, digest: Text, stamp: Stamp) -> Entry? {
+spec fn last_followed(entries: [Entry], gone: Set<Position>, digest: Text, stamp: Stamp) -> Entry? {
   claim if result is some(entry) { entries.has(entry) and rules.digest_of(entry) == digest }
 
   last = entries.last() else return none
@@ -14,12 +14,12 @@ spec fn last_followed(entries: [Entry], gone: Set<Int>, digest: Text, stamp: Sta
   last_followed(rules.without_last(entries), gone, digest, stamp)
 }
 
-spec fn Ledger.followed_as(self, seen: Sighting) -> Int? {
+spec fn Ledger.followed_as(self, seen: Sighting) -> FileNumber? {
   last_followed(@entries, @gone, seen.digest, seen.stamp)?.file
 }
 
 // The position of the last entry that has this very name, contents and stamp.
-spec fn last_seen_as(entries: [Entry], seen: Sighting) -> Int? {
+spec fn last_seen_as(entries: [Entry], seen: Sighting) -> Position? {
   entries.find_last_where(entry => entry.arrival.seen == seen)
 }
 
@@ -33,7 +33,7 @@ spec fn last_with_name(entries: [Entry], digest: Text, name: Text) -> Entry? {
 
 // An entry continues a file that was renamed, or else one that was put back, or else one that was
 // sent again, or else is a new one.
-spec fn is_numbered_well(before: [Entry], gone: Set<Int>, entry: Entry) -> Bool {
+spec fn is_numbered_well(before: [Entry], gone: Set<Position>, entry: Entry) -> Bool {
   seen = entry.arrival.seen
   if last_followed(before, gone, seen.digest, seen.stamp) is some(renamed) {
     return entry.file == renamed.file
@@ -47,7 +47,7 @@ spec fn is_numbered_well(before: [Entry], gone: Set<Int>, entry: Entry) -> Bool 
     return entry.file == sent.file
   }
 
-  entry.file == before.size + 1
+  Int(entry.file) == before.size + 1
 }
 
 pub fn Ledger.record(edit self, new_arrivals: [Arrival]) {
@@ -79,7 +79,7 @@ pub fn Ledger.record(edit self, new_arrivals: [Arrival]) {
       is_numbered_well(@entries[..at], @gone, @entries[at])
     }
 
-    entry = Entry { file: known.find(arrival) else (@entries.size + 1), arrival }
+    entry = Entry { file: known.find(arrival) else FileNumber.first_at(@entries.size), arrival }
     known.add(entry, @gone.has(@entries.size))
     @entries.push(entry)
   }
@@ -87,11 +87,11 @@ pub fn Ledger.record(edit self, new_arrivals: [Arrival]) {
 
 type KnownFiles {
   followed: Followed = Followed {},
-  by_sighting: Map<Sighting, Int> = Map(),
+  by_sighting: Map<Sighting, FileNumber> = Map(),
   by_name: Map<(Text, Text), Upload> = Map(),
 }
 
-data Upload { file: Int, modified: FileTime }
+data Upload { file: FileNumber, modified: FileTime }
 
 fn KnownFiles.add(edit self, entry: Entry, is_gone: Bool) {
   (file, seen) = (entry.file, entry.arrival.seen)
@@ -100,7 +100,7 @@ fn KnownFiles.add(edit self, entry: Entry, is_gone: Bool) {
   @by_name[(seen.digest, seen.name)] = Upload { file, modified: seen.stamp.modified }
 }
 
-fn KnownFiles.find(self, arrival: Arrival) -> Int? {
+fn KnownFiles.find(self, arrival: Arrival) -> FileNumber? {
   seen = arrival.seen
   if @followed.find(seen) is some(file) { return file }
   if @by_sighting.get(seen) is some(file) { return file }
@@ -112,13 +112,13 @@ fn KnownFiles.find(self, arrival: Arrival) -> Int? {
 }
 
 // The numbers of the files that are followed, by their digests and stamps.
-type Followed { files: Map<(Text, Stamp), Int> = Map() }
+type Followed { files: Map<(Text, Stamp), FileNumber> = Map() }
 
 fn Followed.add(edit self, entry: Entry) {
   @files[(entry.arrival.seen.digest, entry.arrival.seen.stamp)] = entry.file
 }
 
-fn Followed.find(self, seen: Sighting) -> Int? { @files.get((seen.digest, seen.stamp)) }
+fn Followed.find(self, seen: Sighting) -> FileNumber? { @files.get((seen.digest, seen.stamp)) }
 
 // Whether this entry's file is gone, and a copy has its stamp now.
 fn Followed.has_copy_of(self, entry: Entry) -> Bool {
@@ -186,17 +186,18 @@ pub fn Ledger.mark_back(edit self, sightings: Set<Sighting>) {
 
 pub spec fn numbers_match_contents(entries: [Entry]) -> Bool {
   every at, entry in entries {
-    1 <= entry.file <= at + 1 and rules.digest_of(entries[entry.file - 1]) == rules.digest_of(entry)
+    1 <= Int(entry.file) <= at + 1
+      and rules.digest_of(entries[Int(entry.file) - 1]) == rules.digest_of(entry)
   }
 }
 
 // Returns the first entry that doesn't have the number of a file with its contents.
-pub fn Ledger.find_misnumbered(self) -> Int? {
+pub fn Ledger.find_misnumbered(self) -> Position? {
   claim (result is none) == numbers_match_contents(@entries)
 
   for at, entry in @entries {
-    is_right = 1 <= entry.file <= at + 1
-      and @entries[entry.file - 1].arrival.seen.digest == entry.arrival.seen.digest
+    is_right = 1 <= entry.file <= FileNumber.first_at(at)
+      and @entries[entry.file.first_position()].arrival.seen.digest == entry.arrival.seen.digest
     if not is_right { return at }
   }
 

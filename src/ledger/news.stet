@@ -1,11 +1,11 @@
 // Decides what a run has to pick up, because it's news or is due for a retry, and by what terms.
 part of ledger
 
-spec fn last_called(entries: [Entry], name: Text) -> Int? {
+spec fn last_called(entries: [Entry], name: Text) -> Position? {
   entries.find_last_where(entry => rules.name_of(entry) == name)
 }
 
-spec fn last_passed(entries: [Entry], file: Int) -> Int? {
+spec fn last_passed(entries: [Entry], file: FileNumber) -> Position? {
   entries.find_last_where(entry => entry.file == file and entry.arrival.is_acceptable())
 }
 
@@ -23,10 +23,10 @@ pub spec fn Ledger.is_recorded(self, seen: Sighting) -> Bool {
 pub fn Ledger.unrecorded(self, sightings: [Sighting]) -> List<Sighting> {
   claim result == sightings.filter(seen => not @is_recorded(seen))
 
-  var latest = Map<Text, Int>(), passed = Map<Int, Int>()
+  var latest = Map<Text, Position>(), passed = Map<FileNumber, Position>()
   for at, entry in @entries {
     invariant every name: Text { latest.get(name) == last_called(@entries[..at], name) }
-    invariant every file: Int { passed.get(file) == last_passed(@entries[..at], file) }
+    invariant every file: FileNumber { passed.get(file) == last_passed(@entries[..at], file) }
 
     latest[entry.arrival.seen.name] = at
     if entry.arrival.is_acceptable() { passed[entry.file] = at }
@@ -72,7 +72,7 @@ pub spec fn Ledger.is_due(self, seen: Sighting, format: Format) -> Bool {
 pub proof fn no_rejected_file_is_forgotten(
   ledger: Ledger,
   seen: Sighting,
-  at: Int,
+  at: Position,
   format: Format,
 ) {
   require last_seen_as(ledger.entries, seen) == at, ledger.outcome_at(at) is :rejected
@@ -83,7 +83,7 @@ pub proof fn no_rejected_file_is_forgotten(
 }
 
 // Once a format has judged a file, it isn't due under those settings until others have judged it.
-pub proof fn a_format_is_tried_once(ledger: Ledger, at: Int, format: Format) {
+pub proof fn a_format_is_tried_once(ledger: Ledger, at: Position, format: Format) {
   require 0 <= at < ledger.entries.size
   require every later in at..ledger.entries.size {
     ledger.entries[later].arrival.seen != ledger.entries[at].arrival.seen
@@ -101,9 +101,9 @@ pub fn Ledger.retries(self, declared: Map<Text, Format>) -> Set<Sighting> {
     result.has(seen) == @is_due(seen, partners.format_for(declared, seen.name))
   }
 
-  var passed = Set<Int>()
+  var passed = Set<FileNumber>()
   for done, entry in @entries {
-    invariant every file: Int {
+    invariant every file: FileNumber {
       passed.has(file) == any earlier in @entries[..done] {
         earlier.file == file and rules.has_rows_to_import(earlier)
       }

@@ -1,13 +1,13 @@
 // Lemmas for the ledger's claims.
 part of ledger
 
-spec fn Followed.lists(self, entries: [Entry], gone: Set<Int>) -> Bool {
+spec fn Followed.lists(self, entries: [Entry], gone: Set<Position>) -> Bool {
   every key: (Text, Stamp) {
     @files.get(key) == last_followed(entries, gone, key.0, key.1)?.file
   }
 }
 
-spec fn KnownFiles.lists(self, entries: [Entry], gone: Set<Int>) -> Bool {
+spec fn KnownFiles.lists(self, entries: [Entry], gone: Set<Position>) -> Bool {
   @followed.lists(entries, gone)
     and (every seen: Sighting {
       @by_sighting.get(seen) == last_seen_as(entries, seen).map(at => entries[at].file)
@@ -18,8 +18,13 @@ spec fn KnownFiles.lists(self, entries: [Entry], gone: Set<Int>) -> Bool {
     }
 }
 
-proof fn filter_in_two_steps(entries: [Entry], file: Int, earlier: Set<Int>, now: Set<Int>) {
-  require every other: Int { now.has(other) == (other == file or earlier.has(other)) }
+proof fn filter_in_two_steps(
+  entries: [Entry],
+  file: FileNumber,
+  earlier: Set<FileNumber>,
+  now: Set<FileNumber>,
+) {
+  require every other: FileNumber { now.has(other) == (other == file or earlier.has(other)) }
   claim identical(
     entries.filter(entry => not now.has(entry.file)),
     entries.filter(entry => entry.file != file).filter(entry => not earlier.has(entry.file)),
@@ -30,7 +35,7 @@ proof fn filter_in_two_steps(entries: [Entry], file: Int, earlier: Set<Int>, now
   }
 }
 
-proof fn history_grows(ledger: Ledger, at: Int) {
+proof fn history_grows(ledger: Ledger, at: Position) {
   require 0 <= at < ledger.entries.size
   claim identical(
     ledger.history(at + 1),
@@ -42,7 +47,7 @@ proof fn history_grows(ledger: Ledger, at: Int) {
   )
 }
 
-spec fn Ledger.is_told_right(self, at: Int, fate: Fate) -> Bool {
+spec fn Ledger.is_told_right(self, at: Position, fate: Fate) -> Bool {
   entry = @entries.get(at) else return false
   (whole, digest) = (@history(@entries.size), rules.digest_of(entry))
   fate.outcome == @outcome_at(at)
@@ -56,14 +61,14 @@ spec fn Ledger.is_told_right(self, at: Int, fate: Fate) -> Bool {
     }
 }
 
-proof fn imported_has_original(ledger: Ledger, at: Int, end: Int) {
+proof fn imported_has_original(ledger: Ledger, at: Position, end: Position) {
   require 0 <= at < end <= ledger.entries.size
   claim if ledger.outcome_at(at) is :imported(_) and not ledger.entries[at].arrival.has_no_rows() {
     rules.original(ledger.history(end), rules.digest_of(ledger.entries[at])) is not none
   }
 }
 
-proof fn reported_in_force(ledger: Ledger, fates: [Fate], end: Int) {
+proof fn reported_in_force(ledger: Ledger, fates: [Fate], end: Position) {
   spec whole = ledger.history(ledger.entries.size)
 
   require 0 <= end <= ledger.entries.size, fates.size == ledger.entries.size
