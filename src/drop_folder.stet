@@ -12,24 +12,15 @@ pub type SizeLimit = Int where it >= 1, "must be at least 1"
 
 // Why a file wasn't picked up in this run. The next run looks at it again.
 pub type Reason = changing | not_csv | oversized | unreadable(FsError)
-pub data Skipped { name: Text, reason: Reason }
 
-// What's known of a skipped file without reading it.
-pub data Glimpse { name: Text, stamp: Stamp, size: Int }
+// A file that's left. It has a glimpse if a survey could look it up.
+pub data Skipped { name: Text, reason: Reason, glimpse: Glimpse? = none }
+
+// What's known of a file without reading it.
+pub data Glimpse { stamp: Stamp, size: Int }
 
 // `files` are oldest first, which is the order that they arrive in.
-pub data Survey {
-  files: List<Sighting> = [],
-  skipped: List<Skipped> = [],
-  glimpses: List<Glimpse> = [],
-}
-
-fn Survey.add_skipped(edit self, skipped: Skipped, stat: io.Stat?) {
-  @skipped.push(skipped)
-  if stat is some(known) {
-    @glimpses.push(Glimpse { name: skipped.name, stamp: stamp_of(known), size: known.size })
-  }
-}
+pub data Survey { files: List<Sighting> = [], skipped: List<Skipped> = [] }
 
 pub fn digest_of(contents: [u8]) -> Text { codec.hex(sha256.sha256(contents)) }
 
@@ -47,20 +38,22 @@ pub fn survey(folder: io.Folder, max_bytes: SizeLimit) -> Survey {
 
   var found = Survey {}, unvisited = visible_names(folder, "")
   while unvisited.pop() is some(name) {
-    var stat: io.Stat? = none
+    var glimpse: Glimpse? = none
     {
       if name.size > max_path_bytes { fail folder.error(name, :invalid) }
 
       stat = folder.stat(name)
+      glimpse = stat.map(known => Glimpse { stamp: stamp_of(known), size: known.size })
       if stat?.kind == :folder {
         unvisited.append(visible_names(folder, name))
       } else if name.lower_ascii().ends_with(".csv") {
         found.files.push(sight(folder, name, max_bytes))
       } else {
-        found.add_skipped(Skipped { name, reason: :not_csv }, stat)
+        found.skipped.push(Skipped { name, reason: :not_csv, glimpse })
       }
     } catch error {
-      found.add_skipped(skip(name, error), stat)
+      reason = reason_to_skip(error) else fail error
+      found.skipped.push(Skipped { name, reason, glimpse })
     }
   }
 
@@ -99,7 +92,8 @@ pub fn read_settled(folder: io.Folder, seen: Sighting, max_bytes: SizeLimit) -> 
 
     contents
   } catch error {
-    fail skip(seen.name, error)
+    reason = reason_to_skip(error) else fail error
+    fail Skipped { name: seen.name, reason }
   }
 }
 
@@ -110,7 +104,7 @@ pub fn is_unchanged(folder: io.Folder, seen: Sighting, size: Int) -> Bool {
     stat = folder.stat(seen.name) else return false
     stat.size == size and stamp_of(stat) == seen.stamp and sight(folder, seen.name, size) == seen
   } catch error {
-    _ = skip(seen.name, error)  // This passes on an error that should end the run.
+    if ends_the_run(error) { fail error }
     false
   }
 }
@@ -118,7 +112,7 @@ pub fn is_unchanged(folder: io.Folder, seen: Sighting, size: Int) -> Bool {
 // Whether a file still has the name and the stamp that it was seen with.
 pub fn is_still_there(folder: io.Folder, seen: Sighting) -> Bool {
   stat = folder.stat(seen.name) catch error {
-    _ = skip(seen.name, error)  // This passes on an error that should end the run.
+    if ends_the_run(error) { fail error }
     return false
   }
 
@@ -148,15 +142,15 @@ fn visible_names(folder: io.Folder, below: Str) -> List<Text> {
     .map(name => if below.is_empty() { name } else { "{below}/{name}" })
 }
 
-// What one partner can cause mustn't hold up the others. Any other error, such as a failing disk,
-// is passed on to end the run, so that it can't change the order in which files arrive.
-fn skip(name: Str, error: io.Error) -> Skipped {
-  reason: Reason = match error.reason {
+// What one partner can cause mustn't hold up the others, so it's only a reason to skip a file.
+fn reason_to_skip(error: io.Error) -> Reason? {
+  match error.reason {
     :changed | :missing | :is_folder | :not_folder => :changing
     :too_large => :oversized
     :denied | :link | :not_file | :invalid | :busy => :unreadable(error.reason)
-    else => fail error
+    else => none
   }
-
-  Skipped { name, reason }
 }
+
+// Any other error, such as a failing disk, mustn't change the order in which files arrive.
+fn ends_the_run(error: io.Error) -> Bool { reason_to_skip(error) is none }

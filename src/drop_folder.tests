@@ -21,10 +21,9 @@ test "order files are listed oldest first, and others are passed over" {
   found = survey(io.Folder.open_to_read("drop"), no_limit)
   expect found.files.map(seen => seen.name) == ["z.csv", "acme/a.CSV"]
   expect found.files[0].digest == digest_of("text")
-  expect found.skipped == [
-    Skipped { name: "b.csv.part", reason: :not_csv },
-    Skipped { name: "link.csv", reason: :unreadable(:link) },
-  ]
+  expect found.skipped.map(file => (file.name, file.reason))
+    == [("b.csv.part", :not_csv), ("link.csv", :unreadable(:link))]
+  expect found.skipped[0].glimpse?.size == 4
 }
 
 test "files with the same time are listed by the bytes in their paths, and then by name" {

@@ -135,12 +135,12 @@ pub fn run(drop_path: Path, store_path: Path, policy: Policy) -> Run {
 
 // Returns what a survey saw. A file that it didn't read is known by its stamp and size.
 fn find_present(survey: Survey, target: Store, ledger: Ledger) -> List<Sighting> {
-  glimpses = survey.glimpses.group_by(file => file.stamp)
+  unread = survey.skipped.group_by(file => file.glimpse?.stamp)
   var present = copy survey.files
   for entry in ledger.entries {
     seen = entry.arrival.seen
-    for file in glimpses.get(seen.stamp) else continue {
-      if target.contents_size(seen.digest) == file.size {
+    for file in unread.get(some(seen.stamp)) else continue {
+      if target.contents_size(seen.digest) == file.glimpse?.size {
         present.push(Sighting { ..seen, name: file.name })
       }
     }
