@@ -8,7 +8,8 @@ import ./formats { Format }
 import ./ledger { Ledger }
 import ./orders
 import ./partners
-import ./store { Store, Update, is_start_of }
+import ./starts { is_start_of }
+import ./store { Store, Update }
 
 pub data Policy { settle: Duration, max_bad_percent: Percent, max_bytes: SizeLimit }
 
@@ -204,7 +205,7 @@ fn Importer.pick_up(
   }
 
   earlier_terms = current.terms()
-  possible_parts = current.possible_parts(files)
+  possible_parts = starts.possible_parts(current, files)
   var settled = List<Arrival>(), skipped = List<Skipped>()
   for seen in files {
     invariant every arrival in settled { was_read_and_kept(arrival) }

@@ -42,34 +42,3 @@ pub fn Ledger.has_same_records(self, other: Ledger) -> Bool {
 
   @entries == other.entries and @withdrawn == other.withdrawn and @partners == other.partners
 }
-
-// Returns, by name, the digests of the files that may be parts of these sightings: the acceptable
-// ones that have had the name since the same rows first arrived. Withdrawn files are included,
-// since they may be restored.
-pub fn Ledger.possible_parts(self, sightings: [Sighting]) -> Map<Text, Set<Text>> {
-  wholes = Map.of(sightings, seen => (seen.name, seen.digest))
-  var arrived = Set<Text>(), found = Map<Text, Set<Text>>()
-  for entry in @entries {
-    Sighting { name, digest, .. } = entry.arrival.seen
-    if not entry.arrival.is_acceptable() { continue }
-    if wholes.get(name) is some(whole) and arrived.has(whole) and digest != whole {
-      _ = found.get_or_insert(name, Set()).add(digest)
-    }
-
-    if not entry.arrival.has_no_rows() { _ = arrived.add(digest) }
-  }
-
-  found
-}
-
-// Returns, by name, the position of the last entry that `fates` has as imported under it.
-pub fn Ledger.last_imports(self, fates: [Fate]) -> Map<Text, Position> {
-  require fates.size == @entries.size
-
-  var latest = Map<Text, Position>()
-  for at, entry in @entries {
-    if fates[at].outcome is :imported(_) { latest[entry.arrival.seen.name] = at }
-  }
-
-  latest
-}

@@ -13,6 +13,7 @@ import ./orders { Order, Sheet }
 import ./partners
 import ./receipts { Details }
 import ./standing { Entry }
+import ./starts { is_start_of }
 
 pub type Store { top: Path }
 
@@ -70,50 +71,23 @@ pub fn Store.keep_contents(self, contents: [u8]) {
 
 pub fn Store.contents_size(self, digest: Str) -> Int? { io.stat(@contents_path(digest))?.size }
 
-pub spec fn is_start_of(digest: Text, contents: [u8]) -> Bool {
-  any size in 0..=contents.size { digest_of(contents[..size]) == digest }
-}
-
 // Returns those of the stored files `digests` that `contents` start with.
 pub fn Store.find_starts(self, contents: [u8], digests: [Text]) -> List<Text> {
   claim if succeeds {
     every digest in result { is_start_of(digest, contents) }
   }
 
-  var starts = List<Text>()
+  var found = List<Text>()
   for digest in digests {
     stored = @read_contents(digest)
-    if contents.starts_with(stored) { starts.push(digest) }
+    if contents.starts_with(stored) { found.push(digest) }
   }
 
-  starts
+  found
 }
 
-// A stalled upload's part stays if the whole file is then rejected or withdrawn, since it may be a
-// real correction that cut off bad rows. This finds those, for the entries from `first` on.
-fn Store.find_leftovers(
-  self,
-  current: Ledger,
-  fates: [Fate],
-  first: Size,
-) -> Map<Position, FileNumber> {
-  var leftovers = Map<Position, FileNumber>()
-  if first == fates.size { return leftovers }
-
-  last_imports = current.last_imports(fates)
-  for at in first..fates.size {
-    if fates[at].outcome is not :rejected | :withdrawn { continue }
-    whole = current.entries[at].arrival.seen
-    last = last_imports.get(whole.name) else continue
-    if fates[last].replaced_by is not none or fates[last].undone_by is not none { continue }
-
-    Entry { file, arrival } = current.entries[last]
-    is_start = arrival.seen.digest != whole.digest
-      and @read_contents(whole.digest).starts_with(@read_contents(arrival.seen.digest))
-    if is_start { leftovers[at] = file }
-  }
-
-  leftovers
+fn Store.begins_with(self, whole: Str, start: Str) -> Bool {
+  @read_contents(whole).starts_with(@read_contents(start))
 }
 
 // Every change goes through here. It also finishes the publishing of one that was interrupted.
@@ -150,7 +124,12 @@ pub fn Store.update<E>(self, change: fn(edit Ledger) fails E) -> Update {
   change(edit after)
   has_new_partners = before.has_new_partners or after.partners != before.ledger.partners
   fates = after.fates()
-  leftovers = @find_leftovers(after, fates, before.receipt_count)
+  leftovers = starts.find_leftovers(
+    after,
+    fates,
+    before.receipt_count,
+    (whole, start) => @begins_with(whole, start),
+  )
   update = Update {
     ledger: after,
     fates,
