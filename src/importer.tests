@@ -1090,7 +1090,8 @@ test "a start that's replaced under its other name is no leftover" {
   is_replaced = each(false, true)
   if is_replaced { site.upload(:b, :second) }
   site.write(:a, Contents.shorter.text() + "!\n")
-  expect site.run().leftovers.values() == if is_replaced { [] } else { [1] }
+  expect site.run().notices.filter_map(notice => notice.leftover)
+    == if is_replaced { [] } else { [1] }
 }
 
 // What a spreadsheet may write for a sheet with no orders. Each comma stands for the separator.

@@ -13,7 +13,7 @@ import ./drop_folder { SizeLimit }
 import ./importer { Policy }
 import ./ledger { Fate, Ledger }
 import ./master
-import ./numbers { FileNumber, ReceiptNumber }
+import ./numbers { FileNumber }
 import ./store { Store, Update }
 import ./wording
 
@@ -48,21 +48,11 @@ RunOptions is cli.Cli {
   max_size as "--max-size BYTES"
 }
 
-// `needs_attention` means that a file was rejected, was too large or couldn't be read, or that the
-// start of a withdrawn one is still imported.
+// `needs_attention` makes the exit code 1.
 data Report { lines: List<Text> = [], needs_attention: Bool = false }
 
 fn Report.add_new_partners(edit self, update: Update) {
   if update.has_new_partners { @lines.push(wording.partners_line(update.ledger.partners)) }
-}
-
-fn Report.add_new_entries(edit self, update: Update, shows_leftovers: Bool) {
-  for at in update.first_new..update.fates.size {
-    (arrival, fate) = (update.ledger.entries[at].arrival, update.fates[at])
-    leftover = if shows_leftovers { update.leftovers.get(at) } else { none }
-    @lines.push(wording.entry_line(ReceiptNumber.at(at), arrival, fate, leftover))
-    if fate.outcome is :rejected or leftover is not none { @needs_attention = true }
-  }
 }
 
 fn import_files(store_path: Path, options: RunOptions) -> Report {
@@ -76,7 +66,11 @@ fn import_files(store_path: Path, options: RunOptions) -> Report {
 
   var report = Report {}
   report.add_new_partners(run.update)
-  report.add_new_entries(run.update, shows_leftovers: true)
+  for notice in run.update.notices {
+    report.lines.push(wording.notice_line(run.update.ledger.entries[notice.at].arrival, notice))
+    if notice.is_rejection() or notice.leftover is not none { report.needs_attention = true }
+  }
+
   for skipped in run.skipped {
     report.lines.push(wording.skipped_line(skipped, options.max_size))
     if skipped.reason is :oversized | :unreadable(_) { report.needs_attention = true }
@@ -89,7 +83,7 @@ fn list_entries(store_path: Path) -> Report {
   current = Store.open(store_path).read_ledger()
   var report = Report {}
   for at, fate in current.fates() {
-    report.lines.push(wording.entry_line(ReceiptNumber.at(at), current.entries[at].arrival, fate))
+    report.lines.push(wording.entry_line(at, current.entries[at].arrival, fate))
   }
 
   report
@@ -116,8 +110,8 @@ fn find_file(current: Ledger, reference: Str) -> FileNumber {
   }
 }
 
-// Applies `change` to one file. Reports the file's entries, and every other whose fate has changed
-// because of it.
+// Applies `change` to one file. Reports the file's entries, every other whose fate has changed
+// because of it, and any that it publishes for an interrupted run.
 fn change_file(store_path: Path, reference: Str, change: fn(edit Ledger, FileNumber)) -> Report {
   var file = FileNumber(0), earlier_fates = List<Fate>()
   update = Store.open(store_path).update((edit current) => {
@@ -128,13 +122,13 @@ fn change_file(store_path: Path, reference: Str, change: fn(edit Ledger, FileNum
 
   var report = Report {}
   report.add_new_partners(update)
-  for at, entry in update.ledger.entries[..update.first_new] {
-    if entry.file == file or update.fates[at] != earlier_fates[at] {
-      report.lines.push(wording.entry_line(ReceiptNumber.at(at), entry.arrival, update.fates[at]))
+  for at, entry in update.ledger.entries {
+    if entry.file == file or update.fates[at] != earlier_fates[at] or at >= update.first_new {
+      report.lines.push(wording.entry_line(at, entry.arrival, update.fates[at]))
     }
   }
 
-  report.add_new_entries(update, shows_leftovers: false)
+  report.needs_attention = update.notices.any(notice => notice.is_rejection())
   report
 }
 

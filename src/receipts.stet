@@ -2,8 +2,8 @@
 import csv
 import ./arrivals { Arrival }
 import ./formats { Format }
-import ./ledger { Fate }
-import ./numbers { FileNumber, ReceiptNumber }
+import ./notices { Notice }
+import ./numbers { ReceiptNumber }
 import ./orders { Order, RejectedRow }
 import ./wording
 
@@ -19,14 +19,8 @@ pub fn dropped_keys(predecessor: [Order], correction: [Order]) -> List<Text> {
   predecessor.map(order => order.order_id).filter(key => not kept.has(key))
 }
 
-pub fn receipt(
-  number: ReceiptNumber,
-  arrival: Arrival,
-  partner: Text?,
-  fate: Fate,
-  leftover: FileNumber?,
-  details: Details,
-) -> Text {
+pub fn receipt(arrival: Arrival, partner: Text?, notice: Notice, details: Details) -> Text {
+  number = ReceiptNumber.at(notice.at)
   var text = ""
   text.add("Receipt:   #{number}\n")
   text.add("File:      {wording.safe(arrival.seen.name)}\n")
@@ -37,7 +31,7 @@ pub fn receipt(
 
   text.add("SHA-256:   {arrival.seen.digest}\n")
   text.add("Received:  {arrival.received}\n")
-  text.add("Result:    {wording.describe(arrival, fate, leftover)}\n")
+  text.add("Result:    {wording.describe_notice(arrival, notice)}\n")
   if not details.rejected.is_empty() {
     text.add("Bad rows:  listed in rejected/{rejected_name(number)}\n")
   }

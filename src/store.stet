@@ -8,7 +8,8 @@ import ./drop_folder { digest_of }
 import ./formats { Format }
 import ./ledger { Fate, Ledger, numbers_match_contents }
 import ./master { Origin, Row }
-import ./numbers { FileNumber, Position, ReceiptNumber }
+import ./notices { Notice }
+import ./numbers { Position, ReceiptNumber }
 import ./orders { Order, Sheet }
 import ./partners
 import ./receipts { Details }
@@ -26,14 +27,15 @@ data Saved {
 
 Saved is Json { is_saved = true }
 
-// The ledger after a change. Entries from `first_new` on are published for the first time, and may
-// include some from a command that was interrupted. So may a change of partners.
+// The ledger after a change. Entries from `first_new` on are published for the first time, and each
+// has a notice. They may include some from a command that was interrupted, and so may a change of
+// partners.
 pub data Update {
   ledger: Ledger,
   fates: List<Fate>,
   first_new: Size,
+  notices: List<Notice>,
   has_new_partners: Bool,
-  leftovers: Map<Position, FileNumber>,  // the imported file that's only a new entry's start
 }
 
 pub fn Store.create(top: Path) -> Store {
@@ -86,10 +88,6 @@ pub fn Store.find_starts(self, contents: [u8], digests: [Text]) -> List<Text> {
   found
 }
 
-fn Store.begins_with(self, whole: Str, start: Str) -> Bool {
-  @read_contents(whole).starts_with(@read_contents(start))
-}
-
 // Every change goes through here. It also finishes the publishing of one that was interrupted.
 pub fn Store.update<E>(self, change: fn(edit Ledger) fails E) -> Update {
   claim before Store.load(_) { io.lock returned _ }
@@ -100,11 +98,11 @@ pub fn Store.update<E>(self, change: fn(edit Ledger) fails E) -> Update {
     last Store.save(_, saved) returned _ and identical(saved.ledger, current)
   }
 
-  claim before Store.publish_receipt(_, current, at, fate, _) {
+  claim before Store.publish_receipt(_, current, notice) {
     (last Store.save(_, saved) returned _
         and identical(saved.ledger, current)
-        and at == saved.receipt_count + Store.publish_receipt.calls.size)
-      and current.fates().get(at) == fate
+        and notice.at == saved.receipt_count + Store.publish_receipt.calls.size)
+      and current.fates().get(notice.at) == notice.fate
   }
 
   claim before Store.save(_, saved) {
@@ -123,20 +121,7 @@ pub fn Store.update<E>(self, change: fn(edit Ledger) fails E) -> Update {
   var after = copy before.ledger
   change(edit after)
   has_new_partners = before.has_new_partners or after.partners != before.ledger.partners
-  fates = after.fates()
-  leftovers = starts.find_leftovers(
-    after,
-    fates,
-    before.receipt_count,
-    (whole, start) => @begins_with(whole, start),
-  )
-  update = Update {
-    ledger: after,
-    fates,
-    first_new: before.receipt_count,
-    has_new_partners,
-    leftovers,
-  }
+  update = @describe_change(after, before.receipt_count, has_new_partners)
 
   if after.has_same_records(before.ledger) and before.is_published and io.exists(@table_path()) {
     if after != before.ledger {
@@ -148,12 +133,24 @@ pub fn Store.update<E>(self, change: fn(edit Ledger) fails E) -> Update {
 
   @save(Saved { ledger: after, receipt_count: before.receipt_count, has_new_partners })
   @publish_table(after)
-  for at in update.first_new..after.entries.size {
-    @publish_receipt(after, at, update.fates[at], update.leftovers.get(at))
-  }
-
+  for notice in update.notices { @publish_receipt(after, notice) }
   @save(Saved { ledger: after, receipt_count: after.entries.size, is_published: true })
   update
+}
+
+fn Store.describe_change(self, after: Ledger, first_new: Size, has_new_partners: Bool) -> Update {
+  fates = after.fates()
+  leftovers = starts.find_leftovers(after, fates, first_new, (whole, start) => {
+    @read_contents(whole).starts_with(@read_contents(start))
+  })
+
+  Update {
+    ledger: after,
+    fates,
+    first_new,
+    notices: notices.make(fates, first_new, leftovers),
+    has_new_partners,
+  }
 }
 
 fn Store.ledger_path(self) -> Path { "{@top}/ledger.json" }
@@ -279,27 +276,20 @@ fn Store.publish_table(self, current: Ledger) {
 }
 
 // The folders are made each time, since whoever sends the papers on may have moved them away.
-fn Store.publish_receipt(self, current: Ledger, at: Position, fate: Fate, leftover: FileNumber?) {
+fn Store.publish_receipt(self, current: Ledger, notice: Notice) {
   // The receipt is saved, and so is the list of any bad rows that were found.
   claim if succeeds {
+    sent = current.entries[notice.at].arrival
     last Store.read_details returned found
       and (last io.save(_, written, _) returned _
-        and written
-          == receipts.receipt(
-            ReceiptNumber.at(at),
-            current.entries[at].arrival,
-            current.owner(current.entries[at].arrival),
-            fate,
-            leftover,
-            found,
-          ).bytes)
+        and written == receipts.receipt(sent, current.owner(sent), notice, found).bytes)
       and (found.rejected.is_empty() or any io.save(_, listed, _) returned _ {
         listed == receipts.rejected_csv(found.rejected).bytes
       })
   }
 
-  (number, arrival) = (ReceiptNumber.at(at), current.entries[at].arrival)
-  details = @read_details(current, at, fate)
+  (number, arrival) = (ReceiptNumber.at(notice.at), current.entries[notice.at].arrival)
+  details = @read_details(current, notice.at, notice.fate)
   if not details.rejected.is_empty() {
     io.make_folders("{@top}/rejected")
     io.save(
@@ -311,7 +301,7 @@ fn Store.publish_receipt(self, current: Ledger, at: Position, fate: Fate, leftov
   io.make_folders("{@top}/receipts")
   io.save(
     "{@top}/receipts/{receipts.receipt_name(number)}",
-    receipts.receipt(number, arrival, current.owner(arrival), fate, leftover, details),
+    receipts.receipt(arrival, current.owner(arrival), notice, details),
   )
 }
 

@@ -4,18 +4,22 @@ import ./arrivals { Arrival }
 import ./drop_folder { Skipped }
 import ./formats { Format }
 import ./ledger { Fate }
-import ./numbers { FileNumber, ReceiptNumber }
+import ./notices { Notice }
+import ./numbers { Position, ReceiptNumber }
 
 // Partners choose the names, so one could otherwise forge a line or control the terminal.
 pub fn safe(name: Str) -> Text { printf.replace_control_chars(name) }
 
-pub fn entry_line(
-  number: ReceiptNumber,
-  arrival: Arrival,
-  fate: Fate,
-  leftover: FileNumber? = none,
-) -> Text {
-  "#{number} {safe(arrival.seen.name)}: {describe(arrival, fate, leftover)}"
+pub fn entry_line(at: Position, arrival: Arrival, fate: Fate) -> Text {
+  "{label(at, arrival)}: {describe(arrival, fate)}"
+}
+
+pub fn notice_line(arrival: Arrival, notice: Notice) -> Text {
+  "{label(notice.at, arrival)}: {describe_notice(arrival, notice)}"
+}
+
+fn label(at: Position, arrival: Arrival) -> Text {
+  "#{ReceiptNumber.at(at)} {safe(arrival.seen.name)}"
 }
 
 pub fn partners_line(partners: Set<Text>) -> Text {
@@ -38,8 +42,7 @@ pub fn skipped_line(skipped: Skipped, max_bytes: Int) -> Text {
   "{safe(skipped.name)}: {reason}"
 }
 
-// `leftover` is an imported file that's only the start of this one.
-pub fn describe(arrival: Arrival, fate: Fate, leftover: FileNumber? = none) -> Text {
+pub fn describe(arrival: Arrival, fate: Fate) -> Text {
   var text = ""
   match fate.outcome {
     :imported(replaced) => {
@@ -61,11 +64,13 @@ pub fn describe(arrival: Arrival, fate: Fate, leftover: FileNumber? = none) -> T
 
   if fate.replaced_by is some(file) { text.add("; later replaced by #{file}") }
   if fate.undone_by is some(receipt) { text.add("; later undone by #{receipt}") }
-  if leftover is some(file) {
-    text.add("; #{file} is only its start, and is still imported")
-  }
-
   text
+}
+
+pub fn describe_notice(arrival: Arrival, notice: Notice) -> Text {
+  text = describe(arrival, notice.fate)
+  leftover = notice.leftover else return text
+  "{text}; #{leftover} is only its start, and is still imported"
 }
 
 // Words a format as partners.ini does.
