@@ -9,11 +9,10 @@ import ./formats { Format }
 import ./ledger { Fate, Ledger, numbers_match_contents }
 import ./master { Origin, Row }
 import ./notices { Notice }
-import ./numbers { Position, ReceiptNumber }
+import ./numbers { ReceiptNumber }
 import ./orders { Order, Sheet }
 import ./partners
 import ./receipts { Details }
-import ./standing { Entry }
 import ./starts { is_start_of }
 
 pub type Store { top: Path }
@@ -289,7 +288,7 @@ fn Store.publish_receipt(self, current: Ledger, notice: Notice) {
   }
 
   (number, arrival) = (ReceiptNumber.at(notice.at), current.entries[notice.at].arrival)
-  details = @read_details(current, notice.at, notice.fate)
+  details = @read_details(current, notice)
   if not details.rejected.is_empty() {
     io.make_folders("{@top}/rejected")
     io.save(
@@ -305,28 +304,15 @@ fn Store.publish_receipt(self, current: Ledger, notice: Notice) {
   )
 }
 
-fn Store.read_details(self, current: Ledger, at: Position, fate: Fate) -> Details {
-  Entry { file, arrival } = current.entries[at]
+fn Store.read_details(self, current: Ledger, notice: Notice) -> Details {
+  if not receipts.needs_details(current, notice) { return Details {} }
 
-  // After an interrupted run, a file can be withdrawn before its first receipt is written. It may
-  // be restored, and there'll be no other chance to list its bad rows. The same goes for a copy,
-  // which may take over, if another format gives it bad rows of its own.
-  is_repeat = match fate.outcome {
-    :duplicate(original, _) | :finished(original, _) =>
-      file == original or arrival.format == current.imported_arrival(original).format
-    :withdrawn => file.first_position() != at
-      and arrival.format == current.entries[file.first_position()].arrival.format
-    :imported(_) | :rejected => false
-  }
-
-  if is_repeat or arrival.quality is :unusable(_) { return Details {} }
-
+  arrival = current.entries[notice.at].arrival
   sheet = @read_sheet(arrival.seen.digest, arrival.format)
-  :imported(some(replaced)) = fate.outcome else return Details { rejected: sheet.rejected }
+  :imported(some(replaced)) = notice.fate.outcome else return Details { rejected: sheet.rejected }
   earlier = current.imported_arrival(replaced)
   predecessor = @read_sheet(earlier.seen.digest, earlier.format)
-
-  // The same number is another key under another partner.
-  kept: [Order] = if current.owner(earlier) == current.owner(arrival) { sheet.orders } else { [] }
-  Details { rejected: sheet.rejected, dropped: receipts.dropped_keys(predecessor.orders, kept) }
+  is_same_partner = current.owner(earlier) == current.owner(arrival)
+  dropped = receipts.dropped_keys(predecessor.orders, sheet.orders, is_same_partner)
+  Details { rejected: sheet.rejected, dropped }
 }
