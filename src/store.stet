@@ -122,22 +122,38 @@ pub fn Store.update<E>(self, change: fn(edit Ledger) fails E) -> Update {
   has_new_partners = before.has_new_partners or after.partners != before.ledger.partners
   update = @describe_change(after, before.receipt_count, has_new_partners)
 
-  if after.has_same_records(before.ledger) and before.is_published and io.exists(@table_path()) {
-    if after != before.ledger {
-      @save(Saved { ledger: after, receipt_count: before.receipt_count, is_published: true })
-    }
-
-    return update
+  is_up_to_date =
+    after.has_same_records(before.ledger) and before.is_published and io.exists(@table_path())
+  if not is_up_to_date {
+    @save_and_publish(update)
+  } else if after != before.ledger {
+    // Only the marks of gone files have changed. The next run needs them to tell a copy from a
+    // rename, but neither the table nor a receipt depends on them, so it all stays published.
+    @save(Saved { ledger: after, receipt_count: before.receipt_count, is_published: true })
   }
 
-  @save(Saved { ledger: after, receipt_count: before.receipt_count, has_new_partners })
-  @publish_table(after)
-  for notice in update.notices { @publish_receipt(after, notice) }
-  @save(Saved { ledger: after, receipt_count: after.entries.size, is_published: true })
   update
 }
 
+// The first save makes the change happen. Until the second, any command would publish it again.
+fn Store.save_and_publish(self, update: Update) {
+  Update { ledger, first_new, has_new_partners, .. } = update
+  @save(Saved { ledger, receipt_count: first_new, has_new_partners })
+  @publish_table(ledger)
+  for notice in update.notices { @publish_receipt(ledger, notice) }
+  @save(Saved { ledger, receipt_count: ledger.entries.size, is_published: true })
+}
+
 fn Store.describe_change(self, after: Ledger, first_new: Size, has_new_partners: Bool) -> Update {
+  claim if succeeds {
+    identical(result.ledger, after)
+      and result.first_new == first_new
+      and result.notices.size == after.entries.size - first_new
+      and every done, notice in result.notices {
+        notice.at == first_new + done and after.fates().get(notice.at) == notice.fate
+      }
+  }
+
   fates = after.fates()
   leftovers = starts.find_leftovers(after, fates, first_new, (whole, start) => {
     @read_contents(whole).starts_with(@read_contents(start))
