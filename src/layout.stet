@@ -130,28 +130,6 @@ pub fn looks_like_order(line: [u8], width: Size, format: Format) -> Bool {
     and line.split(format.separator.byte).any(cell => is_date(cell, format))
 }
 
-// Whether a line has at least three quarters of a row's separators, whatever is between them. A
-// separator before a space doesn't count, since that's how people write in a note.
-fn has_shape_of_row(line: [u8], width: Size, format: Format) -> Bool {
-  separators =
-    line.split(format.separator.byte).list()[1..].count(cell => not cell.starts_with(" "))
-  separators * 4 >= (width - 1) * 3
-}
-
-// Whether lines that were read as one row may be several, good or bad.
-pub fn may_be_several_rows(lines: Lines, width: Size, format: Format) -> Bool {
-  lines.size > 1
-    and lines.count(
-      line => looks_like_order(line, width, format) or has_shape_of_row(line, width, format)
-    ) > 1
-}
-
-// Whether a line is really several, which end in a CR alone.
-pub fn has_several_rows(line: [u8], width: Size, format: Format) -> Bool {
-  line.find_or_end('\r') < line.size - 1
-    and may_be_several_rows(line.split('\r').list(), width, format)
-}
-
 fn is_date(cell: [u8], format: Format) -> Bool {
   cell.trim_chars(filler).utf8() is some(text) and format.dates.parse(text) is not none
 }

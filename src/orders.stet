@@ -1,4 +1,6 @@
 // Reads a partner's CSV file, and sorts its rows into valid orders and rejected rows.
+part whole_file
+
 import time
 import unicode
 import ./formats { Column, DecimalMark, Format, Separator, is_same_heading }
@@ -71,60 +73,8 @@ pub fn parse(contents: [u8], format: Format = Format {}, is_stored: Bool = false
   top = layout.next_row(lines, 0, format) else fail UnusableFile { reason: "the file is empty" }
   header = read_header(lines[top.first..top.end], format)
   rows = layout.find_rows(lines, top.end, header.width, format, cells => header.is_order(cells))
-  if not is_stored { header.check_file(lines, top, rows) }
+  if not is_stored { header.check_rows_can_be_counted(lines, top, rows) }
   header.sort_rows(lines, rows)
-}
-
-// Whether some format could read the file as a header with no rows. A format can give the columns
-// any headings, so this only goes by how many cells there are.
-pub fn is_bare_header(contents: [u8]) -> Bool {
-  lines = layout.split_lines(contents)
-  Separator.all.any(separator => {
-    format = Format { separator }
-    top = layout.next_row(lines, 0, format) else return false
-    if layout.next_row(lines, top.end, format) is not none { return false }
-
-    (own, width) = (lines[top.first..top.end], Column.all.size)
-    layout.is_full(own.join(""), width, format)
-      and not layout.may_be_several_rows(
-        own.flat_map(line => line.split('\r').list()),
-        width,
-        format,
-      )
-  })
-}
-
-// Fails if the file may have more rows than can be counted.
-fn Header.check_file(self, lines: Lines, top: Span, rows: [Span]) {
-  if @takes_in_rows(lines[top.first..top.end], is_whole_file: rows.is_empty()) {
-    fail UnusableFile { reason: "a quote in the header takes in the rows below it" }
-  }
-
-  for row in rows {
-    if layout.may_be_several_rows(lines[row.first..row.end], @width, @format) {
-      fail UnusableFile { reason: "a quote on line {row.first + 1} takes in the rows below it" }
-    }
-  }
-
-  if lines.find_where(line => layout.has_several_rows(line, @width, @format)) is some(at) {
-    fail UnusableFile { reason: "line {at + 1} has several rows, with only a CR between them" }
-  }
-
-  if top.end < lines.size and @ends_mid_row(lines, rows) {
-    fail UnusableFile { reason: "it ends in the middle of a row, so it looks half uploaded" }
-  }
-}
-
-// A stray quote can change the header's width too, so this goes by the required columns where it
-// can. If there are rows below, a wrong width shows anyway, by making them all bad.
-fn Header.takes_in_rows(self, own: Lines, is_whole_file: Bool) -> Bool {
-  lines = own.flat_map(line => line.split('\r').list())
-  lines[1..].any(line => layout.looks_like_order(line, Column.all.size, @format))
-    or layout.may_be_several_rows(
-      lines,
-      if is_whole_file { Column.all.size } else { @width },
-      @format,
-    )
 }
 
 fn Header.sort_rows(self, lines: Lines, rows: [Span]) -> Sheet {
@@ -157,41 +107,6 @@ fn Header.sort_rows(self, lines: Lines, rows: [Span]) -> Sheet {
   }
 
   sheet
-}
-
-// An abandoned upload stops changing too. It has only one bad row, and as a correction it would
-// drop every row after the cut.
-fn Header.ends_mid_row(self, lines: Lines, rows: [Span]) -> Bool {
-  tail = lines[lines.size - 1]
-  if tail.trim_partial_char() != tail { return true }
-  if rows.last() is some(last) and last.end == lines.size { return @is_short(lines[last.first..]) }
-
-  // A row that starts with empty cells looks blank if it's cut there.
-  has_begun = tail.has(@format.separator.byte) or not tail.trim().is_empty()
-  has_begun and not layout.is_full(tail, @width, @format)
-}
-
-fn Header.is_short(self, row: Lines) -> Bool {
-  var reader = CellReader(@format)
-  if reader.read(row) is some(kind) {
-    return kind == :unclosed_quote or not layout.is_full(row.join(""), @width, @format)
-  }
-
-  cells = reader.cells()
-  if cells.size != @width { return cells.size < @width }
-  @positions.find(@width - 1) is some(column)
-    and is_unfinished(Column.all[column], unicode.trim(cells[@width - 1]), @format)
-}
-
-// Whether `text` isn't a valid value, but is how one starts.
-fn is_unfinished(column: Column, text: Str, format: Format) -> Bool {
-  if text.is_empty() { return true }
-  match column {
-    :unit_price => text.bytes.last() == format.decimal.byte
-      and parse_price("{text}0", format.decimal) is not none
-    :order_date => format.dates.is_unfinished(text)
-    else => false
-  }
 }
 
 fn Header.is_order(self, cells: [Text]) -> Bool {
