@@ -41,6 +41,9 @@ fn requirement(column: Column, format: Format) -> Text {
 // `positions` says where each Column is in a row, in the order of `Column.all`.
 type Header { positions: List<Int>, width: Size, format: Format }
 
+// A file's lines, and which of them make up its header (`top`) and each of its rows.
+type Outline { lines: List<[u8]>, top: Span, header: Header, rows: List<Span> }
+
 data BadRow { reason: Text }
 
 // Each row is in the sheet once, under the number of its first line, and nothing else is.
@@ -51,30 +54,41 @@ spec fn accounts_for(sheet: Sheet, rows: [Span]) -> Bool {
   }
 }
 
-// `is_stored` is for contents that the ledger has counted already. They aren't judged as a whole
-// again, since a check that was added later would stop the table from ever being rebuilt.
-pub fn parse(contents: [u8], format: Format = Format {}, is_stored: Bool = false) -> Sheet {
-  // Every row below the header is a valid order or is set aside.
-  claim if succeeds {
-    layout.next_row(layout.split_lines(contents), 0, format) is some(top)
-      and read_header(layout.split_lines(contents)[top.first..top.end], format) returns header
-      and any rows: List<Span> {
-        layout.divides(rows, layout.split_lines(contents), top.end, header.width, format)
-          and accounts_for(result, rows)
-      }
-  }
+// Every row below the header is a valid order or is set aside.
+spec fn is_read_in_full(contents: [u8], format: Format, sheet: Sheet) -> Bool {
+  lines = layout.split_lines(contents)
+  layout.next_row(lines, 0, format) is some(top)
+    and read_header(lines[top.first..top.end], format) returns header
+    and any rows: List<Span> {
+      layout.divides(rows, lines, top.end, header.width, format) and accounts_for(sheet, rows)
+    }
+}
 
-  // Some tools set a file's size first, and what they haven't sent yet reads as zeros.
-  if not is_stored and contents.has(0) {
-    fail UnusableFile { reason: "it has a zero byte, so it's half uploaded or isn't UTF-8" }
-  }
+// Reads a file that's being picked up, unless it fails a check on the file as a whole.
+pub fn parse(contents: [u8], format: Format = Format {}) -> Sheet {
+  claim if succeeds { is_read_in_full(contents, format, result) }
 
+  check_has_no_zeros(contents)
+  outline = read_outline(contents, format)
+  check_rows_can_be_counted(outline)
+  outline.header.sort_rows(outline.lines, outline.rows)
+}
+
+// Reads contents that the ledger has counted already. They aren't judged as a whole again, since a
+// check that was added later would stop the table from ever being rebuilt.
+pub fn parse_stored(contents: [u8], format: Format = Format {}) -> Sheet {
+  claim if succeeds { is_read_in_full(contents, format, result) }
+
+  outline = read_outline(contents, format)
+  outline.header.sort_rows(outline.lines, outline.rows)
+}
+
+fn read_outline(contents: [u8], format: Format) -> Outline {
   lines = layout.split_lines(contents)
   top = layout.next_row(lines, 0, format) else fail UnusableFile { reason: "the file is empty" }
   header = read_header(lines[top.first..top.end], format)
   rows = layout.find_rows(lines, top.end, header.width, format, cells => header.is_order(cells))
-  if not is_stored { header.check_rows_can_be_counted(lines, top, rows) }
-  header.sort_rows(lines, rows)
+  Outline { lines, top, header, rows }
 }
 
 fn Header.sort_rows(self, lines: Lines, rows: [Span]) -> Sheet {

@@ -181,7 +181,7 @@ test "damage to one row leaves the others, and never hides that row" (position: 
   row[Int(position) % row.size] = byte
   contents = concat([header, "a1,Ann,pen,1,1,2027-01-05\n", row, "\nc1,Cy,pen,1,1,2027-01-05\n"])
   if byte == 0 { expect why_unusable(contents) == has_zero }
-  sheet = parse(contents, is_stored: byte == 0)
+  sheet = if byte == 0 { parse_stored(contents) } else { parse(contents) }
   expect sheet.orders.first()?.order_id == "a1" and sheet.orders.last()?.order_id == "c1"
   expect sheet.orders.size + sheet.rejected.size >= 3
 }

@@ -214,12 +214,12 @@ fn Store.read_contents(self, digest: Str) -> List<u8> {
 fn Store.read_sheet(self, digest: Str, format: Format) -> Sheet {
   claim if succeeds {
     any io.read(_, _) returned contents {
-      digest_of(contents) == digest and orders.parse(contents, format, is_stored: true) == result
+      digest_of(contents) == digest and orders.parse_stored(contents, format) == result
     }
   }
 
   contents = @read_contents(digest)
-  orders.parse(contents, format, is_stored: true) catch e {
+  orders.parse_stored(contents, format) catch e {
     fail error.other("{@contents_path(digest).display()} can't be used: {e.reason}")
   }
 }

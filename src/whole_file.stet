@@ -1,24 +1,33 @@
 // The checks on a file as a whole, which its count of bad rows can't stand in for.
 part of orders
 
+// Some tools set a file's size first, and what they haven't sent yet reads as zeros. This comes
+// before the header is read, so that it's the reason that's given whatever else is wrong.
+fn check_has_no_zeros(contents: [u8]) {
+  if contents.has(0) {
+    fail UnusableFile { reason: "it has a zero byte, so it's half uploaded or isn't UTF-8" }
+  }
+}
+
 // Fails if the file may have more rows than were found: behind a quote, behind a CR, or not yet
 // uploaded.
-fn Header.check_rows_can_be_counted(self, lines: Lines, top: Span, rows: [Span]) {
-  if @has_quoted_rows_in_header(lines[top.first..top.end], is_whole_file: rows.is_empty()) {
+fn check_rows_can_be_counted(outline: Outline) {
+  Outline { lines, top, header, rows } = outline
+  if header.has_quoted_rows_in_header(lines[top.first..top.end], is_whole_file: rows.is_empty()) {
     fail UnusableFile { reason: "a quote in the header takes in the rows below it" }
   }
 
   for row in rows {
-    if look_like_several_rows(lines[row.first..row.end], @width, @format) {
+    if look_like_several_rows(lines[row.first..row.end], header.width, header.format) {
       fail UnusableFile { reason: "a quote on line {row.first + 1} takes in the rows below it" }
     }
   }
 
-  if lines.find_where(line => @is_joined_by_crs(line)) is some(at) {
+  if lines.find_where(line => header.is_joined_by_crs(line)) is some(at) {
     fail UnusableFile { reason: "line {at + 1} has several rows, with only a CR between them" }
   }
 
-  if top.end < lines.size and @ends_mid_row(lines, rows) {
+  if top.end < lines.size and header.ends_mid_row(lines, rows) {
     fail UnusableFile { reason: "it ends in the middle of a row, so it looks half uploaded" }
   }
 }
