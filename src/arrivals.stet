@@ -1,5 +1,6 @@
 // What's recorded about a file when it's picked up. None of it depends on which files are in force,
 // so it stays true when another file is withdrawn.
+import json { Json }
 import system { FileTime }
 import ./formats { Format }
 import ./orders
@@ -16,8 +17,8 @@ pub type Quality = counted(Counts) | unusable(Text)
 pub data Counts { good: Size, bad: Size }
 
 // `starts` has the digests of earlier files under this name that are this one cut short. `format`
-// is how it's read, whatever partners.ini says later. `is_bare_header` doesn't depend on the
-// format.
+// is how it's read, whatever partners.ini says later. A file is bare if it has a header and no
+// rows.
 pub data Arrival {
   seen: Sighting,
   received: Moment,
@@ -25,8 +26,10 @@ pub data Arrival {
   max_bad_percent: Percent,
   starts: List<Text> = [],
   format: Format = Format {},
-  is_bare_header: Bool = false,
+  is_bare_in_some_format: Bool = false,
 }
+
+pub Arrival is Json { is_bare_in_some_format as "is_bare_header" }
 
 // What an arrival is judged by.
 pub data Terms { max_bad_percent: Percent, format: Format }
@@ -64,8 +67,9 @@ pub fn Arrival.is_acceptable(self) -> Bool {
   i128(rows.bad) * 100 <= i128(rows.good + rows.bad) * @max_bad_percent
 }
 
-// Whether its own format reads the file as a header and nothing else.
-pub fn Arrival.has_no_rows(self) -> Bool {
+// Only a file that's bare in its own format cancels its predecessor. One that's bare in some format
+// may do so after a retry.
+pub fn Arrival.is_bare_in_own_format(self) -> Bool {
   claim result == (@quality is :counted(rows) and rows.good + rows.bad == 0)
 
   @quality is :counted(rows) and rows.good == 0 and rows.bad == 0

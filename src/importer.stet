@@ -40,7 +40,7 @@ spec fn was_read_and_kept(arrival: Arrival) -> Bool {
   any drop_folder.read_settled(_, seen, _) returned contents {
     seen == arrival.seen
       and arrival.quality == assess(contents, arrival.format)
-      and arrival.is_bare_header == orders.is_bare_header(contents)
+      and arrival.is_bare_in_some_format == orders.is_bare_in_some_format(contents)
       and (every digest in arrival.starts { is_start_of(digest, contents) })
       and any Store.keep_contents(_, kept) returned _ { kept == contents }
   }
@@ -248,7 +248,7 @@ fn Importer.read_arrival(self, seen: Sighting, terms: Terms, possible_starts: [T
     quality: assess(contents, terms.format),
     max_bad_percent: terms.max_bad_percent,
     format: terms.format,
-    is_bare_header: orders.is_bare_header(contents),
+    is_bare_in_some_format: orders.is_bare_in_some_format(contents),
     starts: @store.find_starts(contents, possible_starts),
   }
 }

@@ -35,9 +35,9 @@ test "a file needs a usable header" {
 }
 
 test "a bare header needs six cells, and no row below it or hidden in it" {
-  expect is_bare_header(each(header, "a|b|c|d|e|f", "\na\tb\tc\td\te\tf\n\t\t\n"))
+  expect is_bare_in_some_format(each(header, "a|b|c|d|e|f", "\na\tb\tc\td\te\tf\n\t\t\n"))
   row = "A,Ann,pen,1,1,2027-01-05"
-  expect not is_bare_header(each("", "id,name\n", "{header}x", "\"{header}{row}\"\n"))
+  expect not is_bare_in_some_format(each("", "id,name\n", "{header}x", "\"{header}{row}\"\n"))
 }
 
 test "a rejected row keeps its text, and lists every problem" {

@@ -14,7 +14,7 @@ pub spec fn origin_of(entry: Entry) -> Origin {
 }
 
 pub spec fn has_rows_to_import(entry: Entry) -> Bool {
-  entry.arrival.is_acceptable() and not entry.arrival.has_no_rows()
+  entry.arrival.is_acceptable() and not entry.arrival.is_bare_in_own_format()
 }
 
 pub spec fn without_last(history: [Entry]) -> [Entry] { history[..max(history.size - 1, 0)] }

@@ -95,7 +95,7 @@ pub fn Standing.receive(edit self, entry: Entry) -> Outcome {
   spec digest = entry.arrival.seen.digest
   spec is_repeat = (old @imports).has(digest)
   spec is_taken = entry.arrival.is_acceptable() and not is_repeat
-  spec is_added = is_taken and not entry.arrival.has_no_rows()
+  spec is_added = is_taken and not entry.arrival.is_bare_in_own_format()
   spec undone = (old self).parts_of(entry.arrival)
   spec is_finished = undone.size > 0
 
@@ -218,7 +218,7 @@ pub fn Standing.receive(edit self, entry: Entry) -> Outcome {
 
   // Files with no rows all look alike, and each has to be able to cancel its own predecessor. So
   // none of them is remembered as an import.
-  if not entry.arrival.has_no_rows() {
+  if not entry.arrival.is_bare_in_own_format() {
     @imports[seen.digest] = Import {
       file: entry.file,
       name: seen.name,

@@ -30,7 +30,7 @@ pub fn possible_parts(current: Ledger, sightings: [Sighting]) -> Map<Text, Set<T
       _ = found.get_or_insert(name, Set()).add(digest)
     }
 
-    if not entry.arrival.has_no_rows() { _ = arrived.add(digest) }
+    if not entry.arrival.is_bare_in_own_format() { _ = arrived.add(digest) }
   }
 
   found

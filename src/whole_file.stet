@@ -84,7 +84,7 @@ fn is_unfinished(column: Column, text: Str, format: Format) -> Bool {
 
 // Whether some format could read the file as a header with no rows. A format can give the columns
 // any headings, so this only goes by how many cells there are.
-pub fn is_bare_header(contents: [u8]) -> Bool {
+pub fn is_bare_in_some_format(contents: [u8]) -> Bool {
   lines = layout.split_lines(contents)
   Separator.all.any(separator => {
     format = Format { separator }

@@ -58,7 +58,7 @@ pub fn Ledger.fates(self) -> List<Fate> {
         at => result[at].outcome is :imported(_)
           and result[at].replaced_by is none
           and result[at].undone_by is none
-          and not @entries[at].arrival.has_no_rows()
+          and not @entries[at].arrival.is_bare_in_own_format()
       )
       .map(at => rules.origin_of(@entries[at]))
 

@@ -42,7 +42,7 @@ spec fn is_numbered_well(before: [Entry], gone: Set<Position>, entry: Entry) -> 
   if last_seen_as(before, seen) is some(put_back) { return entry.file == before[put_back].file }
 
   if last_with_name(before, seen.digest, seen.name) is some(sent)
-      and (not (entry.arrival.has_no_rows() or entry.arrival.is_bare_header)
+      and (not (entry.arrival.is_bare_in_own_format() or entry.arrival.is_bare_in_some_format)
         or sent.arrival.seen.stamp.modified == seen.stamp.modified) {
     return entry.file == sent.file
   }
@@ -107,7 +107,7 @@ fn KnownFiles.find(self, arrival: Arrival) -> FileNumber? {
   sent = try @by_name.get((seen.digest, seen.name))
 
   // Files with no rows all look alike, so only its time tells one cancellation from the next.
-  is_cancellation = arrival.has_no_rows() or arrival.is_bare_header
+  is_cancellation = arrival.is_bare_in_own_format() or arrival.is_bare_in_some_format
   if is_cancellation and sent.modified != seen.stamp.modified { none } else { sent.file }
 }
 

@@ -109,7 +109,7 @@ pub fn Ledger.retries(self, declared: Map<Text, Format>) -> Set<Sighting> {
       }
     }
 
-    if entry.arrival.is_acceptable() and not entry.arrival.has_no_rows() {
+    if entry.arrival.is_acceptable() and not entry.arrival.is_bare_in_own_format() {
       _ = passed.add(entry.file)
     }
   }

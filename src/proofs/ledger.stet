@@ -53,7 +53,7 @@ spec fn Ledger.is_told_right(self, at: Position, fate: Fate) -> Bool {
   fate.outcome == @outcome_at(at)
     and if fate.outcome is :imported(_) {
       fate.replaced_by == rules.replaced_by(whole, digest)
-        and (entry.arrival.has_no_rows()
+        and (entry.arrival.is_bare_in_own_format()
           or (fate.replaced_by is none and fate.undone_by is none)
             == rules.is_unchallenged(whole, digest))
     } else {
@@ -63,7 +63,8 @@ spec fn Ledger.is_told_right(self, at: Position, fate: Fate) -> Bool {
 
 proof fn imported_has_original(ledger: Ledger, at: Position, end: Position) {
   require 0 <= at < end <= ledger.entries.size
-  claim if ledger.outcome_at(at) is :imported(_) and not ledger.entries[at].arrival.has_no_rows() {
+  claim if ledger.outcome_at(at) is :imported(_)
+      and not ledger.entries[at].arrival.is_bare_in_own_format() {
     rules.original(ledger.history(end), rules.digest_of(ledger.entries[at])) is not none
   }
 }
@@ -82,7 +83,7 @@ proof fn reported_in_force(ledger: Ledger, fates: [Fate], end: Position) {
         at => fates[at].outcome is :imported(_)
           and fates[at].replaced_by is none
           and fates[at].undone_by is none
-          and not ledger.entries[at].arrival.has_no_rows()
+          and not ledger.entries[at].arrival.is_bare_in_own_format()
       )
       .map(at => rules.origin_of(ledger.entries[at]))
 
@@ -93,7 +94,7 @@ proof fn reported_in_force(ledger: Ledger, fates: [Fate], end: Position) {
     spec entry = ledger.entries[end - 1]
     prove identical(rules.without_last(before + [entry]), before)
     prove identical(range_list(0, end), range_list(0, end - 1) + [end - 1])
-    if fates[end - 1].outcome is :imported(_) and not entry.arrival.has_no_rows() {
+    if fates[end - 1].outcome is :imported(_) and not entry.arrival.is_bare_in_own_format() {
       prove identical(rules.imported(ledger.history(end)), rules.imported(before) + [entry])
     } else {
       prove identical(rules.imported(ledger.history(end)), rules.imported(before))
