@@ -51,16 +51,14 @@ pub fn assess(contents: [u8], format: Format) -> Quality {
 }
 
 pub fn Arrival.is_acceptable(self) -> Bool {
-  // The limit is exact: one bad row in ten passes at 10%, and one in nine doesn't.
+  // The limit is exact: one bad row in ten passes at 10%, and one in nine doesn't. Whatever the
+  // limit, a file with only bad rows doesn't pass, so garbage can't wipe out its predecessor.
   claim match @quality {
     :counted(rows) if rows.good > 0 =>
       result == (rows.bad * (100 - @max_bad_percent) <= rows.good * @max_bad_percent)
     :counted(rows) => result == (rows.bad == 0)
     :unusable(_) => not result
   }
-
-  // Whatever the limit, a file of garbage can't wipe out its predecessor.
-  claim if @quality is :counted(rows) and rows.bad > 0 and rows.good == 0 { not result }
 
   :counted(rows) = @quality else return false
   if rows.good == 0 { return rows.bad == 0 }

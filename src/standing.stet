@@ -49,15 +49,8 @@ pub fn Standing.is_in_force(self, digest: Str) -> Bool {
 
 // The files whose rows make up the table, oldest first.
 pub fn Standing.in_force(self) -> List<Origin> {
-  claim every origin in result { @is_in_force(origin.digest) }
-  claim every digest, _ in @imports {
-    if @is_in_force(digest) {
-      any origin in result { origin.digest == digest }
-    }
-  }
-
-  // They're in the order that they were imported in, and each has the name and the format that it
-  // came under.
+  // They're just the imports that are in force, in the order that they were imported in. Each has
+  // the name and the format that it came under.
   claim result
     == @imports.entry_list().filter(known => known.value.is_in_force()).map(known => Origin {
       name: known.value.name,
@@ -107,7 +100,6 @@ pub fn Standing.receive(edit self, entry: Entry) -> Outcome {
   claim if not is_repeat and not is_taken { result is :rejected and identical(self, old self) }
 
   // Any other file comes into force under its name, if it has rows.
-  claim if is_taken { result is :imported(_) }
   claim if is_added {
     @imports.get(digest) == Import { file: entry.file, name, format: entry.arrival.format }
       and @current.get(name) == digest
