@@ -7,7 +7,8 @@ import ./orders
 
 pub type Percent = Int where 0 <= it <= 100
 
-// A rename keeps both of these, and a copy or a new upload doesn't.
+// A rename keeps both of these. So can a copy, if it's given its original's time and the disk
+// reuses the inode of an original that has been removed.
 pub data Stamp { modified: FileTime, inode: Int }
 
 // A file as it was seen in the drop folder. `digest` is the SHA-256 of its contents, in hex.
@@ -16,9 +17,9 @@ pub data Sighting { name: Text, digest: Text, stamp: Stamp }
 pub type Quality = counted(Counts) | unusable(Text)
 pub data Counts { good: Size, bad: Size }
 
-// `starts` has the digests of earlier files under this name that are this one cut short. `format`
-// is how it's read, whatever partners.ini says later. A file is bare if it has a header and no
-// rows.
+// `starts` has the digests of the earlier files that could be parts of this one, and that it begins
+// with (see starts.stet). `format` is how it's read, whatever partners.ini says later. A file is
+// bare if it has a header and no rows.
 pub data Arrival {
   seen: Sighting,
   received: Moment,
@@ -29,6 +30,7 @@ pub data Arrival {
   is_bare_in_some_format: Bool = false,
 }
 
+// The field has its first name in ledger.json.
 pub Arrival is Json { is_bare_in_some_format as "is_bare_header" }
 
 // What an arrival is judged by.

@@ -109,7 +109,7 @@ pub fn is_unchanged(folder: io.Folder, seen: Sighting, size: Int) -> Bool {
   }
 }
 
-// Whether a file still has the name and the stamp that it was seen with.
+// Whether a file still has the name and the stamp that it was seen with. It isn't read.
 pub fn is_still_there(folder: io.Folder, seen: Sighting) -> Bool {
   stat = folder.stat(seen.name) catch error {
     if ends_the_run(error) { fail error }

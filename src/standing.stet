@@ -29,7 +29,7 @@ pub type Outcome =
   | duplicate(original: FileNumber, kept: FileNumber?)
   // A duplicate that undid its parts. It's back in force, unless it's replaced under another name.
   | finished(original: FileNumber, replaced_by: FileNumber?)
-  | rejected
+  | rejected   // It has too many bad rows, or is unusable as a whole.
   | withdrawn  // A Standing never receives such an entry.
 
 pub type Standing {
@@ -71,8 +71,8 @@ pub spec fn Standing.versions_of(self, name: Text) -> [Version] {
   if @versions.get(name) is some(versions) { versions } else { [] }
 }
 
-// Returns the versions that this arrival shows to have been a stalled upload of it: the one that
-// displaced its contents under its name and all those after, if each is only its start.
+// Returns this arrival's parts (see starts.stet): the version that displaced its contents under its
+// name and all those after, if each is only its start.
 pub fn Standing.parts_of(self, arrival: Arrival) -> List<Version> {
   Sighting { name, digest, .. } = arrival.seen
   known = @imports.get(digest) else return []
@@ -92,7 +92,7 @@ pub fn Standing.receive(edit self, entry: Entry) -> Outcome {
   spec undone = (old self).parts_of(entry.arrival)
   spec is_finished = undone.size > 0
 
-  // Contents are imported once, and a file with too many bad rows changes nothing.
+  // Contents are imported once, and a file that isn't acceptable changes nothing.
   claim if is_repeat and not is_finished {
     result is :duplicate(_, _) and identical(@imports, old @imports)
   }

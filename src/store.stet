@@ -87,7 +87,8 @@ pub fn Store.find_starts(self, contents: [u8], digests: [Text]) -> List<Text> {
   found
 }
 
-// Every change goes through here. It also finishes the publishing of one that was interrupted.
+// Every change to the ledger goes through here. It also finishes the publishing of one that was
+// interrupted, and writes the table again if it's missing.
 pub fn Store.update<E>(self, change: fn(edit Ledger) fails E) -> Update {
   claim before Store.load(_) { io.lock returned _ }
 

@@ -50,6 +50,7 @@ spec fn is_numbered_well(before: [Entry], gone: Set<Position>, entry: Entry) -> 
   Int(entry.file) == before.size + 1
 }
 
+// Adds an entry for each arrival, with the number of the file that it is.
 pub fn Ledger.record(edit self, new_arrivals: [Arrival]) {
   claim @entries.map(entry => entry.arrival)
     == (old @entries).map(entry => entry.arrival) + new_arrivals
@@ -85,6 +86,7 @@ pub fn Ledger.record(edit self, new_arrivals: [Arrival]) {
   }
 }
 
+// The three ways to find the file that an arrival continues, in the order that they're tried.
 type KnownFiles {
   followed: Followed = Followed {},
   by_sighting: Map<Sighting, FileNumber> = Map(),

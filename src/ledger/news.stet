@@ -43,7 +43,8 @@ pub fn Ledger.unrecorded(self, sightings: [Sighting]) -> List<Sighting> {
   })
 }
 
-// Returns what these names would have to hold for a run to find nothing new under them.
+// Returns what last arrived under each of these names, unless that would be news if it were seen
+// there again.
 pub fn Ledger.recorded_under(self, names: Set<Text>) -> List<Sighting> {
   var latest = Map<Text, Sighting>()
   for entry in @entries {
@@ -94,8 +95,8 @@ pub proof fn a_format_is_tried_once(ledger: Ledger, at: Position, format: Format
 }
 
 // Returns the sightings that were unacceptable when they were last judged, by another format than
-// their folder has now. It ignores withdrawals, and whether a copy was called a duplicate, or
-// withdrawing a file would leave a trace.
+// their folder has now, unless their files' rows have ever passed. It ignores withdrawals, and
+// whether a copy was called a duplicate. Otherwise withdrawing a file would leave a trace.
 pub fn Ledger.retries(self, declared: Map<Text, Format>) -> Set<Sighting> {
   claim every seen: Sighting {
     result.has(seen) == @is_due(seen, partners.format_for(declared, seen.name))
