@@ -1,4 +1,4 @@
-import ./helpers { arrival }
+import ./helpers { arrival, header }
 
 test "a file may have up to the limit of bad rows" {
   expect arrival("a", "v1", good: 9, bad: 1).is_acceptable()
@@ -12,7 +12,6 @@ test "a file with only bad rows is refused at any limit" {
 }
 
 test "a file's rows are counted" {
-  header = "order_id,customer,sku,quantity,unit_price,order_date\n"
   expect assess(header + "A,Ann,pen,1,1,2027-01-05\nB\nC\n", Format {})
     == :counted(Counts { good: 1, bad: 2 })
   expect assess("", Format {}) == :unusable("the file is empty")

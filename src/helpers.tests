@@ -1,6 +1,8 @@
 import system { FileTime }
 import ./arrivals { Arrival, Counts, Percent, Sighting, Stamp }
 
+pub const header = "order_id,customer,sku,quantity,unit_price,order_date\n"
+
 // In these tests, a word such as "v1" stands for a digest.
 pub fn arrival(
   name: Str,

@@ -3,6 +3,7 @@ import file_details
 import system { FakeDisk }
 import unix { FileControl, FileInfo }
 import ./formats { Separator }
+import ./helpers { header }
 import ./numbers { FileNumber }
 import ./standing { Entry }
 import ./wording
@@ -24,7 +25,7 @@ table Contents | keys: Str | quantity: Int | is_too_bad: Bool {
 }
 
 fn Contents.text(self) -> Text {
-  var text = "order_id,customer,sku,quantity,unit_price,order_date\n"
+  var text: Text = header
   for key in @keys.chars { text.add("{key},Ann,pen,{@quantity},1.50,2027-01-05\n") }
   text
 }
@@ -681,14 +682,7 @@ test "withdrawals and restores leave no trace on the retries" (
 }
 
 // It shares keys with the other contents, but no row.
-const whole_file = """
-  order_id,customer,sku,quantity,unit_price,order_date
-  A,Ann,pen,7,1.50,2027-01-05
-  B,Ann,pen,7,1.50,2027-01-05
-  C,Ann,pen,7,1.50,2027-01-05
-  D,Ann,pen,7,1.50,2027-01-05
-
-  """
+const whole_file = header + "ABCD".chars.map(key => "{key},Ann,pen,7,1.50,2027-01-05\n").join("")
 
 // An upload stalls `short_by` bytes before the end of a line.
 data Cut { line: Line, short_by: u8? }

@@ -4,8 +4,8 @@ import server/scenarios {
   CommandResult, main_host, read_file, run_command, start_command, write_file,
 }
 import ./drop_folder
+import ./helpers { header }
 
-const header = "order_id,customer,sku,quantity,unit_price,order_date\n"
 const run = "run --drop drop --store store"
 const list = "list --store store"
 const count = "partners --store store"

@@ -1,13 +1,13 @@
-const order_columns = "order_id,customer,sku,quantity,unit_price,order_date"
+import ./helpers
 
 fn rows_of(name: Str, lines: Str, partner: Str = "") -> List<Row> {
   origin = Frozen.of(Origin { name, digest: "0123456789abcdef", format: Format {} })
-  orders.parse("{order_columns}\n{lines}").orders
+  orders.parse(helpers.header + lines).orders
     .map(order => Row { order, origin, partner: Frozen.of("{partner}") })
 }
 
 test "an empty table has just its header" {
-  expect to_csv([], false) == "{order_columns},source_file,source_sha256,source_line\n"
+  expect to_csv([], false) == "{helpers.header.trim_end()},source_file,source_sha256,source_line\n"
 }
 
 test "the newest row wins, and the table is sorted by key" {

@@ -1,6 +1,5 @@
 import ./formats { DateForm, Heading, Separator }
-
-const header = "order_id,customer,sku,quantity,unit_price,order_date\n"
+import ./helpers { header }
 
 fn reasons(rows: Str) -> List<Text> {
   parse(header + rows).rejected.map(row => "{row.line}: {row.reason}")

@@ -1,12 +1,12 @@
 import system { FakeDisk }
 import unix { FileControl, FileInfo }
-import ./helpers { arrival }
+import ./helpers { arrival, header }
 import ./arrivals
 
 with Fs, Disk, FileInfo, FileControl = FakeDisk.new()
 
 test "a file that an earlier version imported stays readable, though it would be rejected today" {
-  contents = "order_id,customer,sku,quantity,unit_price,order_date" + each(
+  contents = header.trim_end() + each(
     "\nA,Ann,pen,1,1,2027-01-05\nB,\"Bo\nJr\",pen",
     ",note\nA,Ann,pen,1,1,2027-01-05,\"rush\nB,Bo,pen,1,1,soon,12\"\n",
   )
