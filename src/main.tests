@@ -5,36 +5,14 @@ import server/scenarios {
 }
 import ./drop_folder
 import ./helpers { header }
+import ./tests/support/commands {
+  count, declare, list, numbered, oversized, printed, receipt, reject_by_format, run, sheet,
+  table_words, timed_files, upload, upload_and_run, withdrawal,
+}
 
-const run = "run --drop drop --store store"
-const list = "list --store store"
-const count = "partners --store store"
-
-fn with_tool(scene: fn()) {
+// Runs `scene` on a machine with an empty drop folder. Only this file can name `main`.
+pub fn with_tool(scene: fn()) {
   scenarios.run(main, autostart: false, files: [("drop/.keep", "")], scene)
-}
-
-// Makes an order file from words such as "A5", which is an order with the key A for 5 pens. A
-// quantity of 0 makes a bad row.
-fn sheet(words: Str) -> Text {
-  header + words.words().map(word => "{word[..1]},Ann,pen,{word[1..]},1.50,2027-01-05\n").join("")
-}
-
-fn upload(name: Str, words: Str) { write_file("drop/{name}", sheet(words)) }
-
-// Returns the master table as words such as "A5@a.csv:2", which end with where the row came from.
-fn table_words() -> Text {
-  text = read_file("store/master.csv") else panic("there's no master table")
-  text.lines()[1..]
-    .map(line => {
-      cells = line.split(',').list()
-      "{cells[0]}{cells[3]}@{cells[6]}:{cells[8]}"
-    })
-    .join(" ")
-}
-
-fn printed(line: Str, exit_code: Int = 0) -> CommandResult {
-  CommandResult { exit_code, stdout: "{line}\n" }
 }
 
 test "files are merged by key, and a second run has nothing to do" with scenarios {
@@ -173,12 +151,6 @@ test "a ledger with a wrong file number is reported, and left alone" with scenar
   })
 }
 
-// Returns a receipt's lines, without the one that has the time.
-fn receipt(number: Int) -> List<Text> {
-  text = read_file("store/receipts/{number.zero_pad(6)}.txt") else return []
-  text.lines().filter_map(line => if line.starts_with("Received:") { none } else { "{line}" })
-}
-
 test "a receipt names the bad rows and the dropped ones" with scenarios {
   with_tool(() => {
     upload("a.csv", "A1 B1 C1")
@@ -265,13 +237,6 @@ test "list shows what has become of each file" with scenarios {
   })
 }
 
-fn withdrawal(file: Str) -> CommandResult { run_command("withdraw {file} --store store") }
-
-fn upload_and_run(name: Str, words: Str) {
-  upload(name, words)
-  expect run_command(run).exit_code == 0
-}
-
 test "withdrawing a correction brings back its predecessor, for good" with scenarios {
   with_tool(() => {
     upload_and_run("a.csv", "A1 B1")
@@ -354,11 +319,6 @@ table Change   | arguments: Str {
   import_files | "run --drop drop --store store --max-bad 50"
   withdraw     | "withdraw 1 --store store"
 }
-
-// These have the time of arrival in them, which differs from one try to the next.
-const timed_files: List<Text> = [
-  "store/ledger.json", "store/receipts/000002.txt", "store/receipts/000003.txt",
-]
 
 test "whatever fails, a change is made whole or not at all, and a rerun finishes it"
     with scenarios {
@@ -567,10 +527,6 @@ test "a file that's too large is left alone, and the others are imported" with s
   })
 }
 
-fn oversized(name: Str, limit: Int) -> CommandResult {
-  printed("{name}: over {limit} bytes, so left until --max-size is raised", exit_code: 1)
-}
-
 test "a file is reported by each run until the limit is at least its size" with scenarios {
   with_tool(() => {
     upload_and_run("a.csv", "A1")
@@ -637,8 +593,6 @@ test "a part's damaged contents are reported, and aren't taken for a start" with
     expect table_words() == "A2@a.csv:2"
   })
 }
-
-fn declare(text: Str) { write_file("store/partners.ini", text) }
 
 // Returns the last cell of each of the table's lines, with the header's.
 fn last_column() -> List<Text> {
@@ -967,13 +921,6 @@ test "rejected files are retried each time that their own partner's format chang
   })
 }
 
-// Leaves acme/a.csv rejected, by a format that can't read its prices.
-fn reject_by_format(words: Str) {
-  declare("[acme]\ndecimal = comma")
-  upload("acme/a.csv", words)
-  expect run_command(run).exit_code == 1
-}
-
 test "a retry goes by its own run's limit, even under a format that was tried before"
     with scenarios {
   with_tool(() => {
@@ -1072,11 +1019,6 @@ test "two runs at once retry a file only once" with scenarios {
   })
 }
 
-// Returns a file of orders that are numbered from `first` on.
-fn numbered(first: Int, size: Size, quantity: Int = 1) -> Text {
-  header + List.filled_by(size, at => "O{first + at},Ann,pen,{quantity},1.50,2027-01-05\n").join("")
-}
-
 const has_zero = "rejected, since it has a zero byte, so it's half uploaded or isn't UTF-8"
 
 test "an upload that sets its size first, and stalls, costs no orders" with scenarios {
@@ -1111,7 +1053,8 @@ test "a file with zeros that an earlier version imported keeps its rows" with sc
 
     // It also outlasts a stall before its zeros.
     upload_and_run("a.csv", "")
-    expect send("a.csv", padded) == printed("#5 a.csv: duplicate of #1, which is back in force")
+    write_file("drop/a.csv", padded)
+    expect run_command(run) == printed("#5 a.csv: duplicate of #1, which is back in force")
   })
 }
 
@@ -1133,20 +1076,18 @@ test "whatever fails while a file is found gone, the store stays whole" with sce
   })
 }
 
-fn send(name: Str, text: Str) -> CommandResult {
-  write_file("drop/{name}", text)
-  run_command(run)
-}
-
 test "a run says that part of a withdrawn or rejected file is still imported" with scenarios {
   with_tool(() => {
     is_withdrawn = each(true, false)
     (start, rest) = (numbered(1, 19, quantity: 900), numbered(20, 21, quantity: 900))
     whole = start + (if is_withdrawn { rest } else { rest.replace("900", "0") }).trim_prefix(header)
-    _ = send("a.csv", numbered(1, 40))
-    _ = send("a.csv", whole)
+    write_file("drop/a.csv", numbered(1, 40))
+    _ = run_command(run)
+    write_file("drop/a.csv", whole)
+    _ = run_command(run)
     if is_withdrawn { _ = withdrawal("2") }
-    _ = send("a.csv", start)
+    write_file("drop/a.csv", start)
+    _ = run_command(run)
     before = read_file("store/master.csv")
 
     verdict = if is_withdrawn {
@@ -1156,7 +1097,8 @@ test "a run says that part of a withdrawn or rejected file is still imported" wi
     }
 
     warned = "{verdict}; #3 is only its start, and is still imported"
-    expect send("a.csv", whole) == printed("#4 a.csv: {warned}", exit_code: 1)
+    write_file("drop/a.csv", whole)
+    expect run_command(run) == printed("#4 a.csv: {warned}", exit_code: 1)
     expect receipt(4)[3] == "Result:    {warned}"
     expect read_file("store/master.csv") == before
     expect run_command(run) == CommandResult {}
@@ -1198,11 +1140,13 @@ test "a run warns just when a file that it refuses has left its start in the tab
         }
         :send_elsewhere(draft) => {
           sent.push(sheet(draft.words))
-          _ = send("b.csv", sheet(draft.words))
+          upload("b.csv", draft.words)
+          _ = run_command(run)
         }
         :send(draft) => {
           sent.push(sheet(draft.words))
-          result = send("a.csv", sheet(draft.words))
+          upload("a.csv", draft.words)
+          result = run_command(run)
           listing = run_command(list).stdout
           line = listing.lines()[sent.size - 1]
           is_rejected = line.contains(": rejected")
@@ -1223,7 +1167,8 @@ test "a start that's replaced or undone isn't warned of" with scenarios {
   with_tool(() => {
     versions: List<Text> = each(["A1 B1", "A1", "A1 B1"], ["A1 B1", "", "A1 B1"], ["A1", "A2"])
     for words in versions { upload_and_run("a.csv", words) }
-    expect send("a.csv", sheet("A1 B1 C0")).stdout.ends_with("are bad (1 of 3)\n")
+    upload("a.csv", "A1 B1 C0")
+    expect run_command(run).stdout.ends_with("are bad (1 of 3)\n")
   })
 }
 
@@ -1232,8 +1177,8 @@ test "a start goes by its first receipt's number" with scenarios {
     reject_by_format("A1")
     declare("[acme]")
     _ = run_command(run)
-    expect send("acme/a.csv", sheet("A1 B0")).stdout
-      .ends_with("; #1 is only its start, and is still imported\n")
+    upload("acme/a.csv", "A1 B0")
+    expect run_command(run).stdout.ends_with("; #1 is only its start, and is still imported\n")
   })
 }
 
@@ -1243,7 +1188,8 @@ test "an interrupted run's warning is in its receipt, and only a run prints it" 
     _ = withdrawal("1")
     upload_and_run("a.csv", "A1")
     main_host().edit_disk(disk => disk.denied = ["store/receipts"])
-    expect send("a.csv", sheet("A1 B1")).exit_code == 2
+    upload("a.csv", "A1 B1")
+    expect run_command(run).exit_code == 2
     main_host().edit_disk(disk => disk.denied = [])
     warned = "withdrawn; #2 is only its start, and is still imported"
     if each(true, false) {
@@ -1261,7 +1207,11 @@ const with_semicolons = "[cora]\nseparator = semicolon"
 // Leaves cora/a.csv with one order (#1), canceled (#2), and then takes away cora's separator.
 fn cancel_and_lose_format() {
   declare(with_semicolons)
-  for words in ["A1", ""] { _ = send("cora/a.csv", sheet(words).replace(",", ";")) }
+  for words in ["A1", ""] {
+    write_file("drop/cora/a.csv", sheet(words).replace(",", ";"))
+    _ = run_command(run)
+  }
+
   declare("[cora]")
 }
 
@@ -1270,8 +1220,8 @@ const no_order_id = "rejected, since the header has no order_id column"
 test "withdrawing a header that was rejected doesn't bring back a canceled order" with scenarios {
   with_tool(() => {
     cancel_and_lose_format()
-    expect send("cora/a.csv", header.replace(",", ";"))
-      == printed("#3 cora/a.csv: {no_order_id}", exit_code: 1)
+    write_file("drop/cora/a.csv", header.replace(",", ";"))
+    expect run_command(run) == printed("#3 cora/a.csv: {no_order_id}", exit_code: 1)
     expect withdrawal("3") == printed("#3 cora/a.csv: withdrawn")
     expect table_words() == ""
   })
@@ -1282,8 +1232,8 @@ test "a header that's sent again isn't withdrawn with the last, and its retry ca
   with_tool(() => {
     cancel_and_lose_format()
     _ = withdrawal("2")
-    expect send("cora/a.csv", header.replace(",", ";"))
-      == printed("#3 cora/a.csv: {no_order_id}", exit_code: 1)
+    write_file("drop/cora/a.csv", header.replace(",", ";"))
+    expect run_command(run) == printed("#3 cora/a.csv: {no_order_id}", exit_code: 1)
     declare(with_semicolons)
     expect run_command(run) == printed("#4 cora/a.csv: imported 0 rows, replacing #1")
     expect table_words() == ""
@@ -1299,7 +1249,8 @@ test "zeros, a leftover start, a misread header and a stray comment cost no orde
     declare("{with_semicolons}\n[acme [uk]]\n")
     write_file("drop/a.csv", noted + rest)
     write_file("drop/b.csv", "{header}B1,Di,pen,1,1.50,2027-01-05\nB2,Ed,ink,1,4,2027-01-05\n")
-    expect send("cora/a.csv", "{coras_header}1;Eva;pen;2;1.50;2027-01-04\n") == printed(
+    write_file("drop/cora/a.csv", "{coras_header}1;Eva;pen;2;1.50;2027-01-04\n")
+    expect run_command(run) == printed(
       "partners are now: acme [uk], cora\n#1 a.csv: imported 3 rows\n"
         + "#2 b.csv: imported 2 rows\n#3 cora/a.csv: imported 1 row"
     )
@@ -1307,7 +1258,8 @@ test "zeros, a leftover start, a misread header and a stray comment cost no orde
     start = "{header}B1,Di,pen,900,1.50,2027-01-05\n"
     write_file("drop/a.csv", noted + "\u{0}".repeat(rest.size))
     write_file("drop/b.csv", start)
-    expect send("cora/a.csv", coras_header) == printed(
+    write_file("drop/cora/a.csv", coras_header)
+    expect run_command(run) == printed(
       "#4 a.csv: {has_zero}\n#5 b.csv: imported 1 row, replacing #2\n"
         + "#6 cora/a.csv: imported 0 rows, replacing #3",
       exit_code: 1,
@@ -1318,7 +1270,8 @@ test "zeros, a leftover start, a misread header and a stray comment cost no orde
     declare("[cora]\n[acme [uk]]\n")
     write_file("drop/a.csv", noted + rest)
     write_file("drop/b.csv", whole)
-    expect send("cora/a.csv", coras_header) == printed(
+    write_file("drop/cora/a.csv", coras_header)
+    expect run_command(run) == printed(
       "#7 a.csv: duplicate of #1\n"
         + "#8 b.csv: rejected, since over 10% of its rows are bad (1 of 2){warning}\n"
         + "#9 cora/a.csv: {no_order_id}",
@@ -1327,10 +1280,12 @@ test "zeros, a leftover start, a misread header and a stray comment cost no orde
 
     expect withdrawal("9") == printed("#9 cora/a.csv: withdrawn")
     expect withdrawal("8") == printed("#8 b.csv: withdrawn")
-    expect send("b.csv", whole) == printed("#10 b.csv: withdrawn{warning}", exit_code: 1)
+    write_file("drop/b.csv", whole)
+    expect run_command(run) == printed("#10 b.csv: withdrawn{warning}", exit_code: 1)
 
     declare("[cora] # was [cora-ltd]\n[acme [uk]]\n")
-    expect send("c.csv", "{header}C1,Fay,pen,1,1.50,2027-01-06\n") == CommandResult {
+    write_file("drop/c.csv", "{header}C1,Fay,pen,1,1.50,2027-01-06\n")
+    expect run_command(run) == CommandResult {
       exit_code: 2,
       stderr: "dropimport: partners.ini line 1: expected [partner] or setting = value\n",
     }
