@@ -51,6 +51,8 @@ fn without_folder(path: Str) -> Str { path.cut('/').1 else path }
 
 fn Site.master(self) -> Text { io.read_text("{@top}/store/master.csv") }
 
+fn Site.entries(self) -> List<Entry> { Store.open("{@top}/store").read_ledger().entries }
+
 fn Site.write(self, name: Name, text: Str) {
   Fs.time += 1_000_000_000
   io.save(@path(name), text)
@@ -66,6 +68,7 @@ fn Site.rename(self, from: Name, to: Name) {
 // A fake disk never reuses an inode, so a file that's moved out and in again stands for a copy that
 // has its original's inode and time.
 fn Site.take_away(self, name: Name) { io.rename(@path(name), "{@top}/aside") }
+
 fn Site.bring_back(self, name: Name) { io.rename("{@top}/aside", @path(name)) }
 
 fn Site.run(self, max_bad_percent: Percent = 40, max_bytes: SizeLimit = 1000) -> Update {
@@ -101,6 +104,48 @@ fn Site.set_up(self, setup: Setup) {
   }
 
   @declare(text)
+}
+
+// All that can happen at a site. Each generated test draws from the cases that it's about.
+type Action =
+  | upload(Name, Contents)
+  | copy_file(Name, Name)
+  | rename(Name, Name)
+  | take_away(Name)
+  | bring_back(Name)
+  | run
+  | run_strictly
+  | withdraw(u8)
+  | restore(u8)
+  | declare(Setup)
+
+// What goes on while the owner leaves a site alone.
+type Traffic = Action where it is :upload(_, _) | :rename(_, _) | :run
+
+// Up to `n` steps. A variant that has a `where` is drawn evenly in an array. In a List it comes
+// only a few at a time, and inside another type it can come out lopsided.
+data History<T, n> { all: [T; n], short_by: u8 }
+
+fn History.steps(self) -> [T] { @all[..n - Int(@short_by) % (n + 1)] }
+
+// A withdrawal or a restore picks one of the first `receipt_count` receipts, if there are any.
+fn Site.perform(self, action: Action, receipt_count: Size = 0) {
+  match action {
+    :upload(name, contents) => @upload(name, contents)
+    :copy_file(from, to) => if io.exists(@path(from)) { @write(to, io.read_text(@path(from))) }
+    :rename(from, to) => @rename(from, to)
+    :take_away(name) => @take_away(name)
+    :bring_back(name) => @bring_back(name)
+    :run => _ = @run()
+    :run_strictly => _ = @run(10)
+    :withdraw(pick) => if receipt_count > 0 { @withdraw("{Int(pick) % receipt_count + 1}") }
+    :restore(pick) => if receipt_count > 0 { @restore("{Int(pick) % receipt_count + 1}") }
+    :declare(setup) => @set_up(setup)
+  }
+}
+
+fn Site.perform_all(self, actions: [Action]) {
+  for action in actions { @perform(action) }
 }
 
 test "a wait that's cut short doesn't count" {
@@ -206,15 +251,8 @@ fn Site.rows(self) -> List<Text> {
   })
 }
 
-type Step =
-  | upload(Name, Contents)
-  | rename(Name, Name)
-  | take_away(Name)
-  | bring_back(Name)
-  | withdraw(u8)
-  | declare(Setup)
-
-type Steps = List<Step> where it.size <= 16
+// What the model knows of. There's a run after each.
+type Step = Action where it is not :copy_file(_, _) | :run | :run_strictly | :restore(_)
 
 fn name_of(arrival: Arrival) -> Name {
   Name.from_name(without_folder(arrival.seen.name).trim_suffix(".csv")) else panic("no name")
@@ -246,7 +284,7 @@ fn model_move(history: [Delivery], file: Delivery, to: Name, setup: Setup) -> (D
   (retried, true)
 }
 
-fn expect_like_model(steps: [Step]) {
+fn expect_like_model(steps: [Action]) {
   site = Site("site", has_folders: steps.any(step => step is :declare(_)))
   var setup: Setup = [:undeclared; 3]
   var history = List<Delivery>(), present = Map<Name, Delivery>(), withdrawn = List<Int>()
@@ -264,7 +302,6 @@ fn expect_like_model(steps: [Step]) {
         }
 
         history.push(present[name])
-        site.upload(name, contents)
       }
       :rename(from, to) => {
         moved = present.swap_remove(from) else continue
@@ -272,12 +309,8 @@ fn expect_like_model(steps: [Step]) {
         present[to] = arrived
         if is_retried { retry_count += 1 }
         history.push(arrived)
-        site.rename(from, to)
       }
-      :take_away(name) => {
-        aside = some(present.swap_remove(name) else continue)
-        site.take_away(name)
-      }
+      :take_away(name) => aside = some(present.swap_remove(name) else continue)
       :bring_back(to) => {
         // A run has found it gone, so it's a copy unless it has had this name.
         file = aside.take() else continue
@@ -287,25 +320,23 @@ fn expect_like_model(steps: [Step]) {
         present[to] = arrived
         if is_retried { retry_count += 1 }
         history.push(arrived)
-        site.bring_back(to)
       }
       :withdraw(pick) => {
         if receipts.is_empty() { continue }
-        index = Int(pick) % receipts.size
-        withdrawn.push(receipts[index].identity)
-        site.withdraw("{index + 1}")
+        withdrawn.push(receipts[Int(pick) % receipts.size].identity)
       }
       :declare(next) => {
         setup = next
-        site.set_up(setup)
         for waiting in present.values().sorted_by(file => file.upload) {
           present[waiting.name] = model_retry(history, waiting, setup) else continue
           history.push(present[waiting.name])
           retry_count += 1
         }
       }
+      else => panic("the model knows only the cases of Step")
     }
 
+    site.perform(step, receipts.size)
     recorded = site.run().ledger.entries
     (earlier, news) = (recorded[..receipts.size], recorded[receipts.size..])
     expect news.count(entry => is_retry(earlier, entry)) == retry_count
@@ -315,20 +346,21 @@ fn expect_like_model(steps: [Step]) {
   }
 }
 
-test "the table agrees with a simple model after every step" (steps: Steps) {
-  expect_like_model(steps)
+test "the table agrees with a simple model after every step" (history: History<Step, 16>) {
+  expect_like_model(history.steps())
 }
 
 // Most steps send `longer` or one of its starts under one name, so that parts pile up and nest.
 type Resend = Contents where it is :longer | :first | :shorter | :no_rows
-data Round { resent: [Resend; 3], then: Step }
-type Rounds = List<Round> where it.size <= 4
 
-test "the table agrees with the model while one file keeps stalling" (rounds: Rounds) {
-  var steps: List<Step> = [:upload(:a, :longer)]
-  for round in rounds {
-    for contents in round.resent { steps.push(:upload(:a, contents)) }
-    steps.push(round.then)
+test "the table agrees with the model while one file keeps stalling" (
+  resent: [Resend; 12],
+  others: [Step; 4],
+) {
+  var steps: List<Action> = [:upload(:a, :longer)]
+  for round, other in others {
+    for contents in resent[round * 3..round * 3 + 3] { steps.push(:upload(:a, contents)) }
+    steps.push(other)
   }
 
   expect_like_model(steps)
@@ -338,9 +370,9 @@ test "the table agrees with the model while the formats keep changing" (
   first_files: [Contents; 3],
   rounds: [(Setup, Step); 5],
 ) {
-  var steps: List<Step> = [:declare([:decimal_comma; 3])]
+  var steps: List<Action> = [:declare([:decimal_comma; 3])]
   for at, name in Name.all { steps.push(:upload(name, first_files[at])) }
-  for (setup, step) in rounds { steps += [Step.declare(setup), step] }
+  for (setup, step) in rounds { steps += [Action.declare(setup), step] }
   expect_like_model(steps)
 }
 
@@ -348,40 +380,35 @@ test "the table agrees with the model while files keep leaving and coming back" 
   contents: Contents,
   rounds: [(Name, Step); 4],
 ) {
-  var steps: List<Step> = [:upload(:a, contents)], from = Name.a
+  var steps: List<Action> = [:upload(:a, contents)], from = Name.a
   for (to, step) in rounds {
-    steps += [Step.take_away(from), :bring_back(to), step]
+    steps += [Action.take_away(from), :bring_back(to), step]
     from = if step is :rename(moved, next) and moved == to { next } else { to }
   }
 
   expect_like_model(steps)
 }
 
-// `unwanted` is the file that will be withdrawn. Several moves may come between two runs.
-type Move = upload(Name, Contents) | unwanted | rename(Name, Name) | run
-type Moves = List<Move> where it.size <= 16
-
+// `unwanted` is the file that will be withdrawn. It's sent in place of the steps at `unwanted_at`.
 test "after a withdrawal, the table is byte for byte that of a site that never got the file" (
-  moves: Moves,
+  history: History<Traffic, 16>,
+  unwanted_at: [u8; 8],
   unwanted_name: Name,
   unwanted: Contents,
 ) {
   (got_it, never_did) = (Site("got_it"), Site("never_did"))
-  for move in moves + [Move.run] {
-    match move {
-      :upload(name, contents) if contents != unwanted => {
-        got_it.upload(name, contents)
-        never_did.upload(name, contents)
-      }
-      :upload(_, _) | :unwanted => {
-        got_it.upload(unwanted_name, unwanted)
-        io.remove(never_did.path(unwanted_name))
-      }
-      :rename(from, to) => for site in [got_it, never_did] { site.rename(from, to) }
-      :run => for site in [got_it, never_did] { _ = site.run() }
+  for at, action in history.steps() {
+    is_unwanted = unwanted_at.any(place => place % 16 == at)
+      or (action is :upload(_, contents) and contents == unwanted)
+    if is_unwanted {
+      got_it.upload(unwanted_name, unwanted)
+      io.remove(never_did.path(unwanted_name))
+    } else {
+      for site in [got_it, never_did] { site.perform(action) }
     }
   }
 
+  for site in [got_it, never_did] { _ = site.run() }
   for entry in got_it.run().ledger.entries {
     if entry.arrival.seen.digest == drop_folder.digest_of(unwanted.text()) {
       got_it.withdraw("{entry.file}")
@@ -389,23 +416,6 @@ test "after a withdrawal, the table is byte for byte that of a site that never g
   }
 
   expect got_it.master() == never_did.master()
-}
-
-// Here any files may be withdrawn and restored along the way, whoever else has their contents.
-type Action =
-  | upload(Name, Contents)
-  | copy_file(Name, Name)
-  | rename(Name, Name)
-  | run
-  | run_strictly
-  | withdraw(u8)
-  | restore(u8)
-  | declare(Setup)
-
-type Actions = List<Action> where it.size <= 20
-
-fn Action.limit(self) -> Percent {
-  if self is :run_strictly { 10 } else { 40 }
 }
 
 // An upload is known by its position among the actions. `file_of` gives the first upload of the
@@ -416,26 +426,25 @@ data Story {
   withdrawn: Set<Int> = Set(),
 }
 
-fn Site.play(self, actions: [Action]) -> Story {
+// What a story can follow. Any file may be withdrawn or restored, whoever else has its contents.
+type Deed = Action where it is not :take_away(_) | :bring_back(_)
+
+fn play(site: Site, actions: [Action]) -> Story {
   var story = Story {}, present = Map<Name, Int>(), known = Map<(Name, Contents), Int>()
   var receipts = List<Int>()
   for at, action in actions {
+    site.perform(action, receipts.size)
     match action {
-      :upload(name, contents) => {
-        (story.uploads[at], present[name]) = (contents, at)
-        @upload(name, contents)
-      }
+      :upload(name, contents) => (story.uploads[at], present[name]) = (contents, at)
       :copy_file(from, to) => if present.get(from) is some(source) {
         contents = story.uploads[source]
         (story.uploads[at], present[to]) = (contents, at)
-        @upload(to, contents)
       }
       :rename(from, to) => {
         moved = present.swap_remove(from)
         if moved is some(upload) { present[to] = upload } else { _ = present.swap_remove(to) }
-        @rename(from, to)
       }
-      :run | :run_strictly => for entry in @run(action.limit()).ledger.entries[receipts.size..] {
+      :run | :run_strictly => for entry in site.entries()[receipts.size..] {
         name = name_of(entry.arrival)
         upload = present[name]
         contents = story.uploads[upload]
@@ -446,30 +455,27 @@ fn Site.play(self, actions: [Action]) -> Story {
       }
       :withdraw(pick) => if not receipts.is_empty() {
         _ = story.withdrawn.add(receipts[Int(pick) % receipts.size])
-        @withdraw("{Int(pick) % receipts.size + 1}")
       }
       :restore(pick) => if not receipts.is_empty() {
         _ = story.withdrawn.swap_remove(receipts[Int(pick) % receipts.size])
-        @restore("{Int(pick) % receipts.size + 1}")
       }
-      :declare(setup) => @set_up(setup)
+      :declare(_) => {}
+      :take_away(_) | :bring_back(_) => panic("a story follows only the cases of Deed")
     }
   }
 
   story
 }
 
-fn Site.play_without_withdrawn(self, actions: [Action], story: Story) {
+fn play_without_withdrawn(site: Site, actions: [Action], story: Story) {
   for at, action in actions {
     match action {
       :upload(name, _) | :copy_file(_, name) => if story.uploads.get(at) is some(contents) {
         is_withdrawn = story.withdrawn.has(story.file_of.get(at) else at)
-        if is_withdrawn { io.remove(@path(name)) } else { @upload(name, contents) }
+        if is_withdrawn { io.remove(site.path(name)) } else { site.upload(name, contents) }
       }
-      :rename(from, to) => @rename(from, to)
-      :run | :run_strictly => _ = @run(action.limit())
       :withdraw(_) | :restore(_) => {}
-      :declare(setup) => @set_up(setup)
+      else => site.perform(action)
     }
   }
 }
@@ -477,15 +483,17 @@ fn Site.play_without_withdrawn(self, actions: [Action], story: Story) {
 fn expect_no_trace(actions: [Action]) {
   has_folders = actions.any(action => action is :declare(_))
   (got_them, never_did) = (Site("got_them", has_folders), Site("never_did", has_folders))
-  never_did.play_without_withdrawn(actions, got_them.play(actions))
+  play_without_withdrawn(never_did, actions, play(got_them, actions))
   expect got_them.master() == never_did.master()
 }
 
 test "after any withdrawals, the table is that of a site that got all but those files" (
-  actions: Actions,
+  history: History<Deed, 20>,
   last_picks: [u8; 2],
 ) {
-  expect_no_trace(actions + [Action.run, :withdraw(last_picks[0]), :withdraw(last_picks[1])])
+  expect_no_trace(
+    history.steps() + [Action.run, :withdraw(last_picks[0]), :withdraw(last_picks[1])]
+  )
 }
 
 // The last upload is the whole file again, and a correction may come between its parts.
@@ -629,7 +637,7 @@ test "a withdrawn file can't have won a rejected one a new format" {
 
 test "a rejected file that's put back meets the new format, whatever had its name meanwhile" {
   site = Site("site", has_folders: true)
-  _ = site.play([:declare([:decimal_comma; 3]), :upload(:a, :third), :run])
+  site.perform_all([:declare([:decimal_comma; 3]), :upload(:a, :third), :run])
   io.rename(site.path(:a), "aside")
   if each(false, true) { site.upload(:a, :second) }
   site.set_up([:plain; 3])
@@ -666,14 +674,14 @@ test "an imported file isn't retried after it's moved to a format that can't rea
 test "a file with no rows is retried even if it had passed under another name" {
   site = Site("site", has_folders: true)
   site.declare("[b]\nseparator = pipe")
-  _ = site.play([:upload(:a, :no_rows), :run, :rename(:a, :b), :run])
+  site.perform_all([:upload(:a, :no_rows), :run, :rename(:a, :b), :run])
   site.declare("[b]")
   expect site.run().fates.map(fate => fate.outcome) == [:imported(none), :rejected, :imported(none)]
 }
 
 test "withdrawals and restores leave no trace on the retries" (
   first_files: [Contents; 3],
-  rounds: [(Setup, Action); 5],
+  rounds: [(Setup, Deed); 5],
   last_pick: u8,
 ) {
   var actions = Name.all.map(name => Action.upload(name, first_files[Int(name)]))
@@ -761,7 +769,7 @@ test "an upload with zeros anywhere leaves the table as it was, at any limit" (
 
 // Plays each action with a run after it. Returns what `list` would then say of each file.
 fn Site.list_after(self, actions: [Action]) -> List<Text> {
-  _ = @play(actions.flat_map(action => [action, Action.run]))
+  @perform_all(actions.flat_map(action => [action, Action.run]))
   Update { ledger, fates, .. } = @run()
   List.filled_by(fates.size, at => wording.describe(ledger.entries[at].arrival, fates[at]))
 }
@@ -811,26 +819,21 @@ test "a file that was renamed over one part, and displaced by the next, comes ba
   expect site.rows() == ["A 1 a.csv 2", "B 1 a.csv 3", "C 1 a.csv 4", "D 4 b.csv 4"]
 }
 
-type Drop = upload(Name, Contents) | rename(Name, Name) | run
-type Drops = List<Drop> where it.size <= 16
-
 test "a site that gets files over the limit ends up like one that never does" (
-  drops: Drops,
+  history: History<Traffic, 16>,
   largest: Contents,
 ) {
   (got_them, never_did) = (Site("got_them"), Site("never_did"))
   limit = largest.text().size
-  for step in drops + [Drop.run] {
-    match step {
-      :upload(name, contents) => {
-        got_them.upload(name, contents)
-        never_did.upload(name, contents)
-        if contents.text().size > limit { io.remove(never_did.path(name)) }
-      }
-      :rename(from, to) => for site in [got_them, never_did] { site.rename(from, to) }
-      :run => {
-        expect got_them.run(max_bytes: limit).fates == never_did.run().fates
-      }
+  for action in history.steps() + [Action.run] {
+    if action is :run {
+      expect got_them.run(max_bytes: limit).fates == never_did.run().fates
+      continue
+    }
+
+    for site in [got_them, never_did] { site.perform(action) }
+    if action is :upload(name, contents) and contents.text().size > limit {
+      io.remove(never_did.path(name))
     }
   }
 
@@ -912,19 +915,13 @@ test "putting right a copy that got a cleared file's inode doesn't cost that fil
 }
 
 // What may happen once a copy has come.
-type Sequel =
-  | upload(Name, Contents)
-  | copy_file(Name, Name)
-  | rename(Name, Name)
-  | withdraw(u8)
-  | restore(u8)
-
-type Sequels = List<Sequel> where it.size <= 8
+type Sequel = Action
+  where it is :upload(_, _) | :copy_file(_, _) | :rename(_, _) | :withdraw(_) | :restore(_)
 
 test "once a run has found a file gone, it makes no difference which inode its copy gets" (
   contents: Contents,
   is_left_for_later: Bool,
-  sequels: Sequels,
+  sequels: History<Sequel, 8>,
 ) {
   (reused, fresh) = (Site("reused"), Site("fresh"))
   for site in [reused, fresh] {
@@ -941,20 +938,10 @@ test "once a run has found a file gone, it makes no difference which inode its c
     _ = site.run()
   }
 
-  for sequel in sequels {
-    for site in [reused, fresh] { site.perform(sequel) }
+  for sequel in sequels.steps() {
+    for site in [reused, fresh] { site.perform(sequel, receipt_count: 4) }
     expect reused.run().fates == fresh.run().fates
     expect reused.master() == fresh.master()
-  }
-}
-
-fn Site.perform(self, sequel: Sequel) {
-  match sequel {
-    :upload(name, contents) => @upload(name, contents)
-    :copy_file(from, to) => if io.exists(@path(from)) { @write(to, io.read_text(@path(from))) }
-    :rename(from, to) => @rename(from, to)
-    :withdraw(pick) => @withdraw("{pick % 4 + 1}")
-    :restore(pick) => @restore("{pick % 4 + 1}")
   }
 }
 
