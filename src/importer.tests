@@ -326,9 +326,11 @@ fn expect_like_model(steps: [Action]) {
         withdrawn.push(receipts[Int(pick) % receipts.size].identity)
       }
       :declare(next) => {
+        // What's due is decided for the whole run, before any retry has passed.
         setup = next
+        before = history
         for waiting in present.values().sorted_by(file => file.upload) {
-          present[waiting.name] = model_retry(history, waiting, setup) else continue
+          present[waiting.name] = model_retry(before, waiting, setup) else continue
           history.push(present[waiting.name])
           retry_count += 1
         }
@@ -1111,4 +1113,14 @@ test "whatever the formats, each new header is a new file, and rows that are sen
 
   expect site.run().ledger.entries.map(entry => entry.file)
     == if rows == :absent { [1, 2, 3] } else { [1, 1, 1] }
+}
+
+test "a rejected file that's in two folders is retried in both by the same run" {
+  expect_like_model([
+    :declare([:decimal_comma; 3]),
+    :upload(:a, :first),
+    :rename(:a, :b),
+    :upload(:a, :first),
+    :declare([:plain; 3]),
+  ])
 }
