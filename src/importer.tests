@@ -3,150 +3,13 @@ import file_details
 import system { FakeDisk }
 import unix { FileControl, FileInfo }
 import ./formats { Separator }
-import ./helpers { header }
 import ./numbers { FileNumber }
 import ./standing { Entry }
-import ./wording
+import ./tests/support/sites {
+  Action, Contents, History, Name, Setup, Site, Traffic, name_of, whole_file,
+}
 
 with Fs, Disk, FileInfo, FileControl = FakeDisk.new()
-
-type Name = a | b | c
-
-// Each letter is a row's key, and ! is a bad row. By default, runs here allow 40% of bad rows.
-table Contents | keys: Str | quantity: Int | is_too_bad: Bool {
-  first        | "AB"      | 1             | false
-  second       | "CB"      | 2             | false
-  third        | "A"       | 3             | false
-  flawed       | "B!D"     | 4             | false
-  garbled      | "A!"      | 5             | true
-  no_rows      | ""        | 6             | false
-  shorter      | "A"       | 1             | false  // the start of `first`
-  longer       | "ABC"     | 1             | false  // starts with `first`
-}
-
-fn Contents.text(self) -> Text {
-  var text: Text = header
-  for key in @keys.chars { text.add("{key},Ann,pen,{@quantity},1.50,2027-01-05\n") }
-  text
-}
-
-// A drop folder and its store. With `has_folders`, each name has a folder that can be a partner's.
-data Site { top: Path, has_folders: Bool }
-
-fn Site.new(top: Path, has_folders: Bool = false) -> Site {
-  io.make_folders("{top}/drop")
-  if has_folders {
-    for name in Name.all { io.make_folders("{top}/drop/{name.name}") }
-  }
-
-  Site { top, has_folders }
-}
-
-fn Site.path(self, name: Name) -> Path {
-  if @has_folders { return "{@top}/drop/{name.name}/{name.name}.csv" }
-  "{@top}/drop/{name.name}.csv"
-}
-
-fn without_folder(path: Str) -> Str { path.cut('/').1 else path }
-
-fn Site.master(self) -> Text { io.read_text("{@top}/store/master.csv") }
-
-fn Site.entries(self) -> List<Entry> { Store.open("{@top}/store").read_ledger().entries }
-
-fn Site.write(self, name: Name, text: Str) {
-  Fs.time += 1_000_000_000
-  io.save(@path(name), text)
-}
-
-fn Site.upload(self, name: Name, contents: Contents) { @write(name, contents.text()) }
-
-// As with a file that isn't there, moving an empty name leaves the target empty.
-fn Site.rename(self, from: Name, to: Name) {
-  if io.exists(@path(from)) { io.rename(@path(from), @path(to)) } else { io.remove(@path(to)) }
-}
-
-// A fake disk never reuses an inode, so a file that's moved out and in again stands for a copy that
-// has its original's inode and time.
-fn Site.take_away(self, name: Name) { io.rename(@path(name), "{@top}/aside") }
-
-fn Site.bring_back(self, name: Name) { io.rename("{@top}/aside", @path(name)) }
-
-fn Site.run(self, max_bad_percent: Percent = 40, max_bytes: SizeLimit = 1000) -> Update {
-  run("{@top}/drop", "{@top}/store", Policy { settle: 1s, max_bad_percent, max_bytes }).update
-}
-
-fn Site.withdraw(self, reference: Str) {
-  _ = Store.open("{@top}/store").update((edit ledger) => {
-    for file in ledger.find_files(reference) { ledger.withdraw(file) }
-  })
-}
-
-fn Site.restore(self, reference: Str) {
-  _ = Store.open("{@top}/store").update((edit ledger) => {
-    for file in ledger.find_files(reference) { ledger.restore(file) }
-  })
-}
-
-fn Site.declare(self, text: Str) {
-  io.make_folders("{@top}/store")
-  io.save("{@top}/store/partners.ini", text)
-}
-
-// What partners.ini says of each name's folder. A decimal comma makes every row here bad.
-type Declaration = undeclared | plain | decimal_comma
-type Setup = [Declaration; 3]
-
-fn Site.set_up(self, setup: Setup) {
-  var text = ""
-  for at, name in Name.all {
-    if setup[at] != :undeclared { text.add("[{name.name}]\n") }
-    if setup[at] == :decimal_comma { text.add("decimal = comma\n") }
-  }
-
-  @declare(text)
-}
-
-// All that can happen at a site. Each generated test draws from the cases that it's about.
-type Action =
-  | upload(Name, Contents)
-  | copy_file(Name, Name)
-  | rename(Name, Name)
-  | take_away(Name)
-  | bring_back(Name)
-  | run
-  | run_strictly
-  | withdraw(u8)
-  | restore(u8)
-  | declare(Setup)
-
-// What goes on while the owner leaves a site alone.
-type Traffic = Action where it is :upload(_, _) | :rename(_, _) | :run
-
-// Up to `n` steps. A variant that has a `where` is drawn evenly in an array. In a List it comes
-// only a few at a time, and inside another type it can come out lopsided.
-data History<T, n> { all: [T; n], short_by: u8 }
-
-fn History.steps(self) -> [T] { @all[..n - Int(@short_by) % (n + 1)] }
-
-// A withdrawal or a restore picks one of the first `receipt_count` receipts, if there are any.
-fn Site.perform(self, action: Action, receipt_count: Size = 0) {
-  match action {
-    :upload(name, contents) => @upload(name, contents)
-    :copy_file(from, to) => if io.exists(@path(from)) { @write(to, io.read_text(@path(from))) }
-    :rename(from, to) => @rename(from, to)
-    :take_away(name) => @take_away(name)
-    :bring_back(name) => @bring_back(name)
-    :run => _ = @run()
-    :run_strictly => _ = @run(10)
-    :withdraw(pick) => if receipt_count > 0 { @withdraw("{Int(pick) % receipt_count + 1}") }
-    :restore(pick) => if receipt_count > 0 { @restore("{Int(pick) % receipt_count + 1}") }
-    :declare(setup) => @set_up(setup)
-  }
-}
-
-fn Site.perform_all(self, actions: [Action]) {
-  for action in actions { @perform(action) }
-}
 
 test "a wait that's cut short doesn't count" {
   _ = tasks.within(1s, () => { expect wait(1m) fails error.Error { .. } })
@@ -244,19 +107,8 @@ fn newest_rows(files: [Delivery]) -> List<Text> {
   rows
 }
 
-fn Site.rows(self) -> List<Text> {
-  @master().lines()[1..].map(line => {
-    cells = line.split(',').list()
-    "{cells[0]} {cells[3]} {without_folder(cells[6])} {cells[8..].join(" ")}"
-  })
-}
-
 // What the model knows of. There's a run after each.
 type Step = Action where it is not :copy_file(_, _) | :run | :run_strictly | :restore(_)
-
-fn name_of(arrival: Arrival) -> Name {
-  Name.from_name(without_folder(arrival.seen.name).trim_suffix(".csv")) else panic("no name")
-}
 
 fn is_retry(earlier: [Entry], entry: Entry) -> Bool {
   last = earlier.last_where(past => past.arrival.seen == entry.arrival.seen) else return false
@@ -691,9 +543,6 @@ test "withdrawals and restores leave no trace on the retries" (
   expect_no_trace(actions + [Action.withdraw(last_pick)])
 }
 
-// It shares keys with the other contents, but no row.
-const whole_file = header + "ABCD".chars.map(key => "{key},Ann,pen,7,1.50,2027-01-05\n").join("")
-
 // An upload stalls `short_by` bytes before the end of a line.
 data Cut { line: Line, short_by: u8? }
 type Line = Int where 0 <= it <= 3
@@ -767,13 +616,6 @@ test "an upload with zeros anywhere leaves the table as it was, at any limit" (
   site.write(:a, whole[..start] + "\u{0}".repeat(end - start) + whole[end..])
   expect site.run(max_bad_percent).fates[1].outcome is :rejected
   expect site.master() == before
-}
-
-// Plays each action with a run after it. Returns what `list` would then say of each file.
-fn Site.list_after(self, actions: [Action]) -> List<Text> {
-  @perform_all(actions.flat_map(action => [action, Action.run]))
-  Update { ledger, fates, .. } = @run()
-  List.filled_by(fates.size, at => wording.describe(ledger.entries[at].arrival, fates[at]))
 }
 
 test "a finished upload doesn't undo a correction under the file's other name" {
@@ -946,9 +788,6 @@ test "once a run has found a file gone, it makes no difference which inode its c
     expect reused.master() == fresh.master()
   }
 }
-
-// Returns the number of the file that was picked up last.
-fn Site.last_file(self) -> FileNumber? { @run().ledger.entries.last()?.file }
 
 test "a file that a run saw under any name, and left, can still be renamed" {
   site = Site("site")
