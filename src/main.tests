@@ -1240,61 +1240,6 @@ test "a header that's sent again isn't withdrawn with the last, and its retry ca
   })
 }
 
-test "zeros, a leftover start, a misread header and a stray comment cost no orders" with scenarios {
-  with_tool(() => {
-    noted = header.replace("\n", ",note\n")
-      + "A1,Ann,pen,1,1.50,2027-01-05,rush\nA2,Bo,ink,2,4,2027-01-05,gi"
-    rest = "ft\nA3,Cy,pad,3,0.80,2027-01-05,none\n"
-    coras_header = header.replace(",", ";")
-    declare("{with_semicolons}\n[acme [uk]]\n")
-    write_file("drop/a.csv", noted + rest)
-    write_file("drop/b.csv", "{header}B1,Di,pen,1,1.50,2027-01-05\nB2,Ed,ink,1,4,2027-01-05\n")
-    write_file("drop/cora/a.csv", "{coras_header}1;Eva;pen;2;1.50;2027-01-04\n")
-    expect run_command(run) == printed(
-      "partners are now: acme [uk], cora\n#1 a.csv: imported 3 rows\n"
-        + "#2 b.csv: imported 2 rows\n#3 cora/a.csv: imported 1 row"
-    )
-
-    start = "{header}B1,Di,pen,900,1.50,2027-01-05\n"
-    write_file("drop/a.csv", noted + "\u{0}".repeat(rest.size))
-    write_file("drop/b.csv", start)
-    write_file("drop/cora/a.csv", coras_header)
-    expect run_command(run) == printed(
-      "#4 a.csv: {has_zero}\n#5 b.csv: imported 1 row, replacing #2\n"
-        + "#6 cora/a.csv: imported 0 rows, replacing #3",
-      exit_code: 1,
-    )
-
-    whole = "{start}B2,Ed,ink,0,4,2027-01-05\n"
-    warning = "; #5 is only its start, and is still imported"
-    declare("[cora]\n[acme [uk]]\n")
-    write_file("drop/a.csv", noted + rest)
-    write_file("drop/b.csv", whole)
-    write_file("drop/cora/a.csv", coras_header)
-    expect run_command(run) == printed(
-      "#7 a.csv: duplicate of #1\n"
-        + "#8 b.csv: rejected, since over 10% of its rows are bad (1 of 2){warning}\n"
-        + "#9 cora/a.csv: {no_order_id}",
-      exit_code: 1,
-    )
-
-    expect withdrawal("9") == printed("#9 cora/a.csv: withdrawn")
-    expect withdrawal("8") == printed("#8 b.csv: withdrawn")
-    write_file("drop/b.csv", whole)
-    expect run_command(run) == printed("#10 b.csv: withdrawn{warning}", exit_code: 1)
-
-    declare("[cora] # was [cora-ltd]\n[acme [uk]]\n")
-    write_file("drop/c.csv", "{header}C1,Fay,pen,1,1.50,2027-01-06\n")
-    expect run_command(run) == CommandResult {
-      exit_code: 2,
-      stderr: "dropimport: partners.ini line 1: expected [partner] or setting = value\n",
-    }
-
-    expect run_command(count)
-      == printed("acme [uk]: 0 orders\ncora: 0 orders\n(no partner): 4 orders")
-  })
-}
-
 // Returns rows with the keys A1, A2 and so on, if `letter` is A. The last has a quantity of 0.
 fn rows_with_bad_last(letter: Str, size: Size) -> Text {
   numbered(1, size - 1).replace("O", letter) + "{letter}{size},Ann,pen,0,1.50,2027-01-05\n"
@@ -1365,5 +1310,79 @@ test "a folder that has only a partners.ini isn't taken for an empty store" with
     declare("[acme]\n")
     expect run_command(list)
       == CommandResult { exit_code: 2, stderr: "dropimport: \"store\" has no ledger.json\n" }
+  })
+}
+
+test "zeros in a column that's ignored cost no orders" with scenarios {
+  with_tool(() => {
+    sent = header.replace("\n", ",note\n")
+      + "A1,Ann,pen,1,1.50,2027-01-05,rush\nA2,Bo,ink,2,4,2027-01-05,gi"
+    rest = "ft\nA3,Cy,pad,3,0.80,2027-01-05,none\n"
+    write_file("drop/a.csv", sent + rest)
+    expect run_command(run) == printed("#1 a.csv: imported 3 rows")
+    write_file("drop/a.csv", sent + "\u{0}".repeat(rest.size))
+    expect run_command(run) == printed("#2 a.csv: {has_zero}", exit_code: 1)
+    write_file("drop/a.csv", sent + rest)
+    expect run_command(run) == printed("#3 a.csv: duplicate of #1")
+    expect run_command(count) == printed("(no partner): 3 orders")
+  })
+}
+
+test "a leftover is warned of when its file is rejected, and again once that's withdrawn"
+    with scenarios {
+  with_tool(() => {
+    upload("b.csv", "A1 B1")
+    expect run_command(run) == printed("#1 b.csv: imported 2 rows")
+    upload("b.csv", "A900")
+    expect run_command(run) == printed("#2 b.csv: imported 1 row, replacing #1")
+
+    warning = "; #2 is only its start, and is still imported"
+    upload("b.csv", "A900 B0")
+    expect run_command(run) == printed(
+      "#3 b.csv: rejected, since over 10% of its rows are bad (1 of 2){warning}",
+      exit_code: 1,
+    )
+
+    expect withdrawal("3") == printed("#3 b.csv: withdrawn")
+    upload("b.csv", "A900 B0")
+    expect run_command(run) == printed("#4 b.csv: withdrawn{warning}", exit_code: 1)
+    expect run_command(count) == printed("(no partner): 1 order")
+  })
+}
+
+test "a header that's misread is a file of its own, and its partner's order stays canceled"
+    with scenarios {
+  with_tool(() => {
+    coras_header = header.replace(",", ";")
+    declare(with_semicolons)
+    write_file("drop/cora/a.csv", "{coras_header}1;Eva;pen;2;1.50;2027-01-04\n")
+    expect run_command(run) == printed("partners are now: cora\n#1 cora/a.csv: imported 1 row")
+    write_file("drop/cora/a.csv", coras_header)
+    expect run_command(run) == printed("#2 cora/a.csv: imported 0 rows, replacing #1")
+
+    declare("[cora]")
+    write_file("drop/cora/a.csv", coras_header)
+    expect run_command(run) == printed("#3 cora/a.csv: {no_order_id}", exit_code: 1)
+    expect withdrawal("3") == printed("#3 cora/a.csv: withdrawn")
+    expect run_command(count) == printed("cora: 0 orders")
+  })
+}
+
+test "a section's name may have brackets, but a comment after it stops the run" with scenarios {
+  with_tool(() => {
+    declare("[cora]\n[acme [uk]]\n")
+    upload("a.csv", "A1")
+    expect run_command(run)
+      == printed("partners are now: acme [uk], cora\n#1 a.csv: imported 1 row")
+
+    declare("[cora] # was [cora-ltd]\n[acme [uk]]\n")
+    upload("c.csv", "C1")
+    expect run_command(run) == CommandResult {
+      exit_code: 2,
+      stderr: "dropimport: partners.ini line 1: expected [partner] or setting = value\n",
+    }
+
+    expect run_command(count)
+      == printed("acme [uk]: 0 orders\ncora: 0 orders\n(no partner): 1 order")
   })
 }
