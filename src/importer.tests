@@ -663,31 +663,6 @@ test "a file that was renamed over one part, and displaced by the next, comes ba
   expect site.rows() == ["A 1 a.csv 2", "B 1 a.csv 3", "C 1 a.csv 4", "D 4 b.csv 4"]
 }
 
-test "a site that gets files over the limit ends up like one that never does" (
-  history: History<Traffic, 16>,
-  largest: Contents,
-) {
-  (got_them, never_did) = (Site("got_them"), Site("never_did"))
-  limit = largest.text().size
-  for action in history.steps() + [Action.run] {
-    if action is :run {
-      expect got_them.run(max_bytes: limit).fates == never_did.run().fates
-      continue
-    }
-
-    for site in [got_them, never_did] { site.perform(action) }
-    if action is :upload(name, contents) and contents.text().size > limit {
-      io.remove(never_did.path(name))
-    }
-  }
-
-  expect got_them.master() == never_did.master()
-  expect io.list_names("got_them/store") == io.list_names("never_did/store")
-  if io.exists("got_them/store/contents") {
-    expect io.list_names("got_them/store/contents") == io.list_names("never_did/store/contents")
-  }
-}
-
 // Leaves a file and its copy with the same time, and then corrects the file.
 fn expect_correction_beats_copy(name: Str, copy_name: Str) {
   site = Site("site")

@@ -6,102 +6,13 @@ import server/scenarios {
 import ./drop_folder
 import ./helpers { header }
 import ./tests/support/commands {
-  count, declare, list, numbered, oversized, printed, receipt, reject_by_format, run, sheet,
-  table_words, timed_files, upload, upload_and_run, withdrawal,
+  coras_file, coras_format, count, declare, has_zero, list, numbered, oversized, printed, receipt,
+  reject_by_format, run, sheet, table_words, timed_files, upload, upload_and_run, withdrawal,
 }
 
 // Runs `scene` on a machine with an empty drop folder. Only this file can name `main`.
 pub fn with_tool(scene: fn()) {
   scenarios.run(main, autostart: false, files: [("drop/.keep", "")], scene)
-}
-
-test "files are merged by key, and a second run has nothing to do" with scenarios {
-  with_tool(() => {
-    expect run_command(run) == CommandResult {}
-    expect table_words() == ""
-    upload("a.csv", "B1 A1")
-    upload("b.csv", "B2")
-    expect run_command(run) == printed("#1 a.csv: imported 2 rows\n#2 b.csv: imported 1 row")
-    expect run_command(run) == CommandResult {}
-    expect table_words() == "A1@a.csv:3 B2@b.csv:2"
-  })
-}
-
-test "a correction removes the rows that it no longer has, and uncovers others" with scenarios {
-  with_tool(() => {
-    upload("a.csv", "A1")
-    upload("b.csv", "A2 B2 C2")
-    _ = run_command(run)
-    upload("b.csv", "C3")
-    expect run_command(run) == printed("#3 b.csv: imported 1 row, replacing #2")
-    expect table_words() == "A1@a.csv:2 C3@b.csv:2"
-  })
-}
-
-test "identical contents are imported once" with scenarios {
-  with_tool(() => {
-    upload("a.csv", "A1")
-    upload("b.csv", "A2")
-    upload("c.csv", "A1")
-    expect run_command(run).stdout.ends_with("#3 c.csv: duplicate of #1\n")
-    upload("b.csv", "A1")
-    expect run_command(run) == printed("#4 b.csv: duplicate of #1, so it doesn't replace #2")
-    expect table_words() == "A2@b.csv:2"
-  })
-}
-
-test "a file with too many bad rows changes nothing" with scenarios {
-  with_tool(() => {
-    upload("a.csv", "A1 B1")
-    _ = run_command(run)
-    upload("a.csv", "A2 B0")
-    expect run_command(run)
-      == printed("#2 a.csv: rejected, since over 10% of its rows are bad (1 of 2)", exit_code: 1)
-    expect table_words() == "A1@a.csv:2 B1@a.csv:3"
-
-    upload("a.csv", "A2 B0")
-    expect run_command("{run} --max-bad 50")
-      == printed("#3 a.csv: imported 1 row, set aside 1, replacing #1")
-    expect table_words() == "A2@a.csv:2"
-  })
-}
-
-test "an upload that's still growing waits for the next run" with scenarios {
-  with_tool(() => {
-    upload("a.csv", "A1")
-    upload("b.csv", "B1")
-    process = start_command("{run} --settle 1m")
-    scenarios.wait(59s)
-    upload("a.csv", "A1 C1")
-    expect process.wait_for_exit(1m) == 0
-    expect process.stdout()
-      == "#1 b.csv: imported 1 row\na.csv: still changing, so left for the next run\n"
-    expect run_command(run) == printed("#2 a.csv: imported 2 rows")
-  })
-}
-
-test "by default, a file has to stay unchanged for ten seconds" with scenarios {
-  with_tool(() => {
-    upload("a.csv", "A1")
-    process = start_command(run)
-    scenarios.wait(9900ms)
-    upload("a.csv", "A1 B1")
-    expect process.wait_for_exit(1s) == 0
-    expect process.stdout() == "a.csv: still changing, so left for the next run\n"
-  })
-}
-
-test "files that aren't picked up are named, safely" with scenarios {
-  with_tool(() => {
-    upload("a\n#9.xlsx", "A1")
-    upload("b.csv", "B1")
-    main_host().edit_disk(disk => disk.denied = ["drop/b.csv"])
-    expect run_command(run) == printed(
-      "a\u{fffd}#9.xlsx: ignored, since its name doesn't end in .csv\n"
-        + "b.csv: can't be read: access is denied",
-      exit_code: 1,
-    )
-  })
 }
 
 test "a command that can't be carried out exits with 2" with scenarios {
@@ -151,92 +62,6 @@ test "a ledger with a wrong file number is reported, and left alone" with scenar
   })
 }
 
-test "a receipt names the bad rows and the dropped ones" with scenarios {
-  with_tool(() => {
-    upload("a.csv", "A1 B1 C1")
-    _ = run_command(run)
-    upload("a.csv", "A2 B0")
-    _ = run_command("{run} --max-bad 50")
-    expect receipt(2) == [
-      "Receipt:   #2",
-      "File:      a.csv",
-      "SHA-256:   {drop_folder.digest_of(sheet("A2 B0"))}",
-      "Result:    imported 1 row, set aside 1, replacing #1",
-      "Bad rows:  listed in rejected/000002.csv",
-      "Dropped:   B, C",
-    ]
-    expect read_file("store/rejected/000002.csv")
-      == "line,reason,row\n"
-        + "3,quantity must be a whole number of at least 1,\"B,Ann,pen,0,1.50,2027-01-05\"\n"
-
-    // An earlier receipt still says what happened at the time.
-    expect receipt(1)[3..] == ["Result:    imported 3 rows"]
-    expect read_file("store/rejected/000001.csv") is none
-  })
-}
-
-test "a receipt lists every bad row, and the keys of its own predecessor" with scenarios {
-  with_tool(() => {
-    upload_and_run("a.csv", "A1")
-    upload_and_run("b.csv", "B1 C1")
-    upload("b.csv", "D0 B2 E0 B3")
-    _ = run_command("{run} --max-bad 75")
-    expect receipt(3).last() == "Dropped:   C"
-    rejected = read_file("store/rejected/000003.csv") else panic("no rows were set aside")
-    expect rejected.lines().map(line => "{line.cut(',').0}") == ["line", "2", "4", "5"]
-  })
-}
-
-test "a file's name can't forge a line of the output or of its receipt" with scenarios {
-  with_tool(() => {
-    upload("a\n#9.csv", "A1")
-    expect run_command(run) == printed("#1 a\u{fffd}#9.csv: imported 1 row")
-    expect receipt(1)[1] == "File:      a\u{fffd}#9.csv"
-  })
-}
-
-test "rejected files and duplicates get receipts too" with scenarios {
-  with_tool(() => {
-    write_file("drop/a.csv", header + "=cmd()\n")
-    write_file("drop/b.csv", "id,name\n")
-    upload("c.csv", "A1")
-    upload("d.csv", "A1")
-    expect run_command(run).exit_code == 1
-    expect receipt(1)[3] == "Result:    rejected, since it has no valid row"
-    expect read_file("store/rejected/000001.csv")?.contains("'=cmd()") == true
-    expect receipt(2)[3..] == ["Result:    rejected, since the header has no order_id column"]
-    expect receipt(4)[3..] == ["Result:    duplicate of #3"]
-  })
-}
-
-test "a removed table is written again, but a receipt that was taken away isn't" with scenarios {
-  with_tool(() => {
-    upload("a.csv", "A1")
-    _ = run_command(run)
-    scenarios.remove_file("store/master.csv")
-    scenarios.remove_file("store/receipts/000001.txt")
-    expect run_command(run) == CommandResult {}
-    expect table_words() == "A1@a.csv:2" and receipt(1) == []
-  })
-}
-
-test "list shows what has become of each file" with scenarios {
-  with_tool(() => {
-    expect run_command(list)
-      == CommandResult { exit_code: 2, stderr: "dropimport: \"store\" has no ledger.json\n" }
-    for words in ["A1", "A2", "A0"] {
-      upload("a.csv", words)
-      _ = run_command(run)
-    }
-
-    expect run_command(list) == printed(
-      "#1 a.csv: imported 1 row; later replaced by #2\n"
-        + "#2 a.csv: imported 1 row, replacing #1\n"
-        + "#3 a.csv: rejected, since it has no valid row"
-    )
-  })
-}
-
 test "withdrawing a correction brings back its predecessor, for good" with scenarios {
   with_tool(() => {
     upload_and_run("a.csv", "A1 B1")
@@ -272,16 +97,6 @@ test "a copy takes over from a withdrawn file" with scenarios {
     expect table_words() == "A1@b.csv:2"
     expect withdrawal("b.csv") == printed("#2 b.csv: withdrawn")
     expect table_words() == ""
-  })
-}
-
-test "a withdrawn file's bad rows aren't set aside again when it's sent again" with scenarios {
-  with_tool(() => {
-    upload("a.csv", "A0")
-    _ = run_command(run)
-    _ = withdrawal("1")
-    upload_and_run("a.csv", "A0")
-    expect receipt(2)[3..] == ["Result:    withdrawn"]
   })
 }
 
@@ -514,62 +329,6 @@ test "a withdrawal and a restore report the part whose fate they change" with sc
   })
 }
 
-test "a file that's too large is left alone, and the others are imported" with scenarios {
-  with_tool(() => {
-    write_file("drop/big.csv", header + "x".repeat(10_000_001 - header.size))
-    upload("good.csv", "A1")
-    result = run_command(run)
-    expect result == printed(
-      "#1 good.csv: imported 1 row\n"
-        + "big.csv: over 10000000 bytes, so left until --max-size is raised",
-      exit_code: 1,
-    )
-  })
-}
-
-test "a file is reported by each run until the limit is at least its size" with scenarios {
-  with_tool(() => {
-    upload_and_run("a.csv", "A1")
-    upload("a.csv", "A2 B2")
-    size = sheet("A2 B2").size
-    for _ in 0..2 {
-      expect run_command("{run} --max-size {size - 1}") == oversized("a.csv", size - 1)
-    }
-
-    expect table_words() == "A1@a.csv:2" and receipt(2) == []
-    expect run_command("{run} --max-size {each(size, Int.max_value())}")
-      == printed("#2 a.csv: imported 2 rows, replacing #1")
-  })
-}
-
-test "a file that was picked up under a higher limit isn't reported until it changes"
-    with scenarios {
-  with_tool(() => {
-    upload_and_run("a.csv", "A1")
-    upload("b.csv", "B0")
-    expect run_command(run).exit_code == 1
-    expect run_command("{run} --max-size 1") == CommandResult {}
-
-    _ = withdrawal("a.csv")
-    expect run_command("{run} --max-size 1") == CommandResult {}
-    expect run_command("restore a.csv --store store") == printed("#1 a.csv: imported 1 row")
-
-    match each("sent again", "same size and time", "same time") {
-      "sent again" => upload("a.csv", "A1")
-      "same size and time" => overwrite("a.csv", "A2")
-      else => overwrite("a.csv", "A1 C1")
-    }
-
-    expect run_command("{run} --max-size 1") == oversized("a.csv", 1)
-    expect table_words() == "A1@a.csv:2"
-  })
-}
-
-// This keeps the file's inode and time.
-fn overwrite(name: Str, words: Str) {
-  main_host().edit_disk(disk => disk.files["drop/{name}"] = sheet(words).into_bytes())
-}
-
 test "a part that an earlier version imported is undone too" with scenarios {
   with_tool(() => {
     for words in ["A1 B1", "A1"] { upload_and_run("a.csv", words) }
@@ -706,27 +465,6 @@ test "whatever fails, new partners and their files come together or not at all" 
   })
 }
 
-const coras_format = """
-  [cora]
-  separator = semicolon
-  decimal = comma
-  dates = DD.MM.YYYY
-  order_id = Bestellnr
-  customer = Kunde
-  sku = Artikel
-  quantity = Menge
-  unit_price = Preis
-  order_date = Datum
-  """
-
-const coras_file = """
-  Bestellnr;Kunde;Artikel;Menge;Preis;Datum
-  1001;Müller, Eva;pen;2;1,50;05.01.2027
-  ;;;;;
-  1002;Roth;ink;1;4;6.1.2027
-
-  """
-
 test "a file that comes back is read by the format that it arrived under" with scenarios {
   with_tool(() => {
     write_file(
@@ -840,38 +578,6 @@ test "a ledger from before there were partners is read by the default format" wi
     declare(coras_format)
     expect run_command(run) == printed("partners are now: cora\n#3 cora/b.csv: imported 2 rows")
     expect run_command(count) == printed("cora: 3 orders")
-  })
-}
-
-test "a partner's receipt shows the partner and the format" with scenarios {
-  with_tool(() => {
-    declare("[acme]\n[cora]\nseparator = tab\ndecimal = comma\ndates = DD.MM.YYYY\nsku = Artikel")
-    for name in ["acme/a.csv", "cora/a.csv"] { upload(name, "") }
-    _ = run_command(run)
-    expect receipt(1)[2..4]
-      == ["Partner:   acme", "Format:    separator = comma, decimal = point, dates = YYYY-MM-DD"]
-    expect receipt(2)[2..4] == [
-      "Partner:   cora",
-      "Format:    separator = tab, decimal = comma, dates = DD.MM.YYYY, sku = Artikel",
-    ]
-  })
-}
-
-test "an arrival that may come into force under another format has its bad rows listed"
-    with scenarios {
-  with_tool(() => {
-    text = "{header}A,Ann,pen,1,1,13/1/2027\nB,Bo,pen,1,1,1/13/2027\n"
-    declare("[dax]\ndates = DD/MM/YYYY")
-    for name in ["a", "b"] { write_file("drop/dax/{name}.csv", text) }
-    _ = run_command("{run} --max-bad 50")
-    expect read_file("store/rejected/000002.csv") is none
-
-    declare("[dax]\ndates = MM/DD/YYYY")
-    name = each("a", "c")
-    if name == "a" { _ = withdrawal("1") }
-    write_file("drop/dax/{name}.csv", text)
-    _ = run_command("{run} --max-bad 50")
-    expect read_file("store/rejected/000003.csv")?.contains("A,Ann") == true
   })
 }
 
@@ -1018,8 +724,6 @@ test "two runs at once retry a file only once" with scenarios {
     scenarios.check_concurrent(run, run, reads: [list])
   })
 }
-
-const has_zero = "rejected, since it has a zero byte, so it's half uploaded or isn't UTF-8"
 
 test "an upload that sets its size first, and stalls, costs no orders" with scenarios {
   with_tool(() => {

@@ -64,3 +64,26 @@ pub fn receipt(number: Int) -> List<Text> {
 pub const timed_files: List<Text> = [
   "store/ledger.json", "store/receipts/000002.txt", "store/receipts/000003.txt",
 ]
+
+pub const has_zero = "rejected, since it has a zero byte, so it's half uploaded or isn't UTF-8"
+
+pub const coras_format = """
+  [cora]
+  separator = semicolon
+  decimal = comma
+  dates = DD.MM.YYYY
+  order_id = Bestellnr
+  customer = Kunde
+  sku = Artikel
+  quantity = Menge
+  unit_price = Preis
+  order_date = Datum
+  """
+
+pub const coras_file = """
+  Bestellnr;Kunde;Artikel;Menge;Preis;Datum
+  1001;Müller, Eva;pen;2;1,50;05.01.2027
+  ;;;;;
+  1002;Roth;ink;1;4;6.1.2027
+
+  """
