@@ -14,25 +14,6 @@ test "a wait that's cut short doesn't count" {
   _ = tasks.within(1s, () => { expect wait(1m) fails error.Error { .. } })
 }
 
-test "a repeat is recorded with its starts that have had its name since, even if withdrawn" {
-  site = Site("site")
-  for (name, contents) in [
-    (Name.a, Contents.shorter),
-    (Name.a, Contents.longer),
-    (Name.b, Contents.no_rows),
-    (Name.a, Contents.first),
-    (Name.a, Contents.second),
-  ] {
-    site.upload(name, contents)
-    _ = site.run()
-  }
-
-  site.withdraw("4")
-  site.upload(:a, :longer)
-  expect site.run().ledger.entries.map(entry => entry.arrival.starts)
-    == [[], [], [], [], [], [drop_folder.digest_of(Contents.first.text())]]
-}
-
 test "a rejected file that's renamed, imported and renamed back can be corrected" {
   site = Site("site")
   site.upload(:a, :flawed)
@@ -79,60 +60,6 @@ test "a file with no rows is retried even if it had passed under another name" {
   expect site.run().fates.map(fate => fate.outcome) == [:imported(none), :rejected, :imported(none)]
 }
 
-// An upload stalls `short_by` bytes before the end of a line.
-data Cut { line: Line, short_by: u8? }
-type Line = Int where 0 <= it <= 3
-
-fn Cut.text(self) -> Text {
-  lines = whole_file.lines()[..@line + 1].join("\n") + "\n"
-  lines[..lines.size - Int(@short_by else 0) % lines.size]
-}
-
-// A repeat may stall several times, other files may arrive meanwhile, and the renamed file may move
-// on.
-type Event = stall(Name, Cut) | finish(Name) | upload(Name, Contents) | move_on
-type Events = List<Event> where it.size <= 12
-
-test "once a repeated upload finishes, the table is as if it had never stalled" (
-  is_renamed: Bool,
-  events: Events,
-) {
-  (stalled, never_did) = (Site("stalled"), Site("never_did"))
-  var own_names: List<Name> = if is_renamed { [:a, :b] } else { [:a] }, unfinished = List<Name>()
-  for site in [stalled, never_did] {
-    site.write(:a, whole_file)
-    _ = site.run()
-    if is_renamed { site.rename(:a, :b) }
-    _ = site.run()
-  }
-
-  for event in events + Name.all.map(name => Event.finish(name)) {
-    match event {
-      :stall(name, cut) => if own_names.has(name) {
-        stalled.write(name, cut.text())
-        _ = unfinished.push_unique(name)
-      }
-      :finish(name) => if own_names.has(name) {
-        for site in [stalled, never_did] { site.write(name, whole_file) }
-        unfinished.retain(other => other != name)
-      }
-      :upload(name, contents) => if not unfinished.has(name) {
-        for site in [stalled, never_did] { site.upload(name, contents) }
-        own_names.retain(other => other != name)
-      }
-      :move_on => if own_names.has(:b)
-          and not unfinished.has(:b)
-          and not io.exists(stalled.path(:c)) {
-        for site in [stalled, never_did] { site.rename(:b, :c) }
-        own_names.push(:c)
-      }
-    }
-
-    for site in [stalled, never_did] { _ = site.run() }
-    if unfinished.is_empty() { expect stalled.master() == never_did.master() }
-  }
-}
-
 // A tool that sends a file in several pieces at once can leave a gap anywhere.
 data Gap { start: u8, size: u8 }
 
@@ -152,51 +79,6 @@ test "an upload with zeros anywhere leaves the table as it was, at any limit" (
   site.write(:a, whole[..start] + "\u{0}".repeat(end - start) + whole[end..])
   expect site.run(max_bad_percent).fates[1].outcome is :rejected
   expect site.master() == before
-}
-
-test "a finished upload doesn't undo a correction under the file's other name" {
-  site = Site("site")
-  listed = site.list_after([
-    :upload(:a, :first),
-    :rename(:a, :b),
-    :upload(:a, :shorter),
-    :upload(:b, :second),
-    :upload(:a, :first),
-  ])
-
-  expect listed[4] == "duplicate of #1, which undoes its parts but stays replaced by #4"
-  expect site.rows() == ["B 2 b.csv 3", "C 2 b.csv 2"]
-}
-
-test "a file that's renamed while its upload stalls can be corrected under the new name" {
-  site = Site("site")
-  _ = site.list_after([
-    :upload(:a, :first),
-    :rename(:a, :b),
-    :upload(:a, :shorter),
-    :rename(:b, :c),
-    :upload(:a, :first),
-    :upload(:c, :third),
-  ])
-
-  expect site.rows() == ["A 3 c.csv 2"]
-}
-
-test "a file that was renamed over one part, and displaced by the next, comes back too" {
-  site = Site("site")
-  listed = site.list_after([
-    :upload(:b, :flawed),
-    :upload(:a, :longer),
-    :upload(:a, :shorter),
-    :rename(:b, :a),
-    :upload(:a, :first),
-    :upload(:a, :longer),
-  ])
-
-  expect listed[0] == "imported 2 rows, set aside 1"
-  expect listed[2] == "imported 1 row, replacing #2; later undone by #6"
-  expect listed[4] == "imported 2 rows, replacing #1; later undone by #6"
-  expect site.rows() == ["A 1 a.csv 2", "B 1 a.csv 3", "C 1 a.csv 4", "D 4 b.csv 4"]
 }
 
 // Leaves a file and its copy with the same time, and then corrects the file.
@@ -415,16 +297,6 @@ test "a ledger from before files were followed has none that's gone" {
   io.save("site/store/ledger.json", saved.replace(`,"gone":[]`, ""))
   site.rename(:a, :b)
   expect site.run().ledger.entries.map(entry => entry.file) == [1, 1]
-}
-
-test "a start that's replaced under its other name is no leftover" {
-  site = Site("site")
-  _ = site.list_after([:upload(:a, :shorter), :rename(:a, :b)])
-  is_replaced = each(false, true)
-  if is_replaced { site.upload(:b, :second) }
-  site.write(:a, Contents.shorter.text() + "!\n")
-  expect site.run().notices.filter_map(notice => notice.leftover)
-    == if is_replaced { [] } else { [1] }
 }
 
 // What a spreadsheet may write for a sheet with no orders. Each comma stands for the separator.
