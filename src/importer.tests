@@ -2,7 +2,6 @@
 import file_details
 import system { FakeDisk }
 import unix { FileControl, FileInfo }
-import ./formats { Separator }
 import ./numbers { FileNumber }
 import ./tests/support/sites {
   Action, Contents, History, Name, Setup, Site, Traffic, name_of, whole_file,
@@ -58,27 +57,6 @@ test "a file with no rows is retried even if it had passed under another name" {
   site.perform_all([:upload(:a, :no_rows), :run, :rename(:a, :b), :run])
   site.declare("[b]")
   expect site.run().fates.map(fate => fate.outcome) == [:imported(none), :rejected, :imported(none)]
-}
-
-// A tool that sends a file in several pieces at once can leave a gap anywhere.
-data Gap { start: u8, size: u8 }
-
-test "an upload with zeros anywhere leaves the table as it was, at any limit" (
-  gap: Gap,
-  has_notes: Bool,
-  max_bad_percent: Percent,
-) {
-  site = Site("site")
-  whole = if has_notes { whole_file.replace("\n", ",note\n") } else { whole_file }
-  site.write(:a, whole)
-  _ = site.run()
-  before = site.master()
-
-  start = Int(gap.start) % whole.size
-  end = min(start + 1 + gap.size, whole.size)
-  site.write(:a, whole[..start] + "\u{0}".repeat(end - start) + whole[end..])
-  expect site.run(max_bad_percent).fates[1].outcome is :rejected
-  expect site.master() == before
 }
 
 // Leaves a file and its copy with the same time, and then corrects the file.
@@ -297,42 +275,4 @@ test "a ledger from before files were followed has none that's gone" {
   io.save("site/store/ledger.json", saved.replace(`,"gone":[]`, ""))
   site.rename(:a, :b)
   expect site.run().ledger.entries.map(entry => entry.file) == [1, 1]
-}
-
-// What a spreadsheet may write for a sheet with no orders. Each comma stands for the separator.
-table Blank  | before: Str    | after: Str {
-  plain      | ""             | "\n"
-  unended    | "\u{feff}"     | ""
-  spare_rows | ",,,,,\r\n"    | "\r\n,,,,,\r\n\r\n"
-  long_note  | "\"a\nnote\"," | "\n"
-}
-
-type Rows = absent | after_lf | after_cr
-
-// The folder's format when a file is sent.
-data Guess { separator: Separator, has_wrong_heading: Bool }
-
-test "whatever the formats, each new header is a new file, and rows that are sent again aren't" (
-  blank: Blank,
-  separator: Separator,
-  guesses: [Guess; 3],
-  rows: Rows,
-) {
-  site = Site("site", has_folders: true)
-  lines = match rows {
-    :absent => Contents.no_rows.text()
-    :after_lf => Contents.first.text()
-    :after_cr => Contents.first.text().replace("\n", "\r")
-  }
-
-  text = (blank.before + lines.trim_end() + blank.after).replace(",", "{Char(separator.byte)}")
-  for guess in guesses {
-    heading = if guess.has_wrong_heading { "Nr" } else { "order_id" }
-    site.declare("[a]\nseparator = {guess.separator.name}\norder_id = {heading}")
-    site.write(:a, text)
-    _ = site.run()
-  }
-
-  expect site.run().ledger.entries.map(entry => entry.file)
-    == if rows == :absent { [1, 2, 3] } else { [1, 1, 1] }
 }

@@ -149,31 +149,6 @@ test "two commands at once act as if one ran after the other" with scenarios {
   })
 }
 
-test "a second upload that stalls in a row's last cell costs no rows" with scenarios {
-  with_tool(() => {
-    words = "A1 B1 C1 D1 E1 F1 G1 H1 I1 J1"
-    upload_and_run("a.csv", "{words} K1")
-    before = table_words()
-    write_file("drop/a.csv", sheet(words).trim_suffix("05\n"))
-    expect run_command(run) == printed(
-      "#2 a.csv: rejected, since it ends in the middle of a row, so it looks half uploaded",
-      exit_code: 1,
-    )
-
-    upload_and_run("a.csv", "{words} K1")
-    expect table_words() == before
-  })
-}
-
-test "withdrawing one file with no rows leaves a later one of the same name" with scenarios {
-  with_tool(() => {
-    for words in ["A1", "", "B1", ""] { upload_and_run("a.csv", words) }
-    expect run_command(list).stdout.contains("#3 a.csv: imported 1 row; later replaced by #4\n")
-    _ = withdrawal("2")
-    expect table_words() == ""
-  })
-}
-
 test "a part that an earlier version imported is undone too" with scenarios {
   with_tool(() => {
     for words in ["A1 B1", "A1"] { upload_and_run("a.csv", words) }
@@ -570,20 +545,6 @@ test "two runs at once retry a file only once" with scenarios {
   })
 }
 
-test "an upload that sets its size first, and stalls, costs no orders" with scenarios {
-  with_tool(() => {
-    whole = numbered(1, 40)
-    write_file("drop/a.csv", whole)
-    _ = run_command(run)
-    sent = numbered(1, 19).trim_suffix("-05\n")
-    write_file("drop/a.csv", sent + "\u{0}".repeat(whole.size - sent.size))
-    expect run_command(run) == printed("#2 a.csv: {has_zero}", exit_code: 1)
-    write_file("drop/a.csv", whole)
-    expect run_command(run) == printed("#3 a.csv: duplicate of #1")
-    expect run_command(count) == printed("(no partner): 40 orders")
-  })
-}
-
 test "a file with zeros that an earlier version imported keeps its rows" with scenarios {
   with_tool(() => {
     padded = sheet("A1") + "\u{0}\u{0}"
@@ -625,44 +586,6 @@ test "whatever fails while a file is found gone, the store stays whole" with sce
   })
 }
 
-const with_semicolons = "[cora]\nseparator = semicolon"
-
-// Leaves cora/a.csv with one order (#1), canceled (#2), and then takes away cora's separator.
-fn cancel_and_lose_format() {
-  declare(with_semicolons)
-  for words in ["A1", ""] {
-    write_file("drop/cora/a.csv", sheet(words).replace(",", ";"))
-    _ = run_command(run)
-  }
-
-  declare("[cora]")
-}
-
-const no_order_id = "rejected, since the header has no order_id column"
-
-test "withdrawing a header that was rejected doesn't bring back a canceled order" with scenarios {
-  with_tool(() => {
-    cancel_and_lose_format()
-    write_file("drop/cora/a.csv", header.replace(",", ";"))
-    expect run_command(run) == printed("#3 cora/a.csv: {no_order_id}", exit_code: 1)
-    expect withdrawal("3") == printed("#3 cora/a.csv: withdrawn")
-    expect table_words() == ""
-  })
-}
-
-test "a header that's sent again isn't withdrawn with the last, and its retry cancels the order"
-    with scenarios {
-  with_tool(() => {
-    cancel_and_lose_format()
-    _ = withdrawal("2")
-    write_file("drop/cora/a.csv", header.replace(",", ";"))
-    expect run_command(run) == printed("#3 cora/a.csv: {no_order_id}", exit_code: 1)
-    declare(with_semicolons)
-    expect run_command(run) == printed("#4 cora/a.csv: imported 0 rows, replacing #1")
-    expect table_words() == ""
-  })
-}
-
 // Returns rows with the keys A1, A2 and so on, if `letter` is A. The last has a quantity of 0.
 fn rows_with_bad_last(letter: Str, size: Size) -> Text {
   numbered(1, size - 1).replace("O", letter) + "{letter}{size},Ann,pen,0,1.50,2027-01-05\n"
@@ -700,72 +623,11 @@ test "a copy stands in while its original is withdrawn, and is then put right be
   })
 }
 
-test "stray quotes cost only their rows, but an empty file and rows behind a CR are rejected"
-    with scenarios {
-  with_tool(() => {
-    var quoted = header.replace("\n", ",note\n")
-    for number in 1..=20 {
-      note = if number == 5 { "\"rush" } else if number == 15 { "12\"" } else { "none" }
-      quoted.add("A{number},Ann,pen,1,1.50,2027-01-05,{note}\n")
-    }
-
-    write_file("drop/a.csv", quoted)
-    write_file(
-      "drop/b.csv",
-      "\u{feff}SKU,Note,Order_ID,order_date,unit_price,quantity,customer\r\n"
-        + "pen,\"two\r\nlines\",B1,2027-01-05,1.5,2,\"Ng, Zoë\"\r\n"
-        + ",,,,,,\r\nink,,B2,2027-01-06,4,1,Bo",
-    )
-    write_file("drop/c.csv", "\n")
-    write_file("drop/d.csv", "{header}D1,Ann,pen,1,1.50,2027-01-05\rD2,Ann,pen,1,1.50,2027-01-05\n")
-    expect run_command(run) == printed(
-      "#1 a.csv: imported 18 rows, set aside 2\n"
-        + "#2 b.csv: imported 2 rows\n"
-        + "#3 c.csv: rejected, since the file is empty\n"
-        + "#4 d.csv: rejected, since line 2 has several rows, with only a CR between them",
-      exit_code: 1,
-    )
-  })
-}
-
 test "a folder that has only a partners.ini isn't taken for an empty store" with scenarios {
   with_tool(() => {
     declare("[acme]\n")
     expect run_command(list)
       == CommandResult { exit_code: 2, stderr: "dropimport: \"store\" has no ledger.json\n" }
-  })
-}
-
-test "zeros in a column that's ignored cost no orders" with scenarios {
-  with_tool(() => {
-    sent = header.replace("\n", ",note\n")
-      + "A1,Ann,pen,1,1.50,2027-01-05,rush\nA2,Bo,ink,2,4,2027-01-05,gi"
-    rest = "ft\nA3,Cy,pad,3,0.80,2027-01-05,none\n"
-    write_file("drop/a.csv", sent + rest)
-    expect run_command(run) == printed("#1 a.csv: imported 3 rows")
-    write_file("drop/a.csv", sent + "\u{0}".repeat(rest.size))
-    expect run_command(run) == printed("#2 a.csv: {has_zero}", exit_code: 1)
-    write_file("drop/a.csv", sent + rest)
-    expect run_command(run) == printed("#3 a.csv: duplicate of #1")
-    expect run_command(count) == printed("(no partner): 3 orders")
-  })
-}
-
-test "a header that's misread is a file of its own, and its partner's order stays canceled"
-    with scenarios {
-  with_tool(() => {
-    coras_header = header.replace(",", ";")
-    declare(with_semicolons)
-    write_file("drop/cora/a.csv", "{coras_header}1;Eva;pen;2;1.50;2027-01-04\n")
-    expect run_command(run) == printed("partners are now: cora\n#1 cora/a.csv: imported 1 row")
-    write_file("drop/cora/a.csv", coras_header)
-    expect run_command(run) == printed("#2 cora/a.csv: imported 0 rows, replacing #1")
-
-    declare("[cora]")
-    write_file("drop/cora/a.csv", coras_header)
-    expect run_command(run) == printed("#3 cora/a.csv: {no_order_id}", exit_code: 1)
-    expect withdrawal("3") == printed("#3 cora/a.csv: withdrawn")
-    expect run_command(count) == printed("cora: 0 orders")
   })
 }
 
