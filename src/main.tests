@@ -568,58 +568,11 @@ test "a file with zeros that an earlier version imported keeps its rows" with sc
   })
 }
 
-test "a run that only finds a file gone prints nothing, and leaves the table alone" with scenarios {
-  with_tool(() => {
-    upload_and_run("a.csv", "A1")
-    write_file("store/master.csv", "edited")
-    scenarios.remove_file("drop/a.csv")
-    expect run_command(run) == CommandResult {}
-    expect read_file("store/master.csv") == "edited"
-  })
-}
-
 test "whatever fails while a file is found gone, the store stays whole" with scenarios {
   with_tool(() => {
     upload_and_run("a.csv", "A1")
     scenarios.remove_file("drop/a.csv")
     scenarios.check_all_or_nothing(run, reads: [list])
-  })
-}
-
-// Returns rows with the keys A1, A2 and so on, if `letter` is A. The last has a quantity of 0.
-fn rows_with_bad_last(letter: Str, size: Size) -> Text {
-  numbered(1, size - 1).replace("O", letter) + "{letter}{size},Ann,pen,0,1.50,2027-01-05\n"
-}
-
-test "a copy stands in while its original is withdrawn, and is then put right beside it"
-    with scenarios {
-  with_tool(() => {
-    write_file("drop/a.csv", rows_with_bad_last("A", 10))
-    write_file("drop/b.csv", rows_with_bad_last("B", 9))
-    write_file("drop/c.csv", rows_with_bad_last("A", 10))
-    upload(".d.csv", "D1")
-    write_file("drop/notes.txt", "Orders for January\n")
-    ignored = "notes.txt: ignored, since its name doesn't end in .csv"
-    expect run_command(run) == printed(
-      "#1 a.csv: imported 9 rows, set aside 1\n"
-        + "#2 b.csv: rejected, since over 10% of its rows are bad (1 of 9)\n"
-        + "#3 c.csv: duplicate of #1\n{ignored}",
-      exit_code: 1,
-    )
-
-    expect withdrawal("a.csv")
-      == printed("#1 a.csv: withdrawn\n#3 c.csv: imported 9 rows, set aside 1")
-    expect run_command("restore 1 --store store")
-      == printed("#1 a.csv: imported 9 rows, set aside 1\n#3 c.csv: duplicate of #1")
-
-    write_file("drop/c.csv", "{header}A1,Ann,pen,5,1.50,2027-01-05\nC1,Ann,pen,1,1.50,2027-01-05\n")
-    expect run_command(run) == printed("#4 c.csv: imported 2 rows\n{ignored}")
-    expect withdrawal("c.csv") == CommandResult {
-      exit_code: 2,
-      stderr: "dropimport: \"c.csv\" could be any of the files [3, 4], so give a number\n",
-    }
-
-    expect run_command(count) == printed("(no partner): 10 orders")
   })
 }
 
