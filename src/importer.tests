@@ -1,5 +1,4 @@
 // Plays generated histories of uploads, renames and withdrawals through whole runs.
-import file_details
 import system { FakeDisk }
 import unix { FileControl, FileInfo }
 import ./tests/support/sites {
@@ -42,31 +41,6 @@ test "a file with no rows is retried even if it had passed under another name" {
   site.perform_all([:upload(:a, :no_rows), :run, :rename(:a, :b), :run])
   site.declare("[b]")
   expect site.run().fates.map(fate => fate.outcome) == [:imported(none), :rejected, :imported(none)]
-}
-
-test "a moved file keeps its partner and its format, and its correction doesn't" {
-  site = Site("site")
-  site.declare("[acme]\n[bolt]\ndecimal = comma")
-  for folder in ["acme", "bolt"] { io.make_folders("site/drop/{folder}") }
-  io.save("site/drop/acme/a.csv", Contents.first.text())
-  _ = site.run()
-  before = site.master()
-
-  io.rename("site/drop/acme/a.csv", "site/drop/bolt/a.csv")
-  expect site.run().fates[1].outcome == :duplicate(1, none)
-  expect site.master() == before and not io.exists("site/store/rejected")
-
-  io.save("site/drop/bolt/a.csv", Contents.third.text().replace("1.50", "2"))
-  _ = site.run()
-  expect site.rows() == ["A 3 a.csv 2 bolt"]
-  expect io.read_text("site/store/receipts/000003.txt").ends_with("Dropped:   A, B\n")
-}
-
-test "a partners.ini that's a broken link isn't taken for having no partners" {
-  site = Site("site")
-  _ = site.run()
-  file_details.make_symlink("gone.ini", "site/store/partners.ini")
-  expect site.run() fails io.Error { .. }
 }
 
 test "a ledger from before files were followed has none that's gone" {

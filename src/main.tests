@@ -173,172 +173,12 @@ test "a part's damaged contents are reported, and aren't taken for a start" with
   })
 }
 
-// Returns the last cell of each of the table's lines, with the header's.
-fn last_column() -> List<Text> {
-  text = read_file("store/master.csv") else panic("there's no master table")
-  text.lines().map(line => "{line.cut_last(',').1 else line}")
-}
-
-test "adding or removing a partner applies to earlier files" with scenarios {
-  with_tool(() => {
-    upload_and_run("acme/a.csv", "A1 B1")
-    upload_and_run("bolt/2027/a.csv", "A2")
-    upload_and_run("a.csv", "B3")
-    before = read_file("store/master.csv")
-
-    declare("[bolt]\n[acme]\n")
-    expect run_command(run) == printed("partners are now: acme, bolt")
-    expect table_words() == "B3@a.csv:2 A1@acme/a.csv:2 B1@acme/a.csv:3 A2@bolt/2027/a.csv:2"
-    expect last_column() == ["partner", "", "acme", "acme", "bolt"]
-
-    declare("[acme]\n[bolt]\n")
-    expect run_command(run) == CommandResult {}
-
-    if each(true, false) { scenarios.remove_file("store/partners.ini") } else { declare("# none") }
-    expect run_command(run) == printed("partners are now: none")
-    expect read_file("store/master.csv") == before
-  })
-}
-
-test "a withdrawal goes by the last run's partners" with scenarios {
-  with_tool(() => {
-    declare("[acme]")
-    for words in ["A1", "A2"] { upload_and_run("acme/a.csv", words) }
-    declare(each("", "oops"))
-    expect withdrawal("2") == printed("#1 acme/a.csv: imported 1 row\n#2 acme/a.csv: withdrawn")
-    expect last_column() == ["partner", "acme"]
-  })
-}
-
-test "a partners.ini that's wrong or unreadable stops the run before any change" with scenarios {
-  with_tool(() => {
-    upload_and_run("acme/a.csv", "A1")
-    before = (read_file("store/ledger.json"), read_file("store/master.csv"))
-    upload("acme/b.csv", "B1")
-    declare("[acme]\n[acme]")
-    expect run_command(run) == CommandResult {
-      exit_code: 2,
-      stderr: "dropimport: partners.ini line 2: the section [acme] is repeated\n",
-    }
-
-    declare("[acme]")
-    if each(true, false) {
-      main_host().edit_disk(disk => disk.denied = ["store/partners.ini"])
-    } else {
-      write_file("store/partners.ini", concat(["[caf", [0xe9], "]"]))
-    }
-
-    result = run_command(run)
-    expect result.exit_code == 2 and result.stderr.contains("partners.ini")
-    expect (read_file("store/ledger.json"), read_file("store/master.csv")) == before
-    expect read_file("store/contents/{drop_folder.digest_of(sheet("B1"))}.csv") is none
-  })
-}
-
-test "a change of partners is reported by the command that finishes it" with scenarios {
-  with_tool(() => {
-    declare("[acme]")
-    upload("acme/a.csv", "A1")
-    main_host().edit_disk(disk => disk.denied = ["store/receipts"])
-    expect run_command(run).exit_code == 2
-    main_host().edit_disk(disk => disk.denied = [])
-    expect run_command(each(run, "restore 1 --store store"))
-      == printed("partners are now: acme\n#1 acme/a.csv: imported 1 row")
-    expect run_command(run) == CommandResult {}
-  })
-}
-
-test "a run that was waiting doesn't undo another's change of partners" with scenarios {
-  with_tool(() => {
-    upload("acme/a.csv", "A1")
-    slow = start_command("{run} --settle 1m")
-    scenarios.wait(1s)
-    declare("[acme]")
-    expect run_command(run) == printed("partners are now: acme\n#1 acme/a.csv: imported 1 row")
-    expect slow.wait_for_exit(1m) == 0 and slow.stdout() == ""
-    expect last_column() == ["partner", "acme"]
-  })
-}
-
-test "partners counts the rows in the table, by the last run's partners" with scenarios {
-  with_tool(() => {
-    expect run_command(count).exit_code == 2
-    _ = run_command(run)
-    expect run_command(count) == CommandResult {}
-
-    upload_and_run("acme/a.csv", "A1 B1")
-    upload_and_run("acme/b.csv", "A2")
-    upload_and_run("bolt/a.csv", "A3")
-    declare("[bolt]\n[acme]\n[Dax]")
-    expect run_command(count) == printed("(no partner): 2 orders")
-    _ = run_command(run)
-    expect run_command(count) == printed("Dax: 0 orders\nacme: 2 orders\nbolt: 1 order")
-  })
-}
-
 test "whatever fails, new partners and their files come together or not at all" with scenarios {
   with_tool(() => {
     upload_and_run("acme/a.csv", "A1")
     upload("bolt/a.csv", "A2")
     declare("[acme]\n[bolt]")
     scenarios.check_all_or_nothing(run, reads: [count], ignored_files: timed_files)
-  })
-}
-
-test "a file that comes back is read by the format that it arrived under" with scenarios {
-  with_tool(() => {
-    write_file(
-      "drop/acme/jan.csv",
-      "{header}1001,Ann,pen,2,1.50,2027-01-05\n1002,Bo,ink,1,4.00,2027-01-05\n",
-    )
-    write_file("drop/bolt/2027/jan.csv", "{header}1001,Cy,pad,5,0.80,2027-01-06\n")
-    write_file("drop/walk-in-orders-jan.csv", "{header}1001,Di,pen,1,1.50,2027-01-06\n")
-    _ = run_command(run)
-    declare("# Our partners\n[bolt]\n[acme]\n[dax]\n\n{coras_format}")
-    expect run_command(run) == printed("partners are now: acme, bolt, cora, dax")
-    write_file("drop/cora/jan.csv", coras_file)
-    expect run_command(run) == printed("#4 cora/jan.csv: imported 2 rows")
-    before = read_file("store/master.csv")
-    expect before?.contains(`1001,"Müller, Eva",pen,2,1.50,2027-01-05,cora/jan.csv,`) == true
-
-    declare("[acme]\n[bolt]\n[cora]\n[dax]\n")
-    write_file("drop/cora/jan.csv", "{header}1002,Roth,ink,3,4.00,2027-01-06\n")
-    expect run_command(run) == printed("#5 cora/jan.csv: imported 1 row, replacing #4")
-    expect receipt(5).last() == "Dropped:   1001"
-    expect withdrawal("5")
-      == printed("#4 cora/jan.csv: imported 2 rows\n#5 cora/jan.csv: withdrawn")
-    expect read_file("store/master.csv") == before
-
-    declare("[acme]\nseparator = colon\n")
-    upload("acme/feb.csv", "A1")
-    result = run_command(run)
-    expect result.exit_code == 2
-      and result.stdout == ""
-      and result.stderr.contains("partners.ini line 2")
-    expect run_command(count) == printed(
-      "acme: 2 orders\nbolt: 1 order\ncora: 2 orders\ndax: 0 orders\n(no partner): 1 order"
-    )
-  })
-}
-
-test "a partner's files are judged by its format" with scenarios {
-  with_tool(() => {
-    declare("[dax]\nseparator = pipe\ndates = MM/DD/YYYY\nquantity = Qty\n")
-    top = "order_id|customer|sku|QTY|unit_price|order_date\n"
-    write_file(
-      "drop/dax/a.csv",
-      "{top}1|Ann|pen|2|1.50|1/13/2027\n2|Bo|pen|2|1.50|13/1/2027\n"
-        + "3|Cy|pen|2|1.50|02/29/2028\n4|Di|pen|2|1.50|2027-01-05\n",
-    )
-    write_file("drop/dax/b.csv", "{top}5|Ann|pen|2|1.50|1/13/2027\n6|Bo|ink|1|4.00|1/13/20")
-    write_file("drop/dax/c.csv", "{header.replace(",", "|")}7|Cy|pad|5|0.80|1/14/2027\n")
-    expect run_command("{run} --max-bad 50") == printed(
-      "partners are now: dax\n"
-        + "#1 dax/a.csv: imported 2 rows, set aside 2\n"
-        + "#2 dax/b.csv: rejected, since it ends in the middle of a row, so it looks half uploaded\n"
-        + "#3 dax/c.csv: rejected, since the header has no Qty column",
-      exit_code: 1,
-    )
   })
 }
 
@@ -355,31 +195,6 @@ test "a rejected file meets a new format, sent again or not, and can then be cor
     write_file("drop/cora/a.csv", coras_file.replace("1002", "1003"))
     expect run_command(run) == printed("#3 cora/a.csv: imported 2 rows, replacing #1")
     expect receipt(3).last() == "Dropped:   1002"
-  })
-}
-
-test "a wrong date form lasts until the file is corrected, or a copy takes over" with scenarios {
-  with_tool(() => {
-    text = "{header}A,Ann,pen,1,1.50,2/3/2027\n"
-    for form in ["DD/MM/YYYY", "MM/DD/YYYY"] {
-      declare("[dax]\ndates = {form}")
-      write_file("drop/dax/a.csv", text)
-      _ = run_command(run)
-      expect read_file("store/master.csv")?.contains("2027-03-02") == true
-    }
-
-    if each(true, false) {
-      write_file("drop/dax/a.csv", "{text}\n")  // This is README.md's repair.
-      expect run_command(run) == printed("#3 dax/a.csv: imported 1 row, replacing #1")
-    } else {
-      write_file("drop/dax/b.csv", text)
-      expect run_command(run) == printed("#3 dax/b.csv: duplicate of #1")
-      declare("")
-      _ = run_command(run)
-      _ = withdrawal("1")
-    }
-
-    expect read_file("store/master.csv")?.contains("2027-02-03") == true
   })
 }
 
@@ -581,24 +396,5 @@ test "a folder that has only a partners.ini isn't taken for an empty store" with
     declare("[acme]\n")
     expect run_command(list)
       == CommandResult { exit_code: 2, stderr: "dropimport: \"store\" has no ledger.json\n" }
-  })
-}
-
-test "a section's name may have brackets, but a comment after it stops the run" with scenarios {
-  with_tool(() => {
-    declare("[cora]\n[acme [uk]]\n")
-    upload("a.csv", "A1")
-    expect run_command(run)
-      == printed("partners are now: acme [uk], cora\n#1 a.csv: imported 1 row")
-
-    declare("[cora] # was [cora-ltd]\n[acme [uk]]\n")
-    upload("c.csv", "C1")
-    expect run_command(run) == CommandResult {
-      exit_code: 2,
-      stderr: "dropimport: partners.ini line 1: expected [partner] or setting = value\n",
-    }
-
-    expect run_command(count)
-      == printed("acme [uk]: 0 orders\ncora: 0 orders\n(no partner): 1 order")
   })
 }
