@@ -2,7 +2,6 @@
 import io
 import ../drop_folder
 import ../importer
-import ./support/commands { upload }
 import ./support/sites { Action, Contents, History, Name, Setup, Site, Traffic, name_of }
 
 // What a story can follow. Any file may be withdrawn or restored, whoever else has its contents.
