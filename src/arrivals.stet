@@ -67,8 +67,8 @@ pub fn Arrival.is_acceptable(self) -> Bool {
   i128(rows.bad) * 100 <= i128(rows.good + rows.bad) * @max_bad_percent
 }
 
-// Only a file that's bare in its own format cancels its predecessor. One that's bare in some format
-// may do so after a retry.
+// Such a file cancels its predecessor. One that's bare only in some other format is rejected,
+// though it may do so once it's retried.
 pub fn Arrival.is_bare_in_own_format(self) -> Bool {
   claim result == (@quality is :counted(rows) and rows.good + rows.bad == 0)
 

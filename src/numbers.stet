@@ -9,7 +9,11 @@ pub type ReceiptNumber = distinct Int
 // A file has an entry for each time that it arrived, and goes by the number of its first receipt.
 pub type FileNumber = distinct Int
 
-pub fn ReceiptNumber.at(position: Position) -> ReceiptNumber { ReceiptNumber(position + 1) }
+pub fn ReceiptNumber.at(position: Position) -> ReceiptNumber {
+  claim Int(result) == position + 1
+
+  ReceiptNumber(position + 1)
+}
 
 pub fn FileNumber.first_at(position: Position) -> FileNumber { FileNumber(position + 1) }
 
