@@ -11,8 +11,8 @@ None.
 3. A correction displaces all of its predecessor's rows, and no other file. In particular, once a run
    finds a file gone, correcting its copy never displaces it.
 4. Identical contents are imported once, whatever the file is called.
-5. A file with too many bad rows changes nothing in the master table, and an upload with zero bytes
-   never displaces an order.
+5. A file with too many bad rows changes nothing in the master table, and an upload that has a zero
+   byte never displaces an order.
 6. Withdrawing any file, whole or part, leaves exactly the table that would exist had it never arrived,
    however partners and formats have changed.
 7. Nothing goes missing unnoticed. Each file that's picked up gets a receipt, and each rejected row
@@ -106,7 +106,8 @@ In a partner's file, the commas and dates in these rules are its own separator a
 - A file that's put back under a name just as it was there, with the same inode and time, keeps the
   limit and the format that it last had there. But a rejected one meets any new format, as a retry.
 - A withdrawn file is retried too, and its line says `withdrawn`. If it's restored, the retry counts
-  from its own place. So is a copy that its own format would have rejected, since rule 6 needs that.
+  from its own place.
+- A copy that its own format would have rejected is retried too, since it may take over (rule 6).
 - A file whose rows were imported isn't retried, even if it was since moved or sent again under a format
   that can't read it.
 

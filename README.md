@@ -205,13 +205,15 @@ by their SHA-256, and trust the standard library and the CSV writer.
 - **After a withdrawal,** the same files make up the table, in the same order, as if the ledger had no
   record of that file. Restoring the file puts it back in its place.
 - **A repeated upload that stalls leaves no trace once it finishes.** That's so if the file was in the
-  table, each stall had new contents, nothing else arrived meanwhile, and its parts were all found.
-- **The table has one line for each order,** with the values and the origin of its newest row. Each
-  file is read by the format that it was imported with, and one partner's order never hides another's.
+  table under that name, each stall had new contents, nothing else arrived meanwhile, and its parts
+  were all found.
+- **The table has one line for each partner and order number,** with the values and the origin of its
+  newest row. So one partner's order never hides another's. Each file is read by the format that it
+  was imported with.
 - **A file is recorded only if it was the same before and after the wait,** and its contents have been
   saved. No file over `--max-size` is loaded from the drop folder, or kept.
 - **A file is taken for an earlier one** only if it has the same contents, and also the same name, or
-  the same inode and time while no run has found the earlier one gone.
+  the same inode and time while the earlier one isn't marked as gone from the drop folder.
 - **A file is due for a retry** just if it didn't pass when it was last judged under its name, its
   format has changed since, and its rows have never passed.
 - **A receipt's number always means the same arrival.** A change counts as finished only once the
